@@ -1,0 +1,82 @@
+// All that the producer enters: the launch day, the regions, the studios and the steps.
+import json { Json }
+import unicode
+import ./clock { ClockTime, SavedDay, SavedInstant }
+import ./region { Region }
+import ./studio { Studios }
+
+pub type RegionId = Text
+pub type StepId = Text
+
+// Days after a region's opening day, or before it if negative.
+pub type DaysFromOpening = Int where -7 <= it <= 7
+
+// A step that's done once in each region, when that region's own clock says `time`.
+pub data LocalStep { title: Text, skill: Text, days: DaysFromOpening, time: ClockTime }
+
+// A step that happens everywhere at once. If it names regions as live, it's an announcement.
+pub data WorldStep { title: Text, skill: Text, at: SavedInstant, names: List<RegionId> = [] }
+
+pub data Plan {
+  game: Text,
+  launch_day: SavedDay,
+  studios: Studios,
+  regions: Map<RegionId, Region> = Map(),
+  local_steps: Map<StepId, LocalStep> = Map(),
+  world_steps: Map<StepId, WorldStep> = Map(),
+}
+
+pub Plan is Json
+
+// A job is one line of the checklist: a step, in one place.
+pub type JobId = opening(RegionId) | local(StepId, RegionId) | world(StepId)
+pub JobId is Json
+
+pub fn JobId.region(self) -> RegionId? {
+  match self {
+    :opening(region) | :local(_, region) => region
+    :world(_) => none
+  }
+}
+
+// Jobs that fall at the same moment keep this order, so an opening comes before its announcement.
+pub fn Plan.job_ids(self) -> List<JobId> {
+  claim every id: JobId { result.has(id) == @has_job(id) }
+
+  regions = @regions.keys()
+  regions.map(region => JobId.opening(region))
+    + regions.flat_map(region => @local_steps.keys().map(step => JobId.local(step, region)))
+    + @world_steps.keys().map(step => JobId.world(step))
+}
+
+pub fn Plan.has_job(self, id: JobId) -> Bool {
+  match id {
+    :opening(region) => @regions.has(region)
+    :local(step, region) => @regions.has(region) and @local_steps.has(step)
+    :world(step) => @world_steps.has(step)
+  }
+}
+
+pub fn Plan.skill_for(self, id: JobId) -> Text {
+  match id {
+    :opening(region) => @regions[region].skill
+    :local(step, _) => @local_steps[step].skill
+    :world(step) => @world_steps[step].skill
+  }
+}
+
+// Each skill that a studio has or a step needs, once.
+pub fn Plan.skills(self) -> List<Text> {
+  mentioned = @studios.flat_map(studio => studio.skills)
+    + @regions.map((_, region) => region.skill)
+    + @local_steps.map((_, step) => step.skill)
+    + @world_steps.map((_, step) => step.skill)
+  Set.of(mentioned).keys().sorted()
+}
+
+// Spells a skill as the plan already does, so that a step that needs "qa" finds the studio with
+// "QA".
+pub fn Plan.spell_skill(self, typed: Str) -> Text {
+  key = unicode.name_key(typed)
+  @skills().first_where(skill => unicode.name_key(skill) == key) else unicode.trim(typed)
+}

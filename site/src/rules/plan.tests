@@ -1,0 +1,14 @@
+import ./example
+
+test "each region has an opening and every local step, and a worldwide step comes once" {
+  ids = example.plan(7).job_ids()
+  expect ids.size == 5 * (1 + 3) + 7 and Set.of(ids).size == ids.size
+  expect ids.count(id => id.region() == "india") == 4
+}
+
+test "a skill is spelled as the plan already spells it" {
+  plan = example.plan(7)
+  expect plan.skills() == ["Community", "Press", "QA", "Servers"]
+  expect plan.spell_skill(" qa ") == "QA"
+  expect plan.spell_skill(" Legal ") == "Legal"
+}

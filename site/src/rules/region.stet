@@ -1,0 +1,37 @@
+// A region where the game opens, and the mornings that suit it.
+import json { Json }
+import ./clock { ClockTime, Day, Instant, Offset, Weekday }
+
+pub type Mornings = List<Weekday> where not it.is_empty()
+
+pub data Region {
+  name: Text,
+  offset: Offset,
+  breakfast: ClockTime,
+  mornings: Mornings,
+  // What a studio needs in order to open the game here.
+  skill: Text,
+}
+
+pub Region is Json
+
+pub fn Region.suits(self, day: Day) -> Bool { @mornings.has(clock.weekday(day)) }
+
+pub fn Region.breakfast_on(self, day: Day) -> Instant { clock.instant_at(day, @breakfast, @offset) }
+
+pub fn Region.first_suitable_day(self, earliest: Day) -> Day {
+  claim result >= earliest and @suits(result)
+  claim every skipped in earliest..result { not @suits(skipped) }
+
+  var day = earliest
+  while not @suits(day) { day += 1 }
+  day
+}
+
+test "a region that opens on weekdays skips the weekend" {
+  region = Region { name: "Japan", offset: 540, breakfast: 480, mornings: [4, 0], skill: "Servers" }
+  (friday, saturday, monday) = (1, 2, 4)
+  expect region.first_suitable_day(friday) == friday
+  expect region.first_suitable_day(saturday) == monday
+  expect region.breakfast_on(friday) == 23 * clock.hour
+}
