@@ -65,6 +65,15 @@ pub fn Plan.skill_for(self, id: JobId) -> Text {
   }
 }
 
+// This is empty for every job but an announcement.
+pub fn Plan.named_by(self, id: JobId) -> List<RegionId> {
+  if id is :world(step) and @world_steps.get(step) is some(found) { found.names } else { [] }
+}
+
+pub fn Plan.names_a_missing_region(self) -> Bool {
+  @world_steps.any((_, step) => step.names.any(region => not @regions.has(region)))
+}
+
 // Each skill that a studio has or a step needs, once.
 pub fn Plan.skills(self) -> List<Text> {
   mentioned = @studios.flat_map(studio => studio.skills)

@@ -1,0 +1,22 @@
+// The example plan, set on Thursday 14 January 2027.
+import ./clock { Instant, day_length, hour }
+import ./example
+import ./launch { Launch }
+
+pub const thursday = 20_832
+
+// A time in UTC on launch day. Hours past 23 run into the days after.
+pub fn utc(hours: Int, minutes: Int = 0) -> Instant {
+  thursday * day_length + hours * hour + minutes
+}
+
+pub fn fresh_launch() -> Launch { Launch(example.plan(thursday)) }
+
+// Japan and India are live, and that has been announced.
+pub fn announced_in_asia() -> Launch {
+  var run = fresh_launch()
+  run.finish(:opening("japan"), utc(-1))
+  run.finish(:opening("india"), utc(2, 30))
+  run.finish(:world("asia"), utc(3))
+  run
+}

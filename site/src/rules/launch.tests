@@ -1,0 +1,70 @@
+import ./fixtures { announced_in_asia, fresh_launch, thursday, utc }
+
+test "local steps follow each region's clock, and worldwide ones don't" {
+  run = fresh_launch()
+  expect run.due(:opening("japan")) == utc(-1)
+  expect run.due(:opening("america")) == utc(14)
+  expect run.due(:local("push", "india")) == utc(7)
+  expect run.due(:world("trailer")) == utc(15)
+}
+
+test "an announcement waits for the last of its regions, however late that is" {
+  var run = fresh_launch()
+  run.finish(:opening("japan"), utc(0))
+  expect run.awaited_by(:world("asia"), utc(9)) == ["india"]
+  expect run.finish(:world("asia"), utc(9)) fails Refusal.not_live
+  run.finish(:opening("india"), utc(9))
+  run.finish(:world("asia"), utc(9))
+  expect run.done[:world("asia")] == Completion { at: utc(9), due: utc(3), by: 1 }
+  expect run.finish(:world("asia"), utc(10)) fails Refusal.already_done
+}
+
+test "a clock that's set back can't date an announcement before its regions opened" {
+  var run = fresh_launch()
+  run.finish(:opening("japan"), utc(9))
+  run.finish(:opening("india"), utc(9))
+  expect run.finish(:world("asia"), utc(8)) fails Refusal.not_live
+}
+
+test "an ordinary step can be done early, but not an opening or an announcement" {
+  var run = fresh_launch()
+  run.finish(:local("smoke", "america"), utc(0))
+  expect run.done[:local("smoke", "america")].by is none
+  expect run.finish(:opening("india"), utc(2, 29)) fails Refusal.too_early
+  run.finish(:opening("japan"), utc(2, 30))
+  run.finish(:opening("india"), utc(2, 30))
+  expect run.finish(:world("asia"), utc(2, 59)) fails Refusal.too_early
+}
+
+test "a region can't be closed again while a released announcement names it" {
+  var run = announced_in_asia()
+  expect run.reopen(:opening("india")) fails Refusal.already_announced
+  run.reopen(:world("asia"))
+  run.reopen(:opening("india"))
+  expect not run.is_live("india")
+}
+
+test "an edit can't make a released announcement untrue, or drop a region that's live or named" {
+  var run = announced_in_asia()
+  var wider = run.plan, without_japan = run.plan, without_brazil = run.plan
+  wider.world_steps["asia"].names.push("europe")
+  _ = without_japan.regions.swap_remove("japan")
+  _ = without_brazil.regions.swap_remove("brazil")
+  expect run.revise(wider) fails Refusal.rewrites_release
+  expect run.revise(without_japan) fails Refusal.already_live
+  expect run.revise(without_brazil) fails Refusal.still_named
+}
+
+test "a new launch day leaves the steps of live regions where they were" {
+  var run = announced_in_asia()
+  run.revise(Plan { ..run.plan, launch_day: thursday + 1 })
+  expect run.due(:local("push", "india")) == utc(7)
+  expect run.due(:opening("europe")) == utc(24 + 7)
+}
+
+test "a saved launch with an early announcement can't be read" {
+  saved = json.encode(announced_in_asia())
+  expect json.try_decode<Launch>(saved) == announced_in_asia()
+  forged = saved.replace("\"at\":{utc(2, 30)}", "\"at\":{utc(4)}")
+  expect json.try_decode<Launch>(forged) is none
+}
