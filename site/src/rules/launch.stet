@@ -1,14 +1,21 @@
 // A plan and what has happened to it so far. Only this file can change either, so the claim on
 // Launch holds whatever the page does.
 import json { Json }
-import ./clock { Day, Instant, SavedInstant }
+import ./clock { Day, Instant, SavedDay, SavedInstant, day_length }
 import ./plan { JobId, Plan, RegionId }
 import ./studio { StudioId }
 
 // A finished job keeps the moment that it was due, so that later changes don't rewrite the past.
 pub data Completion { at: SavedInstant, due: SavedInstant, by: StudioId? }
 
-pub type Launch { pub readonly plan: Plan, pub readonly done: Map<JobId, Completion> = Map() }
+// A held region doesn't open before the day `until`, on its own calendar.
+pub data Hold { until: SavedDay, reason: Text, at: SavedInstant }
+
+pub type Launch {
+  pub readonly plan: Plan,
+  pub readonly done: Map<JobId, Completion> = Map(),
+  pub readonly holds: Map<RegionId, Hold> = Map(),
+}
   // No announcement was released before every region that it names had gone live.
   claim every id, step in @plan.world_steps {
     if @done.get(:world(id)) is some(release) {
@@ -17,6 +24,8 @@ pub type Launch { pub readonly plan: Plan, pub readonly done: Map<JobId, Complet
       }
     }
   }
+  // An announcement names only regions that are in the plan.
+  claim not @plan.names_a_missing_region()
 
 pub Launch is Json
 
@@ -30,7 +39,11 @@ pub type Refusal =
   | still_named
   | rewrites_release
 
-pub fn Launch.new(take first_plan: Plan) -> Launch { Launch { plan: first_plan } }
+pub fn Launch.new(take first_plan: Plan) -> Launch {
+  require not first_plan.names_a_missing_region()
+
+  Launch { plan: first_plan }
+}
 
 pub fn Launch.is_live(self, region: Str) -> Bool { @done.has(:opening(region)) }
 
@@ -41,7 +54,7 @@ pub fn Launch.opening_day(self, id: Str) -> Day {
     return clock.wall_time(opening.due, region.offset).day
   }
 
-  region.first_suitable_day(@plan.launch_day)
+  region.first_suitable_day(max(@plan.launch_day, @holds.get(id)?.until else @plan.launch_day))
 }
 
 pub fn Launch.due(self, job: JobId) -> Instant {
@@ -107,6 +120,97 @@ pub fn Launch.reopen(edit self, job: JobId) {
 
 fn Launch.is_announced(self, region: Str) -> Bool {
   @plan.world_steps.any((id, step) => step.names.has(region) and @done.has(:world(id)))
+}
+
+// Where a hold would move a region: the first later morning that suits it, and that leaves all of
+// its unfinished steps still ahead.
+pub fn Launch.next_morning(self, id: Str, now: SavedInstant) -> Day {
+  spec place = @plan.regions[id]
+  spec first_work = @head_start(id) - place.offset
+  claim result > @opening_day(id) and place.suits(result) and result * day_length + first_work > now
+  claim every sooner in @opening_day(id) + 1..result {
+    not place.suits(sooner) or sooner * day_length + first_work <= now
+  }
+
+  region = @plan.regions[id]
+  last_day_missed = (now + region.offset - @head_start(id)).floor_div(day_length)
+  region.first_suitable_day(max(@opening_day(id), last_day_missed) + 1)
+}
+
+// The minutes from the start of a region's opening day to its first unfinished job.
+fn Launch.head_start(self, region: Str) -> Int {
+  claim -7 * day_length <= result <= @plan.regions[region].breakfast
+  claim every id, step in @plan.local_steps {
+    @done.has(:local(id, region)) or result <= step.days * day_length + step.time
+  }
+
+  claim result == @plan.regions[region].breakfast or any id, step in @plan.local_steps {
+    not @done.has(:local(id, region)) and result == step.days * day_length + step.time
+  }
+
+  var first: Int = @plan.regions[region].breakfast
+  for id, step in @plan.local_steps {
+    if not @done.has(:local(id, region)) { first = min(first, step.days * day_length + step.time) }
+  }
+
+  first
+}
+
+pub fn Launch.hold(edit self, region: Str, reason: Str, now: SavedInstant) {
+  spec earlier = old self
+  claim succeeds == (earlier.plan.regions.has(region) and not earlier.is_live(region))
+  claim if fails {
+    identical(self, earlier)
+  } else {
+    @opening_day(region) == earlier.next_morning(region, now)
+  }
+
+  // The region's unfinished jobs move by whole days, into the future. Nothing else moves.
+  claim every job: JobId {
+    if succeeds and @plan.has_job(job) {
+      if job.region() == region and not @done.has(job) {
+        @due(job) > now
+          and @due(job) - earlier.due(job)
+            == (@opening_day(region) - earlier.opening_day(region)) * day_length
+      } else {
+        @due(job) == earlier.due(job)
+      }
+    }
+  }
+
+  if not @plan.regions.has(region) { fail Refusal.gone }
+  if @is_live(region) { fail Refusal.already_live }
+  until = @next_morning(region, now)
+  @holds[region] = Hold { until, reason, at: now }
+  prove @plan.regions.has(region) and not @is_live(region)
+  prove @plan.regions[region].suits(until) and until >= @plan.launch_day
+  prove @opening_day(region) == until
+}
+
+// The region goes back to the morning that was first planned.
+pub fn Launch.lift_hold(edit self, region: Str) {
+  if @is_live(region) { fail Refusal.already_live }
+  _ = @holds.swap_remove(region)
+}
+
+pub fn Launch.is_held(self, region: Str) -> Bool { @holds.has(region) and not @is_live(region) }
+
+// The regions that make a waiting announcement untrue, since they're to open after it's due.
+pub fn Launch.untrue_of(self, job: JobId) -> List<RegionId> {
+  claim every region: RegionId {
+    result.has(region)
+      == (@plan.named_by(job).has(region)
+        and not @is_live(region)
+        and @due(:opening(region)) > @due(job))
+  }
+
+  @plan.named_by(job).filter(region => not @is_live(region) and @due(:opening(region)) > @due(job))
+}
+
+// The first moment from now on at which an untrue announcement would be true.
+pub fn Launch.true_from(self, job: JobId, now: Instant) -> Instant? {
+  last_opening = try @untrue_of(job).map(region => @due(:opening(region))).max()
+  max(last_opening, now)
 }
 
 // Every edit to the plan comes through here.

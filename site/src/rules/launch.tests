@@ -68,3 +68,48 @@ test "a saved launch with an early announcement can't be read" {
   forged = saved.replace("\"at\":{utc(2, 30)}", "\"at\":{utc(4)}")
   expect json.try_decode<Launch>(forged) is none
 }
+
+test "a hold moves a region's unfinished steps to the next morning, and then past the weekend" {
+  var run = fresh_launch()
+  run.finish(:local("smoke", "brazil"), utc(10))
+  run.hold("brazil", "Payments", utc(10))
+  expect run.due(:opening("brazil")) == utc(24 + 11)
+  expect run.due(:local("push", "brazil")) == utc(24 + 15, 30)
+  expect run.due(:local("smoke", "brazil")) == utc(10)
+  expect run.due(:opening("america")) == utc(14)
+  run.hold("brazil", "Payments", utc(10))
+  expect run.due(:opening("brazil")) == utc(4 * 24 + 11)
+  run.lift_hold("brazil")
+  expect run.due(:opening("brazil")) == utc(11)
+}
+
+test "a morning doesn't suit if it's too late for the unfinished preparation" {
+  var run = fresh_launch()
+  expect run.next_morning("brazil", utc(24 + 9, 59)) == thursday + 1
+  expect run.next_morning("brazil", utc(24 + 10)) == thursday + 4
+  run.finish(:local("smoke", "brazil"), utc(10))
+  expect run.next_morning("brazil", utc(24 + 10)) == thursday + 1
+  expect run.next_morning("brazil", utc(700 * 24)) == thursday + 700
+  expect run.next_morning("brazil", utc(-700 * 24)) == thursday + 1
+}
+
+test "a live region can't be held" {
+  var run = announced_in_asia()
+  expect run.hold("japan", "", utc(4)) fails Refusal.already_live
+}
+
+test "a hold flags just the announcements that name the region and come before its new morning" {
+  var run = fresh_launch()
+  expect run.untrue_of(:world("trailer")).is_empty()
+  run.hold("america", "", utc(0))
+  run.hold("india", "", utc(0))
+  expect run.untrue_of(:world("trailer")) == ["india", "america"]
+  expect run.untrue_of(:world("atlantic")).is_empty()
+  expect run.true_from(:world("trailer"), utc(0)) == utc(24 + 14)
+  expect run.true_from(:world("trailer"), utc(50)) == utc(50)
+
+  var later = run.plan
+  later.world_steps["trailer"].at = utc(24 + 14)
+  run.revise(later)
+  expect run.untrue_of(:world("trailer")).is_empty()
+}

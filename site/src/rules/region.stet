@@ -1,6 +1,6 @@
 // A region where the game opens, and the mornings that suit it.
 import json { Json }
-import ./clock { ClockTime, Day, Instant, Offset, Weekday }
+import ./clock { ClockTime, Day, Instant, Offset, SavedDay, Weekday }
 
 pub type Mornings = List<Weekday> where not it.is_empty()
 
@@ -19,13 +19,18 @@ pub fn Region.suits(self, day: Day) -> Bool { @mornings.has(clock.weekday(day)) 
 
 pub fn Region.breakfast_on(self, day: Day) -> Instant { clock.instant_at(day, @breakfast, @offset) }
 
-pub fn Region.first_suitable_day(self, earliest: Day) -> Day {
-  claim result >= earliest and @suits(result)
+pub fn Region.first_suitable_day(self, earliest: SavedDay) -> Day {
+  claim never panics
+  claim earliest <= result < earliest + 7 and @suits(result)
   claim every skipped in earliest..result { not @suits(skipped) }
 
-  var day = earliest
-  while not @suits(day) { day += 1 }
-  day
+  for day in earliest..earliest + 6 {
+    if @suits(day) { return day }
+  }
+
+  // Some weekday suits, and this is the only one that's left.
+  prove @suits(earliest + (@mornings[0] - clock.weekday(earliest)).floor_mod(7))
+  earliest + 6
 }
 
 test "a region that opens on weekdays skips the weekend" {
