@@ -4,6 +4,9 @@ import ./example
 import ./launch { Launch }
 
 pub const thursday = 20_832
+pub const seoul = 0
+pub const helsinki = 1
+pub const montreal = 2
 
 // A time in UTC on launch day. Hours past 23 run into the days after.
 pub fn utc(hours: Int, minutes: Int = 0) -> Instant {

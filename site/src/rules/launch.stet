@@ -2,6 +2,7 @@
 // Launch holds whatever the page does.
 import json { Json }
 import ./clock { Day, Instant, SavedDay, SavedInstant, day_length }
+import ./handover { Handover }
 import ./plan { JobId, Plan, RegionId }
 import ./studio { StudioId }
 
@@ -15,6 +16,7 @@ pub type Launch {
   pub readonly plan: Plan,
   pub readonly done: Map<JobId, Completion> = Map(),
   pub readonly holds: Map<RegionId, Hold> = Map(),
+  pub readonly handovers: List<Handover> = [],
 }
   // No announcement was released before every region that it names had gone live.
   claim every id, step in @plan.world_steps {
@@ -73,7 +75,36 @@ pub fn Launch.due(self, job: JobId) -> Instant {
 pub fn Launch.needed_at(self, job: JobId, now: Instant) -> Instant { max(@due(job), now) }
 
 pub fn Launch.owner_at(self, job: JobId, moment: Instant) -> StudioId? {
-  studio.choose_owner(@plan.studios, @plan.skill_for(job), moment, none)
+  keeper = if @last_handover(job) is some(last) {
+    last.keeper(@plan.studios, job, moment)
+  } else {
+    none
+  }
+
+  studio.choose_owner(@plan.studios, @plan.skill_for(job), moment, keeper)
+}
+
+pub fn Launch.last_handover(self, job: JobId) -> read Handover? {
+  @handovers.last_where(record => record.passes.has(job))
+}
+
+pub fn Launch.hand_over(edit self, take record: Handover) { @handovers.push(record) }
+
+// The positions of the handovers that a studio has yet to read.
+pub fn Launch.unread_by(self, reader: StudioId) -> List<Int> {
+  var unread = List<Int>()
+  for position, record in @handovers {
+    if record.readers(@plan.studios).has(reader) and not record.read_by.has(reader) {
+      unread.push(position)
+    }
+  }
+
+  unread
+}
+
+pub fn Launch.mark_read(edit self, position: Int, reader: StudioId) {
+  if not @unread_by(reader).has(position) { fail Refusal.already_done }
+  @handovers[position].read_by.push(reader)
 }
 
 // The regions that an announcement names, and that aren't live yet.

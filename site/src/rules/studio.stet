@@ -7,6 +7,8 @@ pub const studio_count = 3
 pub type StudioId = Int where 0 <= it < studio_count
 pub type Studios = List<Studio> where it.size == studio_count
 
+pub const ids: List<StudioId> = [0, 1, 2]
+
 // A studio works the same hours every day, by its own clock. A shift may run past midnight.
 pub data Studio {
   name: Text,
@@ -70,7 +72,6 @@ pub fn choose_owner(
 pub fn able_studios(studios: Studios, skill: Str, moment: Instant) -> List<StudioId> {
   claim every id: StudioId { result.has(id) == studios[id].can_take(skill, moment) }
 
-  ids: List<StudioId> = [0, 1, 2]
   ids.filter(id => studios[id].can_take(skill, moment))
 }
 
