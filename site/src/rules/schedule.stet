@@ -1,0 +1,76 @@
+// The checklist as it stands at one moment. No time zone comes into it, so choosing one to display
+// can't move a job or change the order.
+import ./clock { Instant }
+import ./launch { Completion, Launch }
+import ./plan { JobId }
+import ./studio { StudioId }
+
+// A job has just one of these, so it can't have two owners.
+pub type Standing = owned(StudioId) | uncovered | done(Completion)
+
+pub data Job { key id: JobId, due: Instant, standing: Standing }
+
+pub fn Job.is_open(self) -> Bool { @standing is not :done(_) }
+
+// An owner is on shift, with the skill, when the job needs it. A job is uncovered only if no studio
+// is.
+spec fn stands_rightly(run: Launch, job: Job, now: Instant) -> Bool {
+  moment = max(job.due, now)
+  skill = run.plan.skill_for(job.id)
+  match job.standing {
+    :done(completion) => run.done.get(job.id) == completion
+    :owned(id) => not run.done.has(job.id)
+      and run.plan.studios[id].is_on_shift(moment)
+      and run.plan.studios[id].skills.has(skill)
+    :uncovered => not run.done.has(job.id)
+      and run.plan.studios.all(team => not (team.is_on_shift(moment) and team.skills.has(skill)))
+  }
+}
+
+pub fn job_at(run: Launch, id: JobId, now: Instant) -> Job {
+  claim result.id == id and result.due == run.due(id) and stands_rightly(run, result, now)
+
+  due = run.due(id)
+  if run.done.get(id) is some(completion) { return Job { id, due, standing: :done(completion) } }
+  owner = run.owner_at(id, max(due, now)) else return Job { id, due, standing: :uncovered }
+  Job { id, due, standing: :owned(owner) }
+}
+
+// Every job in the plan, in the order that they fall due.
+pub fn checklist(run: Launch, now: Instant) -> List<Job> {
+  claim every id: JobId { run.plan.has_job(id) == result.any(job => job.id == id) }
+  claim every job in result { job.due == run.due(job.id) and stands_rightly(run, job, now) }
+  claim every i in 1..result.size { result[i - 1].due <= result[i].due }
+
+  run.plan.job_ids().map(id => job_at(run, id, now)).sorted_by(job => job.due)
+}
+
+// The lists that the control room shows.
+pub type Place = now(StudioId) | next(StudioId) | uncovered
+
+pub fn Job.place(self, now: Instant) -> Place? {
+  match @standing {
+    :owned(id) => if @due <= now { :now(id) } else { :next(id) }
+    :uncovered => :uncovered
+    :done(_) => none
+  }
+}
+
+pub fn listed_under(jobs: [Job], place: Place, now: Instant) -> List<Job> {
+  jobs.filter(job => job.place(now) == place)
+}
+
+// An open job is in one of those lists, and never in two.
+pub proof fn an_open_job_is_in_one_list(jobs: [Job], job: Job, now: Instant, place: Place) {
+  require jobs.has(job) and job.is_open()
+  claim job.place(now) is some(home) and listed_under(jobs, place, now).has(job) == (place == home)
+}
+
+// The studio whose shift ended with this job unfinished, if it has made no handover of it since.
+pub fn dropped_by(run: Launch, job: Job, now: Instant) -> StudioId? {
+  if not job.is_open() or job.due > now { return none }
+  last_known = max(job.due, run.last_handover(job.id)?.shift_end else job.due)
+  if last_known > now { return none }
+  earlier_owner = try run.owner_at(job.id, last_known)
+  if job.standing == :owned(earlier_owner) { none } else { earlier_owner }
+}
