@@ -1,7 +1,10 @@
 // The launch that a first visit shows.
 import ./clock { ClockTime, Offset, SavedDay, hour, instant_at }
-import ./plan { LocalStep, Plan, WorldStep }
+import ./launch { Launch }
+import ./plan { JobId, LocalStep, Plan, WorldStep }
 import ./region { Region }
+import ./schedule
+import ./session { Rehearsal, Session }
 import ./studio { Studio, Studios }
 
 // In UTC they work from 22:00 to 08:00, from 07:00 to 16:00 and from 13:00 to 21:30.
@@ -28,6 +31,30 @@ const studios: Studios = [
     skills: ["Servers", "QA", "Community"],
   },
 ]
+
+// A rehearsal for a coming Thursday, stopped shortly before Seoul hands over to Helsinki.
+pub fn rehearsal(today: SavedDay) -> Session {
+  thursday = (today + 2).ceil_div(7) * 7
+  real = Launch(plan(thursday))
+  now = instant_at(thursday, 7 * hour + 20, 0)
+  unfinished: List<JobId> = [
+    :local("crashes", "india"), :local("push", "india"), :opening("europe"), :world("embargo"),
+  ]
+
+  var run = real
+  for job in schedule.checklist(real, now) {
+    if job.due <= now and not unfinished.has(job.id) {
+      run.finish(job.id, job.due) catch _ { panic("the example breaks a rule") }
+    }
+  }
+
+  Session { real, rehearsal: Rehearsal { run, now } }
+}
+
+// Only the studios are filled in, since a launch always has three.
+pub fn blank(today: SavedDay) -> Session {
+  Session { real: Launch(Plan { game: "Untitled game", launch_day: today + 7, studios }) }
+}
 
 pub fn plan(launch_day: SavedDay) -> Plan {
   var draft = Plan { game: "Moonberry Farm", launch_day, studios }

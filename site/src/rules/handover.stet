@@ -4,6 +4,9 @@ import ./clock { Instant, SavedInstant }
 import ./plan { JobId }
 import ./studio { StudioId, Studios }
 
+// A studio is called to its handover this many minutes before its shift ends.
+pub const notice = 60
+
 // `to` is none if no studio could take the job. The note still reaches whoever gets it next.
 pub data Pass { to: StudioId?, note: Text }
 

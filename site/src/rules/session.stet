@@ -1,0 +1,44 @@
+// All that the browser saves: the real launch, and a rehearsal of it if one is under way.
+import json { Json }
+import ./clock { Instant, SavedInstant, hour }
+import ./handover
+import ./launch { Launch }
+import ./plan { Plan }
+import ./schedule
+
+// A copy of the launch, with a clock that moves only when it's told to.
+pub data Rehearsal { run: Launch, now: SavedInstant }
+
+pub data Session { real: Launch, rehearsal: Rehearsal? = none }
+pub Session is Json
+
+pub fn Session.current(self) -> edit Launch {
+  if edit @rehearsal is some(rehearsal) { rehearsal.run } else { @real }
+}
+
+// Starts an hour before the first open job, but never before something that has really happened.
+pub fn Session.rehearse(edit self, real_now: Instant) {
+  first_open = schedule.checklist(@real, real_now).first_where(job => job.is_open())
+  start = if first_open is some(job) { job.due - hour } else { real_now }
+  last_event = @real.done.map((_, completion) => completion.at).max() else 0
+  @rehearsal = Rehearsal { run: @real, now: max(start, last_event) }
+}
+
+// There's one plan, so what a rehearsal teaches the producer to change is changed for real.
+pub fn Session.revise(edit self, revised: Plan) {
+  var both = self
+  both.real.revise(revised)
+  if edit both.rehearsal is some(rehearsal) { rehearsal.run.revise(revised) }
+  self = both
+}
+
+// The next moment at which a job falls due, a shift starts or ends, or a handover is called for.
+pub fn Rehearsal.next_event(self) -> Instant {
+  var moments = schedule.checklist(@run, @now).filter(job => job.is_open()).map(job => job.due)
+  for team in @run.plan.studios {
+    shift_end = team.latest_shift(@now).end
+    moments.extend([shift_end - handover.notice, shift_end, team.next_start(@now)])
+  }
+
+  moments.filter(moment => moment > @now).min() else panic("another shift always starts")
+}

@@ -1,0 +1,30 @@
+import ./fixtures { announced_in_asia, fresh_launch, utc }
+
+test "a rehearsal changes the real launch's plan, and none of its progress" {
+  var session = Session { real: fresh_launch() }
+  session.rehearse(0)
+  expect session.rehearsal?.now == utc(-3)
+  session.current().finish(:world("scale"), utc(-3))
+  session.revise(Plan { ..session.real.plan, game: "Renamed" })
+  expect session.current().done.size == 1 and session.current().plan.game == "Renamed"
+  expect session.real.done.is_empty() and session.real.plan.game == "Renamed"
+}
+
+test "a rehearsal carries on from what has really happened, and can't edit that away" {
+  var session = Session { real: announced_in_asia() }
+  session.rehearse(0)
+  expect session.rehearsal?.now == utc(3)
+  session.current().reopen(:world("asia"))
+  var wider = copy session.real.plan
+  wider.world_steps["asia"].names.push("europe")
+  expect session.revise(wider) fails launch.Refusal.rewrites_release
+}
+
+test "the next event is a job, a change of shift or the call to a handover" {
+  for (now, next) in [
+    (utc(2), utc(2, 30)), (utc(20), utc(20, 30)), (utc(20, 30), utc(21, 30)),
+    (utc(21, 30), utc(22)),
+  ] {
+    expect Rehearsal { run: fresh_launch(), now }.next_event() == next
+  }
+}

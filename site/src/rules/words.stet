@@ -1,0 +1,88 @@
+// How times, jobs and refusals are put into words.
+import time
+import ./clock { ClockTime, Day, Instant, Offset, day_length, hour }
+import ./launch { Refusal }
+import ./plan { JobId, Plan, RegionId }
+
+pub const weekdays: List<Text> = ["Mon", "Tue", "Wed", "Thu", "Fri", "Sat", "Sun"]
+
+pub fn clock_time(minutes: ClockTime) -> Text {
+  "{(minutes / hour).zero_pad(2)}:{(minutes % hour).zero_pad(2)}"
+}
+
+pub fn date(day: Day) -> Text {
+  calendar = time.Date.from_day_number(day)
+  "{weekdays[clock.weekday(day)]} {calendar.day} {time.month_names[calendar.month - 1].first_bytes(3)}"
+}
+
+pub fn time_in(instant: Instant, zone: Offset) -> Text {
+  clock_time(clock.wall_time(instant, zone).time)
+}
+
+pub fn moment(instant: Instant, zone: Offset) -> Text {
+  "{date(clock.wall_time(instant, zone).day)}, {time_in(instant, zone)}"
+}
+
+// Leaves out the date if it's today's in that zone.
+pub fn short_moment(instant: Instant, zone: Offset, now: Instant) -> Text {
+  is_today = clock.wall_time(instant, zone).day == clock.wall_time(now, zone).day
+  if is_today { time_in(instant, zone) } else { moment(instant, zone) }
+}
+
+// The form that a <time> element takes.
+pub fn machine_moment(instant: Instant) -> Text {
+  "{time.Date.from_day_number(clock.wall_time(instant, 0).day)}T{time_in(instant, 0)}Z"
+}
+
+pub fn offset(zone: Offset) -> Text {
+  if zone == 0 { return "UTC" }
+  sign = if zone < 0 { "−" } else { "+" }
+  (hours, minutes) = (zone.abs() / hour, zone.abs() % hour)
+  if minutes == 0 { "UTC{sign}{hours}" } else { "UTC{sign}{hours}:{minutes.zero_pad(2)}" }
+}
+
+pub fn span(minutes: Int) -> Text {
+  if minutes < hour { return "{minutes} min" }
+  if minutes >= 2 * day_length { return "{minutes / day_length} days" }
+  if minutes % hour == 0 { "{minutes / hour} h" } else { "{minutes / hour} h {minutes % hour} min" }
+}
+
+pub fn countdown(due: Instant, now: Instant) -> Text {
+  if due > now { return "in {span(due - now)}" }
+  if due == now { "due now" } else { "{span(now - due)} late" }
+}
+
+pub fn list(items: [Text]) -> Text {
+  if items.size < 2 { return items.join("") }
+  "{items[..items.size - 1].join(", ")} and {items[items.size - 1]}"
+}
+
+pub fn regions(of: Plan, ids: [RegionId]) -> Text { list(ids.map(id => of.regions[id].name)) }
+
+pub fn title(of: Plan, job: JobId) -> Text {
+  match job {
+    :opening(region) => "Open the game in {of.regions[region].name}"
+    :local(step, _) => of.local_steps[step].title
+    :world(step) => of.world_steps[step].title
+  }
+}
+
+// A title that tells a local step from the same one in other regions.
+pub fn full_title(of: Plan, job: JobId) -> Text {
+  if job is :local(_, _) { "{title(of, job)} ({place(of, job)})" } else { title(of, job) }
+}
+
+pub fn place(of: Plan, job: JobId) -> Text {
+  if job.region() is some(region) { of.regions[region].name } else { "Everywhere" }
+}
+
+pub table refusal(reason: Refusal) -> Str {
+  :gone              => "That's no longer in the plan."
+  :already_done      => "That has been done already."
+  :too_early         => "It's too early for that."
+  :not_live          => "That announcement names a region that isn't live yet."
+  :already_live      => "That region is already live."
+  :already_announced => "A released announcement says that this region is live."
+  :still_named       => "An announcement still names this region. Reword or remove it first."
+  :rewrites_release  => "This step is done, so the regions that it names can't change."
+}
