@@ -74,3 +74,10 @@ pub fn dropped_by(run: Launch, job: Job, now: Instant) -> StudioId? {
   earlier_owner = try run.owner_at(job.id, last_known)
   if job.standing == :owned(earlier_owner) { none } else { earlier_owner }
 }
+
+// The preparation that an opening would jump ahead of. It's empty for any other job.
+pub fn unfinished_before(jobs: [Job], id: JobId) -> List<Job> {
+  :opening(region) = id else return []
+  opening = jobs.first_where(job => job.id == id) else return []
+  jobs.filter(job => job.id.region() == region and job.is_open() and job.due < opening.due)
+}

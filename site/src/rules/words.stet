@@ -1,8 +1,9 @@
 // How times, jobs and refusals are put into words.
 import time
 import ./clock { ClockTime, Day, Instant, Offset, day_length, hour }
-import ./launch { Refusal }
+import ./launch { Launch, Refusal }
 import ./plan { JobId, Plan, RegionId }
+import ./studio
 
 pub const weekdays: List<Text> = ["Mon", "Tue", "Wed", "Thu", "Fri", "Sat", "Sun"]
 
@@ -74,6 +75,15 @@ pub fn full_title(of: Plan, job: JobId) -> Text {
 
 pub fn place(of: Plan, job: JobId) -> Text {
   if job.region() is some(region) { of.regions[region].name } else { "Everywhere" }
+}
+
+pub fn why_uncovered(run: Launch, job: JobId, now: Instant, zone: Offset) -> Text {
+  (skill, needed) = (run.plan.skill_for(job), run.needed_at(job, now))
+  next =
+    studio.next_to_arrive(run.plan.studios, skill, needed) else return "No studio does {skill}."
+  when = if needed > now { "at {short_moment(needed, zone, now)}" } else { "now" }
+  arrival = short_moment(next.next_start(needed), zone, now)
+  "Nobody on shift {when} does {skill}. {next.name} is next in, at {arrival}."
 }
 
 pub table refusal(reason: Refusal) -> Str {

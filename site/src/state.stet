@@ -1,0 +1,63 @@
+// The saved launch and the clock. Views read them here, and change them only by these functions.
+import storage
+import extra/undo
+import widgets/toasts
+import ./rules/clock { Instant }
+import ./rules/example
+import ./rules/launch { Refusal }
+import ./rules/plan { JobId }
+import ./rules/schedule
+import ./rules/session { Session }
+import ./rules/words
+
+var real_now = read_clock()
+var first_visit = example.rehearsal(today())
+var history = undo.History<Session>.new(max_steps: 100)
+
+// Undoing across another tab's change would erase that tab's work.
+live store =
+  storage.slot("launch", @first_visit, area: :unsent, on.outside_change: @history.clear())
+
+pub live run = @store.value.current()
+pub live is_rehearsal = @store.value.rehearsal is not none
+pub live now: Instant = @store.value.rehearsal?.now else @real_now
+pub live jobs = schedule.checklist(@run, @now)
+pub live can_undo = @history.can_undo()
+pub live can_redo = @history.can_redo()
+
+fn read_clock() -> Instant { Clock.now().ms() / 60_000 }
+
+fn today() -> clock.Day { clock.wall_time(read_clock(), 0).day }
+
+task keep_time {
+  loop {
+    await sleep(1s)
+    @real_now = read_clock()
+  }
+}
+
+// Makes one change that Undo can take back. If the rules refuse it, nothing is saved.
+fn try_change(make: pure fn(edit Session) fails Refusal) {
+  before = copy @store.value
+  @store.change(saved => make(edit saved))
+  if @store.value != before { @history.record(before) }
+}
+
+fn change(make: pure fn(edit Session) fails Refusal) {
+  try_change(make) catch refusal { toasts.show(words.refusal(refusal), kind: :error) }
+}
+
+pub fn undo_change() {
+  var saved = copy @store.value
+  if @history.undo(edit saved) { @store.set(saved) }
+}
+
+pub fn redo_change() {
+  var saved = copy @store.value
+  if @history.redo(edit saved) { @store.set(saved) }
+}
+
+pub fn finish(job: JobId) {
+  moment = @now
+  change(saved => saved.current().finish(job, moment))
+}

@@ -1,0 +1,23 @@
+.job {
+  display: flex;
+  align-items: center;
+  gap: 0.75rem;
+  padding: 0.5rem 0.75rem;
+  border: 1px solid var(--border);
+  border-radius: var(--radius);
+}
+.job.waiting {
+  border-color: color-mix(in srgb, var(--studio) 55%, var(--surface));
+  background: color-mix(in srgb, var(--studio) 11%, var(--surface));
+}
+.job > button { flex: none; }
+
+.about { flex: 1; min-width: 0; overflow-wrap: anywhere; }
+.when { display: flex; flex-wrap: wrap; gap: 0 0.5rem; font-size: 0.8rem; }
+.when time { font-weight: 700; }
+.countdown { color: var(--muted-foreground); }
+.countdown.late { color: var(--caution); }
+.title { font-weight: 600; }
+
+.where { display: flex; gap: 0.35em; color: var(--muted-foreground); font-size: 0.8rem; }
+.where :global(svg) { flex: none; width: 1em; height: 1lh; }

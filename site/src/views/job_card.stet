@@ -1,0 +1,79 @@
+// One open job, as a studio sees it, and the button that finishes it.
+import icons { Icon }
+import widgets/dialog
+import ../rules/clock { Instant, Offset }
+import ../rules/plan { JobId }
+import ../rules/schedule { Job }
+import ../rules/words
+import ../state
+
+pub view JobCard(job: Job, zone: Offset) {
+  <li class="job" class.waiting={job.due <= state.now}>
+    <div class="about">
+      <p class="when">
+        <ShortTime at={job.due} zone={zone}/>
+        <span class="countdown" class.late={job.due < state.now}>
+          {words.countdown(job.due, state.now)}
+        </span>
+      </p>
+      <p class="title">{words.title(state.run.plan, job.id)}</p>
+      <Where job={job}/>
+    </div>
+    <FinishButton id={job.id}/>
+  </li>
+}
+
+pub view ShortTime(at: Instant, zone: Offset) {
+  <time datetime={words.machine_moment(at)}>{words.short_moment(at, zone, state.now)}</time>
+}
+
+pub view Where(job: Job) {
+  live awaited = state.run.awaited_by(job.id, state.now)
+
+  <p class="where">
+    if job.id.region() is some(id) {
+      region = state.run.plan.regions[id]
+      <Icon name={if job.id is :opening(_) { icons.sunrise } else { icons.map_pin }}/>
+      "{words.time_in(job.due, region.offset)} in {region.name}"
+    } else if state.run.plan.named_by(job.id).is_empty() {
+      <Icon name={icons.globe}/>"Everywhere at once"
+    } else if @awaited.is_empty() {
+      <Icon name={icons.megaphone}/>"All its regions are live"
+    } else {
+      <Icon name={icons.lock}/>"Waiting for {words.regions(state.run.plan, @awaited)}"
+    }
+  </p>
+}
+
+pub view FinishButton(id: JobId) {
+  live verb = if id is :opening(_) {
+    "Go live"
+  } else if state.run.plan.named_by(id).is_empty() {
+    "Done"
+  } else {
+    "Release"
+  }
+
+  <button
+    class="small"
+    aria-label="{@verb}: {words.full_title(state.run.plan, id)}"
+    disabled={state.run.obstacle(id, state.now) is not none}
+    on.click={finish(id)}
+  >
+    {@verb}
+  </button>
+}
+
+action finish(id: JobId) {
+  skip if running
+
+  skipped =
+    schedule.unfinished_before(state.jobs, id).map(job => words.title(state.run.plan, job.id))
+  if not skipped.is_empty() {
+    question = "{words.title(state.run.plan, id)} anyway?"
+    detail = "Still to do first: {words.list(skipped)}."
+    if not await dialog.confirm(question, detail: detail, accept: "Go live anyway") { return }
+  }
+
+  state.finish(id)
+}
