@@ -2,6 +2,7 @@ import icons { Icon }
 import widgets/dialog
 import widgets/toasts
 import ./state
+import ./views/clock_bar { ClockBar }
 import ./views/desks { Desks }
 import ./views/warnings { Warnings }
 
@@ -32,6 +33,7 @@ view Page() {
       </div>
     </header>
     <main>
+      <ClockBar/>
       <Warnings/>
       <Desks/>
     </main>

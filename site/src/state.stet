@@ -61,3 +61,18 @@ pub fn finish(job: JobId) {
   moment = @now
   change(saved => saved.current().finish(job, moment))
 }
+
+pub fn rehearse() {
+  moment = @real_now
+  change(saved => saved.rehearse(moment))
+}
+
+pub fn end_rehearsal() { change(saved => saved.rehearsal = none) }
+
+pub fn advance(minutes: Int) {
+  change(saved => if edit saved.rehearsal is some(rehearsal) { rehearsal.now += minutes })
+}
+
+pub fn skip_to_next_event() {
+  if @store.value.rehearsal is some(rehearsal) { advance(rehearsal.next_event() - rehearsal.now) }
+}

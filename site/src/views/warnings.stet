@@ -3,6 +3,7 @@ import icons { Icon }
 import ../rules/schedule
 import ../rules/words
 import ../state
+import ../zone
 import ./job_card { FinishButton }
 
 pub view Warnings() {
@@ -15,7 +16,9 @@ pub view Warnings() {
           <span class="kind"><Icon name={icons.user_x}/>"Uncovered"</span>
           <p>
             <strong>{words.full_title(state.run.plan, job.id)}</strong>
-            <span class="why">{words.why_uncovered(state.run, job.id, state.now, 0)}</span>
+            <span class="why">
+              {words.why_uncovered(state.run, job.id, state.now, zone.offset)}
+            </span>
           </p>
           <FinishButton id={job.id}/>
         </li>
