@@ -1,9 +1,11 @@
 import icons { Icon }
 import widgets/dialog
 import widgets/toasts
+import widgets/tooltips
 import ./state
 import ./views/clock_bar { ClockBar }
 import ./views/desks { Desks }
+import ./views/overview { Overview }
 import ./views/warnings { Warnings }
 
 view Page() {
@@ -34,10 +36,12 @@ view Page() {
     </header>
     <main>
       <ClockBar/>
+      <Overview/>
       <Warnings/>
       <Desks/>
     </main>
     <dialog.ConfirmDialog/>
     <toasts.ToastList/>
+    <tooltips.Tooltips/>
   </div>
 }

@@ -74,6 +74,11 @@ pub fn Plan.names_a_missing_region(self) -> Bool {
   @world_steps.any((_, step) => step.names.any(region => not @regions.has(region)))
 }
 
+// The regions in the order that breakfast reaches them.
+pub fn Plan.regions_by_sunrise(self) -> List<RegionId> {
+  @regions.keys().sorted_by(id => @regions[id].breakfast_on(0))
+}
+
 // Each skill that a studio has or a step needs, once.
 pub fn Plan.skills(self) -> List<Text> {
   mentioned = @studios.flat_map(studio => studio.skills)

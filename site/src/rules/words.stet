@@ -3,6 +3,7 @@ import time
 import ./clock { ClockTime, Day, Instant, Offset, day_length, hour }
 import ./launch { Launch, Refusal }
 import ./plan { JobId, Plan, RegionId }
+import ./schedule { Job }
 import ./studio
 
 pub const weekdays: List<Text> = ["Mon", "Tue", "Wed", "Thu", "Fri", "Sat", "Sun"]
@@ -75,6 +76,24 @@ pub fn full_title(of: Plan, job: JobId) -> Text {
 
 pub fn place(of: Plan, job: JobId) -> Text {
   if job.region() is some(region) { of.regions[region].name } else { "Everywhere" }
+}
+
+pub fn standing(of: Plan, job: Job) -> Text {
+  match job.standing {
+    :owned(id) => of.studios[id].name
+    :uncovered => "Uncovered"
+    :done(_) => "Done"
+  }
+}
+
+pub fn region_status(run: Launch, region: Str, now: Instant, zone: Offset) -> Text {
+  if run.done.get(:opening(region)) is some(opening) {
+    return "Live since {short_moment(opening.at, zone, now)}"
+  }
+
+  due = run.due(:opening(region))
+  if due <= now { return "Ready to open" }
+  "{if run.is_held(region) { "Held to" } else { "Opens" }} {short_moment(due, zone, now)}"
 }
 
 pub fn why_uncovered(run: Launch, job: JobId, now: Instant, zone: Offset) -> Text {
