@@ -19,3 +19,7 @@ time { font-variant-numeric: tabular-nums; white-space: nowrap; }
 .studio-0 { --studio: #ff9f7a; }
 .studio-1 { --studio: #55d6c2; }
 .studio-2 { --studio: #b9a2ff; }
+
+dialog { overflow-wrap: anywhere; }
+dialog h2 { margin: 0; }
+dialog.roomy { width: 38rem; }

@@ -2,9 +2,11 @@ import icons { Icon }
 import widgets/dialog
 import widgets/toasts
 import widgets/tooltips
+import ./overlay
 import ./state
 import ./views/clock_bar { ClockBar }
 import ./views/desks { Desks }
+import ./views/hold_dialog { HoldDialog }
 import ./views/overview { Overview }
 import ./views/warnings { Warnings }
 
@@ -40,8 +42,17 @@ view Page() {
       <Warnings/>
       <Desks/>
     </main>
+    <OpenDialog/>
     <dialog.ConfirmDialog/>
     <toasts.ToastList/>
     <tooltips.Tooltips/>
   </div>
+}
+
+view OpenDialog() {
+  opened = overlay.current else return
+
+  match opened {
+    :hold(id) => <HoldDialog id={id} key={id}/>
+  }
 }

@@ -76,3 +76,17 @@ pub fn advance(minutes: Int) {
 pub fn skip_to_next_event() {
   if @store.value.rehearsal is some(rehearsal) { advance(rehearsal.next_event() - rehearsal.now) }
 }
+
+pub fn hold(region: Str, reason: Str) {
+  moment = @now
+  change(saved => saved.current().hold(region, reason, moment))
+}
+
+pub fn lift_hold(region: Str) { change(saved => saved.current().lift_hold(region)) }
+
+pub fn postpone(step: Str) {
+  moment = @now
+  change(saved => saved.current().postpone(step, moment))
+}
+
+pub fn put_back(step: Str) { change(saved => saved.current().put_back(step)) }

@@ -3,7 +3,7 @@
 import json { Json }
 import ./clock { Day, Instant, SavedDay, SavedInstant, day_length }
 import ./handover { Handover }
-import ./plan { JobId, Plan, RegionId }
+import ./plan { JobId, Plan, RegionId, StepId }
 import ./studio { StudioId }
 
 // A finished job keeps the moment that it was due, so that later changes don't rewrite the past.
@@ -16,6 +16,7 @@ pub type Launch {
   pub readonly plan: Plan,
   pub readonly done: Map<JobId, Completion> = Map(),
   pub readonly holds: Map<RegionId, Hold> = Map(),
+  pub readonly postponed: Map<StepId, SavedInstant> = Map(),
   pub readonly handovers: List<Handover> = [],
 }
   // No announcement was released before every region that it names had gone live.
@@ -67,7 +68,7 @@ pub fn Launch.due(self, job: JobId) -> Instant {
       step = @plan.local_steps[id]
       clock.instant_at(@opening_day(region) + step.days, step.time, @plan.regions[region].offset)
     }
-    :world(id) => @plan.world_steps[id].at
+    :world(id) => @postponed.get(id) else @plan.world_steps[id].at
   }
 }
 
@@ -244,6 +245,20 @@ pub fn Launch.true_from(self, job: JobId, now: Instant) -> Instant? {
   max(last_opening, now)
 }
 
+// The plan keeps the announcement's first time, so a rehearsed hold leaves no mark on it.
+pub fn Launch.postpone(edit self, step: Str, now: Instant) {
+  if @true_from(:world(step), now) is some(moment) { @postponed[step] = moment }
+}
+
+// Whether an announcement was moved for the sake of a region that's now on time again.
+pub fn Launch.can_put_back(self, id: Str) -> Bool {
+  step = @plan.world_steps[id]
+  is_waiting = @postponed.has(id) and not @done.has(:world(id))
+  is_waiting and step.names.all(region => @due(:opening(region)) <= step.at)
+}
+
+pub fn Launch.put_back(edit self, step: Str) { _ = @postponed.swap_remove(step) }
+
 // Every edit to the plan comes through here.
 pub fn Launch.revise(edit self, take revised: Plan) {
   if @plan.regions.any((id, _) => @is_live(id) and not revised.regions.has(id)) {
@@ -258,5 +273,7 @@ pub fn Launch.revise(edit self, take revised: Plan) {
     fail Refusal.rewrites_release
   }
 
+  // A time that the producer has just entered overrides an earlier postponement.
+  @postponed.retain((id, _) => revised.world_steps.get(id)?.at == @plan.world_steps.get(id)?.at)
   @plan = revised
 }

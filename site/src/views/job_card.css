@@ -21,3 +21,8 @@
 
 .where { display: flex; gap: 0.35em; color: var(--muted-foreground); font-size: 0.8rem; }
 .where :global(svg) { flex: none; width: 1em; height: 1lh; }
+.where .alarm { color: var(--alarm); font-weight: 600; }
+
+.standing { display: inline-block; min-width: 5rem; text-align: center; padding: 0.1rem 0.55rem; border-radius: 1rem; background: var(--studio); color: var(--night); font-size: 0.78rem; font-weight: 600; white-space: nowrap; }
+.standing.nobody { border: 1px dashed; background: none; color: var(--caution); }
+.standing.finished { background: var(--muted); color: var(--muted-foreground); }

@@ -29,6 +29,7 @@ pub view ShortTime(at: Instant, zone: Offset) {
 
 pub view Where(job: Job) {
   live awaited = state.run.awaited_by(job.id, state.now)
+  live late = state.run.untrue_of(job.id)
 
   <p class="where">
     if job.id.region() is some(id) {
@@ -37,12 +38,25 @@ pub view Where(job: Job) {
       "{words.time_in(job.due, region.offset)} in {region.name}"
     } else if state.run.plan.named_by(job.id).is_empty() {
       <Icon name={icons.globe}/>"Everywhere at once"
+    } else if not @late.is_empty() {
+      <Icon name={icons.megaphone_off}/>
+      <span class="alarm">"Would be untrue of {words.regions(state.run.plan, @late)}"</span>
     } else if @awaited.is_empty() {
       <Icon name={icons.megaphone}/>"All its regions are live"
     } else {
       <Icon name={icons.lock}/>"Waiting for {words.regions(state.run.plan, @awaited)}"
     }
   </p>
+}
+
+pub view StandingBadge(job: Job) {
+  text = words.standing(state.run.plan, job)
+
+  match job.standing {
+    :owned(id) => <span class="standing studio-{id}">{text}</span>
+    :uncovered => <span class="standing nobody">{text}</span>
+    :done(_) => <span class="standing finished">{text}</span>
+  }
 }
 
 pub view FinishButton(id: JobId) {

@@ -5,6 +5,8 @@
 .label small { display: block; color: var(--faint); font-size: 0.75rem; }
 .label .live { color: #6fe3a1; }
 .label .held { color: var(--sun); }
+.hold { flex: none; background: #ffffff1a; color: white; }
+.hold:hover { background: #ffffff33; }
 .shifts .label { color: var(--studio); font-size: 0.75rem; }
 
 .track { position: relative; height: 32px; border-radius: 8px; background: #ffffff0d; }

@@ -1,5 +1,6 @@
 // The whole launch on one line of time: each region under its own sky, and then the shifts.
 import icons { Icon }
+import ../overlay
 import ../rules/clock { day_length }
 import ../rules/scale { Marker }
 import ../rules/studio { StudioId }
@@ -51,6 +52,15 @@ view RegionLane(id: Text) {
           {words.region_status(state.run, id, state.now, zone.offset)}
         </small>
       </div>
+      if not state.run.is_live(id) {
+        <button
+          class="small hold"
+          aria-label="Hold {@region.name}"
+          on.click={overlay.open(:hold(id))}
+        >
+          "Hold"
+        </button>
+      }
     </div>
     <div class="track">
       <div class="clip">

@@ -1,4 +1,5 @@
-.warnings { display: grid; gap: 0.4rem; margin: 0; padding: 0; list-style: none; }
+.warnings { display: grid; gap: 0.4rem; margin: 0; padding: 0; outline: none; list-style: none; }
+.warnings:empty { display: none; }
 
 li {
   --tone: var(--caution);
@@ -11,6 +12,8 @@ li {
   border-radius: var(--radius);
   background: color-mix(in srgb, var(--tone) 7%, var(--surface));
 }
+.untrue { --tone: var(--alarm); }
+.postponed { --tone: var(--primary-text); }
 
 .kind { display: flex; align-items: center; gap: 0.4em; min-width: 6.5rem; color: var(--tone); font-size: 0.8rem; font-weight: 700; }
 p { display: flex; flex: 1 1 18rem; flex-wrap: wrap; gap: 0 0.6rem; overflow-wrap: anywhere; }

@@ -1,0 +1,59 @@
+import test_tabs { BrowserTab, css, open_tab }
+
+with test_tabs
+
+fn with_brazil_held() -> BrowserTab {
+  tab = open_tab("/")
+  tab.click("Hold Brazil")
+  tab.type("Reason", "Payments fail.")
+  tab.click("Hold until Fri 5 Mar")
+  tab
+}
+
+test "a hold is previewed, and canceling it changes nothing" {
+  tab = open_tab("/")
+  expect not tab.is_visible("Hold Japan")
+  tab.click("Hold North America")
+  expect tab.texts(css(".moves time"))
+    == ["07:00", "08:00", "10:00", "12:30"].map(time => "Fri 5 Mar, {time}")
+  expect tab.texts(css(".moves .standing")) == ["Helsinki", "Helsinki", "Montréal", "Montréal"]
+  expect tab.texts(css(".becoming-untrue li")) == ["Out now worldwide"]
+  tab.click("Cancel")
+  expect tab.count(css(".on-hold, .untrue")) == 0 and tab.is_disabled("Undo")
+}
+
+test "a hold flags the announcements that name its region" {
+  tab = with_brazil_held()
+  expect tab.texts(css(".on-hold .why")) == ["Until Fri 5 Mar, 08:00, local time. Payments fail."]
+  expect tab.texts(css(".region small"))[3..] == ["Held to Fri 5 Mar, 11:00", "Opens 14:00"]
+  expect tab.texts(css(".untrue strong"))
+    == ["Europe and Brazil, come and play", "Out now worldwide"]
+  expect tab.texts(css(".untrue .why"))[1] == "It's set for 15:00, before the game opens in Brazil."
+  expect tab.count(css(".pin.flagged")) == 2
+}
+
+test "a moved announcement is flagged again by a second hold, which skips the weekend" {
+  tab = with_brazil_held()
+  tab.click("Move to Fri 5 Mar, 11:00: Out now worldwide")
+  expect tab.count(css(".untrue")) == 1 and tab.count(css(".postponed")) == 0
+  tab.click("Hold Brazil")
+  tab.click("Hold until Mon 8 Mar")
+  expect tab.is_visible("Move to Mon 8 Mar, 11:00: Out now worldwide")
+}
+
+test "lifting a hold clears its flags, and offers to put back what was moved" {
+  tab = with_brazil_held()
+  tab.click("Move to Fri 5 Mar, 11:00: Out now worldwide")
+  tab.click("Lift hold on Brazil")
+  expect tab.count(css(".on-hold, .untrue")) == 0
+  tab.click("Put back: Out now worldwide")
+  expect tab.is_visible("Out now worldwide · Thu 4 Mar, 15:00 · Helsinki")
+}
+
+test "a region that goes live in another tab can't be held from a dialog that was left open" {
+  tab = open_tab("/")
+  tab.click("Hold Europe")
+  expect tab.is_visible("Hold until Fri 5 Mar")
+  open_tab("/").click("Go live: Open the game in Europe")
+  expect not tab.is_visible("Hold until Fri 5 Mar")
+}
