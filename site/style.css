@@ -23,3 +23,15 @@ time { font-variant-numeric: tabular-nums; white-space: nowrap; }
 dialog { overflow-wrap: anywhere; }
 dialog h2 { margin: 0; }
 dialog.roomy { width: 38rem; }
+
+.panel {
+  display: grid;
+  grid-template-columns: minmax(0, 1fr);
+  align-content: start;
+  gap: 0.75rem;
+  padding: 1rem 1.25rem;
+  border: 1px solid var(--border);
+  border-radius: 16px;
+  background: var(--surface);
+}
+.panel h2 { margin: 0; font-size: 1.1rem; }

@@ -15,4 +15,4 @@
 h1 { font-size: 1.4rem; overflow-wrap: anywhere; }
 .tools { display: flex; align-items: center; gap: 0.25rem; margin-inline-start: auto; }
 
-main { display: grid; grid-template-columns: minmax(0, 1fr); gap: 0.9rem; }
+main, .screen { display: grid; grid-template-columns: minmax(0, 1fr); gap: 0.9rem; margin: 0; padding: 0; }

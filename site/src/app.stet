@@ -1,46 +1,37 @@
 import icons { Icon }
 import widgets/dialog
+import widgets/tabs
 import widgets/toasts
 import widgets/tooltips
 import ./overlay
 import ./state
+import ./views/checklist { Checklist }
 import ./views/clock_bar { ClockBar }
 import ./views/desks { Desks }
+import ./views/handover_dialog { HandoverDialog }
 import ./views/hold_dialog { HoldDialog }
+import ./views/job_dialog { JobDialog }
 import ./views/overview { Overview }
 import ./views/warnings { Warnings }
 
+table Screen   | label: Str {
+  control_room | "Control room"
+  checklist    | "Checklist"
+}
+
+var screen = Screen.control_room
+
 view Page() {
   <div class="page">
-    <header class="masthead">
-      <hgroup>
-        <p><Icon name={icons.sunrise}/>"Launch Around the Clock"</p>
-        <h1>{state.run.plan.game}</h1>
-      </hgroup>
-      <div class="tools">
-        <button
-          class="ghost icon"
-          aria-label="Undo"
-          disabled={not state.can_undo}
-          on.click={state.undo_change()}
-        >
-          <Icon name={icons.undo_2}/>
-        </button>
-        <button
-          class="ghost icon"
-          aria-label="Redo"
-          disabled={not state.can_redo}
-          on.click={state.redo_change()}
-        >
-          <Icon name={icons.redo_2}/>
-        </button>
-      </div>
-    </header>
+    <Masthead/>
     <main>
       <ClockBar/>
-      <Overview/>
-      <Warnings/>
-      <Desks/>
+      <tabs.Panel id="screens" class="screen">
+        match @screen {
+          :control_room => { <Overview/><Warnings/><Desks/> }
+          :checklist => <Checklist/>
+        }
+      </tabs.Panel>
     </main>
     <OpenDialog/>
     <dialog.ConfirmDialog/>
@@ -49,10 +40,50 @@ view Page() {
   </div>
 }
 
+view Masthead() {
+  <header class="masthead">
+    <hgroup>
+      <p><Icon name={icons.sunrise}/>"Launch Around the Clock"</p>
+      <h1>{state.run.plan.game}</h1>
+    </hgroup>
+    <tabs.Tabs
+      id="screens"
+      aria-label="Screens"
+      items={Screen.all}
+      selected={@screen}
+      on.select={@screen = value}
+    >
+      view label(item) { {item.label} }
+    </tabs.Tabs>
+    <div class="tools">
+      <button
+        class="ghost icon"
+        aria-label="Undo"
+        data-tip="Undo"
+        disabled={not state.can_undo}
+        on.click={state.undo_change()}
+      >
+        <Icon name={icons.undo_2}/>
+      </button>
+      <button
+        class="ghost icon"
+        aria-label="Redo"
+        data-tip="Redo"
+        disabled={not state.can_redo}
+        on.click={state.redo_change()}
+      >
+        <Icon name={icons.redo_2}/>
+      </button>
+    </div>
+  </header>
+}
+
 view OpenDialog() {
   opened = overlay.current else return
 
   match opened {
-    :hold(id) => <HoldDialog id={id} key={id}/>
+    :hold(id) => <HoldDialog id={id}/>
+    :handover(from, shift_end) => <HandoverDialog from={from} shift_end={shift_end}/>
+    :job(id) => <JobDialog id={id}/>
   }
 }

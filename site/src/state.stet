@@ -4,10 +4,12 @@ import extra/undo
 import widgets/toasts
 import ./rules/clock { Instant }
 import ./rules/example
+import ./rules/handover { Handover }
 import ./rules/launch { Refusal }
 import ./rules/plan { JobId }
 import ./rules/schedule
 import ./rules/session { Session }
+import ./rules/studio { StudioId }
 import ./rules/words
 
 var real_now = read_clock()
@@ -90,3 +92,11 @@ pub fn postpone(step: Str) {
 }
 
 pub fn put_back(step: Str) { change(saved => saved.current().put_back(step)) }
+
+pub fn hand_over(record: Handover) { change(saved => saved.current().hand_over(record)) }
+
+pub fn mark_read(position: Int, reader: StudioId) {
+  change(saved => saved.current().mark_read(position, reader))
+}
+
+pub fn reopen(job: JobId) { change(saved => saved.current().reopen(job)) }

@@ -82,7 +82,7 @@ pub fn standing(of: Plan, job: Job) -> Text {
   match job.standing {
     :owned(id) => of.studios[id].name
     :uncovered => "Uncovered"
-    :done(_) => "Done"
+    :done(_) => "Finished"
   }
 }
 

@@ -6,6 +6,7 @@ import ../rules/studio { Studio, StudioId }
 import ../rules/words
 import ../state
 import ./job_card { JobCard }
+import ./shift_change { HandoverCall, Inbox }
 
 const jobs_ahead = 3
 
@@ -27,6 +28,8 @@ view Desk(id: StudioId, team: Studio) {
   >
     <Nameplate team={team}/>
     <div class="lists">
+      <Inbox id={id} team={team}/>
+      <HandoverCall id={id} team={team}/>
       <h3>"Now"</h3>
       <ul class="now">
         for job in @current { <JobCard job={job} zone={team.offset}/> }

@@ -25,4 +25,8 @@
 
 .standing { display: inline-block; min-width: 5rem; text-align: center; padding: 0.1rem 0.55rem; border-radius: 1rem; background: var(--studio); color: var(--night); font-size: 0.78rem; font-weight: 600; white-space: nowrap; }
 .standing.nobody { border: 1px dashed; background: none; color: var(--caution); }
-.standing.finished { background: var(--muted); color: var(--muted-foreground); }
+.standing.finished { background: none; color: light-dark(#17703f, #6fe3a1); }
+
+.trail { margin-top: 0.3rem; font-size: 0.8rem; }
+.trail q { font-style: italic; }
+.dropped { margin-top: 0.3rem; color: var(--alarm); font-size: 0.8rem; }

@@ -18,6 +18,7 @@ pub view JobCard(job: Job, zone: Offset) {
       </p>
       <p class="title">{words.title(state.run.plan, job.id)}</p>
       <Where job={job}/>
+      <Trail job={job}/>
     </div>
     <FinishButton id={job.id}/>
   </li>
@@ -49,6 +50,29 @@ pub view Where(job: Job) {
   </p>
 }
 
+// How a job came to be where it is.
+pub view Trail(job: Job) {
+  studios = state.run.plan.studios
+
+  if state.run.last_handover(job.id) is some(record) {
+    pass = record.passes[job.id]
+    is_still_with_sender = state.now < record.shift_end and job.standing == :owned(record.from)
+    <p class="trail">
+      if not is_still_with_sender {
+        "From {studios[record.from].name}"
+      } else if pass.to is some(to) {
+        "For {studios[to].name}, once it's in"
+      } else {
+        "Uncovered after this shift"
+      }
+      if not pass.note.is_blank() { ": " <q>{pass.note}</q> }
+    </p>
+  }
+  if schedule.dropped_by(state.run, job, state.now) is some(id) {
+    <p class="dropped">"Left by {studios[id].name} with no handover"</p>
+  }
+}
+
 pub view StandingBadge(job: Job) {
   text = words.standing(state.run.plan, job)
 
@@ -68,11 +92,13 @@ pub view FinishButton(id: JobId) {
     "Release"
   }
 
+  // The second half of a double click would land on the next job, which has moved up by then.
   <button
+    type="button"
     class="small"
     aria-label="{@verb}: {words.full_title(state.run.plan, id)}"
     disabled={state.run.obstacle(id, state.now) is not none}
-    on.click={finish(id)}
+    on.click={if event.click_count <= 1 { finish(id) }}
   >
     {@verb}
   </button>

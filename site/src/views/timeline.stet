@@ -126,6 +126,7 @@ view Pin(marker: Marker) {
     style.top="{50 - 24 * marker.lift}%"
     aria-label={@caption}
     data-tip={@caption}
+    on.click={overlay.open(:job(@job.id))}
   >
     if @job.id is :opening(_) {
       <Icon name={icons.sunrise}/>

@@ -5,7 +5,7 @@ import ../rules/schedule { Job }
 import ../rules/words
 import ../state
 import ../zone
-import ./job_card { FinishButton }
+import ./job_card { FinishButton, Trail }
 
 pub view Warnings() {
   <ul class="warnings" aria-label="Needs attention" tabindex="-1">
@@ -80,6 +80,7 @@ view Uncovered(job: Job) {
       <strong>{words.full_title(state.run.plan, job.id)}</strong>
       <span class="why">{words.why_uncovered(state.run, job.id, state.now, zone.offset)}</span>
     </p>
+    <Trail job={job}/>
     <FinishButton id={job.id}/>
   </li>
 }

@@ -1,0 +1,77 @@
+// What a studio has to pass on, and to say, as its shift ends.
+import ./clock { Instant, Offset, day_length }
+import ./handover { Handover, Pass }
+import ./launch { Launch }
+import ./plan { JobId }
+import ./schedule { Job }
+import ./studio { StudioId }
+import ./words
+
+// The open jobs of one shift. If it ends while the handover is being written, they stay the same.
+pub fn unfinished(run: Launch, from: StudioId, shift_end: Instant, now: Instant) -> List<Job> {
+  schedule.checklist(run, min(now, shift_end - 1))
+    .filter(job => job.standing == :owned(from) and job.due < shift_end)
+}
+
+pub fn receivers(run: Launch, job: JobId, shift_end: Instant) -> List<StudioId> {
+  studio.able_studios(run.plan.studios, run.plan.skill_for(job), shift_end)
+}
+
+// The studio that would get the job anyway, and the note that it came with.
+pub fn suggested_pass(run: Launch, job: JobId, shift_end: Instant) -> Pass {
+  note = if run.last_handover(job) is some(last) { last.passes[job].note } else { "" }
+  Pass { to: run.owner_at(job, shift_end), note }
+}
+
+// Whether this shift has made its handover, and has been given nothing new since. One that was made
+// early doesn't excuse the studio from another at the end.
+pub fn is_complete(run: Launch, from: StudioId, shift_end: Instant, now: Instant) -> Bool {
+  called_at = shift_end - handover.notice
+  made = run.handovers
+    .filter(record => record.from == from and record.shift_end == shift_end)
+    .filter(record => now < called_at or record.at >= called_at)
+  not made.is_empty()
+    and unfinished(run, from, shift_end, now)
+      .all(job => made.any(record => record.passes.has(job.id)))
+}
+
+// Holds, untrue announcements, and what's uncovered in the day that follows a shift.
+pub fn watch_list(run: Launch, shift_end: Instant, zone: Offset) -> List<Text> {
+  var lines = List<Text>()
+  for id, region in run.plan.regions {
+    if run.is_held(id) {
+      lines.push("{region.name} is held until {words.moment(run.due(:opening(id)), zone)}.")
+    }
+  }
+
+  for job in schedule.checklist(run, shift_end) {
+    title = words.full_title(run.plan, job.id)
+    late = run.untrue_of(job.id)
+    if not late.is_empty() {
+      lines.push("“{title}” would be untrue of {words.regions(run.plan, late)}.")
+    }
+
+    if job.standing is :uncovered and job.due < shift_end + day_length {
+      lines.push("“{title}” is uncovered on {words.moment(max(job.due, shift_end), zone)}.")
+    }
+  }
+
+  lines
+}
+
+// The whole handover as text, to paste into a chat.
+pub fn as_text(run: Launch, record: Handover, zone: Offset) -> Text {
+  var lines: List<Text> = [
+    "Handover from {run.plan.studios[record.from].name} (times in {words.offset(zone)})",
+  ]
+  if not record.message.is_empty() { lines.push(record.message) }
+  for job, pass in record.passes { lines.push("- {pass_line(run, job, pass)}") }
+  for line in watch_list(run, record.shift_end, zone) { lines.push("! {line}") }
+  lines.join("\n")
+}
+
+pub fn pass_line(run: Launch, job: JobId, pass: Pass) -> Text {
+  receiver = if pass.to is some(id) { run.plan.studios[id].name } else { "uncovered" }
+  note = if pass.note.is_blank() { "" } else { ": {pass.note}" }
+  "{words.full_title(run.plan, job)} → {receiver}{note}"
+}
