@@ -35,3 +35,6 @@ dialog.roomy { width: 38rem; }
   background: var(--surface);
 }
 .panel h2 { margin: 0; font-size: 1.1rem; }
+
+/* A label above a field that can't sit inside it. */
+.labeled { display: grid; gap: 0.375rem; }

@@ -3,6 +3,8 @@ import widgets/dialog
 import widgets/tabs
 import widgets/toasts
 import widgets/tooltips
+import ./editors/region_editor { RegionEditor }
+import ./editors/studio_editor { StudioEditor }
 import ./overlay
 import ./state
 import ./views/checklist { Checklist }
@@ -12,11 +14,13 @@ import ./views/handover_dialog { HandoverDialog }
 import ./views/hold_dialog { HoldDialog }
 import ./views/job_dialog { JobDialog }
 import ./views/overview { Overview }
+import ./views/plan_screen { PlanScreen }
 import ./views/warnings { Warnings }
 
 table Screen   | label: Str {
   control_room | "Control room"
   checklist    | "Checklist"
+  plan         | "Plan"
 }
 
 var screen = Screen.control_room
@@ -30,6 +34,7 @@ view Page() {
         match @screen {
           :control_room => { <Overview/><Warnings/><Desks/> }
           :checklist => <Checklist/>
+          :plan => <PlanScreen/>
         }
       </tabs.Panel>
     </main>
@@ -81,9 +86,13 @@ view Masthead() {
 view OpenDialog() {
   opened = overlay.current else return
 
+  plan = state.run.plan
+
   match opened {
     :hold(id) => <HoldDialog id={id}/>
     :handover(from, shift_end) => <HandoverDialog from={from} shift_end={shift_end}/>
     :job(id) => <JobDialog id={id}/>
+    :studio(id) => <StudioEditor id={id} saved={plan.studios[id]}/>
+    :region(id) => <RegionEditor id={id} saved={plan.regions.get(id) else region_editor.blank}/>
   }
 }

@@ -5,7 +5,12 @@ import ./rules/plan { JobId, RegionId }
 import ./rules/studio { StudioId }
 import ./state
 
-pub type Overlay = hold(RegionId) | handover(from: StudioId, shift_end: Instant) | job(JobId)
+pub type Overlay =
+  | hold(RegionId)
+  | handover(from: StudioId, shift_end: Instant)
+  | job(JobId)
+  | studio(StudioId)
+  | region(RegionId)
 
 var wanted: Overlay? = none
 

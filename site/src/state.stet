@@ -6,7 +6,7 @@ import ./rules/clock { Instant }
 import ./rules/example
 import ./rules/handover { Handover }
 import ./rules/launch { Refusal }
-import ./rules/plan { JobId }
+import ./rules/plan { JobId, Revision }
 import ./rules/schedule
 import ./rules/session { Session }
 import ./rules/studio { StudioId }
@@ -100,3 +100,8 @@ pub fn mark_read(position: Int, reader: StudioId) {
 }
 
 pub fn reopen(job: JobId) { change(saved => saved.current().reopen(job)) }
+
+// Edits the newest saved plan. It fails if the rules refuse the result, so that a form can say why.
+pub fn revise(revision: Revision) {
+  try_change(saved => saved.revise(saved.real.plan.revised(revision)))
+}

@@ -3,7 +3,7 @@ import json { Json }
 import unicode
 import ./clock { ClockTime, SavedDay, SavedInstant }
 import ./region { Region }
-import ./studio { Studios }
+import ./studio { Studio, StudioId, Studios }
 
 pub type RegionId = Text
 pub type StepId = Text
@@ -27,6 +27,21 @@ pub data Plan {
 }
 
 pub Plan is Json
+
+pub type Revision =
+  | set_studio(StudioId, Studio)
+  | set_region(RegionId, Region)
+  | remove_region(RegionId)
+
+pub fn Plan.revised(take self, revision: Revision) -> Plan {
+  match revision {
+    :set_studio(id, team) => @studios[id] = team
+    :set_region(id, region) => @regions[id] = region
+    :remove_region(id) => @regions.retain((other, _) => other != id)
+  }
+
+  self
+}
 
 // A job is one line of the checklist: a step, in one place.
 pub type JobId = opening(RegionId) | local(StepId, RegionId) | world(StepId)

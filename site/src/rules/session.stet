@@ -27,8 +27,8 @@ pub fn Session.rehearse(edit self, real_now: Instant) {
 // There's one plan, so what a rehearsal teaches the producer to change is changed for real.
 pub fn Session.revise(edit self, revised: Plan) {
   var both = self
-  both.real.revise(revised)
   if edit both.rehearsal is some(rehearsal) { rehearsal.run.revise(revised) }
+  both.real.revise(revised)
   self = both
 }
 

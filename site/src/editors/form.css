@@ -1,0 +1,2 @@
+.side-by-side { display: grid; grid-template-columns: repeat(auto-fit, minmax(9rem, 1fr)); gap: 1rem; }
+.remove { margin-inline-end: auto; color: var(--alarm); }
