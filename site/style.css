@@ -20,7 +20,8 @@ time { font-variant-numeric: tabular-nums; white-space: nowrap; }
 .studio-1 { --studio: #55d6c2; }
 .studio-2 { --studio: #b9a2ff; }
 
-dialog { overflow-wrap: anywhere; }
+fieldset .row { gap: 0.4rem 1rem; }
+dialog { background: var(--surface); overflow-wrap: anywhere; }
 dialog h2 { margin: 0; }
 dialog.roomy { width: 38rem; }
 

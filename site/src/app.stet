@@ -3,7 +3,9 @@ import widgets/dialog
 import widgets/tabs
 import widgets/toasts
 import widgets/tooltips
+import ./editors/game_editor { GameEditor }
 import ./editors/region_editor { RegionEditor }
+import ./editors/step_editors { LocalStepEditor, WorldStepEditor }
 import ./editors/studio_editor { StudioEditor }
 import ./overlay
 import ./state
@@ -94,5 +96,14 @@ view OpenDialog() {
     :job(id) => <JobDialog id={id}/>
     :studio(id) => <StudioEditor id={id} saved={plan.studios[id]}/>
     :region(id) => <RegionEditor id={id} saved={plan.regions.get(id) else region_editor.blank}/>
+    :local_step(id) => <LocalStepEditor
+      id={id}
+      saved={plan.local_steps.get(id) else step_editors.blank_local}
+    />
+    :world_step(id) => <WorldStepEditor
+      id={id}
+      saved={plan.world_steps.get(id) else step_editors.blank_world(plan)}
+    />
+    :game => <GameEditor saved={plan}/>
   }
 }

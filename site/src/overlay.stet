@@ -1,7 +1,7 @@
 // Which dialog is open. The page draws it, so it stays open if the button that opened it goes.
 import ./rules/clock { Instant }
 import ./rules/launch { Launch }
-import ./rules/plan { JobId, RegionId }
+import ./rules/plan { JobId, RegionId, StepId }
 import ./rules/studio { StudioId }
 import ./state
 
@@ -11,6 +11,9 @@ pub type Overlay =
   | job(JobId)
   | studio(StudioId)
   | region(RegionId)
+  | local_step(StepId)
+  | world_step(StepId)
+  | game
 
 var wanted: Overlay? = none
 

@@ -32,15 +32,39 @@ pub type Revision =
   | set_studio(StudioId, Studio)
   | set_region(RegionId, Region)
   | remove_region(RegionId)
+  | set_local_step(StepId, LocalStep)
+  | remove_local_step(StepId)
+  | set_world_step(StepId, WorldStep)
+  | remove_world_step(StepId)
+  | set_game(name: Text, launch_day: SavedDay)
 
 pub fn Plan.revised(take self, revision: Revision) -> Plan {
   match revision {
     :set_studio(id, team) => @studios[id] = team
     :set_region(id, region) => @regions[id] = region
     :remove_region(id) => @regions.retain((other, _) => other != id)
+    :set_local_step(id, step) => @local_steps[id] = step
+    :remove_local_step(id) => @local_steps.retain((other, _) => other != id)
+    :set_world_step(id, step) => @world_steps[id] = step
+    :remove_world_step(id) => @world_steps.retain((other, _) => other != id)
+    :set_game(name, launch_day) => {
+      @game = name
+      @move_launch_to(launch_day)
+    }
   }
 
   self
+}
+
+pub fn Plan.can_move_launch_to(self, day: SavedDay) -> Bool {
+  minutes = (day - @launch_day) * clock.day_length
+  @world_steps.all((_, step) => SavedInstant.of(step.at + minutes) is not none)
+}
+
+fn Plan.move_launch_to(edit self, day: SavedDay) {
+  minutes = (day - @launch_day) * clock.day_length
+  for id in @world_steps.keys() { @world_steps[id].at += minutes }
+  @launch_day = day
 }
 
 // A job is one line of the checklist: a step, in one place.

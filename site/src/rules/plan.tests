@@ -12,3 +12,8 @@ test "a skill is spelled as the plan already spells it" {
   expect plan.spell_skill(" qa ") == "QA"
   expect plan.spell_skill(" Legal ") == "Legal"
 }
+
+test "launch day can't move so far that a step leaves the calendar" {
+  expect example.plan(7).can_move_launch_to(1)
+  expect not example.plan(7).can_move_launch_to(0)
+}

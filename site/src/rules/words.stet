@@ -54,6 +54,11 @@ pub fn countdown(due: Instant, now: Instant) -> Text {
   if due == now { "due now" } else { "{span(now - due)} late" }
 }
 
+pub fn days_from_opening(days: Int) -> Text {
+  if days == 0 { return "Opening day" }
+  "{days.abs().with_noun("day", "days")} {if days < 0 { "before" } else { "after" }}"
+}
+
 pub fn list(items: [Text]) -> Text {
   if items.size < 2 { return items.join("") }
   "{items[..items.size - 1].join(", ")} and {items[items.size - 1]}"

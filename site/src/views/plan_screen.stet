@@ -5,13 +5,21 @@ import ../overlay { Overlay }
 import ../rules/studio
 import ../rules/words
 import ../state
+import ../zone
 
 live plan = state.run.plan
 
 pub view PlanScreen() {
   <div class="plan">
-    <div class="half"><Studios/><Regions/></div>
+    <div class="half"><Game/><Studios/><Regions/></div>
+    <div class="half"><LocalSteps/><WorldSteps/></div>
   </div>
+}
+
+view Game() {
+  <Part title="Game" hint="Changes to the plan are kept, even if you make them in a rehearsal.">
+    <Entry name={@plan.game} editor={:game}>"Launches on {words.date(@plan.launch_day)}"</Entry>
+  </Part>
 }
 
 view Studios() {
@@ -41,6 +49,51 @@ view Regions() {
       </Entry>
     }
     if @plan.regions.is_empty() { <li class="nothing">"There are no regions yet."</li> }
+  </Part>
+}
+
+view LocalSteps() {
+  live steps = @plan.local_steps
+
+  <Part
+    title="Local-time steps"
+    hint="These are done once in each region, by that region's clock."
+    add="Add local step"
+    on.add={overlay.open(:local_step(page.uuid()))}
+  >
+    for id in @steps.keys().sorted_by(key => (@steps[key].days, @steps[key].time)) {
+      step = @steps[id]
+      <Entry name={step.title} editor={:local_step(id)}>
+        "{words.days_from_opening(step.days)}, {words.clock_time(step.time)} · {step.skill}"
+      </Entry>
+    }
+    if @steps.is_empty() {
+      <li class="nothing">"There are none yet, apart from each region's opening."</li>
+    }
+  </Part>
+}
+
+view WorldSteps() {
+  live steps = @plan.world_steps
+
+  <Part
+    title="Simultaneous steps"
+    hint="These happen everywhere at once. Times are in {words.offset(zone.offset)}."
+    add="Add simultaneous step"
+    on.add={overlay.open(:world_step(page.uuid()))}
+  >
+    for id in @steps.keys().sorted_by(key => @steps[key].at) {
+      step = @steps[id]
+      <Entry name={step.title} editor={:world_step(id)}>
+        "{words.moment(step.at, zone.offset)}"
+        if state.run.postponed.get(id) is some(later) {
+          ", moved to {words.moment(later, zone.offset)}"
+        }
+        " · {step.skill}"
+        if not step.names.is_empty() { " · Announces {words.regions(@plan, step.names)}" }
+      </Entry>
+    }
+    if @steps.is_empty() { <li class="nothing">"There are none yet."</li> }
   </Part>
 }
 

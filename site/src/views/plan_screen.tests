@@ -1,4 +1,4 @@
-import test_tabs { BrowserTab, css, open_tab }
+import test_tabs { BrowserTab, css, open_tab, role }
 
 with test_tabs
 
@@ -65,4 +65,82 @@ test "a region can't be removed while it's live or named" {
   tab.click("Edit Brazil")
   expect complaint_after(tab, "Remove")
     == ["An announcement still names this region. Reword or remove it first."]
+}
+
+test "a local step happens at the same local time in every region" {
+  tab = editing("Add local step")
+  tab.type("What has to be done", "Warm the cache")
+  tab.type("Day", "1 day before")
+  tab.type("Local time", "23:00")
+  expect complaint_after(tab, "Save") == ["Enter a skill."]
+  tab.type("Skill", "Network")
+  tab.click("Save")
+  tab.click("Control room")
+  expect tab.is_visible("Warm the cache (India) · Wed 3 Mar, 17:30 · Uncovered")
+  expect tab.is_visible("Warm the cache (Brazil) · Thu 4 Mar, 02:00 · Uncovered")
+  expect tab.texts(css(".uncovered .why"))[..5] == List.filled(5, "No studio does Network.")
+}
+
+test "an announcement is entered in the zone that's shown, and flagged if it's too soon" {
+  tab = open_tab("/")
+  tab.type("Show times in", "Seoul (UTC+9)")
+  tab.click("Plan")
+  tab.click("Add simultaneous step")
+  tab.type("What has to be done or announced", "Olá, Brasil")
+  tab.type("Time in UTC+9", "19:59")
+  tab.click(role(:checkbox, "Brazil"))
+  tab.type("Skill", "community")
+  open_tab("/").type("Show times in", "Universal time (UTC)")
+  tab.click("Save")
+  tab.click("Control room")
+  expect tab.is_visible("Olá, Brasil · Thu 4 Mar, 10:59 · Helsinki")
+  expect tab.texts(css(".untrue strong")) == ["Olá, Brasil"]
+}
+
+test "saving a step from another zone doesn't move it" {
+  tab = open_tab("/")
+  tab.type("Show times in", "Seoul (UTC+9)")
+  tab.click("Plan")
+  tab.click("Edit Start the harvest festival")
+  expect tab.value("Date") == "2027-03-05" and tab.value("Time in UTC+9") == "02:00"
+  tab.click("Save")
+  expect not tab.is_visible("Save") and tab.is_disabled("Undo")
+}
+
+test "an untrue announcement can be reworded, but a released one can't name more" {
+  tab = open_tab("/")
+  tab.click("Hold Brazil")
+  tab.click("Hold until Fri 5 Mar")
+  tab.click("Reword: Europe and Brazil, come and play")
+  tab.type("What has to be done or announced", "Europe, come and play")
+  tab.click(role(:checkbox, "Brazil"))
+  tab.click("Save")
+  expect tab.texts(css(".untrue strong")) == ["Out now worldwide"]
+
+  tab.click("Plan")
+  tab.click("Edit Now live in Japan and India")
+  tab.click(role(:checkbox, "Brazil"))
+  expect complaint_after(tab, "Save")
+    == ["This step is done, so the regions that it names can't change."]
+}
+
+test "a new launch day takes the simultaneous steps with it" {
+  tab = editing("Edit Moonberry Farm")
+  tab.type("Launch day", "0027-03-09")
+  tab.click("Save")
+  expect tab.count(css("input:invalid")) == 1 and tab.is_disabled("Undo")
+  tab.type("Launch day", "1927-03-09")
+  expect complaint_after(tab, "Save") == ["Enter a date in the years 2000 to 2999."]
+  tab.type("Launch day", "2027-03-09")
+  tab.click("Save")
+  tab.click("Control room")
+  expect tab.is_visible("Out now worldwide · Tue 9 Mar, 15:00 · Helsinki")
+  expect tab.is_visible("Opens Tue 9 Mar, 14:00")
+}
+
+test "a removed local step goes from every region" {
+  tab = editing("Edit Send the lunchtime push")
+  tab.click("Remove")
+  tab.click("Checklist")
+  expect tab.is_visible("8 of 22 steps done")
 }

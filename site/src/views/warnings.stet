@@ -1,5 +1,6 @@
 // What needs the producer's attention.
 import icons { Icon }
+import ../overlay
 import ../rules/launch { Hold }
 import ../rules/schedule { Job }
 import ../rules/words
@@ -52,6 +53,9 @@ view Untrue(id: Text, true_from: Int) {
         "It's set for {words.short_moment(state.run.due(:world(id)), zone.offset, state.now)}, before the game opens in {late}."
       </span>
     </p>
+    <button class="small" aria-label="Reword: {title}" on.click={overlay.open(:world_step(id))}>
+      "Reword"
+    </button>
     <button class="small" aria-label="{fix}: {title}" on.click={state.postpone(id)}>{fix}</button>
   </li>
 }
