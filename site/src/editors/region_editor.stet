@@ -54,7 +54,7 @@ pub view RegionEditor(id: Text, saved: Region) {
           <label>
             <input
               type="checkbox"
-              checked={@mornings.has(day)}
+              checked={@mornings.has(Weekday(day))}
               on.change={form.set_member(edit @mornings, day, checked)}
             />
             {words.weekdays[day]}

@@ -122,6 +122,10 @@ test "an untrue announcement can be reworded, but a released one can't name more
   tab.click(role(:checkbox, "Brazil"))
   expect complaint_after(tab, "Save")
     == ["This step is done, so the regions that it names can't change."]
+
+  // Ticking the same regions in another order is no change.
+  for name in ["Brazil", "Japan", "Japan"] { tab.click(role(:checkbox, name)) }
+  expect complaint_after(tab, "Save").is_empty()
 }
 
 test "a new launch day takes the simultaneous steps with it" {
