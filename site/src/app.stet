@@ -12,6 +12,7 @@ import ./state
 import ./views/checklist { Checklist }
 import ./views/clock_bar { ClockBar }
 import ./views/desks { Desks }
+import ./views/file_menu { FileMenu }
 import ./views/handover_dialog { HandoverDialog }
 import ./views/hold_dialog { HoldDialog }
 import ./views/job_dialog { JobDialog }
@@ -31,6 +32,11 @@ view Page() {
   <div class="page">
     <Masthead/>
     <main>
+      if state.is_unreadable {
+        <p class="alert warning">
+          "The launch that was saved here couldn't be read, so this is the example."
+        </p>
+      }
       <ClockBar/>
       <tabs.Panel id="screens" class="screen">
         match @screen {
@@ -81,6 +87,7 @@ view Masthead() {
       >
         <Icon name={icons.redo_2}/>
       </button>
+      <FileMenu on.blank={@screen = :plan}/>
     </div>
   </header>
 }

@@ -1,4 +1,5 @@
 // The saved launch and the clock. Views read them here, and change them only by these functions.
+import json
 import storage
 import extra/undo
 import widgets/toasts
@@ -24,6 +25,7 @@ pub live run = @store.value.current()
 pub live is_rehearsal = @store.value.rehearsal is not none
 pub live now: Instant = @store.value.rehearsal?.now else @real_now
 pub live jobs = schedule.checklist(@run, @now)
+pub live is_unreadable = @store.is_unreadable
 pub live can_undo = @history.can_undo()
 pub live can_redo = @history.can_redo()
 
@@ -105,3 +107,11 @@ pub fn reopen(job: JobId) { change(saved => saved.current().reopen(job)) }
 pub fn revise(revision: Revision) {
   try_change(saved => saved.revise(saved.real.plan.revised(revision)))
 }
+
+pub fn start_blank() { replace_with(example.blank(today())) }
+
+pub fn start_example() { replace_with(example.rehearsal(today())) }
+
+pub fn replace_with(other: Session) { change(saved => saved = copy other) }
+
+pub fn as_json() -> Text { json.encode(@store.value) }

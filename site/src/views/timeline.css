@@ -52,6 +52,7 @@
 .pin.unowned { border: 2px dashed var(--sun); background: var(--night); color: var(--sun); }
 .pin.flagged { box-shadow: 0 0 0 2px #ff5c5c, 0 0 12px 2px #ff5c5c; }
 
+.first-region { height: 5rem; border: 1px dashed var(--faint); background: none; color: var(--sun); }
 .beyond { color: var(--faint); font-size: 0.75rem; text-align: end; }
 
 @media (prefers-reduced-motion: no-preference) {

@@ -1,5 +1,6 @@
 // The whole launch on one line of time: each region under its own sky, and then the shifts.
 import icons { Icon }
+import page
 import ../overlay
 import ../rules/clock { day_length }
 import ../rules/scale { Marker }
@@ -16,6 +17,11 @@ pub view Timeline() {
   <div class="timeline">
     <Ruler/>
     for id in state.run.plan.regions_by_sunrise() { <RegionLane id={id}/> }
+    if state.run.plan.regions.is_empty() {
+      <button class="first-region" on.click={overlay.open(:region(page.uuid()))}>
+        <Icon name={icons.sunrise}/>"Add your first region"
+      </button>
+    }
     <div class="lane world">
       <div class="label"><strong>"Everywhere at once"</strong></div>
       <div class="track"><NowLine/><Markers region={none}/></div>

@@ -1,0 +1,73 @@
+// With no server, a file is how a launch gets from one studio's browser to another's.
+import browser
+import icons { Icon }
+import json
+import uploads
+import widgets/dialog
+import widgets/menus
+import widgets/toasts
+import ../rules/session { Session }
+import ../state
+
+pub view FileMenu(on.blank) {
+  action start_blank() {
+    skip if running
+
+    if await may_replace("an empty plan") {
+      state.start_blank()
+      await on.blank()
+    }
+  }
+
+  <uploads.FileButton
+    class="ghost icon"
+    aria-label="Open a launch file"
+    data-tip="Open a launch file"
+    accept=".json"
+    multiple={false}
+    on.files={for file in value { open_file(file) }}
+  >
+    <Icon name={icons.folder_open}/>
+  </uploads.FileButton>
+  <button
+    class="ghost icon"
+    aria-label="Download this launch"
+    data-tip="Download this launch"
+    on.click={Files.download(File([state.as_json()], "launch.json"))}
+  >
+    <Icon name={icons.download}/>
+  </button>
+  <menus.Menu class="ghost">
+    view label() { <Icon name={icons.plus}/>"New" }
+    <menus.MenuItem on.click={start_blank()}>"Empty plan"</menus.MenuItem>
+    <menus.MenuItem on.click={start_example()}>"Example launch"</menus.MenuItem>
+  </menus.Menu>
+}
+
+fn may_replace(replacement: Str) -> Bool {
+  question = "Replace {state.run.plan.game} with {replacement}?"
+  await dialog.confirm(
+    question,
+    detail: "To keep this launch, download it first.",
+    accept: "Replace",
+    is_destructive: true,
+  )
+}
+
+action start_example() {
+  skip if running
+
+  if await may_replace("the example") { state.start_example() }
+}
+
+action open_file(file: File) {
+  skip if running
+
+  text = await Files.read_text(file) else ""
+  opened = json.try_decode<Session>(text) else {
+    toasts.show("That isn't a launch file, or it breaks the launch's rules.", kind: :error)
+    return
+  }
+
+  if await may_replace("this file") { state.replace_with(opened) }
+}

@@ -1,0 +1,55 @@
+import test_tabs { BrowserTab, css, open_tab }
+
+with test_tabs
+
+fn choose_file(tab: BrowserTab, text: Str) {
+  tab.add_file("launch.json", "application/json", text.bytes)
+  tab.type(css("input[type=file]"), "launch.json")
+}
+
+fn download(tab: BrowserTab) -> Text {
+  tab.click("Download this launch")
+  tab.downloads()[0].text()
+}
+
+test "a downloaded launch opens in another browser, with its progress" {
+  (here, there) = (open_tab("/"), open_tab("/", browser: "helsinki"))
+  here.click("Go live: Open the game in Europe")
+  choose_file(there, download(here))
+  expect there.texts(css(".dial .count")) == ["2 of 5"]
+  there.click("Replace")
+  expect there.texts(css(".dial .count")) == ["3 of 5"]
+}
+
+test "a file that's damaged, or that breaks a rule, is turned away" {
+  good = download(open_tab("/"))
+  india_never_opened = good.replace(`{"opening":"india"}`, `{"opening":"brazil"}`)
+  for bad in ["{good.first_bytes(500)}", india_never_opened] {
+    tab = open_tab("/")
+    choose_file(tab, bad)
+    expect tab.has_text(css(".toast"), "That isn't a launch file") and tab.is_disabled("Undo")
+  }
+}
+
+test "an empty plan asks first, says what to do on each screen, and can be undone" {
+  tab = open_tab("/")
+  tab.type("Show times in", "India (UTC+5:30)")
+  tab.click("New")
+  tab.click("Empty plan")
+  tab.click("Replace")
+  expect tab.is_visible("There are no regions yet.")
+  expect tab.texts(css(".clock-bar time")) == ["Mon 1 Mar, 09:00"]
+  tab.click("Checklist")
+  expect tab.is_visible("There are no steps yet. Add some under Plan.")
+  tab.click("Control room")
+  expect tab.is_visible("Add your first region")
+  tab.click("Undo")
+  expect tab.texts(css("h1")) == ["Moonberry Farm"]
+}
+
+test "a saved launch that can't be read is reported" {
+  tab = open_tab("/")
+  tab.store(:unsent, "launch", "[")
+  tab.reload()
+  expect tab.has_text(css(".alert"), "couldn't be read")
+}
