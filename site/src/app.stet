@@ -16,6 +16,7 @@ import ./views/file_menu { FileMenu }
 import ./views/handover_dialog { HandoverDialog }
 import ./views/hold_dialog { HoldDialog }
 import ./views/job_dialog { JobDialog }
+import ./views/log { LogScreen }
 import ./views/overview { Overview }
 import ./views/plan_screen { PlanScreen }
 import ./views/warnings { Warnings }
@@ -24,6 +25,7 @@ table Screen   | label: Str {
   control_room | "Control room"
   checklist    | "Checklist"
   plan         | "Plan"
+  log          | "Log"
 }
 
 var screen = Screen.control_room
@@ -43,6 +45,7 @@ view Page() {
           :control_room => { <Overview/><Warnings/><Desks/> }
           :checklist => <Checklist/>
           :plan => <PlanScreen/>
+          :log => <LogScreen/>
         }
       </tabs.Panel>
     </main>

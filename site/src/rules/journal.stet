@@ -1,0 +1,47 @@
+// The story of the launch so far, worked out from its progress.
+import ./briefing
+import ./clock { Instant }
+import ./handover { Handover }
+import ./launch { Launch }
+import ./plan { JobId, Plan }
+import ./studio { StudioId }
+import ./words
+
+pub data Entry { at: Instant, by: StudioId?, headline: Text, details: List<Text> = [] }
+
+// The newest comes first.
+pub fn entries(run: Launch) -> List<Entry> {
+  var all = List<Entry>()
+  for job, completion in run.done {
+    if not run.plan.has_job(job) { continue }
+    all.push(Entry { at: completion.at, by: completion.by, headline: headline(run.plan, job) })
+  }
+
+  for id, hold in run.holds {
+    region = run.plan.regions.get(id) else continue
+    all.push(Entry {
+      at: hold.at,
+      by: none,
+      headline: "Held {region.name}",
+      details: [hold.reason],
+    })
+  }
+
+  for record in run.handovers { all.push(handover_entry(run, record)) }
+  all.sorted_by(entry => entry.at).reversed()
+}
+
+fn headline(of: Plan, job: JobId) -> Text {
+  if job is :opening(_) { return "{words.place(of, job)} went live" }
+  verb = if of.named_by(job).is_empty() { "Finished" } else { "Released" }
+  "{verb} “{words.full_title(of, job)}”"
+}
+
+fn handover_entry(run: Launch, record: Handover) -> Entry {
+  var details: List<Text> = [record.message]
+  for job, pass in record.passes {
+    if run.plan.has_job(job) { details.push(briefing.pass_line(run, job, pass)) }
+  }
+
+  Entry { at: record.at, by: record.from, headline: "Handed over", details }
+}
