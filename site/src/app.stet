@@ -19,6 +19,7 @@ import ./views/job_dialog { JobDialog }
 import ./views/log { LogScreen }
 import ./views/overview { Overview }
 import ./views/plan_screen { PlanScreen }
+import ./views/shift_change { HandoverReminders }
 import ./views/warnings { Warnings }
 
 table Screen   | label: Str {
@@ -39,7 +40,9 @@ view Page() {
           "The launch that was saved here couldn't be read, so this is the example."
         </p>
       }
-      <ClockBar/>
+      <ClockBar>
+        if @screen != :control_room { <HandoverReminders/> }
+      </ClockBar>
       <tabs.Panel id="screens" class="screen">
         match @screen {
           :control_room => { <Overview/><Warnings/><Desks/> }

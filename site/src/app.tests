@@ -1,4 +1,4 @@
-import test_tabs { css, open_tab }
+import test_tabs { BrowserTab, css, open_tab }
 
 with test_tabs
 
@@ -22,4 +22,51 @@ test "undo and redo take a change back and forth, but never another tab's" {
   expect not tab.is_visible(embargo) and tab.is_enabled("Undo")
   open_tab("/").click("Go live: Open the game in Europe")
   expect tab.is_disabled("Undo")
+}
+
+test "a handover that's due is offered on the other screens too" {
+  tab = open_tab("/")
+  for button in ["Checklist", "Seoul's handover is due", "Continue", "Hand over"] {
+    tab.click(button)
+  }
+
+  expect not tab.is_visible("Seoul's handover is due")
+}
+
+fn finish_what_is_due(tab: BrowserTab) {
+  for id in 0..3 {
+    first_button = css(".desk.studio-{id} .now li:first-of-type button")
+    while tab.count(first_button) == 1 { tab.click(first_button) }
+  }
+}
+
+test "the example can be played to its end, with each studio called to hand over" {
+  tab = open_tab("/")
+  var called = Set<Text>()
+  for _ in 0..16 {
+    finish_what_is_due(tab)
+    for name in tab.texts(css(".desk:has(.call) h2")) { called.add(name) }
+    expect tab.count(css(".launched")) == 0
+    tab.click("Next event")
+  }
+
+  tab.click("Done: Send day-one numbers to the press")
+  expect called.keys() == ["Seoul", "Helsinki", "Montréal"]
+  expect tab.texts(css(".dial .count")) == ["5 of 5"] and tab.count(css(".launched")) == 1
+}
+
+test "every screen fits a phone" {
+  tab = open_tab("/")
+  tab.resize(360, 760)
+  for screen in ["Control room", "Checklist", "Plan", "Log"] {
+    tab.click(screen)
+    expect not tab.overflows_horizontally(css("html"))
+  }
+}
+
+test "random use never breaks the page" {
+  set_time_limit(120s)
+  tab = open_tab("/")
+  tab.click(each("Control room", "Checklist", "Plan"))
+  tab.run_random_steps(120)
 }

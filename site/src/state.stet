@@ -25,6 +25,7 @@ pub live run = @store.value.current()
 pub live is_rehearsal = @store.value.rehearsal is not none
 pub live now: Instant = @store.value.rehearsal?.now else @real_now
 pub live jobs = schedule.checklist(@run, @now)
+pub live is_first_visit = @store.found is none
 pub live is_unreadable = @store.is_unreadable
 pub live can_undo = @history.can_undo()
 pub live can_redo = @history.can_redo()

@@ -35,6 +35,12 @@ pub fn is_complete(run: Launch, from: StudioId, shift_end: Instant, now: Instant
       .all(job => made.any(record => record.passes.has(job.id)))
 }
 
+// Whether a studio is in the last hour of its shift, and has yet to hand over.
+pub fn is_called(run: Launch, id: StudioId, now: Instant) -> Bool {
+  shift_end = run.plan.studios[id].latest_shift(now).end
+  0 < shift_end - now <= handover.notice and not is_complete(run, id, shift_end, now)
+}
+
 // Holds, untrue announcements, and what's uncovered in the day that follows a shift.
 pub fn watch_list(run: Launch, shift_end: Instant, zone: Offset) -> List<Text> {
   var lines = List<Text>()

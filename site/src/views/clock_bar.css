@@ -22,5 +22,6 @@ select { width: auto; max-width: 100%; }
 @media (max-width: 48rem) {
   .clock-bar { position: static; }
   select { flex: 1 1 100%; }
-  .controls { margin: 0; }
+  .controls { flex: 1 1 100%; margin: 0; }
+  .controls button { flex: 1 1 28%; }
 }

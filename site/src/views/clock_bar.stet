@@ -5,7 +5,7 @@ import ../rules/words
 import ../state
 import ../zone
 
-pub view ClockBar() {
+pub view ClockBar(children: view()) {
   <section class="clock-bar" aria-label="Clock">
     <span class="mode" class.real={not state.is_rehearsal}>
       if state.is_rehearsal { "Rehearsal" } else { "Real time" }
@@ -16,6 +16,7 @@ pub view ClockBar() {
         <option value={choice.id}>"{choice.name} ({words.offset(choice.offset)})"</option>
       }
     </select>
+    children()
     <div class="controls" tabindex="-1">
       if state.is_rehearsal {
         <RehearsalControls/>

@@ -1,4 +1,5 @@
 import icons { Icon }
+import ../state
 import ./dial { Dial }
 import ./timeline { Timeline }
 
@@ -7,6 +8,9 @@ pub view Overview() {
     <Dial/>
     <Timeline/>
     <p class="legend">
+      if state.is_first_visit {
+        <strong>"This is an example. Try Seoul's handover, or hold Brazil."</strong>
+      }
       <span><Icon name={icons.sunrise}/>"Opening"</span>
       <span><Icon name={icons.megaphone}/>"Announcement"</span>
       <span><i class="owned"></i>"Colored by owner"</span>

@@ -9,6 +9,7 @@
 .received small { color: inherit; }
 q { margin-top: 0.25rem; font-style: italic; white-space: pre-line; }
 
+.reminder { background: var(--studio); color: var(--night); }
 .handed { display: flex; align-items: center; gap: 0.4em; margin-inline: 0.25rem; font-weight: 600; }
 
 /* This shares a line with the heading that follows it. */

@@ -15,7 +15,7 @@ pub view HandoverCall(id: StudioId, team: Studio) {
 
   if briefing.is_complete(state.run, id, shift_end, state.now) {
     <p class="handed"><Icon name={icons.check}/>"Handed over"</p>
-  } else if shift_end - state.now <= handover.notice {
+  } else if briefing.is_called(state.run, id, state.now) {
     <div class="call" role="status">
       <p>
         <strong>"Shift ends {words.countdown(shift_end, state.now)}"</strong>
@@ -36,6 +36,18 @@ pub view HandoverCall(id: StudioId, team: Studio) {
       on.click={overlay.open(:handover(id, shift_end))}
     >
       "Hand over early"
+    </button>
+  }
+}
+
+// For the screens that don't show the desks.
+pub view HandoverReminders() {
+  for id in studio.ids {
+    if not briefing.is_called(state.run, id, state.now) { continue }
+    team = state.run.plan.studios[id]
+    shift_end = team.latest_shift(state.now).end
+    <button class="small reminder studio-{id}" on.click={overlay.open(:handover(id, shift_end))}>
+      <Icon name={icons.bell_ring}/>"{team.name}'s handover is due"
     </button>
   }
 }

@@ -13,8 +13,10 @@ li {
   background: color-mix(in srgb, var(--tone) 7%, var(--surface));
 }
 .untrue { --tone: var(--alarm); }
+.launched { --tone: light-dark(#17703f, #6fe3a1); padding-block: 0.9rem; font-size: 1.1rem; }
 .postponed { --tone: var(--primary-text); }
 
+li :global(button) { border: 1px solid var(--border); background: var(--surface); }
 .kind { display: flex; align-items: center; gap: 0.4em; min-width: 6.5rem; color: var(--tone); font-size: 0.8rem; font-weight: 700; }
 p { display: flex; flex: 1 1 18rem; flex-wrap: wrap; gap: 0 0.6rem; overflow-wrap: anywhere; }
 .why { color: var(--muted-foreground); }

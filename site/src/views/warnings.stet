@@ -10,6 +10,14 @@ import ./job_card { FinishButton, Trail }
 
 pub view Warnings() {
   <ul class="warnings" aria-label="Needs attention" tabindex="-1">
+    if not state.run.plan.regions.is_empty() and not state.jobs.any(job => job.is_open()) {
+      <li class="launched">
+        <span class="kind"><Icon name={icons.party_popper}/>"Launched"</span>
+        <p>
+          <strong>"{state.run.plan.game} is live in every region, and every step is done."</strong>
+        </p>
+      </li>
+    }
     for id, _ in state.run.plan.regions key id {
       if state.run.is_held(id) { <Held id={id} hold={state.run.holds[id]}/> }
     }
