@@ -42,17 +42,19 @@ fn finish_what_is_due(tab: BrowserTab) {
 
 test "the example can be played to its end, with each studio called to hand over" {
   tab = open_tab("/")
-  var called = Set<Text>()
-  for _ in 0..16 {
+  calling = css(".desk:has(.call) h2")
+  var called = Set.of(tab.texts(calling))
+  for _ in 0..15 {
     finish_what_is_due(tab)
-    for name in tab.texts(css(".desk:has(.call) h2")) { called.add(name) }
     expect tab.count(css(".launched")) == 0
     tab.click("Next event")
+    for name in tab.texts(calling) { called.add(name) }
   }
 
   tab.click("Done: Send day-one numbers to the press")
   expect called.keys() == ["Seoul", "Helsinki", "Montréal"]
   expect tab.texts(css(".dial .count")) == ["5 of 5"] and tab.count(css(".launched")) == 1
+  expect tab.count(css(".call")) == 0
 }
 
 test "every screen fits a phone" {

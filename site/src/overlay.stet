@@ -1,6 +1,5 @@
 // Which dialog is open. The page draws it, so it stays open if the button that opened it goes.
 import ./rules/clock { Instant }
-import ./rules/launch { Launch }
 import ./rules/plan { JobId, RegionId, StepId }
 import ./rules/studio { StudioId }
 import ./state
@@ -16,16 +15,21 @@ pub type Overlay =
   | game
 
 var wanted: Overlay? = none
+var was_rehearsal = false
 
-pub live current: Overlay? = if @wanted is some(wanted) and wanted.applies_to(state.run) {
+pub live current: Overlay? = if @wanted is some(wanted) and still_applies(wanted) {
   wanted
 } else {
   none
 }
 
-// Another tab may take away what a dialog is about.
-fn Overlay.applies_to(self, run: Launch) -> Bool {
-  match self {
+// Another tab may take away what a dialog is about. If it ends a rehearsal, a hold or a handover
+// that was begun as practice mustn't land on the real launch.
+fn still_applies(overlay: Overlay) -> Bool {
+  run = state.run
+  match overlay {
+    :hold(_) | :handover(_, _) | :job(_) if @was_rehearsal != state.is_rehearsal => false
+    :handover(from, shift_end) => state.now >= shift_end - run.plan.studios[from].shift_length()
     :hold(region) => run.plan.regions.has(region) and not run.is_live(region)
     :job(id) => run.plan.has_job(id)
     else => true
@@ -39,6 +43,6 @@ task forget_when_moot {
   close()
 }
 
-pub fn open(take overlay: Overlay) { @wanted = overlay }
+pub fn open(take overlay: Overlay) { (@wanted, @was_rehearsal) = (overlay, state.is_rehearsal) }
 
 pub fn close() { @wanted = none }

@@ -35,8 +35,10 @@ pub fn is_complete(run: Launch, from: StudioId, shift_end: Instant, now: Instant
       .all(job => made.any(record => record.passes.has(job.id)))
 }
 
-// Whether a studio is in the last hour of its shift, and has yet to hand over.
+// Whether a studio is in the last hour of its shift, and has yet to hand over. Nobody is called
+// once the launch is complete.
 pub fn is_called(run: Launch, id: StudioId, now: Instant) -> Bool {
+  if run.plan.job_ids().all(job => run.done.has(job)) { return false }
   shift_end = run.plan.studios[id].latest_shift(now).end
   0 < shift_end - now <= handover.notice and not is_complete(run, id, shift_end, now)
 }

@@ -101,3 +101,16 @@ test "a double click doesn't skip the briefing" {
   tab.double_click("Continue")
   expect tab.is_visible("Hand over")
 }
+
+test "a rehearsed handover closes if another tab ends or restarts the rehearsal" {
+  (tab, other) = (open_tab("/"), open_tab("/"))
+  tab.click("Start handover from Seoul")
+  other.click("Restart")
+  other.click("Undo")
+  expect not tab.is_visible("Continue")
+  tab.click("Start handover from Seoul")
+  expect tab.is_visible("Continue")
+  other.click("End rehearsal")
+  other.click("Use the real clock")
+  expect not tab.is_visible("Continue")
+}

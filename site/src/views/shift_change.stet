@@ -19,7 +19,13 @@ pub view HandoverCall(id: StudioId, team: Studio) {
     <div class="call" role="status">
       <p>
         <strong>"Shift ends {words.countdown(shift_end, state.now)}"</strong>
-        <small>"{count.with_noun("step", "steps")} to pass on"</small>
+        <small>
+          if count == 0 {
+            "Brief the next shift"
+          } else {
+            "{count.with_noun("step", "steps")} to pass on"
+          }
+        </small>
       </p>
       <button
         class="small"
