@@ -1,4 +1,9 @@
-import test_tabs { BrowserTab, css, open_tab }
+import json
+import test_tabs { BrowserTab, becomes_true, css, open_tab }
+import ../rules/example
+import ../rules/launch { Launch }
+import ../rules/region { Region }
+import ../rules/session { Session }
 
 with test_tabs
 
@@ -48,4 +53,31 @@ test "a tick can be taken back, unless a released announcement depends on it" {
   tab.click("Scale up the servers")
   tab.click("Mark as not done")
   expect tab.texts(css(".verdict")) == ["Seoul owns this. It needs Servers."]
+}
+
+test "a button in a searched list finishes its own row's step" {
+  tab = open_tab("/")
+  tab.click("Checklist")
+  tab.type(css(".checklist input[type=search]"), "lunchtime brazil")
+  expect becomes_true(2s, () => tab.texts(css(".checklist .where")) == ["12:30 in Brazil"])
+  tab.click("Done: Send the lunchtime push (Brazil)")
+  expect tab.texts(css(".checklist .standing")) == ["Finished"]
+}
+
+test "a launch of 30 regions and 20 local steps works" {
+  var large = example.plan(20_881)
+  for n in 0..25 {
+    large.regions["{n}"] = Region {
+      ..large.regions["japan"],
+      name: "Region {n}",
+      offset: 60 * (n - 12),
+    }
+  }
+
+  for n in 0..17 { large.local_steps["{n}"] = large.local_steps["smoke"] }
+  tab = open_tab("/")
+  tab.store(:unsent, "launch", json.encode(Session { real: Launch(large) }))
+  tab.click("Done: Send day-one numbers to the press")
+  tab.click("Checklist")
+  expect tab.texts(css(".checklist h2")) == ["1 of 637 steps done"]
 }

@@ -1,5 +1,5 @@
 // In tests the example opens at 07:20 UTC on Thursday 4 March 2027.
-import test_tabs { css, open_tab }
+import test_tabs { browser_only, css, open_tab }
 
 with test_tabs
 
@@ -32,4 +32,11 @@ test "a region can't go live before its breakfast time" {
   expect tab.is_disabled("Go live: Open the game in Brazil")
   tab.click("Go live: Open the game in Europe")
   expect tab.count(css(".studio-0 .job")) == 2
+}
+
+test "a double click finishes one step, and not the one that moves up under it" {
+  browser_only()
+  tab = open_tab("/")
+  tab.double_click("Done: Check crashes and purchases (India)")
+  expect tab.texts(css(".studio-0 .now .where")) == ["08:00 in Europe", "12:30 in India"]
 }

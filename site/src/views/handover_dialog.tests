@@ -114,3 +114,14 @@ test "a rehearsed handover closes if another tab ends or restarts the rehearsal"
   other.click("Use the real clock")
   expect not tab.is_visible("Continue")
 }
+
+test "with two studios on shift, each step goes to the one that's chosen for it" {
+  tab = open_tab("/")
+  for button in ["Plan", "Edit Montréal"] { tab.click(button) }
+  tab.type("Shift starts", "02:15")
+  for button in ["Save", "Control room", "Start handover from Seoul"] { tab.click(button) }
+  tab.type("Receiver of {crashes}", "To Montréal")
+  for button in ["Continue", "Hand over"] { tab.click(button) }
+  expect tab.texts(css(".desk.studio-2 .now .title")) == ["Check crashes and purchases"]
+  expect tab.texts(css(".received small")) == ["2 steps for you", "1 step for you"]
+}
