@@ -1,5 +1,5 @@
 // In tests the example opens at 07:20 UTC on Thursday 4 March 2027.
-import test_tabs { browser_only, css, open_tab }
+import test_tabs { css, open_tab }
 
 with test_tabs
 
@@ -35,8 +35,11 @@ test "a region can't go live before its breakfast time" {
 }
 
 test "a double click finishes one step, and not the one that moves up under it" {
-  browser_only()
   tab = open_tab("/")
-  tab.double_click("Done: Check crashes and purchases (India)")
+  tab.resize(1360, 1200)
+  first = "Done: Check crashes and purchases (India)"
+  spot = tab.bounding_box(first)
+  tab.double_click(first)
+  expect tab.bounding_box("Go live: Open the game in Europe").overlaps(spot)
   expect tab.texts(css(".studio-0 .now .where")) == ["08:00 in Europe", "12:30 in India"]
 }
