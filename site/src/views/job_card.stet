@@ -92,13 +92,12 @@ pub view FinishButton(id: JobId) {
     "Release"
   }
 
-  // The second half of a double click would land on the next job, which has moved up by then.
   <button
     type="button"
     class="small"
     aria-label="{@verb}: {words.full_title(state.run.plan, id)}"
     disabled={state.run.obstacle(id, state.now) is not none}
-    on.click={if event.click_count <= 1 { finish(id) }}
+    on.click={finish(id)}
   >
     {@verb}
   </button>

@@ -37,7 +37,7 @@ pub view JobDialog(id: JobId) {
         if job.is_open() {
           <FinishButton id={id}/>
         } else {
-          <button type="button" on.click={if event.click_count <= 1 { state.reopen(id) }}>
+          <button type="button" on.click={state.reopen(id)}>
             "Mark as not done"
           </button>
         }
