@@ -261,6 +261,8 @@ pub fn Launch.put_back(edit self, step: Str) { _ = @postponed.swap_remove(step) 
 
 // Every edit to the plan comes through here.
 pub fn Launch.revise(edit self, take revised: Plan) {
+  claim if fails { identical(self, old self) } else { @plan == old revised and @done == old @done }
+
   if @plan.regions.any((id, _) => @is_live(id) and not revised.regions.has(id)) {
     fail Refusal.already_live
   }

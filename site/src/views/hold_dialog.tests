@@ -57,3 +57,14 @@ test "a region that goes live in another tab can't be held from a dialog that wa
   open_tab("/").click("Go live: Open the game in Europe")
   expect not tab.is_visible("Hold until Fri 5 Mar")
 }
+
+test "a time that's entered in the plan overrides a move" {
+  tab = with_brazil_held()
+  for button in ["Move to Fri 5 Mar, 11:00: Out now worldwide", "Plan", "Edit Out now worldwide"] {
+    tab.click(button)
+  }
+
+  tab.type("Date", "2027-03-06")
+  for button in ["Save", "Control room"] { tab.click(button) }
+  expect tab.is_visible("Out now worldwide · Sat 6 Mar, 15:00 · Helsinki")
+}

@@ -37,9 +37,7 @@ pub view JobDialog(id: JobId) {
         if job.is_open() {
           <FinishButton id={id}/>
         } else {
-          <button type="button" on.click={state.reopen(id)}>
-            "Mark as not done"
-          </button>
+          <button type="button" on.click={state.reopen(id)}>"Mark as not done"</button>
         }
         <button autofocus>"Close"</button>
       </footer>

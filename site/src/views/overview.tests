@@ -38,6 +38,9 @@ test "steps and shifts are drawn at their moments, and a new zone moves only the
     expect hours_of(tab, ".region .pin svg") == [-1.0, 2.5, 7.0, 11.0, 14.0]
     expect hours_of(tab, ".world .pin svg") == [3.0, 12.0, 15.0]
     expect hours_of(tab, ".world .now-line") == [7.5]
+
+    // The middle of each day's sky is that region's noon.
+    expect hours_of(tab, ".sky") == [3.0, 27.0, 6.5, 30.5, -13.0, 11.0, -9.0, 15.0, -6.0, 18.0]
     shifts = tab.bounding_boxes(css(".bar"))
       .map(box => (hour_at(tab, box.x), hour_at(tab, box.x + box.width)))
     expect shifts == [(-2.0, 8.0), (7.0, 16.0), (-11.0, -2.5), (13.0, 21.5)]
@@ -47,7 +50,12 @@ test "steps and shifts are drawn at their moments, and a new zone moves only the
 test "the dial turns as a whole to suit the zone" {
   tab = open_tab("/")
   tab.type("Show times in", "Seoul (UTC+9)")
-  for (part, angle) in [(".turning", 135), (".hand", 110), (".arc.studio-1", 90 + 105)] {
+  for (part, angle) in [
+    (".turning", 135),
+    (".hand", 110),
+    (".breakfast:last-of-type", 210),
+    (".arc.studio-1", 90 + 105),
+  ] {
     expect (tab.attribute(css(part), "style") else "").contains("rotate: {angle}deg")
   }
 

@@ -101,6 +101,7 @@ test "saving a step from another zone doesn't move it" {
   tab = open_tab("/")
   tab.type("Show times in", "Seoul (UTC+9)")
   tab.click("Plan")
+  expect tab.is_visible("Fri 5 Mar, 02:00 · Servers")
   tab.click("Edit Start the harvest festival")
   expect tab.value("Date") == "2027-03-05" and tab.value("Time in UTC+9") == "02:00"
   tab.click("Save")
