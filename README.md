@@ -56,7 +56,7 @@ and say nothing of one that panics.
   one of its suitable weekdays and leaves all its unfinished steps in the future. Those steps move
   by that many whole days, and no other step moves. The regions that count against an announcement
   are exactly those that it names, that aren't live, and that are to open after it's due.
-- Only tested: lifting a hold, and moving an announcement or putting it back.
+- Only tested: which weekday a date is, lifting a hold, and moving an announcement or putting it back.
 
 All that the page draws is only tested, and so are rehearsals, saving, files and Undo.
 
