@@ -2,8 +2,8 @@
 // can't move a job or change the order.
 import ./clock { Instant }
 import ./launch { Completion, Launch }
-import ./plan { JobId }
-import ./studio { StudioId }
+import ./plan { JobId, Plan }
+import ./studio { Studio, StudioId }
 
 // A job has just one of these, so it can't have two owners.
 pub type Standing = owned(StudioId) | uncovered | done(Completion)
@@ -12,18 +12,28 @@ pub data Job { key id: JobId, due: Instant, standing: Standing }
 
 pub fn Job.is_open(self) -> Bool { @standing is not :done(_) }
 
+// This reads the skill from what the producer entered, and not by `skill_for`, as the code does.
+spec fn has_skill_for(team: Studio, of: Plan, job: JobId) -> Bool {
+  match job {
+    :opening(region) => team.skills.has(of.regions[region].skill)
+    :local(step, _) => team.skills.has(of.local_steps[step].skill)
+    :world(step) => team.skills.has(of.world_steps[step].skill)
+  }
+}
+
+pub spec fn is_fit(of: Plan, id: StudioId, job: JobId, moment: Instant) -> Bool {
+  of.studios[id].is_on_shift(moment) and has_skill_for(of.studios[id], of, job)
+}
+
 // An owner is on shift, with the skill, when the job needs it. A job is uncovered only if no studio
 // is.
 spec fn stands_rightly(run: Launch, job: Job, now: Instant) -> Bool {
   moment = max(job.due, now)
-  skill = run.plan.skill_for(job.id)
   match job.standing {
     :done(completion) => run.done.get(job.id) == completion
-    :owned(id) => not run.done.has(job.id)
-      and run.plan.studios[id].is_on_shift(moment)
-      and run.plan.studios[id].skills.has(skill)
+    :owned(id) => not run.done.has(job.id) and is_fit(run.plan, id, job.id, moment)
     :uncovered => not run.done.has(job.id)
-      and run.plan.studios.all(team => not (team.is_on_shift(moment) and team.skills.has(skill)))
+      and every id: StudioId { not is_fit(run.plan, id, job.id, moment) }
   }
 }
 

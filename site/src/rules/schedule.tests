@@ -10,6 +10,14 @@ test "the checklist mixes local and worldwide steps, in the order that they happ
   ]
 }
 
+test "an opening needs its own region's skill" {
+  var run = fresh_launch(), revised = run.plan
+  for region in ["japan", "europe"] { revised.regions[region].skill = "Press" }
+  run.revise(revised)
+  expect ["japan", "india", "europe"].map(region => job_at(run, :opening(region), utc(-9)).standing)
+    == [:uncovered, :owned(seoul), :owned(helsinki)]
+}
+
 test "a job that outlasts a shift says who left it, until that studio hands it over" {
   var run = fresh_launch()
   id = JobId.local("crashes", "india")

@@ -29,6 +29,11 @@ pub fn Studio.shift_length(self) -> Int { (@ends - @starts).floor_mod(day_length
 
 // The shift that began most recently, which may be over.
 pub fn Studio.latest_shift(self, moment: Instant) -> Shift {
+  claim result.start <= moment < result.start + day_length
+  claim result.start < result.end < result.start + day_length
+  claim clock.wall_time(result.start, @offset).time == @starts
+  claim clock.wall_time(result.end, @offset).time == @ends
+
   start = moment - (moment + @offset - @starts).floor_mod(day_length)
   Shift { start, end: start + @shift_length() }
 }
@@ -64,6 +69,13 @@ pub fn choose_owner(
 
   claim (result is none) == every studio in studios { not studio.can_take(skill, moment) }
   claim if preferred is some(id) and studios[id].can_take(skill, moment) { result == id }
+  claim if result is some(id) and result != preferred {
+    every other in studios {
+      if other.can_take(skill, moment) {
+        studios[id].latest_shift(moment).start <= other.latest_shift(moment).start
+      }
+    }
+  }
 
   if preferred is some(id) and studios[id].can_take(skill, moment) { return id }
   able_studios(studios, skill, moment).min_by(id => studios[id].latest_shift(moment).start)
