@@ -33,11 +33,19 @@ pub fn wall_time(instant: Instant, offset: Offset) -> WallTime {
 }
 
 pub fn instant_at(day: Day, time: ClockTime, offset: Offset) -> Instant {
+  // A clock that's ahead of UTC gets to any time sooner.
+  claim result + offset == day * 24 * 60 + time
+
   day * day_length + time - offset
 }
 
 // Day 0 was a Thursday.
 pub fn weekday(day: Day) -> Weekday { (day + 3).floor_mod(7) }
+
+// Day 20,836 is Monday 18 January 2027, and the weekdays take turns before and after it.
+pub proof fn weekdays_follow_the_calendar(day: SavedDay) {
+  claim weekday(20_836) == 0 and weekday(day + 1) == (weekday(day) + 1) % 7
+}
 
 // A time that's shown in any zone stands for the very moment that it was made from.
 pub proof fn a_zone_keeps_the_moment(instant: Instant, zone: Offset) {

@@ -52,6 +52,22 @@ pub fn Launch.is_live(self, region: Str) -> Bool { @done.has(:opening(region)) }
 
 // The day on the region's own calendar that its local steps count from.
 pub fn Launch.opening_day(self, id: Str) -> Day {
+  spec place = @plan.regions[id]
+  spec held_until = @holds.get(id)?.until else 0
+  claim if @done.get(:opening(id)) is some(opening) {
+    result * day_length <= opening.due + place.offset < (result + 1) * day_length
+  }
+
+  // Until the region is live, it's the first suitable day that launch day and any hold allow.
+  claim if not @done.has(:opening(id)) {
+    result >= @plan.launch_day
+      and result >= held_until
+      and place.suits(result)
+      and every sooner in @plan.launch_day..result {
+        sooner < held_until or not place.suits(sooner)
+      }
+  }
+
   region = @plan.regions[id]
   if @done.get(:opening(id)) is some(opening) {
     return clock.wall_time(opening.due, region.offset).day
@@ -60,7 +76,29 @@ pub fn Launch.opening_day(self, id: Str) -> Day {
   region.first_suitable_day(max(@plan.launch_day, @holds.get(id)?.until else @plan.launch_day))
 }
 
+// Whether a moment is the one that was entered for a job. A region's jobs go by its own clock.
+spec fn is_set_for(run: Launch, job: JobId, moment: Instant) -> Bool {
+  match job {
+    :opening(region) => {
+      local = clock.wall_time(moment, run.plan.regions[region].offset)
+      local.day == run.opening_day(region) and local.time == run.plan.regions[region].breakfast
+    }
+    :local(id, region) => {
+      (local, step) =
+        (clock.wall_time(moment, run.plan.regions[region].offset), run.plan.local_steps[id])
+      local.day - run.opening_day(region) == step.days and local.time == step.time
+    }
+    :world(id) => moment == (run.postponed.get(id) else run.plan.world_steps[id].at)
+  }
+}
+
 pub fn Launch.due(self, job: JobId) -> Instant {
+  claim if @done.get(job) is some(completion) {
+    result == completion.due
+  } else {
+    is_set_for(self, job, result)
+  }
+
   if @done.get(job) is some(completion) { return completion.due }
   match job {
     :opening(region) => @plan.regions[region].breakfast_on(@opening_day(region))

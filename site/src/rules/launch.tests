@@ -8,6 +8,20 @@ test "local steps follow each region's clock, and worldwide ones don't" {
   expect run.due(:world("trailer")) == utc(15)
 }
 
+test "a local step counts its days from its own region's first suitable morning" {
+  var run = fresh_launch(), revised = run.plan
+  revised.regions["india"].mornings = [6]
+  revised.local_steps["smoke"].days = -1
+  revised.local_steps["push"].days = 2
+  run.revise(revised)
+  expect run.due(:local("smoke", "india")) == utc(2 * 24 + 1, 30)
+  expect run.due(:local("push", "india")) == utc(5 * 24 + 7)
+  expect run.due(:local("smoke", "europe")) == utc(-24 + 6)
+
+  // Friday won't do for Europe, since the smoke test of the day before would be due already.
+  expect run.next_morning("europe", utc(6)) == thursday + 4
+}
+
 test "an announcement waits for the last of its regions, however late that is" {
   var run = fresh_launch()
   run.finish(:opening("japan"), utc(0))

@@ -15,7 +15,11 @@ pub data Region {
 
 pub Region is Json
 
-pub fn Region.suits(self, day: Day) -> Bool { @mornings.has(clock.weekday(day)) }
+pub fn Region.suits(self, day: Day) -> Bool {
+  claim result == any morning in @mornings { morning == clock.weekday(day) }
+
+  @mornings.has(clock.weekday(day))
+}
 
 pub fn Region.breakfast_on(self, day: Day) -> Instant { clock.instant_at(day, @breakfast, @offset) }
 
