@@ -48,7 +48,11 @@ pub fn Launch.new(take first_plan: Plan) -> Launch {
   Launch { plan: first_plan }
 }
 
-pub fn Launch.is_live(self, region: Str) -> Bool { @done.has(:opening(region)) }
+pub fn Launch.is_live(self, region: Str) -> Bool {
+  claim result == (@done.get(:opening(region)) is not none)
+
+  @done.has(:opening(region))
+}
 
 // The day on the region's own calendar that its local steps count from.
 pub fn Launch.opening_day(self, id: Str) -> Day {
@@ -226,6 +230,19 @@ fn Launch.head_start(self, region: Str) -> Int {
   first
 }
 
+spec fn is_in(job: JobId, region: Str) -> Bool {
+  match job {
+    :opening(id) | :local(_, id) => id == region
+    :world(_) => false
+  }
+}
+
+spec fn differs_only_in_hold(run: Launch, earlier: Launch, region: Str) -> Bool {
+  identical(run, Launch { ..earlier, holds: run.holds }) and every other: RegionId {
+    other == region or run.holds.get(other) == earlier.holds.get(other)
+  }
+}
+
 pub fn Launch.hold(edit self, region: Str, reason: Str, now: SavedInstant) {
   spec earlier = old self
   claim succeeds == (earlier.plan.regions.has(region) and not earlier.is_live(region))
@@ -235,10 +252,12 @@ pub fn Launch.hold(edit self, region: Str, reason: Str, now: SavedInstant) {
     @opening_day(region) == earlier.next_morning(region, now)
   }
 
+  claim differs_only_in_hold(self, earlier, region)
+
   // The region's unfinished jobs move by whole days, into the future. Nothing else moves.
   claim every job: JobId {
     if succeeds and @plan.has_job(job) {
-      if job.region() == region and not @done.has(job) {
+      if is_in(job, region) and not @done.has(job) {
         @due(job) > now
           and @due(job) - earlier.due(job)
             == (@opening_day(region) - earlier.opening_day(region)) * day_length
@@ -259,6 +278,15 @@ pub fn Launch.hold(edit self, region: Str, reason: Str, now: SavedInstant) {
 
 // The region goes back to the morning that was first planned.
 pub fn Launch.lift_hold(edit self, region: Str) {
+  claim succeeds == not (old self).is_live(region)
+  claim if fails { identical(self, old self) } else { not @holds.has(region) }
+  claim differs_only_in_hold(self, old self, region)
+
+  // No other region is brought forward.
+  claim every job: JobId {
+    if @plan.has_job(job) and not is_in(job, region) { @due(job) == (old self).due(job) }
+  }
+
   if @is_live(region) { fail Refusal.already_live }
   _ = @holds.swap_remove(region)
 }
@@ -279,12 +307,39 @@ pub fn Launch.untrue_of(self, job: JobId) -> List<RegionId> {
 
 // The first moment from now on at which an untrue announcement would be true.
 pub fn Launch.true_from(self, job: JobId, now: Instant) -> Instant? {
+  spec late = @untrue_of(job)
+  claim (result is none) == late.is_empty()
+  claim if result is some(moment) {
+    moment >= now
+      and (every region in late { @due(:opening(region)) <= moment })
+      and (moment == now or any region in late { @due(:opening(region)) == moment })
+  }
+
   last_opening = try @untrue_of(job).map(region => @due(:opening(region))).max()
   max(last_opening, now)
 }
 
+spec fn differs_only_in_move(run: Launch, earlier: Launch, step: Str) -> Bool {
+  identical(run, Launch { ..earlier, postponed: run.postponed }) and every other: StepId {
+    other == step or run.postponed.get(other) == earlier.postponed.get(other)
+  }
+}
+
 // The plan keeps the announcement's first time, so a rehearsed hold leaves no mark on it.
 pub fn Launch.postpone(edit self, step: Str, now: Instant) {
+  claim if (old self).true_from(:world(step), now) is some(moment) {
+    @postponed.get(step) == moment
+  } else {
+    identical(self, old self)
+  }
+
+  claim differs_only_in_move(self, old self, step)
+
+  // The announcement isn't left untrue.
+  claim every region in @plan.named_by(:world(step)) {
+    @is_live(region) or @due(:opening(region)) <= @due(:world(step))
+  }
+
   if @true_from(:world(step), now) is some(moment) { @postponed[step] = moment }
 }
 
@@ -295,7 +350,11 @@ pub fn Launch.can_put_back(self, id: Str) -> Bool {
   is_waiting and step.names.all(region => @due(:opening(region)) <= step.at)
 }
 
-pub fn Launch.put_back(edit self, step: Str) { _ = @postponed.swap_remove(step) }
+pub fn Launch.put_back(edit self, step: Str) {
+  claim not @postponed.has(step) and differs_only_in_move(self, old self, step)
+
+  _ = @postponed.swap_remove(step)
+}
 
 // Every edit to the plan comes through here.
 pub fn Launch.revise(edit self, take revised: Plan) {

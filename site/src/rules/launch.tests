@@ -127,3 +127,21 @@ test "a hold flags just the announcements that name the region and come before i
   run.revise(later)
   expect run.untrue_of(:world("trailer")).is_empty()
 }
+
+// Brazil and North America are held to Friday, and both of their announcements have been moved.
+fn delayed_in_the_west() -> Launch {
+  var run = fresh_launch()
+  for region in ["brazil", "america"] { run.hold(region, "", utc(0)) }
+  for step in ["atlantic", "trailer"] { run.postpone(step, utc(0)) }
+  run
+}
+
+test "lifting one hold, and putting back its announcement, leaves the others as they were" {
+  var run = delayed_in_the_west()
+  run.lift_hold("brazil")
+  expect not run.is_held("brazil") and run.due(:opening("brazil")) == utc(11)
+  expect run.is_held("america") and run.due(:opening("america")) == utc(24 + 14)
+  expect run.can_put_back("atlantic") and not run.can_put_back("trailer")
+  run.put_back("atlantic")
+  expect run.due(:world("atlantic")) == utc(12) and run.due(:world("trailer")) == utc(24 + 14)
+}

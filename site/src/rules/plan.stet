@@ -106,6 +106,12 @@ pub fn Plan.skill_for(self, id: JobId) -> Text {
 
 // This is empty for every job but an announcement.
 pub fn Plan.named_by(self, id: JobId) -> List<RegionId> {
+  claim every key, step in @world_steps {
+    if id == :world(key) { result == step.names }
+  }
+
+  claim result.is_empty() or (id is :world(key) and @world_steps.has(key))
+
   if id is :world(step) and @world_steps.get(step) is some(found) { found.names } else { [] }
 }
 
