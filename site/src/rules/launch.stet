@@ -356,9 +356,27 @@ pub fn Launch.put_back(edit self, step: Str) {
   _ = @postponed.swap_remove(step)
 }
 
+// A new plan has to keep each region that's live or named, and the names in a finished step.
+spec fn leaves_history_true(run: Launch, revised: Plan) -> Bool {
+  (every id, _ in run.plan.regions { revised.regions.has(id) or not run.is_live(id) })
+    and every id, step in revised.world_steps {
+      (every region in step.names { revised.regions.has(region) })
+        and (not run.done.has(:world(id)) or step.names == run.plan.named_by(:world(id)))
+    }
+}
+
 // Every edit to the plan comes through here.
 pub fn Launch.revise(edit self, take revised: Plan) {
   claim if fails { identical(self, old self) } else { @plan == old revised and @done == old @done }
+  claim identical(@holds, old @holds) and identical(@handovers, old @handovers)
+
+  // An announcement stays moved, unless this edit removes it or gives it a new time.
+  claim every id: StepId {
+    is_retimed = @plan.world_steps.get(id)?.at != (old @plan).world_steps.get(id)?.at
+    @postponed.get(id) == if is_retimed { none } else { (old @postponed).get(id) }
+  }
+
+  claim succeeds == leaves_history_true(old self, old revised)
 
   if @plan.regions.any((id, _) => @is_live(id) and not revised.regions.has(id)) {
     fail Refusal.already_live

@@ -145,3 +145,13 @@ test "lifting one hold, and putting back its announcement, leaves the others as 
   run.put_back("atlantic")
   expect run.due(:world("atlantic")) == utc(12) and run.due(:world("trailer")) == utc(24 + 14)
 }
+
+test "an announcement stays moved through every edit but a new time of its own" {
+  var run = delayed_in_the_west(), revised = run.plan
+  revised.game = "Renamed"
+  revised.world_steps["trailer"].title = "Out now"
+  revised.world_steps["atlantic"].at = utc(40)
+  run.revise(revised)
+  expect run.due(:world("trailer")) == utc(24 + 14) and run.due(:world("atlantic")) == utc(40)
+  expect run.is_held("brazil") and run.is_held("america")
+}

@@ -17,3 +17,15 @@ test "launch day can't move so far that a step leaves the calendar" {
   expect example.plan(7).can_move_launch_to(1)
   expect not example.plan(7).can_move_launch_to(0)
 }
+
+test "removing a region or a step removes that one alone" {
+  plan = example.plan(7)
+  trimmed = plan
+    .revised(:remove_region("india"))
+    .revised(:remove_local_step("smoke"))
+    .revised(:remove_world_step("embargo"))
+  expect trimmed.regions.keys() == ["japan", "europe", "brazil", "america"]
+  expect trimmed.local_steps.keys() == ["crashes", "push"]
+  expect trimmed.world_steps.keys()
+    == ["scale", "festival", "numbers", "asia", "atlantic", "trailer"]
+}

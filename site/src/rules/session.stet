@@ -18,6 +18,9 @@ pub fn Session.current(self) -> edit Launch {
 
 // Starts an hour before the first open job, but never before something that has really happened.
 pub fn Session.rehearse(edit self, real_now: Instant) {
+  claim identical(@real, old @real)
+  claim @rehearsal is some(started) and identical(started.run, @real)
+
   first_open = schedule.checklist(@real, real_now).first_where(job => job.is_open())
   start = if first_open is some(job) { job.due - hour } else { real_now }
   last_event = @real.done.map((_, completion) => completion.at).max() else 0
@@ -26,6 +29,11 @@ pub fn Session.rehearse(edit self, real_now: Instant) {
 
 // There's one plan, so what a rehearsal teaches the producer to change is changed for real.
 pub fn Session.revise(edit self, revised: Plan) {
+  claim if fails { identical(self, old self) } else { @real.plan == revised }
+  claim if succeeds and @rehearsal is some(practice) { practice.run.plan == revised }
+  claim @real.done == old @real.done
+  claim identical(@real.holds, old @real.holds) and identical(@real.handovers, old @real.handovers)
+
   var both = self
   if edit both.rehearsal is some(rehearsal) { rehearsal.run.revise(revised) }
   both.real.revise(revised)
