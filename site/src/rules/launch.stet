@@ -159,9 +159,25 @@ fn Launch.was_live_at(self, region: Str, moment: Instant) -> Bool {
   @done.get(:opening(region)) is some(opening) and opening.at <= moment
 }
 
+// A region can open once it's due, and an announcement can go out once it's due and its regions are
+// live. Any other step can be done at any time.
+spec fn is_ready(run: Launch, job: JobId, now: Instant) -> Bool {
+  match job {
+    :opening(region) => run.plan.regions.has(region) and run.due(job) <= now
+    :local(step, region) => run.plan.local_steps.has(step) and run.plan.regions.has(region)
+    :world(id) => run.plan.world_steps.get(id) is some(step)
+      and (step.names.is_empty() or run.due(job) <= now)
+      and every region in step.names {
+        run.done.get(:opening(region)) is some(opening) and opening.at <= now
+      }
+  }
+}
+
 // Why a job can't be finished now. Ordinary steps may be done early, but players would notice an
 // early opening or announcement.
 pub fn Launch.obstacle(self, job: JobId, now: Instant) -> Refusal? {
+  claim (result is none) == (not @done.has(job) and is_ready(self, job, now))
+
   if not @plan.has_job(job) { return :gone }
   if @done.has(job) { return :already_done }
   if not @awaited_by(job, now).is_empty() { return :not_live }
@@ -170,10 +186,25 @@ pub fn Launch.obstacle(self, job: JobId, now: Instant) -> Refusal? {
   none
 }
 
+spec fn differs_only_in_tick(run: Launch, earlier: Launch, job: JobId) -> Bool {
+  identical(run, Launch { ..earlier, done: run.done }) and every other: JobId {
+    other == job or run.done.get(other) == earlier.done.get(other)
+  }
+}
+
 // Ticks off a step, opens a region or releases an announcement.
 pub fn Launch.finish(edit self, job: JobId, now: SavedInstant) {
   claim succeeds == ((old self).obstacle(job, now) is none)
   claim if fails { identical(self, old self) } else { @done.get(job)?.at == now }
+  claim if succeeds { @done.get(job)?.due == (old self).due(job) }
+  claim differs_only_in_tick(self, old self, job)
+
+  // Players never get in before breakfast on launch day, or on the day that they were held to.
+  claim if succeeds and job is :opening(id) {
+    region = @plan.regions[id]
+    first_day = max(@plan.launch_day, @holds.get(id)?.until else 0)
+    now + region.offset >= first_day * day_length + region.breakfast
+  }
 
   if @obstacle(job, now) is some(refusal) { fail refusal }
   completion = Completion { at: now, due: @due(job), by: @worker(job, now) }
@@ -188,6 +219,14 @@ fn Launch.worker(self, job: JobId, now: Instant) -> StudioId? {
 
 // Takes back a job that was ticked off by mistake.
 pub fn Launch.reopen(edit self, job: JobId) {
+  claim fails
+    == (job is :opening(region) and any id, step in @plan.world_steps {
+      step.names.has(region) and (old @done).has(:world(id))
+    })
+
+  claim if fails { identical(self, old self) } else { not @done.has(job) }
+  claim differs_only_in_tick(self, old self, job)
+
   if job is :opening(region) and @is_announced(region) { fail Refusal.already_announced }
   _ = @done.swap_remove(job)
 }
@@ -252,6 +291,7 @@ pub fn Launch.hold(edit self, region: Str, reason: Str, now: SavedInstant) {
     @opening_day(region) == earlier.next_morning(region, now)
   }
 
+  claim if succeeds { @holds.get(region)?.until == @opening_day(region) }
   claim differs_only_in_hold(self, earlier, region)
 
   // The region's unfinished jobs move by whole days, into the future. Nothing else moves.

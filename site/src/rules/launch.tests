@@ -107,6 +107,16 @@ test "a morning doesn't suit if it's too late for the unfinished preparation" {
   expect run.next_morning("brazil", utc(-700 * 24)) == thursday + 1
 }
 
+test "a held region opens on its new morning and no sooner, and then its announcement can go out" {
+  var run = fresh_launch()
+  run.finish(:opening("europe"), utc(7))
+  run.hold("brazil", "", utc(10))
+  expect run.finish(:opening("brazil"), utc(24 + 10, 59)) fails Refusal.too_early
+  expect run.finish(:world("atlantic"), utc(24 + 11)) fails Refusal.not_live
+  expect run.finish(:opening("brazil"), utc(24 + 11)) succeeds
+  expect run.finish(:world("atlantic"), utc(24 + 11)) succeeds
+}
+
 test "a live region can't be held" {
   var run = announced_in_asia()
   expect run.hold("japan", "", utc(4)) fails Refusal.already_live
