@@ -81,11 +81,36 @@ pub fn JobId.region(self) -> RegionId? {
 // Jobs that fall at the same moment keep this order, so an opening comes before its announcement.
 pub fn Plan.job_ids(self) -> List<JobId> {
   claim every id: JobId { result.has(id) == @has_job(id) }
+  claim result.all_distinct(id => id)
 
-  regions = @regions.keys()
-  regions.map(region => JobId.opening(region))
-    + regions.flat_map(region => @local_steps.keys().map(step => JobId.local(step, region)))
-    + @world_steps.keys().map(step => JobId.world(step))
+  openings = @regions.keys().map(region => JobId.opening(region))
+  local = local_jobs(@regions.keys(), @local_steps.keys())
+  worldwide = @world_steps.keys().map(step => JobId.world(step))
+  prove openings.all_distinct(id => id) and worldwide.all_distinct(id => id)
+  prove every id in local { id is :local(_, _) }
+  prove (openings + local).all_distinct(id => id)
+  openings + local + worldwide
+}
+
+fn local_jobs(regions: [RegionId], steps: [StepId]) -> List<JobId> {
+  proved require regions.all_distinct(id => id) and steps.all_distinct(id => id)
+  claim every id: JobId {
+    result.has(id) == (id is :local(step, region) and steps.has(step) and regions.has(region))
+  }
+
+  claim result.all_distinct(id => id)
+
+  var jobs = List<JobId>()
+  for at, region in regions {
+    invariant jobs.all_distinct(id => id)
+    invariant every id: JobId {
+      jobs.has(id) == (id is :local(step, place) and steps.has(step) and regions[..at].has(place))
+    }
+
+    jobs += steps.map(step => JobId.local(step, region))
+  }
+
+  jobs
 }
 
 pub fn Plan.has_job(self, id: JobId) -> Bool {
@@ -94,6 +119,13 @@ pub fn Plan.has_job(self, id: JobId) -> Bool {
     :local(step, region) => @regions.has(region) and @local_steps.has(step)
     :world(step) => @world_steps.has(step)
   }
+}
+
+// The claims on the checklist go by `has_job`, so this ties it to what the producer entered.
+pub proof fn each_step_is_a_job(of: Plan, region: RegionId, step: StepId) {
+  claim of.has_job(:opening(region)) == of.regions.has(region)
+  claim of.has_job(:local(step, region)) == (of.local_steps.has(step) and of.regions.has(region))
+  claim of.has_job(:world(step)) == of.world_steps.has(step)
 }
 
 pub fn Plan.skill_for(self, id: JobId) -> Text {

@@ -50,6 +50,7 @@ pub fn job_at(run: Launch, id: JobId, now: Instant) -> Job {
 pub fn checklist(run: Launch, now: Instant) -> List<Job> {
   claim every id: JobId { run.plan.has_job(id) == result.any(job => job.id == id) }
   claim every job in result { job.due == run.due(job.id) and stands_rightly(run, job, now) }
+  claim result.all_distinct(job => job.id)
   claim every i in 1..result.size { result[i - 1].due <= result[i].due }
 
   run.plan.job_ids().map(id => job_at(run, id, now)).sorted_by(job => job.due)
@@ -67,13 +68,21 @@ pub fn Job.place(self, now: Instant) -> Place? {
 }
 
 pub fn listed_under(jobs: [Job], place: Place, now: Instant) -> List<Job> {
+  claim if jobs.all_distinct(job => job.id) { result.all_distinct(job => job.id) }
+
   jobs.filter(job => job.place(now) == place)
 }
 
-// An open job is in one of those lists, and never in two.
+// An open job is in one of those lists, and never in two: its owner's Now if it's due, its owner's
+// Next if it isn't yet, or Uncovered. A finished job is in none.
 pub proof fn an_open_job_is_in_one_list(jobs: [Job], job: Job, now: Instant, place: Place) {
-  require jobs.has(job) and job.is_open()
-  claim job.place(now) is some(home) and listed_under(jobs, place, now).has(job) == (place == home)
+  spec belongs = match place {
+    :now(id) => job.standing == :owned(id) and job.due <= now
+    :next(id) => job.standing == :owned(id) and job.due > now
+    :uncovered => job.standing == :uncovered
+  }
+
+  claim listed_under(jobs, place, now).has(job) == (jobs.has(job) and belongs)
 }
 
 // The studio whose shift ended with this job unfinished, if it has made no handover of it since.
