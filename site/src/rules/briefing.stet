@@ -2,13 +2,33 @@
 import ./clock { Instant, Offset, day_length }
 import ./handover { Handover, Pass }
 import ./launch { Launch }
-import ./plan { JobId }
+import ./plan { JobId, is_fit }
 import ./schedule { Job }
 import ./studio { StudioId }
 import ./words
 
+// A job is a shift's to pass on if it's open, falls due before the shift ends, and is that
+// studio's.
+spec fn is_to_pass_on(
+  run: Launch,
+  job: JobId,
+  from: StudioId,
+  shift_end: Instant,
+  now: Instant,
+) -> Bool {
+  run.plan.has_job(job)
+    and not run.done.has(job)
+    and run.due(job) < shift_end
+    and run.owner_at(job, if now < shift_end { max(run.due(job), now) } else { shift_end - 1 })
+      == from
+}
+
 // The open jobs of one shift. If it ends while the handover is being written, they stay the same.
 pub fn unfinished(run: Launch, from: StudioId, shift_end: Instant, now: Instant) -> List<Job> {
+  claim every id: JobId {
+    result.any(job => job.id == id) == is_to_pass_on(run, id, from, shift_end, now)
+  }
+
   schedule.checklist(run, min(now, shift_end - 1))
     .filter(job => job.standing == :owned(from) and job.due < shift_end)
 }
@@ -18,9 +38,69 @@ pub fn receivers(run: Launch, job: JobId, shift_end: Instant) -> List<StudioId> 
 }
 
 // The studio that would get the job anyway, and the note that it came with.
-pub fn suggested_pass(run: Launch, job: JobId, shift_end: Instant) -> Pass {
+fn suggested_pass(run: Launch, job: JobId, shift_end: Instant) -> Pass {
   note = if run.last_handover(job) is some(last) { last.passes[job].note } else { "" }
   Pass { to: run.owner_at(job, shift_end), note }
+}
+
+// A job is passed to a studio that can take it as the shift ends, or to nobody if none can. It
+// keeps the note that was entered, and the receiver too if that's such a studio.
+spec fn is_passed_rightly(
+  run: Launch,
+  job: JobId,
+  shift_end: Instant,
+  entered: Pass?,
+  pass: Pass,
+) -> Bool {
+  is_in_good_hands = if pass.to is some(to) {
+    is_fit(run.plan, to, job, shift_end)
+  } else {
+    every id: StudioId { not is_fit(run.plan, id, job, shift_end) }
+  }
+
+  is_in_good_hands
+    and if entered is some(wish) {
+      pass.note == wish.note
+        and if wish.to is some(to) and is_fit(run.plan, to, job, shift_end) { pass.to == to }
+    }
+}
+
+// Another tab may have edited the plan since the receiver was chosen.
+fn checked_pass(run: Launch, job: JobId, shift_end: Instant, entered: Pass?) -> Pass {
+  claim is_passed_rightly(run, job, shift_end, entered, result)
+
+  suggested = suggested_pass(run, job, shift_end)
+  wish = entered else return suggested
+  if wish.to is some(to) and receivers(run, job, shift_end).has(to) { return wish }
+  Pass { to: suggested.to, note: wish.note }
+}
+
+// Where each unfinished job is to go, given what the studio has entered so far.
+pub fn passes(
+  run: Launch,
+  from: StudioId,
+  shift_end: Instant,
+  now: Instant,
+  entered: Map<JobId, Pass>,
+) -> Map<JobId, Pass> {
+  claim every job: JobId {
+    result.has(job) == is_to_pass_on(run, job, from, shift_end, now)
+  }
+
+  claim every job, pass in result {
+    is_passed_rightly(run, job, shift_end, entered.get(job), pass)
+  }
+
+  jobs = unfinished(run, from, shift_end, now)
+  var all = Map<JobId, Pass>()
+  for at, job in jobs {
+    invariant every id: JobId { all.has(id) == jobs[..at].any(passed => passed.id == id) }
+    invariant every id, pass in all { is_passed_rightly(run, id, shift_end, entered.get(id), pass) }
+
+    all[job.id] = checked_pass(run, job.id, shift_end, entered.get(job.id))
+  }
+
+  all
 }
 
 // Whether this shift has made its handover, and has been given nothing new since. One that was made

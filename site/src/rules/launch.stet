@@ -3,7 +3,7 @@
 import json { Json }
 import ./clock { Day, Instant, SavedDay, SavedInstant, day_length }
 import ./handover { Handover }
-import ./plan { JobId, Plan, RegionId, StepId }
+import ./plan { JobId, Plan, RegionId, StepId, is_fit }
 import ./studio { StudioId }
 
 // A finished job keeps the moment that it was due, so that later changes don't rewrite the past.
@@ -131,7 +131,33 @@ pub fn Launch.last_handover(self, job: JobId) -> read Handover? {
   @handovers.last_where(record => record.passes.has(job))
 }
 
-pub fn Launch.hand_over(edit self, take record: Handover) { @handovers.push(record) }
+pub fn Launch.hand_over(edit self, take record: Handover) {
+  spec made = old record
+  claim @handovers == old @handovers + [made]
+  claim identical(self, Launch { ..old self, handovers: @handovers })
+
+  // A job is its receiver's for all of that studio's shift, and the sender's until then.
+  claim every job, pass in made.passes {
+    if @plan.has_job(job) and pass.to is some(to) and is_fit(@plan, to, job, made.shift_end) {
+      shift = @plan.studios[to].latest_shift(made.shift_end)
+      every moment: SavedInstant {
+        (if shift.start <= moment < shift.end { @owner_at(job, moment) == to })
+          and if moment < shift.start and is_fit(@plan, made.from, job, moment) {
+            @owner_at(job, moment) == made.from
+          }
+      }
+    }
+  }
+
+  // No other job changes hands.
+  claim every job: JobId {
+    if @plan.has_job(job) and not made.passes.has(job) {
+      every moment: SavedInstant { @owner_at(job, moment) == (old self).owner_at(job, moment) }
+    }
+  }
+
+  @handovers.push(record)
+}
 
 // The positions of the handovers that a studio has yet to read.
 pub fn Launch.unread_by(self, reader: StudioId) -> List<Int> {

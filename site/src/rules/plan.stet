@@ -1,7 +1,7 @@
 // All that the producer enters: the launch day, the regions, the studios and the steps.
 import json { Json }
 import unicode
-import ./clock { ClockTime, SavedDay, SavedInstant }
+import ./clock { ClockTime, Instant, SavedDay, SavedInstant }
 import ./region { Region }
 import ./studio { Studio, StudioId, Studios }
 
@@ -134,6 +134,19 @@ pub fn Plan.skill_for(self, id: JobId) -> Text {
     :local(step, _) => @local_steps[step].skill
     :world(step) => @world_steps[step].skill
   }
+}
+
+// This reads the skill from what the producer entered, and not by `skill_for`, as the code does.
+spec fn has_skill_for(team: Studio, of: Plan, job: JobId) -> Bool {
+  match job {
+    :opening(region) => team.skills.has(of.regions[region].skill)
+    :local(step, _) => team.skills.has(of.local_steps[step].skill)
+    :world(step) => team.skills.has(of.world_steps[step].skill)
+  }
+}
+
+pub spec fn is_fit(of: Plan, id: StudioId, job: JobId, moment: Instant) -> Bool {
+  of.studios[id].is_on_shift(moment) and has_skill_for(of.studios[id], of, job)
 }
 
 // This is empty for every job but an announcement.

@@ -2,8 +2,8 @@
 // can't move a job or change the order.
 import ./clock { Instant }
 import ./launch { Completion, Launch }
-import ./plan { JobId, Plan }
-import ./studio { Studio, StudioId }
+import ./plan { JobId, is_fit }
+import ./studio { StudioId }
 
 // A job has just one of these, so it can't have two owners.
 pub type Standing = owned(StudioId) | uncovered | done(Completion)
@@ -11,19 +11,6 @@ pub type Standing = owned(StudioId) | uncovered | done(Completion)
 pub data Job { key id: JobId, due: Instant, standing: Standing }
 
 pub fn Job.is_open(self) -> Bool { @standing is not :done(_) }
-
-// This reads the skill from what the producer entered, and not by `skill_for`, as the code does.
-spec fn has_skill_for(team: Studio, of: Plan, job: JobId) -> Bool {
-  match job {
-    :opening(region) => team.skills.has(of.regions[region].skill)
-    :local(step, _) => team.skills.has(of.local_steps[step].skill)
-    :world(step) => team.skills.has(of.world_steps[step].skill)
-  }
-}
-
-pub spec fn is_fit(of: Plan, id: StudioId, job: JobId, moment: Instant) -> Bool {
-  of.studios[id].is_on_shift(moment) and has_skill_for(of.studios[id], of, job)
-}
 
 // An owner is on shift, with the skill, when the job needs it. A job is uncovered only if no studio
 // is.
@@ -39,6 +26,7 @@ spec fn stands_rightly(run: Launch, job: Job, now: Instant) -> Bool {
 
 pub fn job_at(run: Launch, id: JobId, now: Instant) -> Job {
   claim result.id == id and result.due == run.due(id) and stands_rightly(run, result, now)
+  claim if result.standing is :owned(owner) { run.owner_at(id, max(result.due, now)) == owner }
 
   due = run.due(id)
   if run.done.get(id) is some(completion) { return Job { id, due, standing: :done(completion) } }
@@ -50,6 +38,7 @@ pub fn job_at(run: Launch, id: JobId, now: Instant) -> Job {
 pub fn checklist(run: Launch, now: Instant) -> List<Job> {
   claim every id: JobId { run.plan.has_job(id) == result.any(job => job.id == id) }
   claim every job in result { job.due == run.due(job.id) and stands_rightly(run, job, now) }
+  claim every job in result { job == job_at(run, job.id, now) }
   claim result.all_distinct(job => job.id)
   claim every i in 1..result.size { result[i - 1].due <= result[i].due }
 

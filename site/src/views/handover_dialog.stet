@@ -22,10 +22,7 @@ pub view HandoverDialog(from: StudioId, shift_end: Instant) {
   live studios = state.run.plan.studios
   live readers = handover.successors(@studios, from, shift_end).map(id => @studios[id])
   live jobs = briefing.unfinished(state.run, from, shift_end, state.now)
-  live passes = Map.of(
-    @jobs,
-    job => (job.id, @chosen.get(job.id) else briefing.suggested_pass(state.run, job.id, shift_end)),
-  )
+  live passes = briefing.passes(state.run, from, shift_end, state.now, @chosen)
   live record = Handover {
     from,
     at: state.now,

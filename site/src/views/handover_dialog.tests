@@ -125,3 +125,16 @@ test "with two studios on shift, each step goes to the one that's chosen for it"
   expect tab.texts(css(".desk.studio-2 .now .title")) == ["Check crashes and purchases"]
   expect tab.texts(css(".received small")) == ["2 steps for you", "1 step for you"]
 }
+
+test "a receiver whose shift is moved meanwhile isn't given the step, and the note is kept" {
+  (tab, other) = (open_tab("/"), open_tab("/"))
+  tab.click("Start handover from Seoul")
+  tab.type("Note on {crashes}", "Half done")
+  for button in ["Plan", "Edit Helsinki"] { other.click(button) }
+  other.type("Shift starts", "11:00")
+  other.click("Save")
+  tab.click("Continue")
+  expect tab.texts(css(".passing li"))[0] == "{crashes} → uncovered: Half done"
+  tab.click("Hand over")
+  expect tab.texts(css(".received small")) == ["0 steps for you, and 3 left uncovered"]
+}
