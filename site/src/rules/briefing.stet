@@ -8,7 +8,8 @@ import ./studio { StudioId }
 import ./words
 
 // A job is a shift's to pass on if it's open, falls due before the shift ends, and is that
-// studio's.
+// studio's. Once the shift is over, that lasts only until the job is in a newer handover, which
+// mustn't be undone.
 spec fn is_to_pass_on(
   run: Launch,
   job: JobId,
@@ -16,21 +17,38 @@ spec fn is_to_pass_on(
   shift_end: Instant,
   now: Instant,
 ) -> Bool {
-  run.plan.has_job(job)
-    and not run.done.has(job)
-    and run.due(job) < shift_end
-    and run.owner_at(job, if now < shift_end { max(run.due(job), now) } else { shift_end - 1 })
-      == from
+  if not run.plan.has_job(job) or run.done.has(job) or run.due(job) >= shift_end { return false }
+  if now < shift_end { return run.owner_at(job, max(run.due(job), now)) == from }
+  run.owner_at(job, shift_end - 1) == from
+    and every record in run.handovers { record.at < shift_end or not record.passes.has(job) }
 }
 
-// The open jobs of one shift. If it ends while the handover is being written, they stay the same.
+// The open jobs of one shift. If it ends while the handover is being written, they stay the same,
+// apart from any that a later shift passes on.
 pub fn unfinished(run: Launch, from: StudioId, shift_end: Instant, now: Instant) -> List<Job> {
   claim every id: JobId {
     result.any(job => job.id == id) == is_to_pass_on(run, id, from, shift_end, now)
   }
 
-  schedule.checklist(run, min(now, shift_end - 1))
-    .filter(job => job.standing == :owned(from) and job.due < shift_end)
+  owned = owned_before(run, from, shift_end, min(now, shift_end - 1))
+  if now < shift_end { return owned }
+  owned.filter(job => not was_passed_since(run, job.id, shift_end))
+}
+
+fn owned_before(run: Launch, owner: StudioId, deadline: Instant, now: Instant) -> List<Job> {
+  claim every id: JobId {
+    result.any(job => job.id == id)
+      == (run.plan.has_job(id)
+        and not run.done.has(id)
+        and run.due(id) < deadline
+        and run.owner_at(id, max(run.due(id), now)) == owner)
+  }
+
+  schedule.checklist(run, now).filter(job => job.standing == :owned(owner) and job.due < deadline)
+}
+
+fn was_passed_since(run: Launch, job: JobId, moment: Instant) -> Bool {
+  run.handovers.any(record => record.at >= moment and record.passes.has(job))
 }
 
 pub fn receivers(run: Launch, job: JobId, shift_end: Instant) -> List<StudioId> {

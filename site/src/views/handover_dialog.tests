@@ -138,3 +138,14 @@ test "a receiver whose shift is moved meanwhile isn't given the step, and the no
   tab.click("Hand over")
   expect tab.texts(css(".received small")) == ["0 steps for you, and 3 left uncovered"]
 }
+
+test "a handover that was left open all night doesn't undo the next shift's" {
+  (tab, other) = (open_tab("/"), open_tab("/"))
+  for _ in 0..14 { tab.click("+1 hour") }
+  for button in ["Start handover from Montréal", "Continue"] { tab.click(button) }
+  for _ in 0..10 { other.click("+1 hour") }
+  for button in ["Start handover from Seoul", "Continue", "Hand over"] { other.click(button) }
+  tab.click("Hand over")
+  expect other.count(css(".desk.studio-0 .job")) == 0
+  expect other.texts(css(".desk.studio-1 .trail")) == List.filled(16, "From Seoul")
+}
