@@ -74,13 +74,32 @@ pub proof fn an_open_job_is_in_one_list(jobs: [Job], job: Job, now: Instant, pla
   claim listed_under(jobs, place, now).has(job) == (jobs.has(job) and belongs)
 }
 
-// The studio whose shift ended with this job unfinished, if it has made no handover of it since.
+// A studio left a job if it still had it in the last minute of its last shift, nobody handed it
+// over then or since, and it isn't back with that studio.
+spec fn has_left(run: Launch, id: StudioId, job: Job, now: Instant) -> Bool {
+  went_home = run.plan.studios[id].last_end(now)
+  job.standing is not :done(_)
+    and job.standing != :owned(id)
+    and job.due < went_home
+    and run.owner_at(job.id, went_home - 1) == id
+    and if run.last_handover(job.id) is some(record) { record.shift_end < went_home }
+}
+
+// The last studio whose shift ended with this job unfinished, and not handed over.
 pub fn dropped_by(run: Launch, job: Job, now: Instant) -> StudioId? {
-  if not job.is_open() or job.due > now { return none }
+  claim if result is some(id) { has_left(run, id, job, now) }
+  claim if result is none and run.plan.has_job(job.id) {
+    every id: StudioId { not has_left(run, id, job, now) }
+  }
+
+  if not job.is_open() { return none }
   last_known = max(job.due, run.last_handover(job.id)?.shift_end else job.due)
-  if last_known > now { return none }
-  earlier_owner = try run.owner_at(job.id, last_known)
-  if job.standing == :owned(earlier_owner) { none } else { earlier_owner }
+  leavers = studio.ids.filter(id => {
+    end = run.plan.studios[id].last_end(now)
+    end > last_known and job.standing != :owned(id) and run.owner_at(job.id, end - 1) == id
+  })
+
+  leavers.max_by(id => run.plan.studios[id].last_end(now))
 }
 
 // The preparation that an opening would jump ahead of. It's empty for any other job.

@@ -1,5 +1,5 @@
 import ./clock { ClockTime, Offset }
-import ./fixtures { fresh_launch, helsinki, seoul, utc }
+import ./fixtures { fresh_launch, helsinki, montreal, seoul, utc }
 import ./handover { Handover, Pass }
 
 test "the checklist mixes local and worldwide steps, in the order that they happen" {
@@ -28,6 +28,26 @@ test "a job that outlasts a shift says who left it, until that studio hands it o
   run.hand_over(Handover { from: seoul, at: utc(7), shift_end: utc(8), message: "", passes })
   expect dropped_by(run, job_at(run, id, utc(8)), utc(8)) is none
   expect dropped_by(run, job_at(run, id, utc(16)), utc(16)) == helsinki
+}
+
+test "a job that was uncovered for a while is still marked when a later shift leaves it" {
+  var run = fresh_launch()
+  press = JobId.world("numbers")
+  expect dropped_by(run, job_at(run, press, utc(24 + 15)), utc(24 + 15)) is none
+  expect dropped_by(run, job_at(run, press, utc(24 + 16)), utc(24 + 16)) == helsinki
+
+  id = JobId.world("festival")
+  passes = Map.of([id], job => (job, Pass { to: none, note: "" }))
+  run.hand_over(Handover {
+    from: montreal,
+    at: utc(21),
+    shift_end: utc(21, 30),
+    message: "",
+    passes,
+  })
+
+  expect [22, 24 + 8, 24 + 16].map(hour => dropped_by(run, job_at(run, id, utc(hour)), utc(hour)))
+    == [none, seoul, helsinki]
 }
 
 type Pause = Int where 0 <= it <= 900

@@ -42,6 +42,13 @@ pub fn Studio.next_start(self, moment: Instant) -> Instant {
   @latest_shift(moment).start + day_length
 }
 
+// When the studio last went home.
+pub fn Studio.last_end(self, moment: Instant) -> Instant {
+  claim result <= moment < result + day_length and clock.wall_time(result, @offset).time == @ends
+
+  moment - (moment + @offset - @ends).floor_mod(day_length)
+}
+
 pub fn Studio.is_on_shift(self, moment: Instant) -> Bool {
   spec time = clock.wall_time(moment, @offset).time
   claim if @starts < @ends { result == (@starts <= time < @ends) }
