@@ -121,9 +121,21 @@ pub fn passes(
   all
 }
 
+spec fn has_passed_on(run: Launch, from: StudioId, job: JobId, since: Instant) -> Bool {
+  any record in run.handovers {
+    record.from == from and record.at >= since and record.passes.has(job)
+  }
+}
+
 // Whether this shift has made its handover, and has been given nothing new since. One that was made
 // early doesn't excuse the studio from another at the end.
 pub fn is_complete(run: Launch, from: StudioId, shift_end: Instant, now: Instant) -> Bool {
+  claim every job: JobId {
+    if result and now >= shift_end - 60 and is_to_pass_on(run, job, from, shift_end, now) {
+      has_passed_on(run, from, job, shift_end - 60)
+    }
+  }
+
   called_at = shift_end - handover.notice
   made = run.handovers
     .filter(record => record.from == from and record.shift_end == shift_end)
@@ -136,6 +148,17 @@ pub fn is_complete(run: Launch, from: StudioId, shift_end: Instant, now: Instant
 // Whether a studio is in the last hour of its shift, and has yet to hand over. Nobody is called
 // once the launch is complete.
 pub fn is_called(run: Launch, id: StudioId, now: Instant) -> Bool {
+  spec end = run.plan.studios[id].latest_shift(now).end
+  spec is_last_hour = end - 60 <= now < end
+  claim if result { is_last_hour }
+
+  // No studio goes home uncalled with a job that's in none of its handovers of that last hour.
+  claim every job: JobId {
+    if is_last_hour and not result and is_to_pass_on(run, job, id, end, now) {
+      has_passed_on(run, id, job, end - 60)
+    }
+  }
+
   if run.plan.job_ids().all(job => run.done.has(job)) { return false }
   shift_end = run.plan.studios[id].latest_shift(now).end
   0 < shift_end - now <= handover.notice and not is_complete(run, id, shift_end, now)
