@@ -1,4 +1,7 @@
+import json
 import test_tabs { css, open_blank_tab, open_tab, wait }
+import ../rules/fixtures { fresh_launch, utc }
+import ../rules/session { Rehearsal, Session }
 
 with test_tabs
 
@@ -31,6 +34,22 @@ test "the real clock runs by itself, and real progress outlasts a rehearsal" {
   tab.click("Use the real clock")
   expect tab.is_visible("Done: Smoke-test the store build (Japan)")
   expect not tab.is_visible("Done: Scale up the servers")
+}
+
+test "a rehearsed opening doesn't go live for real if another tab ends the rehearsal first" {
+  // By the real clock this launch is overdue, so nothing else would stop it.
+  saved = Session {
+    real: fresh_launch(),
+    rehearsal: Rehearsal { run: fresh_launch(), now: utc(0) },
+  }
+
+  (tab, other) = (open_tab("/"), open_tab("/"))
+  tab.store(:unsent, "launch", json.encode(saved))
+  tab.click("Go live: Open the game in Japan")
+  for button in ["End rehearsal", "Use the real clock"] { other.click(button) }
+  tab.click("Go live anyway")
+  expect tab.is_visible("Real time") and tab.texts(css(".dial .count")) == ["0 of 5"]
+  expect tab.has_text(css(".toast"), "nothing was opened")
 }
 
 test "the chosen zone is remembered, and the studios keep their own" {

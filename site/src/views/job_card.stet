@@ -1,6 +1,7 @@
 // One open job, as a studio sees it, and the button that finishes it.
 import icons { Icon }
 import widgets/dialog
+import widgets/toasts
 import ../rules/clock { Instant, Offset }
 import ../rules/plan { JobId }
 import ../rules/schedule { Job }
@@ -111,7 +112,12 @@ action finish(id: JobId) {
   if not skipped.is_empty() {
     question = "{words.title(state.run.plan, id)} anyway?"
     detail = "Still to do first: {words.list(skipped)}."
+    was_rehearsal = state.is_rehearsal
     if not await dialog.confirm(question, detail: detail, accept: "Go live anyway") { return }
+    if state.is_rehearsal != was_rehearsal {
+      toasts.show("Another tab started or ended a rehearsal, so nothing was opened.", kind: :error)
+      return
+    }
   }
 
   state.finish(id)
