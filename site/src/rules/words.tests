@@ -7,6 +7,17 @@ test "a moment reads by the zone's own calendar" {
   expect machine_moment(utc(2, 5)) == "2027-01-14T02:05Z"
 }
 
+test "in any zone, the words for a moment agree with the library's calendar" (
+  instant: clock.SavedInstant,
+  zone: Offset,
+) {
+  on_the_wall = Moment.checked_from_ms((instant + zone) * 60_000) else panic("it's in range")
+  today = time.date(on_the_wall)
+  expect moment(instant, zone).starts_with("{weekdays[today.weekday() - 1]} {today.day} ")
+  expect "{on_the_wall}".starts_with("{today}T{time_in(instant, zone)}:00")
+  expect time.parse(machine_moment(instant).replace("Z", ":00Z"))?.ms() == instant * 60_000
+}
+
 test "offsets, spans and lists" {
   expect [offset(0), offset(345), offset(-30), offset(-720)]
     == ["UTC", "UTC+5:45", "UTC−0:30", "UTC−12"]

@@ -68,3 +68,22 @@ test "a time that's entered in the plan overrides a move" {
   for button in ["Save", "Control room"] { tab.click(button) }
   expect tab.is_visible("Out now worldwide · Sat 6 Mar, 15:00 · Helsinki")
 }
+
+test "a hold and a move outlast another region's lift, and an edit to the announcement's words" {
+  tab = with_brazil_held()
+  for button in [
+    "Move to Fri 5 Mar, 11:00: Out now worldwide",
+    "Hold Europe",
+    "Hold until Fri 5 Mar",
+    "Lift hold on Europe",
+    "Plan",
+    "Edit Out now worldwide",
+  ] {
+    tab.click(button)
+  }
+
+  tab.type("What has to be done or announced", "Out now")
+  for button in ["Save", "Control room"] { tab.click(button) }
+  expect tab.texts(css(".on-hold strong")) == ["Brazil"]
+  expect tab.is_visible("Out now · Fri 5 Mar, 11:00 · Helsinki")
+}

@@ -44,6 +44,17 @@ test "a new region gets every local step, on its first suitable morning" {
   expect tab.count(css(".pin")) == 31
 }
 
+test "a region's own hour and skill decide who opens it, and last through a second save" {
+  tab = editing("Edit Brazil")
+  tab.type("Opens at, local time", "13:00")
+  tab.click("Thu")
+  tab.type("Skill to open it", "press")
+  for button in ["Save", "Edit Brazil", "Save", "Control room"] { tab.click(button) }
+  expect tab.is_visible("Open the game in Brazil · Fri 5 Mar, 16:00 · Uncovered")
+  expect tab.texts(css(".uncovered strong"))
+    == ["Send day-one numbers to the press", "Open the game in Brazil"]
+}
+
 test "a half-filled region isn't saved, and isn't there the next time" {
   tab = editing("Add region")
   expect complaint_after(tab, "Save") == ["Enter a name."]
