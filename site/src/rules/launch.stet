@@ -118,6 +118,16 @@ pub fn Launch.due(self, job: JobId) -> Instant {
 pub fn Launch.needed_at(self, job: JobId, now: Instant) -> Instant { max(@due(job), now) }
 
 pub fn Launch.owner_at(self, job: JobId, moment: Instant) -> StudioId? {
+  // A job that was never handed over is with the able studio that came in first.
+  claim if result is some(owner) and not @handovers.any(record => record.passes.has(job)) {
+    arrival = @plan.studios[owner].latest_shift(moment).start
+    every other: StudioId {
+      if is_fit(@plan, other, job, moment) {
+        arrival <= @plan.studios[other].latest_shift(moment).start
+      }
+    }
+  }
+
   keeper = if @last_handover(job) is some(last) {
     last.keeper(@plan.studios, job, moment)
   } else {

@@ -41,6 +41,7 @@ fn Model.opening_day(self, id: Str) -> Int {
   region = @plan.regions[id]
   if @ticks.get(:opening(id)) is some(tick) { return (tick.due + region.offset) / day }
   var date: Int = @plan.launch_day
+
   // Day 4 was a Monday.
   while date < (@held_to.get(id) else 0) or not region.mornings.has((date - 4) % 7) { date += 1 }
   date
@@ -50,12 +51,15 @@ pub fn Model.due(self, job: JobId) -> Int {
   if @ticks.get(job) is some(tick) { return tick.due }
   match job {
     :opening(id) => @midnight(id) + @plan.regions[id].breakfast
-    :local(step, id) => @midnight(id) + @plan.local_steps[step].days * day + @plan.local_steps[step].time
+    :local(step, id) =>
+      @midnight(id) + @plan.local_steps[step].days * day + @plan.local_steps[step].time
     :world(step) => @moved_to.get(step) else @plan.world_steps[step].at
   }
 }
 
-fn Model.midnight(self, region: Str) -> Int { @opening_day(region) * day - @plan.regions[region].offset }
+fn Model.midnight(self, region: Str) -> Int {
+  @opening_day(region) * day - @plan.regions[region].offset
+}
 
 // How long a studio has been at work, or none if it's closed.
 fn minutes_in(team: Studio, moment: Int) -> Int? {
@@ -105,7 +109,10 @@ pub fn Model.finish(edit self, job: JobId) -> Bool {
 }
 
 pub fn Model.reopen(edit self, job: JobId) -> Bool {
-  if job is :opening(region) and @ticks.any((other, _) => @names(other).has(region)) { return false }
+  if job is :opening(region) and @ticks.any((other, _) => @names(other).has(region)) {
+    return false
+  }
+
   _ = @ticks.swap_remove(job)
   true
 }
@@ -136,7 +143,12 @@ pub fn Model.postpone(edit self, step: Str) {
 }
 
 // Passes on the shift's jobs, to the wanted studio where it can take them, and lists them.
-pub fn Model.hand_over(edit self, from: StudioId, shift_end: Int, wanted: StudioId) -> List<(JobId, StudioId?)> {
+pub fn Model.hand_over(
+  edit self,
+  from: StudioId,
+  shift_end: Int,
+  wanted: StudioId,
+) -> List<(JobId, StudioId?)> {
   var listed = List<(JobId, StudioId?)>()
   for job in @jobs() {
     if @ticks.has(job) or @due(job) >= shift_end { continue }
@@ -171,7 +183,10 @@ pub fn Model.revise(edit self, revision: Revision) -> Bool {
       _ = @moved_to.swap_remove(id)
     }
     :set_game(name, date) => {
-      for id in @plan.world_steps.keys() { @plan.world_steps[id].at += (date - @plan.launch_day) * day }
+      for id in @plan.world_steps.keys() {
+        @plan.world_steps[id].at += (date - @plan.launch_day) * day
+      }
+
       if date != @plan.launch_day { @moved_to.clear() }
       (@plan.game, @plan.launch_day) = (name, date)
     }
