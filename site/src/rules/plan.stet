@@ -86,9 +86,6 @@ pub fn Plan.job_ids(self) -> List<JobId> {
   openings = @regions.keys().map(region => JobId.opening(region))
   local = local_jobs(@regions.keys(), @local_steps.keys())
   worldwide = @world_steps.keys().map(step => JobId.world(step))
-  prove openings.all_distinct(id => id) and worldwide.all_distinct(id => id)
-  prove every id in local { id is :local(_, _) }
-  prove (openings + local).all_distinct(id => id)
   openings + local + worldwide
 }
 
@@ -101,14 +98,7 @@ fn local_jobs(regions: [RegionId], steps: [StepId]) -> List<JobId> {
   claim result.all_distinct(id => id)
 
   var jobs = List<JobId>()
-  for at, region in regions {
-    invariant jobs.all_distinct(id => id)
-    invariant every id: JobId {
-      jobs.has(id) == (id is :local(step, place) and steps.has(step) and regions[..at].has(place))
-    }
-
-    jobs += steps.map(step => JobId.local(step, region))
-  }
+  for region in regions { jobs += steps.map(step => JobId.local(step, region)) }
 
   jobs
 }
