@@ -31,43 +31,80 @@ The rules are in site/src/rules, which has no vars or views. The proofs are abou
 and say nothing of one that panics.
 
 **Every open step has exactly one owner on shift, or is shown as uncovered.**
-- Proved (schedule.stet, studio.stet): the checklist has every step of the plan. An open step's
-  owner has its skill, and is on shift by its own clock when the step falls due, or now if it's
-  already due. A step is uncovered only if no studio is both. An open step belongs under just one of
-  a studio's Now, a studio's Next, and Uncovered.
-- Only tested: that no step is listed twice, that a step's moment is worked out rightly from what was
-  entered, which studio gets a step when two could, and all that a handover does.
+- Proved (schedule.stet, studio.stet, launch.stet): the checklist has every step of the plan, once.
+  An open step's owner has the skill that was entered for it, and is on shift by its own clock when
+  the step falls due, or now if it's already due. A step is uncovered only if no studio is both. One
+  that was never handed over is with the able studio that came in first.
+- Proved (schedule.stet): an open step is under its owner's Now if it's due, its owner's Next if it
+  isn't, or Uncovered if it has no owner, and in no other list.
+- Only tested: which of two studios that came in at the same minute gets a step.
 
 **An announcement is never released before all the regions that it names are live.**
 - Proved (launch.stet): in every launch, each region that a released announcement names went live no
   later than the release. No tick, untick, hold or edit to the plan can break that.
+- Proved (launch.stet): a waiting announcement can be released exactly when it's due and its regions
+  are live. A region can open exactly when it's due, which is never before breakfast on launch day,
+  or on the day that it's held to. A tick or an untick changes no other tick.
+- Proved (launch.stet): an untick is refused only for a region that a released announcement names.
+  An edit is refused only if the plan would lack a region that's live or named, or a finished step
+  would name other regions.
 - Checked each time that a saved launch or a file is read: one that breaks the rule is refused.
+- Only tested: which reason a refusal gives.
 - "Names" means the regions that are ticked in the announcement's form. Its title isn't read.
 
 **Changing the displayed time zone never changes a step's moment or order.**
 - Proved (clock.stet, schedule.stet): a moment's day and time in any zone convert back to that same
   moment, two moments read in their true order in every zone, and the checklist, which is worked out
   with no zone, is in order of time.
-- Only tested: putting those days and times into words, and that choosing a zone, or saving a form
-  under another zone, leaves the launch as it was.
+- Proved (launch.stet): an open local step falls due when its region's clock shows the day and time
+  that were entered, and a simultaneous one at the moment that was entered, or that it was moved to.
+  A finished step keeps the moment that it had.
+- Only tested: the order of steps at the same moment, putting days and times into words, and that
+  choosing a zone, or saving a form under another zone, leaves the launch as it was.
 
 **A hold moves a region's steps to its next suitable morning, and flags what becomes untrue.**
 - Proved (launch.stet): any region that isn't live can be held. It moves to the first later day that's
   one of its suitable weekdays and leaves all its unfinished steps in the future. Those steps move
   by that many whole days, and no other step moves. The regions that count against an announcement
   are exactly those that it names, that aren't live, and that are to open after it's due.
-- Only tested: which weekday a date is, lifting a hold, and moving an announcement or putting it back.
+- Proved (launch.stet): lifting a hold puts back that region alone. An untrue announcement moves to
+  the first moment, from now on, at which it would be true. Moving one, or putting it back, changes
+  nothing else. An edit to the plan keeps every tick, hold and handover, and keeps a move unless it
+  removes that announcement or changes its time.
+- Only tested: when putting an announcement back is offered.
 
-All that the page draws is only tested, and so are rehearsals, saving, files and Undo.
+**A handover passes on all of a shift's unfinished work.**
+- Proved (briefing.stet): a handover lists exactly the open steps that the studio owns and that fall
+  due before its shift ends. One that's made after the shift leaves out any that were handed over
+  since. In its last hour a studio is called until each of those steps is in a handover of that hour.
+- Proved (briefing.stet, launch.stet): each step keeps the note that was typed, and goes to the studio
+  that was chosen if that one has the skill and is on shift as the sender's ends. Otherwise it goes
+  to one that is, or to nobody if none is. The receiver then owns it for all of that shift, the sender
+  while it's waiting for the receiver to come in, and no other step changes hands.
+- Proved (schedule.stet): a step is marked as left behind exactly when a studio that doesn't own it
+  now had it as its last shift ended, and the step's latest handover, if any, was for an earlier shift.
+- Only tested: who has a step that was passed to nobody, or once its receiver's shift is over, which
+  of several studios the mark names, who is asked to read a handover, and its list of things to watch.
+
+The proofs stop at those functions. What the page passes to them and all that it draws is only
+tested, and so are turning a form into a new plan, saving, files and Undo. It's proved (session.stet)
+that starting a rehearsal, or editing the plan in one, leaves the real ticks, holds and handovers
+alone. That all else in a rehearsal stays off the real launch is only tested.
+
+The rules are also compared with a plain model (model.tests), on generated studios, regions, steps and
+edits, after each of 40 moves (random_launch.tests).
 
 ## Where the brief was silent
 
 - A future step belongs to the studio that will be on shift then, which may be closed now.
 - Where shifts overlap, the studio that came in first keeps a step until it hands it over. If it
-  makes no handover, the step still goes to a studio that can do it, and is marked as left behind.
+  makes no handover, the step still goes to a studio that can do it, and is marked as left behind by
+  the last studio that left it.
 - A region goes live, and an announcement goes out, only when someone presses its button, and not
   before its time. Other steps can be ticked off early, or while they're uncovered.
 - A local-time step is done in every region. A hold leaves finished steps finished.
+- A new launch day gives every simultaneous step a new time, so it undoes any moves. Holds keep
+  their dates.
 - Clock offsets are fixed, with no daylight saving, so enter those of launch week. Shifts are the
   same on all seven days.
 
