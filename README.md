@@ -79,8 +79,8 @@ and say nothing of one that panics.
   since. In its last hour a studio is called until each of those steps is in a handover of that hour.
 - Proved (briefing.stet, launch.stet): each step keeps the note that was typed, and goes to the studio
   that was chosen if that one has the skill and is on shift as the sender's ends. Otherwise it goes
-  to one that is, or to nobody if none is. The receiver then owns it for all of that shift, the sender
-  while it's waiting for the receiver to come in, and no other step changes hands.
+  to one that is, or to nobody if none is. The receiver then owns it for all of that shift. Until the
+  receiver is in, the sender keeps it, if it's able to. No other step changes hands.
 - Proved (schedule.stet): a step is marked as left behind exactly when a studio that doesn't own it
   now had it as its last shift ended, and the step's latest handover, if any, was for an earlier shift.
 - Only tested: who has a step that was passed to nobody, or once its receiver's shift is over, which
