@@ -26,3 +26,31 @@ test "Undo doesn't erase an opening that its tab missed" {
   tab.click("Undo")
   expect tab.texts(css(".dial .count")) == ["3 of 5"] and tab.is_disabled("Undo")
 }
+
+const every_kind_of_change: List<List<Text>> = [
+  ["Done: Lift the review embargo"],
+  ["Scale up the servers · Wed 3 Mar, 22:00 · Finished", "Mark as not done"],
+  ["Hold Brazil", "Hold until Fri 5 Mar"],
+  ["Hold Brazil", "Hold until Fri 5 Mar", "Lift hold on Brazil"],
+  ["Hold Brazil", "Hold until Fri 5 Mar", "Move to Fri 5 Mar, 11:00: Out now worldwide"],
+  ["Start handover from Seoul", "Continue", "Hand over"],
+  ["Start handover from Seoul", "Continue", "Hand over", "Got it, Seoul"],
+  ["Plan", "Edit Start the harvest festival", "Remove"],
+  ["New", "Empty plan", "Replace"],
+  ["Next event"],
+  ["Restart"],
+  ["+15 min", "Undo"],
+  ["+15 min", "Undo", "Redo"],
+]
+
+test "a tab changes only a launch that it has shown, and says when it's out of date" {
+  set_time_limit(120s)
+  buttons = every_kind_of_change[each(0..every_kind_of_change.size)]
+  tab = open_tab("/")
+  for button in buttons[..buttons.size - 1] { tab.click(button) }
+  miss(tab, [europe])
+  saved = tab.stored(:unsent, "launch")
+  tab.click(buttons[buttons.size - 1])
+  expect tab.stored(:unsent, "launch") == saved
+  expect tab.screen().contains("Another tab has just changed the launch")
+}
