@@ -41,36 +41,55 @@ task keep_time {
   }
 }
 
-// Makes one change that Undo can take back. If the rules refuse it, nothing is saved.
-fn try_change(make: pure fn(edit Session) fails Refusal) {
-  before = copy @store.value
-  @store.change(saved => make(edit saved))
-  if @store.value != before { @history.record(before) }
+// Every save comes through here. A tab can miss another's save, as when it's frozen. What it then
+// asks for was meant for a launch that has gone, perhaps a rehearsal, so it only catches up.
+fn save(changed: Session) {
+  shown = copy @store.value
+  @store.change(saved => {
+    if saved != shown { fail Refusal.out_of_date }
+    saved = copy changed
+  }) catch refusal {
+    @store.read_again()
+    fail refusal
+  }
 }
 
-fn change(make: pure fn(edit Session) fails Refusal) {
-  try_change(make) catch refusal { toasts.show(words.refusal(refusal), kind: :error) }
+// Makes one change that Undo can take back. If the rules refuse it, nothing is saved.
+fn try_change(make: fn(edit Session) fails Refusal) {
+  before = copy @store.value
+  var changed = copy before
+  make(edit changed)
+  save(changed)
+  if changed != before { @history.record(before) }
+}
+
+// Tells the person if the work is refused, and returns whether it was done.
+fn attempt(work: fn() fails Refusal) -> ignorable Bool {
+  work() catch refusal {
+    toasts.show(words.refusal(refusal), kind: :error)
+    return false
+  }
+
+  true
+}
+
+fn change(make: fn(edit Session) fails Refusal) -> ignorable Bool {
+  attempt(() => try_change(make))
 }
 
 pub fn undo_change() {
-  var saved = copy @store.value
-  if @history.undo(edit saved) { @store.set(saved) }
+  var earlier = copy @store.value
+  if @history.undo(edit earlier) { attempt(() => save(earlier)) }
 }
 
 pub fn redo_change() {
-  var saved = copy @store.value
-  if @history.redo(edit saved) { @store.set(saved) }
+  var later = copy @store.value
+  if @history.redo(edit later) { attempt(() => save(later)) }
 }
 
-pub fn finish(job: JobId) {
-  moment = @now
-  change(saved => saved.current().finish(job, moment))
-}
+pub fn finish(job: JobId) { change(saved => saved.current().finish(job, @now)) }
 
-pub fn rehearse() {
-  moment = @real_now
-  change(saved => saved.rehearse(moment))
-}
+pub fn rehearse() { change(saved => saved.rehearse(@real_now)) }
 
 pub fn end_rehearsal() { change(saved => saved.rehearsal = none) }
 
@@ -82,21 +101,17 @@ pub fn skip_to_next_event() {
   if @store.value.rehearsal is some(rehearsal) { advance(rehearsal.next_event() - rehearsal.now) }
 }
 
-pub fn hold(region: Str, reason: Str) {
-  moment = @now
-  change(saved => saved.current().hold(region, reason, moment))
+pub fn hold(region: Str, reason: Str) -> Bool {
+  change(saved => saved.current().hold(region, reason, @now))
 }
 
 pub fn lift_hold(region: Str) { change(saved => saved.current().lift_hold(region)) }
 
-pub fn postpone(step: Str) {
-  moment = @now
-  change(saved => saved.current().postpone(step, moment))
-}
+pub fn postpone(step: Str) { change(saved => saved.current().postpone(step, @now)) }
 
 pub fn put_back(step: Str) { change(saved => saved.current().put_back(step)) }
 
-pub fn hand_over(record: Handover) { change(saved => saved.current().hand_over(record)) }
+pub fn hand_over(record: Handover) -> Bool { change(saved => saved.current().hand_over(record)) }
 
 pub fn mark_read(position: Int, reader: StudioId) {
   change(saved => saved.current().mark_read(position, reader))
@@ -104,7 +119,7 @@ pub fn mark_read(position: Int, reader: StudioId) {
 
 pub fn reopen(job: JobId) { change(saved => saved.current().reopen(job)) }
 
-// Edits the newest saved plan. It fails if the rules refuse the result, so that a form can say why.
+// This fails if the edit is refused, so that a form can say why.
 pub fn revise(revision: Revision) {
   try_change(saved => saved.revise(saved.real.plan.revised(revision)))
 }

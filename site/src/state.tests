@@ -24,7 +24,8 @@ test "Undo doesn't erase an opening that its tab missed" {
   tab.click("+15 min")
   miss(tab, [europe])
   tab.click("Undo")
-  expect tab.texts(css(".dial .count")) == ["3 of 5"] and tab.is_disabled("Undo")
+  expect tab.texts(css(".dial .count")) == ["3 of 5"]
+  expect tab.is_disabled("Undo") and tab.is_disabled("Redo")
 }
 
 const every_kind_of_change: List<List<Text>> = [
@@ -53,4 +54,28 @@ test "a tab changes only a launch that it has shown, and says when it's out of d
   tab.click(buttons[buttons.size - 1])
   expect tab.stored(:unsent, "launch") == saved
   expect tab.screen().contains("Another tab has just changed the launch")
+
+  // Undo and Redo would now erase the other tab's work.
+  expect tab.count(css(".tools button:disabled")) == 2
+}
+
+test "a handover from a tab that was out of date keeps its words, and works at the second try" {
+  tab = open_tab("/")
+  for button in ["Start handover from Seoul", "Continue"] { tab.click(button) }
+  tab.type("Message", "Good luck")
+  miss(tab, [europe])
+  tab.click("Hand over")
+  tab.click("Hand over")
+  expect tab.texts(css(".received small, .received q")) == ["2 steps for you", "Good luck"]
+}
+
+test "work goes on if the saved launch can't be read, or the device is full" {
+  tab = open_tab("/")
+  tab.click("+15 min")
+  if each(true, false) { tab.store(:unsent, "launch", "[") } else { tab.set_storage_full(true) }
+  for button in ["Done: Lift the review embargo", europe, "Undo", "Redo", "Checklist"] {
+    tab.click(button)
+  }
+
+  expect tab.is_visible("11 of 27 steps done")
 }

@@ -41,6 +41,7 @@ pub type Refusal =
   | already_announced
   | still_named
   | rewrites_release
+  | out_of_date
 
 pub fn Launch.new(take first_plan: Plan) -> Launch {
   require not first_plan.names_a_missing_region()

@@ -37,8 +37,7 @@ pub view HandoverDialog(from: StudioId, shift_end: Instant) {
       return
     }
 
-    state.hand_over(@record)
-    overlay.close()
+    if state.hand_over(@record) { overlay.close() }
   }
 
   <dialog.AlertDialog class="roomy" aria-label="Handover" on.close={overlay.close()}>

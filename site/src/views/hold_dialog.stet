@@ -13,8 +13,7 @@ pub view HoldDialog(id: Text) {
   var reason = state.run.holds.get(id)?.reason else ""
 
   fn hold() {
-    state.hold(id, unicode.trim(@reason))
-    overlay.close()
+    if state.hold(id, unicode.trim(@reason)) { overlay.close() }
   }
 
   after = with_hold(state.run, id, state.now) else return
