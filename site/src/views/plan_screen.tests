@@ -160,3 +160,15 @@ test "a removed local step goes from every region" {
   tab.click("Checklist")
   expect tab.is_visible("8 of 22 steps done")
 }
+
+test "a form that was left open doesn't take back a region that another tab has announced" {
+  (tab, other) = (editing("Edit Out now worldwide"), editing("Add region"))
+  other.type("Name", "Nepal")
+  for button in ["Save", "Edit Out now worldwide", role(:checkbox, "Nepal"), "Save"] {
+    other.click(button)
+  }
+
+  tab.type("What has to be done or announced", "Out now")
+  tab.click("Save")
+  expect other.has_text(css(".plan"), "Brazil, North America and Nepal")
+}
