@@ -172,3 +172,38 @@ test "a form that was left open doesn't take back a region that another tab has 
   tab.click("Save")
   expect other.has_text(css(".plan"), "Brazil, North America and Nepal")
 }
+
+// An entry of each kind, one of its fields, and a new value for that.
+const edits: List<(Text, Text, Text)> = [
+  ("Edit Moonberry Farm", "Launch day", "2027-03-09"),
+  ("Edit Helsinki", "Shift ends", "19:00"),
+  ("Edit Brazil", "Opens at, local time", "09:00"),
+  ("Edit Send the lunchtime push", "Local time", "13:00"),
+  ("Edit Start the harvest festival", "Time in UTC", "18:00"),
+]
+
+test "a form is saved unless another tab has changed its own entry, and never erases that change" {
+  set_time_limit(120s)
+  n = each(0..edits.size)
+  is_same_entry = each(true, false)
+  (entry, field, value) = edits[n]
+  tab = editing(if is_same_entry { entry } else { edits[(n + 2) % edits.size].0 })
+  other = editing(entry)
+  other.type(field, value)
+  other.click("Save")
+  theirs = other.texts(css(".entry"))
+  expect complaint_after(tab, "Save").size == Int(is_same_entry)
+  expect other.texts(css(".entry")) == theirs
+}
+
+test "a form doesn't bring back an entry that another tab removed, or remove one that it changed" {
+  (entry, field, value) = edits[each(3, 4)]
+  (first, second) = each(("Remove", "Save"), ("Save", "Remove"))
+  (tab, other) = (editing(entry), editing(entry))
+  other.type(field, value)
+  other.click(first)
+  theirs = other.texts(css(".entry"))
+  expect complaint_after(tab, second)
+    == ["Another tab has changed this since you opened it. Cancel, and see how it stands now."]
+  expect other.texts(css(".entry")) == theirs
+}
