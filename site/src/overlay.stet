@@ -16,6 +16,7 @@ pub type Overlay =
 
 var wanted: Overlay? = none
 var was_rehearsal = false
+pub var plan_when_opened = state.run.plan
 
 pub live current: Overlay? = if @wanted is some(wanted) and still_applies(wanted) {
   wanted
@@ -43,6 +44,10 @@ task forget_when_moot {
   close()
 }
 
-pub fn open(take overlay: Overlay) { (@wanted, @was_rehearsal) = (overlay, state.is_rehearsal) }
+pub fn open(take overlay: Overlay) {
+  @wanted = overlay
+  @was_rehearsal = state.is_rehearsal
+  @plan_when_opened = state.run.plan
+}
 
 pub fn close() { @wanted = none }
