@@ -81,3 +81,13 @@ test "a launch of 30 regions and 20 local steps works" {
   tab.click("Checklist")
   expect tab.texts(css(".checklist h2")) == ["1 of 637 steps done"]
 }
+
+test "Enter finishes the step that has the focus, after another tab's hold reorders the list" {
+  (tab, other) = (open_tab("/"), open_tab("/"))
+  tab.resize(1300, 2000)
+  tab.click("Checklist")
+  tab.focus("Done: Send the lunchtime push (India)")
+  for button in ["Hold Europe", "Hold until Fri 5 Mar", "+15 min", "Log"] { other.click(button) }
+  tab.press("enter")
+  expect other.texts(css(".log strong"))[0] == "Finished “Send the lunchtime push (India)”"
+}
