@@ -91,3 +91,17 @@ test "Enter finishes the step that has the focus, after another tab's hold reord
   tab.press("enter")
   expect other.texts(css(".log strong"))[0] == "Finished “Send the lunchtime push (India)”"
 }
+
+test "the focus stays with its step on every screen, as steps move later and back again" {
+  set_time_limit(120s)
+  (tab, other) = (open_tab("/"), open_tab("/"))
+  tab.resize(1300, 2000)
+  tab.click(each("Show 7 more", "Checklist"))
+  for button in ["Done: Lift the review embargo", "Done: Send the lunchtime push (Brazil)"] {
+    tab.focus(button)
+    for change in ["Hold Europe", "Hold until Fri 5 Mar", "Lift hold on Europe"] {
+      other.click(change)
+      expect tab.is_focused(button)
+    }
+  }
+}
