@@ -1,5 +1,6 @@
 // Every job, in the order that it happens. It can be searched and filtered, but not sorted.
 import fields
+import json
 import extra/data_table { DataTable }
 import ../overlay
 import ../rules/schedule { Job }
@@ -8,13 +9,15 @@ import ../state
 import ../zone
 import ./job_card { FinishButton, StandingBadge, Where }
 
-data Row { position: Int, title: Text, place: Text, skill: Text, standing: Text }
+// A row goes by its job's id, so that the focus stays with that job when the order changes.
+data Row { id: Text, position: Int, title: Text, place: Text, skill: Text, standing: Text }
 pub Row is fields.Fields
 
 pub view Checklist() {
   live rows = List.filled_by(state.jobs.size, position => {
     (job, plan) = (state.jobs[position], state.run.plan)
     Row {
+      id: json.encode(job.id),
       position,
       title: words.title(plan, job.id),
       place: words.place(plan, job.id),
@@ -31,7 +34,7 @@ pub view Checklist() {
     data_table.column("standing", "Owner", sortable: false, filter: true, width: 140),
     data_table.actions_column("Finish", width: 110),
   ]
-  live table = data_table.table(@rows, row => "{row.position}", @columns, is_paged: false)
+  live table = data_table.table(@rows, row => row.id, @columns, is_paged: false)
 
   <section class="panel checklist">
     <h2>
