@@ -48,7 +48,9 @@ pub fn time_of_day(minutes: ClockTime) -> TimeOfDay? {
 pub fn commit(revision: Revision) {
   // A form saves all of its fields, so it would put back whatever has been changed since it opened.
   if not state.run.plan.has_same_entry(overlay.plan_when_opened, revision) {
-    fail Problem { message: "Another tab has changed this since you opened it. Cancel, and see how it stands now." }
+    fail Problem {
+      message: "Another tab has changed this since you opened it. Cancel, and see how it stands now.",
+    }
   }
 
   state.revise(revision) catch refusal { fail Problem { message: words.refusal(refusal) } }

@@ -61,8 +61,10 @@ pub fn Plan.has_same_entry(self, other: Plan, revision: Revision) -> Bool {
   match revision {
     :set_studio(id, _) => @studios[id] == other.studios[id]
     :set_region(id, _) | :remove_region(id) => @regions.get(id) == other.regions.get(id)
-    :set_local_step(id, _) | :remove_local_step(id) => @local_steps.get(id) == other.local_steps.get(id)
-    :set_world_step(id, _) | :remove_world_step(id) => @world_steps.get(id) == other.world_steps.get(id)
+    :set_local_step(id, _) | :remove_local_step(id) =>
+      @local_steps.get(id) == other.local_steps.get(id)
+    :set_world_step(id, _) | :remove_world_step(id) =>
+      @world_steps.get(id) == other.world_steps.get(id)
     :set_game(_, _) => @game == other.game and @launch_day == other.launch_day
   }
 }

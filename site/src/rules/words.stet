@@ -119,5 +119,5 @@ pub table refusal(reason: Refusal) -> Str {
   :already_announced => "A released announcement says that this region is live."
   :still_named       => "An announcement still names this region. Reword or remove it first."
   :rewrites_release  => "This step is done, so the regions that it names can't change."
-  :out_of_date => "Another tab has just changed the launch. Check it, and try again."
+  :out_of_date       => "Another tab has just changed the launch. Check it, and try again."
 }
