@@ -14,6 +14,7 @@ pub data Hold { until: SavedDay, reason: Text, at: SavedInstant }
 
 pub type Launch {
   pub readonly plan: Plan,
+  // These are in the order that they were finished, which the Log goes by within a minute.
   pub readonly done: Map<JobId, Completion> = Map(),
   pub readonly holds: Map<RegionId, Hold> = Map(),
   pub readonly postponed: Map<StepId, SavedInstant> = Map(),
@@ -234,6 +235,7 @@ pub fn Launch.finish(edit self, job: JobId, now: SavedInstant) {
   claim succeeds == ((old self).obstacle(job, now) is none)
   claim if fails { identical(self, old self) } else { @done.get(job)?.at == now }
   claim if succeeds { @done.get(job)?.due == (old self).due(job) }
+  claim if succeeds { @done.keys() == (old @done).keys() + [job] }
   claim differs_only_in_tick(self, old self, job)
 
   // Players never get in before breakfast on launch day, or on the day that they were held to.
@@ -262,6 +264,10 @@ pub fn Launch.reopen(edit self, job: JobId) {
     })
 
   claim if fails { identical(self, old self) } else { not @done.has(job) }
+  claim if succeeds {
+    @done.keys() == (old @done).keys().filter(other => other != job)
+  }
+
   claim differs_only_in_tick(self, old self, job)
 
   if job is :opening(region) and @is_announced(region) { fail Refusal.already_announced }
