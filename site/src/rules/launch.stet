@@ -271,7 +271,7 @@ pub fn Launch.reopen(edit self, job: JobId) {
   claim differs_only_in_tick(self, old self, job)
 
   if job is :opening(region) and @is_announced(region) { fail Refusal.already_announced }
-  _ = @done.swap_remove(job)
+  @done.retain((other, _) => other != job)
 }
 
 fn Launch.is_announced(self, region: Str) -> Bool {
