@@ -27,3 +27,19 @@ test "the log tells what happened, newest first, and outlasts a step's removal" 
   expect tab.texts(css(".log p"))
     == ["Good luck", "Check crashes and purchases (India) → Helsinki", "Payments"]
 }
+
+test "a hold and its reason stay in the log after a second hold, and after a lift" {
+  tab = open_tab("/")
+  for (reason, day) in [("Payments", "Fri 5 Mar"), ("Age rating", "Mon 8 Mar")] {
+    tab.click("Hold Brazil")
+    tab.type("Reason", reason)
+    for button in ["Hold until {day}", "+15 min"] { tab.click(button) }
+  }
+
+  for button in ["Lift hold on Brazil", "Log"] { tab.click(button) }
+  expect tab.texts(css(".log p")) == ["Age rating", "Payments"]
+  expect tab.texts(css(".log strong"))[..3]
+    == ["Lifted the hold on Brazil", "Held Brazil", "Held Brazil"]
+  expect tab.texts(css(".log time"))[..3]
+    == ["07:50", "07:35", "07:20"].map(at => "Thu 4 Mar, {at}")
+}
