@@ -18,7 +18,7 @@ A first visit opens an example, stopped 40 minutes before Seoul goes home.
   **handover**. **Hold** previews a region's new morning and the announcements that would become
   untrue, which you can then move or reword.
 - **Checklist** has every step in order. **Plan** is where you enter the studios, regions and steps.
-  **Log** lists finished steps, handovers, and the holds that weren't lifted.
+  **Log** lists finished steps, handovers, holds and lifts.
 - A **rehearsal** is a copy of the launch with a clock that you move yourself. End it to work by the
   real clock. Edits to the plan are kept, and all else that you rehearsed is forgotten.
 - The launch is saved in this browser, and shared by its tabs. To get it to another studio, download

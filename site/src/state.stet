@@ -105,7 +105,7 @@ pub fn hold(region: Str, reason: Str) -> Bool {
   change(saved => saved.current().hold(region, reason, @now))
 }
 
-pub fn lift_hold(region: Str) { change(saved => saved.current().lift_hold(region)) }
+pub fn lift_hold(region: Str) { change(saved => saved.current().lift_hold(region, @now)) }
 
 pub fn postpone(step: Str) { change(saved => saved.current().postpone(step, @now)) }
 

@@ -2,33 +2,32 @@
 import ./briefing
 import ./clock { Instant }
 import ./handover { Handover }
-import ./launch { Launch }
+import ./launch { Hold, Launch }
 import ./plan { JobId, Plan }
 import ./studio { StudioId }
 import ./words
 
 pub data Entry { at: Instant, by: StudioId?, headline: Text, details: List<Text> = [] }
 
-// The newest comes first.
+// The newest comes first. Within a minute, holds count as the oldest and handovers as the newest.
 pub fn entries(run: Launch) -> List<Entry> {
-  var all = List<Entry>()
+  var all =
+    run.past_holds.flat_map(past => hold_entries(run.plan, past.region, past.hold, past.lifted_at))
+  for id, hold in run.holds { all += hold_entries(run.plan, id, hold, none) }
   for job, completion in run.done {
     if not run.plan.has_job(job) { continue }
     all.push(Entry { at: completion.at, by: completion.by, headline: headline(run.plan, job) })
   }
 
-  for id, hold in run.holds {
-    region = run.plan.regions.get(id) else continue
-    all.push(Entry {
-      at: hold.at,
-      by: none,
-      headline: "Held {region.name}",
-      details: [hold.reason],
-    })
-  }
-
   for record in run.handovers { all.push(handover_entry(run, record)) }
   all.sorted_by(entry => entry.at).reversed()
+}
+
+fn hold_entries(of: Plan, id: Str, hold: Hold, lifted_at: Instant?) -> List<Entry> {
+  region = of.regions.get(id) else return []
+  made = Entry { at: hold.at, by: none, headline: "Held {region.name}", details: [hold.reason] }
+  at = lifted_at else return [made]
+  [made, Entry { at, by: none, headline: "Lifted the hold on {region.name}" }]
 }
 
 fn headline(of: Plan, job: JobId) -> Text {

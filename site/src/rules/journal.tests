@@ -23,7 +23,7 @@ test "the log has every hold that was made, with its time and reason, whatever c
     {
       match move {
         :hold(place) => run.hold(place.name, "Reason {n}", now)
-        :lift(place) => run.lift_hold(place.name)
+        :lift(place) => run.lift_hold(place.name, now)
         :open(place) => run.finish(:opening(place.name), now)
         :untick(place) => run.reopen(:opening(place.name))
         :move_launch(days) => run.revise(run.plan.revised(:set_game("Game", thursday + Int(days))))

@@ -12,11 +12,15 @@ pub data Completion { at: SavedInstant, due: SavedInstant, by: StudioId? }
 // A held region doesn't open before the day `until`, on its own calendar.
 pub data Hold { until: SavedDay, reason: Text, at: SavedInstant }
 
+// A hold that was lifted, or else replaced by a later one.
+pub data PastHold { region: RegionId, hold: Hold, lifted_at: SavedInstant? }
+
 pub type Launch {
   pub readonly plan: Plan,
   // These are in the order that they were finished, which the Log goes by within a minute.
   pub readonly done: Map<JobId, Completion> = Map(),
   pub readonly holds: Map<RegionId, Hold> = Map(),
+  pub readonly past_holds: List<PastHold> = [],
   pub readonly postponed: Map<StepId, SavedInstant> = Map(),
   pub readonly handovers: List<Handover> = [],
 }
@@ -320,9 +324,11 @@ spec fn is_in(job: JobId, region: Str) -> Bool {
 }
 
 spec fn differs_only_in_hold(run: Launch, earlier: Launch, region: Str) -> Bool {
-  identical(run, Launch { ..earlier, holds: run.holds }) and every other: RegionId {
-    other == region or run.holds.get(other) == earlier.holds.get(other)
-  }
+  identical(run, Launch { ..earlier, holds: run.holds, past_holds: run.past_holds })
+    and (every past in earlier.past_holds { run.past_holds.has(past) })
+    and every other: RegionId {
+      other == region or run.holds.get(other) == earlier.holds.get(other)
+    }
 }
 
 pub fn Launch.hold(edit self, region: Str, reason: Str, now: SavedInstant) {
@@ -353,6 +359,10 @@ pub fn Launch.hold(edit self, region: Str, reason: Str, now: SavedInstant) {
   if not @plan.regions.has(region) { fail Refusal.gone }
   if @is_live(region) { fail Refusal.already_live }
   until = @next_morning(region, now)
+  if @holds.get(region) is some(hold) {
+    @past_holds.push(PastHold { region, hold, lifted_at: none })
+  }
+
   @holds[region] = Hold { until, reason, at: now }
   prove @plan.regions.has(region) and not @is_live(region)
   prove @plan.regions[region].suits(until) and until >= @plan.launch_day
@@ -360,7 +370,7 @@ pub fn Launch.hold(edit self, region: Str, reason: Str, now: SavedInstant) {
 }
 
 // The region goes back to the morning that was first planned.
-pub fn Launch.lift_hold(edit self, region: Str) {
+pub fn Launch.lift_hold(edit self, region: Str, now: SavedInstant) {
   claim succeeds == not (old self).is_live(region)
   claim if fails { identical(self, old self) } else { not @holds.has(region) }
   claim differs_only_in_hold(self, old self, region)
@@ -371,7 +381,9 @@ pub fn Launch.lift_hold(edit self, region: Str) {
   }
 
   if @is_live(region) { fail Refusal.already_live }
-  _ = @holds.swap_remove(region)
+  if @holds.swap_remove(region) is some(hold) {
+    @past_holds.push(PastHold { region, hold, lifted_at: now })
+  }
 }
 
 pub fn Launch.is_held(self, region: Str) -> Bool { @holds.has(region) and not @is_live(region) }
@@ -451,7 +463,8 @@ spec fn leaves_history_true(run: Launch, revised: Plan) -> Bool {
 // Every edit to the plan comes through here.
 pub fn Launch.revise(edit self, take revised: Plan) {
   claim if fails { identical(self, old self) } else { @plan == old revised and @done == old @done }
-  claim identical(@holds, old @holds) and identical(@handovers, old @handovers)
+  claim identical(@holds, old @holds) and identical(@past_holds, old @past_holds)
+  claim identical(@handovers, old @handovers)
 
   // An announcement stays moved, unless this edit removes it or gives it a new time.
   claim every id: StepId {

@@ -93,7 +93,7 @@ test "a hold moves a region's unfinished steps to the next morning, and then pas
   expect run.due(:opening("america")) == utc(14)
   run.hold("brazil", "Payments", utc(10))
   expect run.due(:opening("brazil")) == utc(4 * 24 + 11)
-  run.lift_hold("brazil")
+  run.lift_hold("brazil", utc(10))
   expect run.due(:opening("brazil")) == utc(11)
 }
 
@@ -148,7 +148,7 @@ fn delayed_in_the_west() -> Launch {
 
 test "lifting one hold, and putting back its announcement, leaves the others as they were" {
   var run = delayed_in_the_west()
-  run.lift_hold("brazil")
+  run.lift_hold("brazil", utc(0))
   expect not run.is_held("brazil") and run.due(:opening("brazil")) == utc(11)
   expect run.is_held("america") and run.due(:opening("america")) == utc(24 + 14)
   expect run.can_put_back("atlantic") and not run.can_put_back("trailer")

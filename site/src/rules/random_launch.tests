@@ -135,7 +135,7 @@ fn play(edit run: Launch, edit plain: Model, move: Move) {
     }
     :reopen(job) => expect is_allowed(() => run.reopen(job.id())) == plain.reopen(job.id())
     :hold(key) => expect is_allowed(() => run.hold(key.name, "", now)) == plain.hold(key.name)
-    :lift(key) => expect is_allowed(() => run.lift_hold(key.name)) == plain.lift_hold(key.name)
+    :lift(key) => expect is_allowed(() => run.lift_hold(key.name, now)) == plain.lift_hold(key.name)
     :postpone(key) => {
       run.postpone(key.name, now)
       plain.postpone(key.name)

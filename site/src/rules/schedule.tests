@@ -72,7 +72,7 @@ fn play(edit run: Launch, edit now: Instant, move: Move) {
     }
     :reopen(n) => run.reopen(ids[Int(n) % ids.size])
     :hold(n) => run.hold(regions[Int(n) % regions.size], "", now)
-    :lift(n) => run.lift_hold(regions[Int(n) % regions.size])
+    :lift(n) => run.lift_hold(regions[Int(n) % regions.size], now)
     :pass(n, from, to) => {
       passes = Map.of([ids[Int(n) % ids.size]], id => (id, Pass { to, note: "" }))
       shift_end = run.plan.studios[from].latest_shift(now).end
