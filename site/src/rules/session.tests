@@ -1,4 +1,5 @@
-import ./fixtures { announced_in_asia, fresh_launch, utc }
+import ./briefing
+import ./fixtures { announced_in_asia, fresh_launch, seoul, utc }
 
 test "a rehearsal changes the real launch's plan, and none of its progress" {
   var session = Session { real: fresh_launch() }
@@ -27,4 +28,19 @@ test "the next event is a job, a change of shift or the call to a handover" {
   ] {
     expect Rehearsal { run: fresh_launch(), now }.next_event() == next
   }
+}
+
+test "a rehearsal doesn't go back to before a real handover" {
+  var session = Session { real: announced_in_asia() }
+  passes = briefing.passes(session.real, seoul, utc(8), utc(7, 30), Map())
+  session.real.hand_over(handover.Handover {
+    from: seoul,
+    at: utc(7, 30),
+    shift_end: utc(8),
+    message: "",
+    passes,
+  })
+
+  session.rehearse(utc(9))
+  expect session.rehearsal?.now == utc(7, 30)
 }
