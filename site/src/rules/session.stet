@@ -16,10 +16,18 @@ pub fn Session.current(self) -> edit Launch {
   if edit @rehearsal is some(rehearsal) { rehearsal.run } else { @real }
 }
 
+spec fn has_no_event_after(run: Launch, moment: Instant) -> Bool {
+  (every _, completion in run.done { completion.at <= moment })
+    and (every _, hold in run.holds { hold.at <= moment })
+    and (every past in run.past_holds { (past.lifted_at else past.hold.at) <= moment })
+    and every record in run.handovers { record.at <= moment }
+}
+
 // Starts an hour before the first open job, but never before something that has really happened.
 pub fn Session.rehearse(edit self, real_now: Instant) {
   claim identical(@real, old @real)
   claim @rehearsal is some(started) and identical(started.run, @real)
+  claim @rehearsal is some(started) and has_no_event_after(@real, started.now)
 
   first_open = schedule.checklist(@real, real_now).first_where(job => job.is_open())
   start = if first_open is some(job) { job.due - hour } else { real_now }
