@@ -31,8 +31,11 @@ pub fn Session.rehearse(edit self, real_now: Instant) {
 
   first_open = schedule.checklist(@real, real_now).first_where(job => job.is_open())
   start = if first_open is some(job) { job.due - hour } else { real_now }
-  last_event = @real.done.map((_, completion) => completion.at).max() else 0
-  @rehearsal = Rehearsal { run: @real, now: max(start, last_event) }
+  events = @real.done.map((_, completion) => completion.at)
+    + @real.holds.map((_, hold) => hold.at)
+    + @real.past_holds.map(past => past.lifted_at else past.hold.at)
+    + @real.handovers.map(record => record.at)
+  @rehearsal = Rehearsal { run: @real, now: max(start, events.max() else 0) }
 }
 
 // There's one plan, so what a rehearsal teaches the producer to change is changed for real.
