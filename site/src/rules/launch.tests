@@ -165,3 +165,14 @@ test "an announcement stays moved through every edit but a new time of its own" 
   expect run.due(:world("trailer")) == utc(24 + 14) and run.due(:world("atlantic")) == utc(40)
   expect run.is_held("brazil") and run.is_held("america")
 }
+
+test "correcting a live region's clock by an hour moves its steps by an hour, and not a day" {
+  var run = fresh_launch(), revised = run.plan
+  revised.regions["europe"].breakfast = 30
+  run.revise(revised)
+  run.finish(:opening("europe"), utc(0))
+  expect run.due(:local("push", "europe")) == utc(11, 30)
+  revised.regions["europe"].offset = 0
+  run.revise(revised)
+  expect run.due(:local("push", "europe")) == utc(12, 30)
+}
