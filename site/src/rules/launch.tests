@@ -1,4 +1,5 @@
 import ./fixtures { announced_in_asia, fresh_launch, thursday, utc }
+import ./region { Region }
 
 test "local steps follow each region's clock, and worldwide ones don't" {
   run = fresh_launch()
@@ -175,4 +176,16 @@ test "correcting a live region's clock by an hour moves its steps by an hour, an
   revised.regions["europe"].offset = 0
   run.revise(revised)
   expect run.due(:local("push", "europe")) == utc(12, 30)
+}
+
+test "a region that's live keeps the day that it was to open on, however it's edited" (
+  entered: Region,
+  corrected: Region,
+) {
+  var run = fresh_launch()
+  run.revise(run.plan.revised(:set_region("europe", entered)))
+  day = run.opening_day("europe")
+  run.finish(:opening("europe"), utc(10 * 24))
+  run.revise(run.plan.revised(:set_region("europe", corrected)))
+  expect clock.wall_time(run.due(:local("push", "europe")), corrected.offset).day == day
 }
