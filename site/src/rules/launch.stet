@@ -7,7 +7,8 @@ import ./plan { JobId, Plan, RegionId, StepId, is_fit }
 import ./studio { StudioId }
 
 // A finished job keeps the moment that it was due, so that later changes don't rewrite the past.
-pub data Completion { at: SavedInstant, due: SavedInstant, by: StudioId? }
+// An opening also keeps its day on the region's calendar, though one from an older save has none.
+pub data Completion { at: SavedInstant, due: SavedInstant, by: StudioId?, day: SavedDay? = none }
 
 // A held region doesn't open before the day `until`, on its own calendar.
 pub data Hold { until: SavedDay, reason: Text, at: SavedInstant }
@@ -65,7 +66,11 @@ pub fn Launch.opening_day(self, id: Str) -> Day {
   spec place = @plan.regions[id]
   spec held_until = @holds.get(id)?.until else 0
   claim if @done.get(:opening(id)) is some(opening) {
-    result * day_length <= opening.due + place.offset < (result + 1) * day_length
+    if opening.day is some(day) {
+      result == day
+    } else {
+      result * day_length <= opening.due + place.offset < (result + 1) * day_length
+    }
   }
 
   // Until the region is live, it's the first suitable day that launch day and any hold allow.
@@ -80,7 +85,7 @@ pub fn Launch.opening_day(self, id: Str) -> Day {
 
   region = @plan.regions[id]
   if @done.get(:opening(id)) is some(opening) {
-    return clock.wall_time(opening.due, region.offset).day
+    return opening.day else clock.wall_time(opening.due, region.offset).day
   }
 
   region.first_suitable_day(max(@plan.launch_day, @holds.get(id)?.until else @plan.launch_day))
@@ -239,6 +244,7 @@ pub fn Launch.finish(edit self, job: JobId, now: SavedInstant) {
   claim succeeds == ((old self).obstacle(job, now) is none)
   claim if fails { identical(self, old self) } else { @done.get(job)?.at == now }
   claim if succeeds { @done.get(job)?.due == (old self).due(job) }
+  claim if succeeds and job is :opening(id) { @done[job].day == (old self).opening_day(id) }
   claim if succeeds { @done.keys() == (old @done).keys() + [job] }
   claim differs_only_in_tick(self, old self, job)
 
@@ -250,7 +256,8 @@ pub fn Launch.finish(edit self, job: JobId, now: SavedInstant) {
   }
 
   if @obstacle(job, now) is some(refusal) { fail refusal }
-  completion = Completion { at: now, due: @due(job), by: @worker(job, now) }
+  var completion = Completion { at: now, due: @due(job), by: @worker(job, now) }
+  if job is :opening(region) { completion.day = @opening_day(region) }
   @done[job] = completion
 }
 

@@ -14,6 +14,7 @@ pub data Model {
   plan: Plan,
   now: Int,
   ticks: Map<JobId, Tick> = Map(),
+  opened_on: Map<Text, Int> = Map(),
   held_to: Map<Text, Int> = Map(),
   moved_to: Map<Text, Int> = Map(),
   passed: Map<JobId, Passed> = Map(),
@@ -39,7 +40,7 @@ fn Model.names(self, job: JobId) -> List<Text> {
 
 fn Model.opening_day(self, id: Str) -> Int {
   region = @plan.regions[id]
-  if @ticks.get(:opening(id)) is some(tick) { return (tick.due + region.offset) / day }
+  if @is_live(id) { return @opened_on[id] }
   var date: Int = @plan.launch_day
 
   // Day 4 was a Monday.
@@ -104,6 +105,7 @@ pub fn Model.finish(edit self, job: JobId) -> Bool {
   is_early = @now < @due(job)
   if job is :opening(_) and is_early { return false }
   if @names(job).any(region => is_early or not @is_live(region)) { return false }
+  if job is :opening(region) { @opened_on[region] = @opening_day(region) }
   @ticks[job] = Tick { at: @now, due: @due(job) }
   true
 }
