@@ -149,3 +149,27 @@ test "a handover that was left open all night doesn't undo the next shift's" {
   expect other.count(css(".desk.studio-0 .job")) == 0
   expect other.texts(css(".desk.studio-1 .trail")) == List.filled(16, "From Seoul")
 }
+
+fn change_shift(name: Str, field: Str, value: Str) {
+  other = open_tab("/")
+  for button in ["Plan", "Edit {name}"] { other.click(button) }
+  other.type(field, value)
+  other.click("Save")
+}
+
+test "a studio whose shift is extended meanwhile doesn't hand over to itself" {
+  tab = open_tab("/")
+  tab.click("Start handover from Seoul")
+  change_shift("Seoul", "Shift ends", "17:15")
+  for button in ["Continue", "Hand over"] { tab.click(button) }
+  expect tab.texts(css(".studio-1 .received small")) == ["3 steps for you"]
+  expect tab.count(css(".desk.studio-0 .job")) == 0 and tab.is_visible("Handed over")
+}
+
+test "a handover keeps its notes if its shift is shortened meanwhile" {
+  tab = open_tab("/")
+  tab.click("Hand over early from Helsinki")
+  tab.type("Note on Lift the review embargo", "Ask Aino")
+  change_shift("Helsinki", "Shift ends", "17:00")
+  expect tab.is_visible("Continue") and tab.value("Note on Lift the review embargo") == "Ask Aino"
+}
