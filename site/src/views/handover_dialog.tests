@@ -173,3 +173,26 @@ test "a handover keeps its notes if its shift is shortened meanwhile" {
   change_shift("Helsinki", "Shift ends", "17:00")
   expect tab.is_visible("Continue") and tab.value("Note on Lift the review embargo") == "Ask Aino"
 }
+
+test "a handover that's open as its shift is edited comes to say what a new one would" {
+  set_time_limit(120s)
+  (field, value) = each(
+    ("Shift ends", "18:15"),
+    ("Shift ends", "07:00"),
+    ("Shift ends", "16:00"),
+    ("Shift ends", "09:30"),
+    ("Shift starts", "02:00"),
+    ("Shift starts", "09:15"),
+    ("Clock offset", "UTC+1:45"),
+    ("Clock offset", "UTC+5"),
+  )
+  tab = open_tab("/")
+  for button in ["Hand over early from Helsinki", "Continue"] { tab.click(button) }
+  change_shift("Helsinki", field, value)
+  fresh = open_tab("/")
+  fresh.click(css(".studio-1 .early, .studio-1 .call button"))
+  fresh.click("Continue")
+  expect tab.texts(css("dialog")) == fresh.texts(css("dialog"))
+  tab.click("Hand over")
+  expect tab.texts(css(".studio-1 .handed")) == ["Handed over"]
+}
