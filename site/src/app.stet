@@ -105,7 +105,7 @@ view OpenDialog() {
 
   match opened {
     :hold(id) => <HoldDialog id={id}/>
-    :handover(from, shift_end) => <HandoverDialog from={from} shift_end={shift_end}/>
+    :handover(from, shift_start) => <HandoverDialog from={from} shift_start={shift_start}/>
     :job(id) => <JobDialog id={id}/>
     :studio(id) => <StudioEditor id={id} saved={plan.studios[id]}/>
     :region(id) => <RegionEditor id={id} saved={plan.regions.get(id) else region_editor.blank}/>

@@ -6,7 +6,7 @@ import ./state
 
 pub type Overlay =
   | hold(RegionId)
-  | handover(from: StudioId, shift_end: Instant)
+  | handover(from: StudioId, shift_start: Instant)
   | job(JobId)
   | studio(StudioId)
   | region(RegionId)
@@ -30,7 +30,7 @@ fn still_applies(overlay: Overlay) -> Bool {
   run = state.run
   match overlay {
     :hold(_) | :handover(_, _) | :job(_) if @was_rehearsal != state.is_rehearsal => false
-    :handover(from, shift_end) => state.now >= shift_end - run.plan.studios[from].shift_length()
+    :handover(_, shift_start) => state.now >= shift_start
     :hold(region) => run.plan.regions.has(region) and not run.is_live(region)
     :job(id) => run.plan.has_job(id)
     else => true

@@ -49,6 +49,8 @@ pub fn Studio.last_end(self, moment: Instant) -> Instant {
   moment - (moment + @offset - @ends).floor_mod(day_length)
 }
 
+pub fn Studio.next_end(self, moment: Instant) -> Instant { @last_end(moment) + day_length }
+
 pub fn Studio.is_on_shift(self, moment: Instant) -> Bool {
   spec time = clock.wall_time(moment, @offset).time
   claim if @starts < @ends { result == (@starts <= time < @ends) }

@@ -14,19 +14,22 @@ import ../rules/words
 import ../state
 import ./job_card { FinishButton }
 
-pub view HandoverDialog(from: StudioId, shift_end: Instant) {
+pub view HandoverDialog(from: StudioId, shift_start: Instant) {
   var is_briefing = false
   var chosen = Map<JobId, Pass>()
   var message = ""
 
   live studios = state.run.plan.studios
-  live readers = handover.successors(@studios, from, shift_end).map(id => @studios[id])
-  live jobs = briefing.unfinished(state.run, from, shift_end, state.now)
-  live passes = briefing.passes(state.run, from, shift_end, state.now, @chosen)
+
+  // Another tab may change the shift's hours while this is open.
+  live shift_end = @studios[from].next_end(shift_start)
+  live readers = handover.successors(@studios, from, @shift_end).map(id => @studios[id])
+  live jobs = briefing.unfinished(state.run, from, @shift_end, state.now)
+  live passes = briefing.passes(state.run, from, @shift_end, state.now, @chosen)
   live record = Handover {
     from,
     at: state.now,
-    shift_end,
+    shift_end: @shift_end,
     message: unicode.trim(@message),
     passes: @passes,
   }
@@ -61,7 +64,7 @@ pub view HandoverDialog(from: StudioId, shift_end: Instant) {
             <PassRow
               job={job}
               pass={@passes[job.id]}
-              shift_end={shift_end}
+              shift_end={@shift_end}
               on.change={@chosen[job.id] = value}
             />
           }

@@ -10,15 +10,15 @@ import ../state
 pub view HandoverCall(id: StudioId, team: Studio) {
   if not team.is_on_shift(state.now) { return }
 
-  shift_end = team.latest_shift(state.now).end
-  count = briefing.unfinished(state.run, id, shift_end, state.now).size
+  shift = team.latest_shift(state.now)
+  count = briefing.unfinished(state.run, id, shift.end, state.now).size
 
-  if briefing.is_complete(state.run, id, shift_end, state.now) {
+  if briefing.is_complete(state.run, id, shift.end, state.now) {
     <p class="handed"><Icon name={icons.check}/>"Handed over"</p>
   } else if briefing.is_called(state.run, id, state.now) {
     <div class="call" role="status">
       <p>
-        <strong>"Shift ends {words.countdown(shift_end, state.now)}"</strong>
+        <strong>"Shift ends {words.countdown(shift.end, state.now)}"</strong>
         <small>
           if count == 0 {
             "Brief the next shift"
@@ -30,7 +30,7 @@ pub view HandoverCall(id: StudioId, team: Studio) {
       <button
         class="small"
         aria-label="Start handover from {team.name}"
-        on.click={overlay.open(:handover(id, shift_end))}
+        on.click={overlay.open(:handover(id, shift.start))}
       >
         "Start handover"
       </button>
@@ -39,7 +39,7 @@ pub view HandoverCall(id: StudioId, team: Studio) {
     <button
       class="link early"
       aria-label="Hand over early from {team.name}"
-      on.click={overlay.open(:handover(id, shift_end))}
+      on.click={overlay.open(:handover(id, shift.start))}
     >
       "Hand over early"
     </button>
@@ -51,8 +51,8 @@ pub view HandoverReminders() {
   for id in studio.ids {
     if not briefing.is_called(state.run, id, state.now) { continue }
     team = state.run.plan.studios[id]
-    shift_end = team.latest_shift(state.now).end
-    <button class="small reminder studio-{id}" on.click={overlay.open(:handover(id, shift_end))}>
+    shift = team.latest_shift(state.now)
+    <button class="small reminder studio-{id}" on.click={overlay.open(:handover(id, shift.start))}>
       <Icon name={icons.bell_ring}/>"{team.name}'s handover is due"
     </button>
   }
