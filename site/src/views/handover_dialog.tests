@@ -196,3 +196,19 @@ test "a handover that's open as its shift is edited comes to say what a new one 
   tab.click("Hand over")
   expect tab.texts(css(".studio-1 .handed")) == ["Handed over"]
 }
+
+test "a step that's held after its handover is no longer promised to the receiver" {
+  tab = open_tab("/")
+  for button in [
+    "Start handover from Seoul",
+    "Continue",
+    "Hand over",
+    "Hold Europe",
+    "Hold until Fri 5 Mar",
+  ] {
+    tab.click(button)
+  }
+
+  expect tab.texts(css(".desk.studio-0 .title")) == ["Open the game in Europe"]
+  expect tab.texts(css(".desk.studio-0 .trail")) == ["From Seoul"]
+}
