@@ -74,6 +74,18 @@ pub proof fn an_open_job_is_in_one_list(jobs: [Job], job: Job, now: Instant, pla
   claim listed_under(jobs, place, now).has(job) == (jobs.has(job) and belongs)
 }
 
+// Whether a job's latest handover has yet to take effect.
+pub fn is_on_its_way(run: Launch, job: Job, now: Instant) -> Bool {
+  // The page then promises where the job will go, so it has to be there as the shift ends.
+  claim if result and run.last_handover(job.id) is some(record) {
+    run.due(job.id) < record.shift_end
+      and run.owner_at(job.id, record.shift_end) == record.passes[job.id].to
+  }
+
+  record = run.last_handover(job.id) else return false
+  now < record.shift_end and job.standing == :owned(record.from)
+}
+
 // A studio left a job if it still had it in the last minute of its last shift, nobody handed it
 // over then or since, and it isn't back with that studio.
 spec fn has_left(run: Launch, id: StudioId, job: Job, now: Instant) -> Bool {

@@ -57,9 +57,8 @@ pub view Trail(job: Job) {
 
   if state.run.last_handover(job.id) is some(record) {
     pass = record.passes[job.id]
-    is_still_with_sender = state.now < record.shift_end and job.standing == :owned(record.from)
     <p class="trail">
-      if not is_still_with_sender {
+      if not schedule.is_on_its_way(state.run, job, state.now) {
         "From {studios[record.from].name}"
       } else if pass.to is some(to) {
         "For {studios[to].name}, once it's in"
