@@ -83,7 +83,11 @@ pub fn is_on_its_way(run: Launch, job: Job, now: Instant) -> Bool {
   }
 
   record = run.last_handover(job.id) else return false
-  now < record.shift_end and job.standing == :owned(record.from)
+
+  // A hold or an edit to the plan may have overtaken the handover.
+  job.standing == :owned(record.from)
+    and run.needed_at(job.id, now) < record.shift_end
+    and run.owner_at(job.id, record.shift_end) == record.passes[job.id].to
 }
 
 // A studio left a job if it still had it in the last minute of its last shift, nobody handed it
