@@ -21,3 +21,38 @@ test "a click beside a hold doesn't throw away its reason" {
   tab.pointer_up()
   expect tab.count(css(".moves")) == 1
 }
+
+// Each dialog that takes words: its screen, the button that opens it, and one of its fields.
+const dialogs: List<(Text, Text, Text)> = [
+  ("Control room", "Start handover from Seoul", note),
+  ("Control room", "Hold Brazil", "Reason"),
+  ("Plan", "Edit Moonberry Farm", "Name"),
+  ("Plan", "Edit Seoul", "Name"),
+  ("Plan", "Add region", "Name"),
+  ("Plan", "Add local step", "What has to be done"),
+  ("Plan", "Add simultaneous step", "What has to be done or announced"),
+]
+
+test "Escape and a reload ask first exactly when something has been typed" {
+  set_time_limit(120s)
+  (screen, button, field) = dialogs[each(0..dialogs.size)]
+  tab = open_tab("/")
+  for target in [screen, button] { tab.click(target) }
+  tab.type(field, "Some words")
+  tab.press("escape")
+  tab.click("Keep editing")
+  expect tab.value(field) == "Some words"
+  tab.press("escape")
+  tab.click("Discard")
+
+  tab.click(button)
+  tab.press("escape")
+  expect tab.count(css("dialog")) == 0
+  tab.reload()
+  expect tab.browser_messages().is_empty()
+
+  for target in [screen, button] { tab.click(target) }
+  tab.type(field, "Some words")
+  tab.reload()
+  expect tab.browser_messages() == ["Leave site?"]
+}
