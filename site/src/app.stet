@@ -52,7 +52,7 @@ view Page() {
         }
       </tabs.Panel>
     </main>
-    <OpenDialog/>
+    <div on.input={overlay.note_entry()}><OpenDialog/></div>
     <dialog.ConfirmDialog/>
     <toasts.ToastList/>
     <tooltips.Tooltips/>

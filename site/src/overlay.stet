@@ -1,4 +1,6 @@
 // Which dialog is open. The page draws it, so it stays open if the button that opened it goes.
+import router
+import widgets/dialog
 import ./rules/clock { Instant }
 import ./rules/plan { JobId, RegionId, StepId }
 import ./rules/studio { StudioId }
@@ -15,6 +17,7 @@ pub type Overlay =
   | game
 
 var wanted: Overlay? = none
+var has_entries = false
 var was_rehearsal = false
 pub var plan_when_opened = state.run.plan
 
@@ -50,4 +53,29 @@ pub fn open(take overlay: Overlay) {
   @plan_when_opened = state.run.plan
 }
 
-pub fn close() { @wanted = none }
+pub fn close() { (@wanted, @has_entries) = (none, false) }
+
+pub fn note_entry() { @has_entries = true }
+
+const discard_question = "Discard what you've entered?"
+
+// For Escape or a click outside, either of which may be a slip.
+pub action dismiss() {
+  skip if running
+
+  if not @has_entries
+      or await dialog.confirm(
+        discard_question,
+        accept: "Discard",
+        decline: "Keep editing",
+        is_destructive: true,
+      ) {
+    close()
+  }
+}
+
+task ask_before_reloading {
+  run while @has_entries
+
+  await router.ask_before_leaving(discard_question)
+}

@@ -71,7 +71,7 @@ pub view Frame(
   on.save,
   on.remove,
 ) {
-  <dialog.AlertDialog class="roomy" aria-label={title} on.close={overlay.close()}>
+  <dialog.AlertDialog class="roomy" aria-label={title} on.close={overlay.dismiss()}>
     <form on.submit={on.save()}>
       <h2>{title}</h2>
       children()

@@ -43,7 +43,7 @@ pub view HandoverDialog(from: StudioId, shift_start: Instant) {
     if state.hand_over(@record) { overlay.close() }
   }
 
-  <dialog.AlertDialog class="roomy" aria-label="Handover" on.close={overlay.close()}>
+  <dialog.AlertDialog class="roomy" aria-label="Handover" on.close={overlay.dismiss()}>
     <form on.submit={go_on()}>
       <hgroup>
         <h2>"{@studios[from].name} hands over to {words.list(@readers.map(team => team.name))}"</h2>

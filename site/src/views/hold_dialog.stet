@@ -19,7 +19,7 @@ pub view HoldDialog(id: Text) {
   after = with_hold(state.run, id, state.now) else return
   region = after.plan.regions[id]
 
-  <dialog.Dialog class="roomy" aria-label="Hold a region" on.close={overlay.close()}>
+  <dialog.Dialog class="roomy" aria-label="Hold a region" on.close={overlay.dismiss()}>
     <form on.submit={hold()}>
       <h2>"Hold {region.name}?"</h2>
       <p>
