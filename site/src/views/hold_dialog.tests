@@ -87,3 +87,9 @@ test "a hold and a move outlast another region's lift, and an edit to the announ
   expect tab.texts(css(".on-hold strong")) == ["Brazil"]
   expect tab.is_visible("Out now · Fri 5 Mar, 11:00 · Helsinki")
 }
+
+test "rewording for a rehearsed hold says that it changes the real announcement" {
+  tab = with_brazil_held()
+  tab.click("Reword: Out now worldwide")
+  expect tab.has_text(css("dialog"), "This changes the real launch too")
+}
