@@ -207,3 +207,12 @@ test "a form doesn't bring back an entry that another tab removed, or remove one
     == ["Another tab has changed this since you opened it. Cancel, and see how it stands now."]
   expect other.texts(css(".entry")) == theirs
 }
+
+test "every form says that it changes the real launch, for as long as there's a rehearsal" {
+  set_time_limit(120s)
+  (tab, other) = (editing(edits[each(0..edits.size)].0), open_tab("/"))
+  notice = "This changes the real launch too, and stays when the rehearsal ends."
+  expect tab.is_visible(notice)
+  for button in ["End rehearsal", "Use the real clock"] { other.click(button) }
+  expect tab.is_visible("Save") and not tab.is_visible(notice)
+}
