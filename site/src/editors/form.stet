@@ -75,6 +75,11 @@ pub view Frame(
     <form on.submit={on.save()}>
       <h2>{title}</h2>
       children()
+      if state.is_rehearsal {
+        <p class="for-real">
+          "This changes the real launch too, and stays when the rehearsal ends."
+        </p>
+      }
       if problem is some(message) { <p class="alert danger" role="alert">{message}</p> }
       <footer>
         if can_remove {

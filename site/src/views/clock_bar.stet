@@ -42,7 +42,7 @@ view RehearsalControls() {
 action end_rehearsal() {
   skip if running
 
-  detail = "The plan stays as it is. What was ticked off, held or handed over in this rehearsal is forgotten."
+  detail = "Your edits to the plan are kept. What was ticked off, held or handed over in this rehearsal is forgotten."
   if await dialog.confirm(
     "Switch to the real clock?",
     detail: detail,
