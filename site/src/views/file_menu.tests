@@ -53,3 +53,17 @@ test "a saved launch that can't be read is reported" {
   tab.reload()
   expect tab.has_text(css(".alert"), "couldn't be read")
 }
+
+test "a file whose launch day leaves no room for a hold is turned away" {
+  tab = open_tab("/")
+  choose_file(tab, download(tab).replace(`"launch_day":20881`, `"launch_day":2500000`))
+  expect tab.count(css(".toast")) == 1 and not tab.is_visible("Replace")
+}
+
+test "a file whose rehearsal hides a different real plan is turned away" {
+  tab = open_tab("/")
+  text = download(tab)
+  (real, some(rehearsed)) = text.cut_text(`"rehearsal"`) else panic("the example is a rehearsal")
+  choose_file(tab, real.replace(`["europe","brazil"]`, `["europe"]`) + `"rehearsal"` + rehearsed)
+  expect tab.count(css(".toast")) == 1 and not tab.is_visible("Replace")
+}
