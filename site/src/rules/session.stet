@@ -12,6 +12,14 @@ pub data Rehearsal { run: Launch, now: SavedInstant }
 pub data Session { real: Launch, rehearsal: Rehearsal? = none }
 pub Session is Json
 
+pub fn from_file(text: Str) -> Session? {
+  claim if result is some(opened) and opened.rehearsal is some(practice) {
+    practice.run.plan == opened.real.plan
+  }
+
+  json.try_decode<Session>(text)
+}
+
 pub fn Session.current(self) -> edit Launch {
   if edit @rehearsal is some(rehearsal) { rehearsal.run } else { @real }
 }

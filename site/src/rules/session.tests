@@ -1,3 +1,4 @@
+import time
 import ./briefing
 import ./fixtures { announced_in_asia, fresh_launch, seoul, utc }
 
@@ -43,4 +44,22 @@ test "a rehearsal doesn't go back to before a real handover" {
 
   session.rehearse(utc(9))
   expect session.rehearsal?.now == utc(7, 30)
+}
+
+test "a file opens if the forms allow its dates, and any that opens can be worked on" (
+  launch_day: clock.SavedDay,
+  today: clock.SavedDay,
+) {
+  var run = Launch(Plan { ..fresh_launch().plan, launch_day })
+  now = today * clock.day_length
+  file = json.encode(Session { real: run, rehearsal: Rehearsal { run, now } })
+  if from_file(file) is none {
+    expect [launch_day, today].any(day => not (2000 <= time.Date.from_day_number(day).year <= 2999))
+    return
+  }
+
+  run.finish(:local("smoke", "japan"), now)
+  run.hold("brazil", "", now + hour)
+  run.postpone("trailer", now)
+  expect run.due(:world("trailer")) > now
 }

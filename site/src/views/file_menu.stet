@@ -1,12 +1,11 @@
 // With no server, a file is how a launch gets from one studio's browser to another's.
 import browser
 import icons { Icon }
-import json
 import uploads
 import widgets/dialog
 import widgets/menus
 import widgets/toasts
-import ../rules/session { Session }
+import ../rules/session
 import ../state
 
 pub view FileMenu(on.blank) {
@@ -64,7 +63,7 @@ action open_file(file: File) {
   skip if running
 
   text = await Files.read_text(file) else ""
-  opened = json.try_decode<Session>(text) else {
+  opened = session.from_file(text) else {
     toasts.show("That isn't a launch file, or it breaks the launch's rules.", kind: :error)
     return
   }
