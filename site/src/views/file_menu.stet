@@ -59,14 +59,23 @@ action start_example() {
   if await may_replace("the example") { state.start_example() }
 }
 
+var opened: session.Session? = none
+
 action open_file(file: File) {
   skip if running
 
   text = await Files.read_text(file) else ""
-  opened = session.from_file(text) else {
+  @opened = session.from_file(text)
+  if @opened is none {
     toasts.show("That isn't a launch file, or it breaks the launch's rules.", kind: :error)
-    return
   }
+}
 
-  if await may_replace("this file") { state.replace_with(opened) }
+// This isn't part of `open_file`. On a page that imports the router, a question from there is
+// withdrawn if no key or pointer has been pressed yet, as with a screen reader's click.
+task offer_opened_file {
+  run while @opened is not none
+
+  is_wanted = await may_replace("this file")
+  if @opened.take() is some(opened) and is_wanted { state.replace_with(opened) }
 }

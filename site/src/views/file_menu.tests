@@ -67,3 +67,14 @@ test "a file whose rehearsal hides a different real plan is turned away" {
   choose_file(tab, real.replace(`["europe","brazil"]`, `["europe"]`) + `"rehearsal"` + rehearsed)
   expect tab.count(css(".toast")) == 1 and not tab.is_visible("Replace")
 }
+
+test "a file that's declined changes nothing, and can be chosen again" {
+  (here, there) = (open_tab("/"), open_tab("/", browser: "helsinki"))
+  here.click("Go live: Open the game in Europe")
+  file = download(here)
+  for (answer, live_regions) in [("Cancel", "2 of 5"), ("Replace", "3 of 5")] {
+    choose_file(there, file)
+    there.click(answer)
+    expect there.texts(css(".dial .count")) == [live_regions] and there.count(css("dialog")) == 0
+  }
+}
