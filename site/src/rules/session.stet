@@ -1,6 +1,6 @@
 // All that the browser saves: the real launch, and a rehearsal of it if one is under way.
 import json { Json }
-import ./clock { Instant, SavedInstant, hour }
+import ./clock { Instant, SavedInstant, day_length, hour }
 import ./handover
 import ./launch { Launch }
 import ./plan { Plan }
@@ -12,12 +12,36 @@ pub data Rehearsal { run: Launch, now: SavedInstant }
 pub data Session { real: Launch, rehearsal: Rehearsal? = none }
 pub Session is Json
 
+// A file may have been edited by hand.
 pub fn from_file(text: Str) -> Session? {
   claim if result is some(opened) and opened.rehearsal is some(practice) {
     practice.run.plan == opened.real.plan
   }
 
-  json.try_decode<Session>(text)
+  opened = try json.try_decode<Session>(text)
+  var moments = dates_in(opened.real)
+  if opened.rehearsal is some(practice) {
+    if practice.run.plan != opened.real.plan { return none }
+    moments += dates_in(practice.run) + [practice.now]
+  }
+
+  if moments.all(is_workable_date) { opened } else { none }
+}
+
+// The years 1997 to 3065 have every date that a form takes, and leave room to move steps about.
+fn is_workable_date(moment: Instant) -> Bool { 10_000 <= moment / day_length <= 400_000 }
+
+fn dates_in(run: Launch) -> List<Instant> {
+  [run.plan.launch_day * day_length]
+    + run.plan.job_ids().map(job => run.due(job))
+    + event_times(run)
+}
+
+fn event_times(run: Launch) -> List<Instant> {
+  run.done.map((_, completion) => completion.at)
+    + run.holds.map((_, hold) => hold.at)
+    + run.past_holds.map(past => past.lifted_at else past.hold.at)
+    + run.handovers.map(record => record.at)
 }
 
 pub fn Session.current(self) -> edit Launch {
@@ -39,11 +63,7 @@ pub fn Session.rehearse(edit self, real_now: Instant) {
 
   first_open = schedule.checklist(@real, real_now).first_where(job => job.is_open())
   start = if first_open is some(job) { job.due - hour } else { real_now }
-  events = @real.done.map((_, completion) => completion.at)
-    + @real.holds.map((_, hold) => hold.at)
-    + @real.past_holds.map(past => past.lifted_at else past.hold.at)
-    + @real.handovers.map(record => record.at)
-  @rehearsal = Rehearsal { run: @real, now: max(start, events.max() else 0) }
+  @rehearsal = Rehearsal { run: @real, now: max(start, event_times(@real).max() else 0) }
 }
 
 // There's one plan, so what a rehearsal teaches the producer to change is changed for real.
