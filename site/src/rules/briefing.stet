@@ -159,6 +159,13 @@ pub fn is_called(run: Launch, id: StudioId, now: Instant) -> Bool {
     }
   }
 
+  // One handover in that hour, of all that it has, ends the call.
+  claim every record in run.handovers {
+    if result and record.from == id and record.shift_end == end and record.at >= end - 60 {
+      unfinished(run, id, end, now).any(job => not record.passes.has(job.id))
+    }
+  }
+
   if run.plan.job_ids().all(job => run.done.has(job)) { return false }
   shift_end = run.plan.studios[id].latest_shift(now).end
   0 < shift_end - now <= handover.notice and not is_complete(run, id, shift_end, now)

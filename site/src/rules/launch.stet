@@ -193,6 +193,12 @@ pub fn Launch.unread_by(self, reader: StudioId) -> List<Int> {
 }
 
 pub fn Launch.mark_read(edit self, position: Int, reader: StudioId) {
+  // Reading a handover changes nothing but who has read it.
+  claim identical(self, Launch { ..old self, handovers: @handovers })
+  claim @handovers.size == (old @handovers).size and every at, record in old @handovers {
+    identical(record, Handover { ..@handovers[at], read_by: record.read_by })
+  }
+
   if not @unread_by(reader).has(position) { fail Refusal.already_done }
   @handovers[position].read_by.push(reader)
 }
