@@ -5,17 +5,43 @@ import uploads
 import widgets/dialog
 import widgets/menus
 import widgets/toasts
-import ../rules/session
+import ../rules/session { Session }
 import ../state
 
+type Replacement = blank | example | file(Session)
+
 pub view FileMenu(on.blank) {
-  action start_blank() {
+  var offered: Replacement? = none
+
+  // This is a task because, on a page that imports the router, a question from one of these
+  // handlers is withdrawn if no key or pointer has been pressed yet, as with an assistive tool's
+  // click.
+  task ask_and_replace {
+    run while @offered is not none
+
+    replacement = copy @offered else return
+    match replacement {
+      :blank => if await may_replace("an empty plan") {
+        state.start_blank()
+        await on.blank()
+      }
+      :example => if await may_replace("the example") { state.start_example() }
+      :file(opened) => if await may_replace("this file") { state.replace_with(opened) }
+    }
+
+    @offered = none
+  }
+
+  action open_file(file: File) {
     skip if running
 
-    if await may_replace("an empty plan") {
-      state.start_blank()
-      await on.blank()
+    text = await Files.read_text(file) else ""
+    opened = session.from_file(text) else {
+      toasts.show("That isn't a launch file, or it breaks the launch's rules.", kind: :error)
+      return
     }
+
+    @offered = :file(opened)
   }
 
   <uploads.FileButton
@@ -38,8 +64,8 @@ pub view FileMenu(on.blank) {
   </button>
   <menus.Menu class="ghost">
     view label() { <Icon name={icons.plus}/>"New" }
-    <menus.MenuItem on.click={start_blank()}>"Empty plan"</menus.MenuItem>
-    <menus.MenuItem on.click={start_example()}>"Example launch"</menus.MenuItem>
+    <menus.MenuItem on.click={@offered = :blank}>"Empty plan"</menus.MenuItem>
+    <menus.MenuItem on.click={@offered = :example}>"Example launch"</menus.MenuItem>
   </menus.Menu>
 }
 
@@ -51,31 +77,4 @@ fn may_replace(replacement: Str) -> Bool {
     accept: "Replace",
     is_destructive: true,
   )
-}
-
-action start_example() {
-  skip if running
-
-  if await may_replace("the example") { state.start_example() }
-}
-
-var opened: session.Session? = none
-
-action open_file(file: File) {
-  skip if running
-
-  text = await Files.read_text(file) else ""
-  @opened = session.from_file(text)
-  if @opened is none {
-    toasts.show("That isn't a launch file, or it breaks the launch's rules.", kind: :error)
-  }
-}
-
-// This isn't part of `open_file`. On a page that imports the router, a question from there is
-// withdrawn if no key or pointer has been pressed yet, as with a screen reader's click.
-task offer_opened_file {
-  run while @opened is not none
-
-  is_wanted = await may_replace("this file")
-  if @opened.take() is some(opened) and is_wanted { state.replace_with(opened) }
 }

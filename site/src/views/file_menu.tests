@@ -78,3 +78,10 @@ test "a file that's declined changes nothing, and can be chosen again" {
     expect there.texts(css(".dial .count")) == [live_regions] and there.count(css("dialog")) == 0
   }
 }
+
+test "the New menu works by clicks alone, with no key or pointer" {
+  (item, game) = each(("Empty plan", "Untitled game"), ("Example launch", "Moonberry Farm"))
+  tab = open_tab("/")
+  for target in ["+1 hour", "New", item, "Replace"] { tab.fire_event(target, "click") }
+  expect tab.texts(css("h1")) == [game] and not tab.is_visible("Thu 4 Mar, 08:20")
+}
