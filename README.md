@@ -9,6 +9,30 @@ pages are experimental.
     stet prove          # proves the claims
     stet release        # writes the site to site/dist
 
+## Questions for the owner
+
+The brief doesn't settle these, and each can do harm, so please decide them before a real launch.
+
+1. **Should a finished step be removable?** Removing one takes its ticks and handover notes out of
+   the Log. If it's a released announcement, its regions can then be unticked and held. Its title can
+   be rewritten too. The alternative is to refuse both until it's unticked.
+2. **Should a region open at any hour once it's overdue?** Lifting a hold goes back to the first
+   planned morning, even after several holds, so Brazil can open at 03:20 on a Saturday. "Put back"
+   may then offer a time that has passed. The alternative is to wait for the next suitable morning.
+3. **Should a rehearsal share the real plan?** A rehearsed Reword changes the real announcement, as
+   its form warns, and a region that's live only in a rehearsal can't be removed. The alternative is
+   to ask, as the rehearsal ends, whether to keep its edits.
+4. **Should an announcement that names no region wait for its time?** It's an ordinary step, so it
+   can be ticked off early, whatever its title says. The alternative is a tick box that marks it.
+5. **Should a studio be able to hand over after its shift?** It can only finish a handover that it
+   has begun. The alternative is to offer one for as long as it has steps marked as left behind.
+6. **Should "Left by Seoul with no handover" go by what Seoul could see?** It goes by the launch as
+   it stands, so a later lift, untick or new step can blame a studio that handed over all it had.
+   The alternative is to spare any studio that handed over in its last hour.
+7. **What should a new launch day do in mid-launch?** It undoes moves, and flags those announcements
+   again if they're untrue. Holds keep their dates, and still show once launch day has overtaken
+   them. Plan shows a new time even for finished steps. The alternative is to move holds and moves too.
+
 ## Using it
 
 A first visit opens an example, stopped 40 minutes before Seoul goes home.
@@ -24,6 +48,10 @@ A first visit opens an example, stopped 40 minutes before Seoul goes home.
 - The launch is saved in this browser, and shared by its tabs. To get it to another studio, download
   it and send the file, or copy a handover for chat. Opening a file replaces the launch, and doesn't
   merge with it.
+- A tab that has missed another's change catches up, and asks you to try again. A form isn't saved
+  if another tab has changed the same entry since it opened.
+- Escape, a click outside and a reload ask before they discard what's typed in a dialog. Cancel
+  doesn't, and nor does a dialog that closes because another tab has ended its rehearsal.
 
 ## The rules
 
@@ -41,10 +69,11 @@ and say nothing of one that panics.
 
 **An announcement is never released before all the regions that it names are live.**
 - Proved (launch.stet): in every launch, each region that a released announcement names went live no
-  later than the release. No tick, untick, hold or edit to the plan can break that.
+  later than the release. No tick, untick, hold or edit to the plan can break that. It says nothing
+  of an announcement that has since been unticked or removed.
 - Proved (launch.stet): a waiting announcement can be released exactly when it's due and its regions
   are live. A region can open exactly when it's due, which is never before breakfast on launch day,
-  or on the day that it's held to. A tick or an untick changes no other tick.
+  or on the day that it's held to. A tick or an untick changes no other tick, nor their order.
 - Proved (launch.stet): an untick is refused only for a region that a released announcement names.
   An edit is refused only if the plan would lack a region that's live or named, or a finished step
   would name other regions.
@@ -58,7 +87,8 @@ and say nothing of one that panics.
   with no zone, is in order of time.
 - Proved (launch.stet): an open local step falls due when its region's clock shows the day and time
   that were entered, and a simultaneous one at the moment that was entered, or that it was moved to.
-  A finished step keeps the moment that it had.
+  A finished step keeps the moment that it had, and a region keeps the day that was recorded for it
+  as it went live.
 - Only tested: the order of steps at the same moment, putting days and times into words, and that
   choosing a zone, or saving a form under another zone, leaves the launch as it was.
 
@@ -71,25 +101,32 @@ and say nothing of one that panics.
   the first moment, from now on, at which it would be true. Moving one, or putting it back, changes
   nothing else. An edit to the plan keeps every tick, hold and handover, and keeps a move unless it
   removes that announcement or changes its time.
-- Only tested: when putting an announcement back is offered.
+- Only tested: when putting an announcement back is offered, and that the Log has every hold.
 
 **A handover passes on all of a shift's unfinished work.**
 - Proved (briefing.stet): a handover lists exactly the open steps that the studio owns and that fall
   due before its shift ends. One that's made after the shift leaves out any that were handed over
-  since. In its last hour a studio is called until each of those steps is in a handover of that hour.
+  since. In its last hour a studio is called until each of those steps is in a handover of that hour,
+  and one that has them all ends the call.
 - Proved (briefing.stet, launch.stet): each step keeps the note that was typed, and goes to the studio
   that was chosen if that one has the skill and is on shift as the sender's ends. Otherwise it goes
   to one that is, or to nobody if none is. The receiver then owns it for all of that shift. Until the
   receiver is in, the sender keeps it, if it's able to. No other step changes hands.
 - Proved (schedule.stet): a step is marked as left behind exactly when a studio that doesn't own it
-  now had it as its last shift ended, and the step's latest handover, if any, was for an earlier shift.
+  now would have had it as its last shift ended, going by the launch as it stands, and the step's
+  latest handover, if any, was for an earlier shift.
+- Proved (schedule.stet): a step is said to be on its way to a studio only if it's due before the
+  sender's shift ends, and that studio will own it then.
 - Only tested: who has a step that was passed to nobody, or once its receiver's shift is over, which
-  of several studios the mark names, who is asked to read a handover, and its list of things to watch.
+  of several studios the mark names, that a studio with nothing to pass on is called, who is asked to
+  read a handover, and its list of things to watch.
 
 The proofs stop at those functions. What the page passes to them and all that it draws is only
-tested, and so are turning a form into a new plan, saving, files and Undo. It's proved (session.stet)
-that starting a rehearsal, or editing the plan in one, leaves the real ticks, holds and handovers
-alone. That all else in a rehearsal stays off the real launch is only tested.
+tested, and so are turning a form into a new plan, saving, several tabs, files, the Log and Undo.
+It's proved (session.stet) that starting a rehearsal, or editing the plan in one, leaves the real
+ticks, holds and handovers alone, that a rehearsal starts no earlier than any of them, and that a file
+opens only if its rehearsal has the real plan. That all else in a rehearsal stays off the real launch
+is only tested.
 
 The rules are also compared with a plain model (model.tests), on generated studios, regions, steps and
 edits, after each of 40 moves (random_launch.tests).
@@ -103,8 +140,7 @@ edits, after each of 40 moves (random_launch.tests).
 - A region goes live, and an announcement goes out, only when someone presses its button, and not
   before its time. Other steps can be ticked off early, or while they're uncovered.
 - A local-time step is done in every region. A hold leaves finished steps finished.
-- A new launch day gives every simultaneous step a new time, so it undoes any moves. Holds keep
-  their dates.
+- A file is turned away if its launch day, steps or events fall outside the years 1997 to 3065.
 - Clock offsets are fixed, with no daylight saving, so enter those of launch week. Shifts are the
   same on all seven days.
 
