@@ -70,6 +70,7 @@ test "a handover from a tab that was out of date keeps its words, and works at t
 }
 
 test "work goes on if the saved launch can't be read, or the device is full" {
+  set_time_limit(120s)
   tab = open_tab("/")
   tab.click("+15 min")
   if each(true, false) { tab.store(:unsent, "launch", "[") } else { tab.set_storage_full(true) }

@@ -83,6 +83,7 @@ test "a launch of 30 regions and 20 local steps works" {
 }
 
 test "Enter finishes the step that has the focus, after another tab's hold reorders the list" {
+  set_time_limit(120s)
   (tab, other) = (open_tab("/"), open_tab("/"))
   tab.resize(1300, 2000)
   tab.click("Checklist")

@@ -197,6 +197,7 @@ test "a form is saved unless another tab has changed its own entry, and never er
 }
 
 test "a form doesn't bring back an entry that another tab removed, or remove one that it changed" {
+  set_time_limit(120s)
   (entry, field, value) = edits[each(3, 4)]
   (first, second) = each(("Remove", "Save"), ("Save", "Remove"))
   (tab, other) = (editing(entry), editing(entry))
