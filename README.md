@@ -9,30 +9,6 @@ pages are experimental.
     stet prove          # proves the claims
     stet release        # writes the site to site/dist
 
-## Questions for the owner
-
-The brief doesn't settle these, and each can do harm, so please decide them before a real launch.
-
-1. **Should a finished step be removable?** Removing one takes its ticks and handover notes out of
-   the Log. If it's a released announcement, its regions can then be unticked and held. Its title can
-   be rewritten too. The alternative is to refuse both until it's unticked.
-2. **Should a region open at any hour once it's overdue?** Lifting a hold goes back to the first
-   planned morning, even after several holds, so Brazil can open at 03:20 on a Saturday. "Put back"
-   may then offer a time that has passed. The alternative is to wait for the next suitable morning.
-3. **Should a rehearsal share the real plan?** A rehearsed Reword changes the real announcement, as
-   its form warns, and a region that's live only in a rehearsal can't be removed. The alternative is
-   to ask, as the rehearsal ends, whether to keep its edits.
-4. **Should an announcement that names no region wait for its time?** It's an ordinary step, so it
-   can be ticked off early, whatever its title says. The alternative is a tick box that marks it.
-5. **Should a studio be able to hand over after its shift?** It can only finish a handover that it
-   has begun. The alternative is to offer one for as long as it has steps marked as left behind.
-6. **Should "Left by Seoul with no handover" go by what Seoul could see?** It goes by the launch as
-   it stands, so a later lift, untick or new step can blame a studio that handed over all it had.
-   The alternative is to spare any studio that handed over in its last hour.
-7. **What should a new launch day do in mid-launch?** It undoes moves, and flags those announcements
-   again if they're untrue. Holds keep their dates, and still show once launch day has overtaken
-   them. Plan shows a new time even for finished steps. The alternative is to move holds and moves too.
-
 ## Using it
 
 A first visit opens an example, stopped 40 minutes before Seoul goes home.
@@ -130,6 +106,40 @@ is only tested.
 
 The rules are also compared with a plain model (model.tests), on generated studios, regions, steps and
 edits, after each of 40 moves (random_launch.tests).
+
+## The owner's rules
+
+These must always hold:
+- No edit to the plan takes a finished step out of the Log, or changes a released announcement's
+  title or regions.
+- A lift never leaves a region due on an unsuitable day, or already four hours or more late.
+- A late handover never takes back a step that has been handed over since that shift ended.
+
+Finished work:
+- A step that's finished anywhere can't be removed, nor can a region with a finished step, and a
+  released announcement can't be retitled. The refusal says to mark it as not done first. A
+  rehearsal's ticks count too, and the refusal says if they're the only ones. Other steps can be
+  retitled.
+- Plan lists a finished simultaneous step as finished, at the moment that Checklist gives.
+- A step that names no region is ordinary, and can be ticked off early.
+
+Mornings:
+- A lift gives a region its first suitable morning, from launch day on, whose breakfast was still
+  ahead at the lift, or less than four hours past. That may be later than the hold's own day, and
+  the same rule applies if launch day changes afterwards.
+- A region that's simply late keeps its day, and can still open. From four hours after its breakfast,
+  Go live asks first, giving the day and time there. One question covers unfinished preparation too.
+- A new launch day undoes moves. Holds keep their dates, and show until they're lifted or the region
+  opens.
+- Put back may offer a time that has passed, so that the announcement can go out at once.
+
+Handovers:
+- A step that's left behind is marked "Not in Seoul's handover" if Seoul made a handover for that
+  shift, in its last hour or later. Otherwise it's marked "Left by Seoul with no handover".
+- While a studio is off shift and a step bears either mark with its name, its desk offers **Hand over
+  late**. That's a handover for the shift that ended last, like any that's finished after its shift.
+
+A rehearsal shares the real plan, as each form warns.
 
 ## Where the brief was silent
 
