@@ -217,3 +217,52 @@ test "every form says that it changes the real launch, for as long as there's a 
   for button in ["End rehearsal", "Use the real clock"] { other.click(button) }
   expect tab.is_visible("Save") and not tab.is_visible(notice)
 }
+
+const asia = "Now live in Japan and India"
+
+fn log_of(tab: BrowserTab) -> List<Text> {
+  tab.click("Log")
+  tab.texts(css(".log li"))
+}
+
+// `pin` is the step's caption on the timeline.
+fn mark_as_not_done(tab: BrowserTab, pin: Str) {
+  for button in ["Control room", "{pin} · Finished", "Mark as not done", "Close", "Plan"] {
+    tab.click(button)
+  }
+}
+
+test "a released announcement can't be removed or retitled until it's marked as not done" {
+  tab = open_tab("/")
+  log = log_of(tab)
+  for button in ["Plan", "Edit {asia}"] { tab.click(button) }
+  refusal = "This announcement has been released only in this rehearsal. Mark it as not done first."
+  expect complaint_after(tab, "Remove")
+    == ["This step is finished only in this rehearsal. Mark it as not done first."]
+  tab.type("What has to be done or announced", "Now live in Brazil")
+  expect complaint_after(tab, "Save") == [refusal]
+  tab.click("Cancel")
+  expect log_of(tab) == log
+
+  mark_as_not_done(tab, "Open the game in Japan · Wed 3 Mar, 23:00")
+  expect tab.has_text(css(".toast"), "A released announcement says that this region is live.")
+  expect log_of(tab) == log
+
+  mark_as_not_done(tab, "{asia} · Thu 4 Mar, 03:00")
+  tab.click("Edit {asia}")
+  expect complaint_after(tab, "Remove").is_empty() and not tab.is_visible(asia)
+}
+
+test "a step that's finished anywhere can be retitled but not removed, and an open one can go" {
+  tab = editing("Edit Smoke-test the store build")
+  expect complaint_after(tab, "Remove")
+    == ["This step is finished only in this rehearsal. Mark it as not done first."]
+  tab.type("What has to be done", "Try the build")
+  for button in ["Save", "Edit Scale up the servers"] { tab.click(button) }
+  tab.type("What has to be done or announced", "Add servers")
+  for button in ["Save", "Edit Start the harvest festival", "Remove"] { tab.click(button) }
+  expect not tab.is_visible("Start the harvest festival")
+  log = log_of(tab)
+  expect log.count(entry => entry.contains("Try the build")) == 3
+  expect log.count(entry => entry.contains("Add servers")) == 1
+}
