@@ -35,8 +35,26 @@ pub type Launch {
   }
   // An announcement names only regions that are in the plan.
   claim not @plan.names_a_missing_region()
+  // Finished work stays on record, until somebody marks it as not done.
+  claim every method { keeps_finished_work(old self, @plan) }
+  claim every method except [reopen] {
+    every job, completion in old @done { @done.get(job) == completion }
+  }
 
 pub Launch is Json
+
+// A plan still has each of a launch's finished jobs, and its announcements as they were released.
+// An older save may have ticks for jobs that were removed, which have no say.
+pub spec fn keeps_finished_work(run: Launch, later: Plan) -> Bool {
+  (every job, _ in run.done { later.has_job(job) or not run.plan.has_job(job) })
+    and every id, step in run.plan.world_steps {
+      if run.done.has(:world(id)) and not step.names.is_empty() {
+        later.world_steps.get(id) is some(kept)
+          and kept.title == step.title
+          and kept.names == step.names
+      }
+    }
+}
 
 pub type Refusal =
   | gone

@@ -5,6 +5,7 @@ import ./briefing
 import ./clock { Weekday, hour }
 import ./fixtures { thursday, utc }
 import ./handover { Handover, Pass }
+import ./journal
 import ./launch { Launch, Refusal }
 import ./model { Model }
 import ./plan { JobId, LocalStep, Plan, Revision, WorldStep }
@@ -21,8 +22,8 @@ type Days = Int where -2 <= it <= 2
 
 data AnyStudio { ahead: HalfHoursAhead, starts: Hour, hours_off: HoursOff, lacks: Skill? }
 data AnyRegion { ahead: HalfHoursAhead, breakfast: Hour, mornings: [Weekday; 4], skill: Skill }
-data AnyLocalStep { days: plan.DaysFromOpening, time: Hour, skill: Skill }
-data AnyWorldStep { days: Days, time: Hour, skill: Skill, names: [Key?; 2] }
+data AnyLocalStep { title: Key, days: plan.DaysFromOpening, time: Hour, skill: Skill }
+data AnyWorldStep { title: Key, days: Days, time: Hour, skill: Skill, names: [Key?; 2] }
 
 data AnyPlan {
   studios: [AnyStudio; 3],
@@ -52,12 +53,12 @@ fn AnyRegion.entered(self) -> Region {
 }
 
 fn AnyLocalStep.entered(self) -> LocalStep {
-  LocalStep { title: "Step", skill: @skill.name, days: @days, time: @time * hour }
+  LocalStep { title: @title.name, skill: @skill.name, days: @days, time: @time * hour }
 }
 
 fn AnyWorldStep.entered(self) -> WorldStep {
   names = Key.all.filter(key => @names.has(key)).map(key => "{key.name}")
-  WorldStep { title: "Step", skill: @skill.name, at: utc(@days * 24 + @time), names }
+  WorldStep { title: @title.name, skill: @skill.name, at: utc(@days * 24 + @time), names }
 }
 
 fn AnyPlan.entered(self) -> Plan {
@@ -146,10 +147,20 @@ fn play(edit run: Launch, edit plain: Model, move: Move) {
     }
     :hand_over(from, to) => hand_over(edit run, edit plain, from, to)
     :revise(change) => {
-      revised = run.plan.revised(change.entered())
+      (revised, logged) = (run.plan.revised(change.entered()), finished_work_in_log(run))
       expect is_allowed(() => run.revise(revised)) == plain.revise(change.entered())
+      expect finished_work_in_log(run) == logged
     }
   }
+}
+
+// An ordinary step may be retitled, so this leaves out its words.
+fn finished_work_in_log(run: Launch) -> List<(Int, Text)> {
+  journal.entries(run)
+    .filter(entry => not ["Held", "Lifted", "Handed"].any(word => entry.headline.starts_with(word)))
+    .map(
+      entry => (entry.at, if entry.headline.starts_with("Finished") { "" } else { entry.headline })
+    )
 }
 
 // If the studio has gone home, this is a handover whose dialog was left open.

@@ -73,6 +73,14 @@ pub fn Session.revise(edit self, revised: Plan) {
   claim @real.done == old @real.done
   claim identical(@real.holds, old @real.holds) and identical(@real.handovers, old @real.handovers)
 
+  // Neither launch loses any finished work.
+  claim launch.keeps_finished_work(old @real, @real.plan)
+  claim if old @rehearsal is some(earlier) {
+    @rehearsal is some(practice)
+      and practice.run.done == earlier.run.done
+      and launch.keeps_finished_work(earlier.run, practice.run.plan)
+  }
+
   var both = self
   if edit both.rehearsal is some(rehearsal) { rehearsal.run.revise(revised) }
   both.real.revise(revised)
