@@ -46,16 +46,22 @@ and say nothing of one that panics.
 **An announcement is never released before all the regions that it names are live.**
 - Proved (launch.stet): in every launch, each region that a released announcement names went live no
   later than the release. No tick, untick, hold or edit to the plan can break that. It says nothing
-  of an announcement that has since been unticked or removed.
+  of an announcement that has since been unticked.
 - Proved (launch.stet): a waiting announcement can be released exactly when it's due and its regions
   are live. A region can open exactly when it's due, which is never before breakfast on launch day,
   or on the day that it's held to. A tick or an untick changes no other tick, nor their order.
 - Proved (launch.stet): an untick is refused only for a region that a released announcement names.
-  An edit is refused only if the plan would lack a region that's live or named, or a finished step
-  would name other regions.
+  An edit is refused only if the plan would lack a finished step or a named region, a released
+  announcement would have another title, or a finished step would name other regions.
 - Checked each time that a saved launch or a file is read: one that breaks the rule is refused.
 - Only tested: which reason a refusal gives.
 - "Names" means the regions that are ticked in the announcement's form. Its title isn't read.
+
+**Finished work stays on record.**
+- Proved (launch.stet): no change to a launch takes a finished step out of its plan, or changes a
+  released announcement's title or the regions that it names. Only an untick takes back a tick.
+- Proved (session.stet): an edit in a rehearsal keeps the finished work of both launches.
+- Only tested: that the Log then shows the same finished work.
 
 **Changing the displayed time zone never changes a step's moment or order.**
 - Proved (clock.stet, schedule.stet): a moment's day and time in any zone convert back to that same

@@ -56,6 +56,9 @@ pub spec fn keeps_finished_work(run: Launch, later: Plan) -> Bool {
     }
 }
 
+// What an edit would take off the record: a finished step, its region or a release's title.
+pub type Erasure = step | region | title
+
 pub type Refusal =
   | gone
   | already_done
@@ -65,6 +68,10 @@ pub type Refusal =
   | already_announced
   | still_named
   | rewrites_release
+  | erases(Erasure)
+  // During a rehearsal, these say whose ticks are in the way.
+  | erases_real(Erasure)
+  | erases_rehearsed(Erasure)
   | out_of_date
 
 pub fn Launch.new(take first_plan: Plan) -> Launch {
@@ -482,13 +489,26 @@ pub fn Launch.put_back(edit self, step: Str) {
   _ = @postponed.swap_remove(step)
 }
 
-// A new plan has to keep each region that's live or named, and the names in a finished step.
+pub fn Launch.erasure_by(self, revised: Plan) -> Erasure? {
+  lost = @done.keys().filter(job => @plan.has_job(job) and not revised.has_job(job))
+  if lost.any(job => job.region() is some(id) and not revised.regions.has(id)) { return :region }
+  if not lost.is_empty() { return :step }
+  is_retitled = @plan.world_steps.any((id, step) => {
+    @done.has(:world(id))
+      and not step.names.is_empty()
+      and revised.world_steps.get(id)?.title != step.title
+  })
+
+  if is_retitled { :title } else { none }
+}
+
+// A new plan has to keep all finished work, each region that's named, and the names in a finished
+// step.
 spec fn leaves_history_true(run: Launch, revised: Plan) -> Bool {
-  (every id, _ in run.plan.regions { revised.regions.has(id) or not run.is_live(id) })
-    and every id, step in revised.world_steps {
-      (every region in step.names { revised.regions.has(region) })
-        and (not run.done.has(:world(id)) or step.names == run.plan.named_by(:world(id)))
-    }
+  keeps_finished_work(run, revised) and every id, step in revised.world_steps {
+    (every region in step.names { revised.regions.has(region) })
+      and (not run.done.has(:world(id)) or step.names == run.plan.named_by(:world(id)))
+  }
 }
 
 // Every edit to the plan comes through here.
@@ -505,9 +525,7 @@ pub fn Launch.revise(edit self, take revised: Plan) {
 
   claim succeeds == leaves_history_true(old self, old revised)
 
-  if @plan.regions.any((id, _) => @is_live(id) and not revised.regions.has(id)) {
-    fail Refusal.already_live
-  }
+  if @erasure_by(revised) is some(work) { fail Refusal.erases(work) }
 
   // Dropping the name quietly would let an announcement go out with the region still in its words.
   if revised.names_a_missing_region() { fail Refusal.still_named }

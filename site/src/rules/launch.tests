@@ -66,7 +66,7 @@ test "an edit can't make a released announcement untrue, or drop a region that's
   _ = without_japan.regions.swap_remove("japan")
   _ = without_brazil.regions.swap_remove("brazil")
   expect run.revise(wider) fails Refusal.rewrites_release
-  expect run.revise(without_japan) fails Refusal.already_live
+  expect run.revise(without_japan) fails Refusal.erases(:region)
   expect run.revise(without_brazil) fails Refusal.still_named
 }
 

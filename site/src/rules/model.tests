@@ -170,17 +170,24 @@ pub fn Model.revise(edit self, revision: Revision) -> Bool {
     :set_region(id, region) => @plan.regions[id] = region
     :remove_region(id) => {
       if @is_live(id) or @plan.world_steps.any((_, step) => step.names.has(id)) { return false }
+      if @plan.local_steps.any((step, _) => @ticks.has(:local(step, id))) { return false }
       @plan.regions.retain((other, _) => other != id)
     }
     :set_local_step(id, step) => @plan.local_steps[id] = step
-    :remove_local_step(id) => @plan.local_steps.retain((other, _) => other != id)
+    :remove_local_step(id) => {
+      if @plan.regions.any((region, _) => @ticks.has(:local(id, region))) { return false }
+      @plan.local_steps.retain((other, _) => other != id)
+    }
     :set_world_step(id, step) => {
       if not step.names.all(region => @plan.regions.has(region)) { return false }
       if @ticks.has(:world(id)) and step.names != @names(:world(id)) { return false }
+      is_released = @ticks.has(:world(id)) and not step.names.is_empty()
+      if is_released and step.title != @plan.world_steps[id].title { return false }
       if @plan.world_steps.get(id)?.at != step.at { _ = @moved_to.swap_remove(id) }
       @plan.world_steps[id] = step
     }
     :remove_world_step(id) => {
+      if @ticks.has(:world(id)) { return false }
       @plan.world_steps.retain((other, _) => other != id)
       _ = @moved_to.swap_remove(id)
     }

@@ -2,7 +2,7 @@
 import json { Json }
 import ./clock { Instant, SavedInstant, day_length, hour }
 import ./handover
-import ./launch { Launch }
+import ./launch { Launch, Refusal }
 import ./plan { Plan }
 import ./schedule
 
@@ -79,6 +79,12 @@ pub fn Session.revise(edit self, revised: Plan) {
     @rehearsal is some(practice)
       and practice.run.done == earlier.run.done
       and launch.keeps_finished_work(earlier.run, practice.run.plan)
+  }
+
+  // A tick has to be taken back in its own launch, so the refusal says which that is.
+  if @rehearsal is some(practice) {
+    if @real.erasure_by(revised) is some(work) { fail Refusal.erases_real(work) }
+    if practice.run.erasure_by(revised) is some(work) { fail Refusal.erases_rehearsed(work) }
   }
 
   var both = self

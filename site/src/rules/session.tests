@@ -63,3 +63,16 @@ test "a file opens if the forms allow its dates, and any that opens can be worke
   run.postpone("trailer", now)
   expect run.due(:world("trailer")) > now
 }
+
+// This was saved when finished work could be removed. It has ticks for a local step, a region and a
+// simultaneous step that have gone. Brazil's hold was lifted at 03:20 on Saturday 6 March, its
+// time.
+const older_save: Str = embed "older_save.json"
+
+test "an older file opens, and its ticks for removed steps don't block an edit" {
+  var session = from_file(older_save) else panic("it was refused")
+  expect session.real.done.size == 3
+  for revision in [plan.Revision.remove_local_step("push"), :remove_region("brazil")] {
+    expect session.revise(session.real.plan.revised(revision)) succeeds
+  }
+}

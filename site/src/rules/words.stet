@@ -1,7 +1,7 @@
 // How times, jobs and refusals are put into words.
 import time
 import ./clock { ClockTime, Day, Instant, Offset, day_length, hour }
-import ./launch { Launch, Refusal }
+import ./launch { Erasure, Launch, Refusal }
 import ./plan { JobId, Plan, RegionId }
 import ./schedule { Job }
 import ./studio
@@ -110,14 +110,23 @@ pub fn why_uncovered(run: Launch, job: JobId, now: Instant, zone: Offset) -> Tex
   "Nobody on shift {when} does {skill}. {next.name} is next in, at {arrival}."
 }
 
-pub table refusal(reason: Refusal) -> Str {
-  :gone              => "That's no longer in the plan."
-  :already_done      => "That has been done already."
-  :too_early         => "It's too early for that."
-  :not_live          => "That announcement names a region that isn't live yet."
-  :already_live      => "That region is already live."
-  :already_announced => "A released announcement says that this region is live."
-  :still_named       => "An announcement still names this region. Reword or remove it first."
-  :rewrites_release  => "This step is done, so the regions that it names can't change."
-  :out_of_date       => "Another tab has just changed the launch. Check it, and try again."
+table finished_work(work: Erasure) -> Str {
+  :step   => "This step is finished"
+  :region => "This region has a step that's finished"
+  :title  => "This announcement has been released"
+}
+
+pub table refusal(reason: Refusal) -> Text {
+  :gone                   => "That's no longer in the plan."
+  :already_done           => "That has been done already."
+  :too_early              => "It's too early for that."
+  :not_live               => "That announcement names a region that isn't live yet."
+  :already_live           => "That region is already live."
+  :already_announced      => "A released announcement says that this region is live."
+  :still_named            => "An announcement still names this region. Reword or remove it first."
+  :rewrites_release       => "This step is done, so the regions that it names can't change."
+  :erases(work)           => "{finished_work(work)}. Mark it as not done first."
+  :erases_real(work)      => "{finished_work(work)} in the real launch. Mark it as not done first, in real time."
+  :erases_rehearsed(work) => "{finished_work(work)} only in this rehearsal. Mark it as not done first."
+  :out_of_date            => "Another tab has just changed the launch. Check it, and try again."
 }

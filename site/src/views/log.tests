@@ -12,7 +12,16 @@ test "the log tells what happened, newest first, and outlasts a step's removal" 
   tab.click("Start handover from Seoul")
   tab.click("Continue")
   tab.type("Message", "Good luck")
-  for button in ["Hand over", "Plan", "Edit Send the lunchtime push", "Remove", "Log"] {
+  for button in [
+    "Hand over",
+    "Send the lunchtime push (Japan) · Thu 4 Mar, 03:30 · Finished",
+    "Mark as not done",
+    "Close",
+    "Plan",
+    "Edit Send the lunchtime push",
+    "Remove",
+    "Log",
+  ] {
     tab.click(button)
   }
 

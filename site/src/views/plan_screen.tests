@@ -69,10 +69,17 @@ test "a half-filled region isn't saved, and isn't there the next time" {
   expect tab.value("Name") == ""
 }
 
-test "a region can't be removed while it's live or named" {
-  tab = editing("Edit Japan")
-  expect complaint_after(tab, "Remove") == ["That region is already live."]
-  tab.click("Cancel")
+test "a region can't be removed while it's live, has a finished step or is named" {
+  tab = open_tab("/")
+  tab.click("Plan")
+  for region in ["Japan", "Europe"] {
+    tab.click("Edit {region}")
+    expect complaint_after(tab, "Remove") == [
+      "This region has a step that's finished only in this rehearsal. Mark it as not done first.",
+    ]
+    tab.click("Cancel")
+  }
+
   tab.click("Edit Brazil")
   expect complaint_after(tab, "Remove")
     == ["An announcement still names this region. Reword or remove it first."]
@@ -155,9 +162,9 @@ test "a new launch day takes the simultaneous steps with it" {
 }
 
 test "a removed local step goes from every region" {
-  tab = editing("Edit Send the lunchtime push")
-  tab.click("Remove")
-  tab.click("Checklist")
+  tab = open_tab("/")
+  mark_as_not_done(tab, japan_push)
+  for button in ["Edit Send the lunchtime push", "Remove", "Checklist"] { tab.click(button) }
   expect tab.is_visible("8 of 22 steps done")
 }
 
@@ -200,6 +207,7 @@ test "a form doesn't bring back an entry that another tab removed, or remove one
   set_time_limit(120s)
   (entry, field, value) = edits[each(3, 4)]
   (first, second) = each(("Remove", "Save"), ("Save", "Remove"))
+  mark_as_not_done(open_tab("/"), japan_push)
   (tab, other) = (editing(entry), editing(entry))
   other.type(field, value)
   other.click(first)
@@ -219,6 +227,7 @@ test "every form says that it changes the real launch, for as long as there's a 
 }
 
 const asia = "Now live in Japan and India"
+const japan_push = "Send the lunchtime push (Japan) · Thu 4 Mar, 03:30"
 
 fn log_of(tab: BrowserTab) -> List<Text> {
   tab.click("Log")
@@ -265,4 +274,21 @@ test "a step that's finished anywhere can be retitled but not removed, and an op
   log = log_of(tab)
   expect log.count(entry => entry.contains("Try the build")) == 3
   expect log.count(entry => entry.contains("Add servers")) == 1
+}
+
+test "a real tick blocks a removal, even once a rehearsal has taken it back" {
+  tab = open_tab("/")
+  for button in ["End rehearsal", "Use the real clock", "Done: Scale up the servers", "Plan"] {
+    tab.click(button)
+  }
+
+  tab.click("Edit Scale up the servers")
+  expect complaint_after(tab, "Remove") == ["This step is finished. Mark it as not done first."]
+  for button in ["Cancel", "Rehearse", "Edit Scale up the servers"] { tab.click(button) }
+  refusal = "This step is finished in the real launch. Mark it as not done first, in real time."
+  expect complaint_after(tab, "Remove") == [refusal]
+  tab.click("Cancel")
+  mark_as_not_done(tab, "Scale up the servers · Wed 3 Mar, 22:00")
+  tab.click("Edit Scale up the servers")
+  expect complaint_after(tab, "Remove") == [refusal]
 }
