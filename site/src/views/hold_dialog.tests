@@ -1,4 +1,5 @@
 import test_tabs { BrowserTab, css, open_tab }
+import ./rehearsing { go_to }
 
 with test_tabs
 
@@ -92,4 +93,42 @@ test "rewording for a rehearsed hold says that it changes the real announcement"
   tab = with_brazil_held()
   tab.click("Reword: Out now worldwide")
   expect tab.has_text(css("dialog"), "This changes the real launch too")
+}
+
+fn brazil_status(tab: BrowserTab) -> Text { tab.texts(css(".region small"))[3] }
+
+test "a hold that's lifted at night waits for the next suitable morning" {
+  tab = with_brazil_held()
+  for button in ["Hold Brazil", "Hold until Mon 8 Mar"] { tab.click(button) }
+  go_to(tab, 2 * 24 + 6, 20)
+  tab.click("Lift hold on Brazil")
+  expect brazil_status(tab) == "Opens Mon 8 Mar, 11:00" and tab.count(css(".on-hold")) == 0
+  expect tab.texts(css(".untrue strong")).has("Out now worldwide")
+  expect tab.is_visible("Send the lunchtime push (Brazil) · Mon 8 Mar, 15:30 · Helsinki")
+  tab.click("Open the game in Brazil · Mon 8 Mar, 11:00 · Helsinki")
+  expect tab.is_disabled(css("dialog button", text: "Go live"))
+  for button in ["Close", "Log"] { tab.click(button) }
+  expect tab.texts(css(".log time, .log strong"))[..2]
+    == ["Sat 6 Mar, 06:20", "Lifted the hold on Brazil"]
+}
+
+test "a lift keeps a morning until four hours after its breakfast" {
+  (hours, minutes, status, opening) = each(
+    (14, 59, "Ready to open", "Thu 4 Mar, 11:00"),
+    (15, 0, "Opens Fri 5 Mar, 11:00", "Fri 5 Mar, 11:00"),
+  )
+  tab = with_brazil_held()
+  go_to(tab, hours, minutes)
+  tab.click("Lift hold on Brazil")
+  expect brazil_status(tab) == status
+  expect tab.is_visible("Open the game in Brazil · {opening} · Helsinki")
+}
+
+test "a new launch day doesn't take a region back to a morning that was over at its lift" {
+  tab = with_brazil_held()
+  for button in ["Lift hold on Brazil", "Plan", "Edit Moonberry Farm"] { tab.click(button) }
+  tab.type("Launch day", "2027-03-03")
+  for button in ["Save", "Control room"] { tab.click(button) }
+  expect tab.is_visible("Open the game in Brazil · Thu 4 Mar, 11:00 · Helsinki")
+  expect tab.is_visible("Open the game in North America · Wed 3 Mar, 14:00 · Seoul")
 }
