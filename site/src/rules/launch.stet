@@ -413,6 +413,18 @@ pub fn Launch.lift_hold(edit self, region: Str, now: SavedInstant) {
   claim if fails { identical(self, old self) } else { not @holds.has(region) }
   claim differs_only_in_hold(self, old self, region)
 
+  // The region isn't left due on an unsuitable day, or already four hours late. Nor is it kept
+  // waiting past a morning that would do.
+  claim if (old self).is_held(region) and @plan.regions.get(region) is some(place) {
+    (day, due) = (@opening_day(region), @due(:opening(region)))
+    day >= @plan.launch_day
+      and place.suits(clock.wall_time(due, place.offset).day)
+      and now < due + 4 * 60
+      and every sooner in @plan.launch_day..day {
+        not place.suits(sooner) or due - (day - sooner) * day_length + 4 * 60 <= now
+      }
+  }
+
   // No other region is brought forward.
   claim every job: JobId {
     if @plan.has_job(job) and not is_in(job, region) { @due(job) == (old self).due(job) }

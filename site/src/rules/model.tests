@@ -16,6 +16,7 @@ pub data Model {
   ticks: Map<JobId, Tick> = Map(),
   opened_on: Map<Text, Int> = Map(),
   held_to: Map<Text, Int> = Map(),
+  lifted_at: Map<Text, Int> = Map(),
   moved_to: Map<Text, Int> = Map(),
   passed: Map<JobId, Passed> = Map(),
 }
@@ -44,8 +45,14 @@ fn Model.opening_day(self, id: Str) -> Int {
   var date: Int = @plan.launch_day
 
   // Day 4 was a Monday.
-  while date < (@held_to.get(id) else 0) or not region.mornings.has((date - 4) % 7) { date += 1 }
+  while @is_too_soon(id, date) or not region.mornings.has((date - 4) % 7) { date += 1 }
   date
+}
+
+fn Model.is_too_soon(self, id: Str, date: Int) -> Bool {
+  if @held_to.get(id) is some(until) { return date < until }
+  breakfast = date * day + @plan.regions[id].breakfast - @plan.regions[id].offset
+  @lifted_at.get(id) is some(lift) and lift - breakfast >= 240
 }
 
 pub fn Model.due(self, job: JobId) -> Int {
@@ -134,7 +141,7 @@ pub fn Model.hold(edit self, region: Str) -> Bool {
 
 pub fn Model.lift_hold(edit self, region: Str) -> Bool {
   if @is_live(region) { return false }
-  _ = @held_to.swap_remove(region)
+  if @held_to.swap_remove(region) is not none { @lifted_at[region] = @now }
   true
 }
 
