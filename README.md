@@ -79,10 +79,13 @@ and say nothing of one that panics.
   one of its suitable weekdays and leaves all its unfinished steps in the future. Those steps move
   by that many whole days, and no other step moves. The regions that count against an announcement
   are exactly those that it names, that aren't live, and that are to open after it's due.
-- Proved (launch.stet): lifting a hold puts back that region alone. An untrue announcement moves to
-  the first moment, from now on, at which it would be true. Moving one, or putting it back, changes
-  nothing else. An edit to the plan keeps every tick, hold and handover, and keeps a move unless it
-  removes that announcement or changes its time.
+- Proved (launch.stet): lifting a hold moves that region alone, to its first suitable morning from
+  launch day on that's less than four hours late at the lift. Until it's held again or opens, the
+  same rule gives its day under any later plan.
+- Proved (launch.stet): an untrue announcement moves to the first moment, from now on, at which it
+  would be true. Moving one, or putting it back, changes nothing else. An edit to the plan keeps every
+  tick, hold, lift and handover, and keeps a move unless it removes that announcement or changes its
+  time.
 - Only tested: when putting an announcement back is offered, and that the Log has every hold.
 
 **A handover passes on all of a shift's unfinished work.**

@@ -15,6 +15,9 @@ pub type Day = Int
 pub type SavedDay = Int where 0 <= it <= 2_500_000
 pub type SavedInstant = Int where 0 <= it <= 2_500_000 * day_length
 
+// A day that's worked out from a saved moment may be a little later than any saved day.
+pub type DerivedDay = Int where 0 <= it <= 2_600_000
+
 // Minutes ahead of UTC. The world's clocks run from UTC−12 to UTC+14.
 pub type Offset = Int where -12 * hour <= it <= 14 * hour
 

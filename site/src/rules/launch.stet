@@ -86,10 +86,33 @@ pub fn Launch.is_live(self, region: Str) -> Bool {
   @done.has(:opening(region))
 }
 
+// When a region's hold was lifted, unless it has been held again since.
+fn Launch.lifted_at(self, region: Str) -> Instant? {
+  claim if result is some(lift) {
+    not @holds.has(region)
+      and @past_holds.any(past => past.region == region and past.lifted_at == lift)
+  }
+
+  if @holds.has(region) { return none }
+  last = try @past_holds.last_where(past => past.region == region)
+  last.lifted_at
+}
+
+// A region can open on a suitable day, from launch day on, that it isn't held past. After a lift,
+// breakfast also has to be later than four hours before the lift.
+spec fn may_open_on(run: Launch, id: Str, day: Day) -> Bool {
+  place = run.plan.regions[id]
+  day >= run.plan.launch_day
+    and day >= (run.holds.get(id)?.until else 0)
+    and place.suits(day)
+    and if run.lifted_at(id) is some(lift) {
+      day * day_length + place.breakfast - place.offset > lift - 4 * 60
+    }
+}
+
 // The day on the region's own calendar that its local steps count from.
 pub fn Launch.opening_day(self, id: Str) -> Day {
   spec place = @plan.regions[id]
-  spec held_until = @holds.get(id)?.until else 0
   claim if @done.get(:opening(id)) is some(opening) {
     if opening.day is some(day) {
       result == day
@@ -98,14 +121,10 @@ pub fn Launch.opening_day(self, id: Str) -> Day {
     }
   }
 
-  // Until the region is live, it's the first suitable day that launch day and any hold allow.
+  // Until the region is live, it's the first day that it may open on.
   claim if not @done.has(:opening(id)) {
-    result >= @plan.launch_day
-      and result >= held_until
-      and place.suits(result)
-      and every sooner in @plan.launch_day..result {
-        sooner < held_until or not place.suits(sooner)
-      }
+    may_open_on(self, id, result)
+      and every sooner in @plan.launch_day..result { not may_open_on(self, id, sooner) }
   }
 
   region = @plan.regions[id]
@@ -113,7 +132,9 @@ pub fn Launch.opening_day(self, id: Str) -> Day {
     return opening.day else clock.wall_time(opening.due, region.offset).day
   }
 
-  region.first_suitable_day(max(@plan.launch_day, @holds.get(id)?.until else @plan.launch_day))
+  var earliest: Day = @holds.get(id)?.until else @plan.launch_day
+  if @lifted_at(id) is some(lift) { earliest = region.first_morning_left(lift) }
+  region.first_suitable_day(max(@plan.launch_day, earliest))
 }
 
 // Whether a moment is the one that was entered for a job. A region's jobs go by its own clock.
@@ -407,10 +428,12 @@ pub fn Launch.hold(edit self, region: Str, reason: Str, now: SavedInstant) {
   prove @opening_day(region) == until
 }
 
-// The region goes back to the morning that was first planned.
+// The region gets its first suitable morning that isn't over yet, which `opening_day` works out
+// from the time of the lift.
 pub fn Launch.lift_hold(edit self, region: Str, now: SavedInstant) {
   claim succeeds == not (old self).is_live(region)
   claim if fails { identical(self, old self) } else { not @holds.has(region) }
+  claim if (old self).is_held(region) { @lifted_at(region) == now }
   claim differs_only_in_hold(self, old self, region)
 
   // The region isn't left due on an unsuitable day, or already four hours late. Nor is it kept

@@ -189,3 +189,29 @@ test "a region that's live keeps the day that it was to open on, however it's ed
   run.revise(run.plan.revised(:set_region("europe", corrected)))
   expect clock.wall_time(run.due(:local("push", "europe")), corrected.offset).day == day
 }
+
+test "a lift can give a later day than its hold did, and only the latest lift counts" {
+  var run = fresh_launch()
+  run.hold("brazil", "", utc(0))
+  run.lift_hold("brazil", utc(24 + 15))
+  expect run.due(:opening("brazil")) == utc(4 * 24 + 11)
+  run.hold("brazil", "", utc(24 + 16))
+  expect run.due(:opening("brazil")) == utc(5 * 24 + 11)
+  run.lift_hold("brazil", utc(5 * 24 + 15))
+  expect run.due(:opening("brazil")) == utc(6 * 24 + 11)
+
+  // A region that was never held is simply late, and keeps its day.
+  run.lift_hold("europe", utc(5 * 24 + 15))
+  expect run.due(:opening("europe")) == utc(7)
+}
+
+test "a morning that runs past midnight is still its own day's" {
+  var run = fresh_launch(), revised = run.plan
+  revised.regions["brazil"].breakfast = 23 * 60
+  run.revise(revised)
+  run.hold("brazil", "", utc(0))
+
+  // It's 02:59 on Saturday there.
+  run.lift_hold("brazil", utc(2 * 24 + 5, 59))
+  expect run.opening_day("brazil") == thursday + 1
+}

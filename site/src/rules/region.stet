@@ -1,6 +1,9 @@
 // A region where the game opens, and the mornings that suit it.
 import json { Json }
-import ./clock { ClockTime, Day, Instant, Offset, SavedDay, Weekday }
+import ./clock { ClockTime, Day, DerivedDay, Instant, Offset, Weekday }
+
+// A morning is over this many minutes after its breakfast.
+pub const morning_length = 4 * clock.hour
 
 pub type Mornings = List<Weekday> where not it.is_empty()
 
@@ -23,7 +26,12 @@ pub fn Region.suits(self, day: Day) -> Bool {
 
 pub fn Region.breakfast_on(self, day: Day) -> Instant { clock.instant_at(day, @breakfast, @offset) }
 
-pub fn Region.first_suitable_day(self, earliest: SavedDay) -> Day {
+// The first day, suitable or not, whose morning isn't over at a moment.
+pub fn Region.first_morning_left(self, moment: Instant) -> Day {
+  clock.wall_time(moment - @breakfast - morning_length, @offset).day + 1
+}
+
+pub fn Region.first_suitable_day(self, earliest: DerivedDay) -> Day {
   claim never panics
   claim earliest <= result < earliest + 7 and @suits(result)
   claim every skipped in earliest..result { not @suits(skipped) }

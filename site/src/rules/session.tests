@@ -1,6 +1,8 @@
 import time
 import ./briefing
 import ./fixtures { announced_in_asia, fresh_launch, seoul, utc }
+import ./region { Region }
+import ./words
 
 test "a rehearsal changes the real launch's plan, and none of its progress" {
   var session = Session { real: fresh_launch() }
@@ -75,4 +77,21 @@ test "an older file opens, and its ticks for removed steps don't block an edit" 
   for revision in [plan.Revision.remove_local_step("push"), :remove_region("brazil")] {
     expect session.revise(session.real.plan.revised(revision)) succeeds
   }
+}
+
+test "an older file's lift gives its region a suitable morning" {
+  session = from_file(older_save) else panic("it was refused")
+  expect words.moment(session.real.due(:opening("brazil")), 0) == "Mon 8 Mar, 11:00"
+}
+
+test "a file with a lift at either end of the calendar is turned away" {
+  var run = fresh_launch()
+  run.revise(run.plan.revised(:set_region("japan", Region {
+    ..run.plan.regions["japan"],
+    breakfast: 0,
+  })))
+
+  run.hold("japan", "", utc(0))
+  run.lift_hold("japan", each(0, 2_500_000 * day_length))
+  expect from_file(json.encode(Session { real: run })) is none
 }

@@ -8,6 +8,9 @@ pub fn go_to(tab: BrowserTab, hours: Int, minutes: Int) {
   // The example isn't saved until something changes.
   tab.click("+15 min")
   var saved = json.decode<Session>(tab.stored(:unsent, "launch") else "")
-  if edit saved.rehearsal is some(rehearsal) { rehearsal.now = (20_881 * 24 + hours) * 60 + minutes }
+  if edit saved.rehearsal is some(rehearsal) {
+    rehearsal.now = (20_881 * 24 + hours) * 60 + minutes
+  }
+
   tab.store(:unsent, "launch", json.encode(saved))
 }
