@@ -86,7 +86,9 @@ and say nothing of one that panics.
   would be true. Moving one, or putting it back, changes nothing else. An edit to the plan keeps every
   tick, hold, lift and handover, and keeps a move unless it removes that announcement or changes its
   time.
-- Only tested: when putting an announcement back is offered, and that the Log has every hold.
+- Proved (launch.stet): a waiting opening counts as late exactly from four hours after it's due.
+- Only tested: that Go live then asks first, when putting an announcement back is offered, and that
+  the Log has every hold.
 
 **A handover passes on all of a shift's unfinished work.**
 - Proved (briefing.stet): a handover lists exactly the open steps that the studio owns and that fall

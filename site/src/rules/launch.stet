@@ -4,6 +4,7 @@ import json { Json }
 import ./clock { Day, Instant, SavedDay, SavedInstant, day_length }
 import ./handover { Handover }
 import ./plan { JobId, Plan, RegionId, StepId, is_fit }
+import ./region { morning_length }
 import ./studio { StudioId }
 
 // A finished job keeps the moment that it was due, so that later changes don't rewrite the past.
@@ -283,6 +284,17 @@ pub fn Launch.obstacle(self, job: JobId, now: Instant) -> Refusal? {
   is_public = job is :opening(_) or not @plan.named_by(job).is_empty()
   if is_public and now < @due(job) { return :too_early }
   none
+}
+
+// Whether a job is an opening that can go ahead, though its region's morning is over.
+pub fn Launch.opens_late(self, job: JobId, now: Instant) -> Bool {
+  claim result
+    == (job is :opening(id)
+      and @plan.regions.has(id)
+      and not @is_live(id)
+      and now >= @due(job) + 4 * 60)
+
+  job is :opening(_) and @obstacle(job, now) is none and now >= @due(job) + morning_length
 }
 
 spec fn differs_only_in_tick(run: Launch, earlier: Launch, job: JobId) -> Bool {

@@ -106,18 +106,36 @@ pub view FinishButton(id: JobId) {
 action finish(id: JobId) {
   skip if running
 
-  skipped =
-    schedule.unfinished_before(state.jobs, id).map(job => words.title(state.run.plan, job.id))
-  if not skipped.is_empty() {
+  was_rehearsal = state.is_rehearsal
+  while doubts_about(id) is some(detail) {
+    was_late = state.run.opens_late(id, state.now)
     question = "{words.title(state.run.plan, id)} anyway?"
-    detail = "Still to do first: {words.list(skipped)}."
-    was_rehearsal = state.is_rehearsal
     if not await dialog.confirm(question, detail: detail, accept: "Go live anyway") { return }
     if state.is_rehearsal != was_rehearsal {
       toasts.show("Another tab started or ended a rehearsal, so nothing was opened.", kind: :error)
       return
     }
+
+    // If the region's morning ended while the question was open, it has to be asked again.
+    if was_late or not state.run.opens_late(id, state.now) { break }
   }
 
   state.finish(id)
+}
+
+// What to say before a region opens, if it's late or unprepared.
+fn doubts_about(id: JobId) -> Text? {
+  var doubts = List<Text>()
+  if id is :opening(key) and state.run.opens_late(id, state.now) {
+    region = state.run.plan.regions[key]
+    delay = words.span(state.now - state.run.due(id))
+    doubts.push(
+      "It's {words.moment(state.now, region.offset)} in {region.name}, {delay} after it was to open."
+    )
+  }
+
+  skipped =
+    schedule.unfinished_before(state.jobs, id).map(job => words.title(state.run.plan, job.id))
+  if not skipped.is_empty() { doubts.push("Still to do first: {words.list(skipped)}.") }
+  if doubts.is_empty() { none } else { doubts.join(" ") }
 }
