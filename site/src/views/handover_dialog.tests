@@ -212,3 +212,22 @@ test "a step that's held after its handover is no longer promised to the receive
   expect tab.texts(css(".desk.studio-0 .title")) == ["Open the game in Europe"]
   expect tab.texts(css(".desk.studio-0 .trail")) == ["From Seoul"]
 }
+
+test "a studio that handed over all it had isn't blamed for a step that a lift brings back" {
+  tab = open_tab("/")
+  for button in [
+    "Hold Europe",
+    "Hold until Fri 5 Mar",
+    "Start handover from Seoul",
+    "Continue",
+    "Hand over",
+    "+1 hour",
+    "Lift hold on Europe",
+  ] {
+    tab.click(button)
+  }
+
+  marked = ".studio-1 .now .job:has(.dropped)"
+  expect tab.texts(css("{marked} .title")) == ["Open the game in Europe"]
+  expect tab.texts(css(".dropped")) == ["Not in Seoul's handover"]
+}
