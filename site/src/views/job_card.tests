@@ -59,3 +59,35 @@ test "a question about preparation is asked again if the morning ends while it's
   tab.click("Go live anyway")
   expect other.texts(css(".region small"))[3] == "Live since 15:15"
 }
+
+// Each of these gives Seoul's last shift a step that it didn't have as it handed over.
+const afterthoughts: List<List<Text>> = [
+  ["Lift hold on Europe"],
+  ["Scale up the servers · Wed 3 Mar, 22:00 · Finished", "Mark as not done", "Close"],
+]
+
+test "a mark says that there was no handover only if that shift had none in its last hour or later" {
+  set_time_limit(120s)
+  (hours, minutes, mark) = each(
+    (6, 59, "Left by Seoul with no handover"),
+    (7, 0, "Not in Seoul's handover"),
+    (7, 59, "Not in Seoul's handover"),
+    (8, 10, "Not in Seoul's handover"),
+  )
+  (tab, other) = (open_tab("/"), open_tab("/"))
+  go_to(tab, 6, 0)
+  for button in ["Hold Europe", "Hold until Fri 5 Mar", "Hand over early from Seoul", "Continue"] {
+    tab.click(button)
+  }
+
+  go_to(other, hours, minutes)
+  tab.click("Hand over")
+  go_to(tab, 8, 20)
+  for button in afterthoughts[each(0..afterthoughts.size)] { tab.click(button) }
+  expect tab.texts(css(".dropped")) == [mark]
+
+  // Nobody's handover for one shift speaks for another.
+  go_to(tab, 24 + 8, 20)
+  expect Set.of(tab.texts(css(".desk .dropped"))).keys().sorted()
+    == ["Left by Seoul with no handover"]
+}
