@@ -102,6 +102,9 @@ and say nothing of one that panics.
 - Proved (schedule.stet): a step is marked as left behind exactly when a studio that doesn't own it
   now would have had it as its last shift ended, going by the launch as it stands, and the step's
   latest handover, if any, was for an earlier shift.
+- Proved (schedule.stet): a studio counts as having handed over its last shift if it did so in that
+  shift's last hour or later, and never for an earlier handover, or another studio's or another day's.
+  That the mark's words follow from this is only tested, and so is a shift whose hours were edited.
 - Proved (schedule.stet): a step is said to be on its way to a studio only if it's due before the
   sender's shift ends, and that studio will own it then.
 - Only tested: who has a step that was passed to nobody, or once its receiver's shift is over, which

@@ -1,6 +1,7 @@
 // The checklist as it stands at one moment. No time zone comes into it, so choosing one to display
 // can't move a job or change the order.
-import ./clock { Instant }
+import ./clock { Instant, day_length }
+import ./handover
 import ./launch { Completion, Launch }
 import ./plan { JobId, is_fit }
 import ./studio { StudioId }
@@ -116,6 +117,33 @@ pub fn dropped_by(run: Launch, job: Job, now: Instant) -> StudioId? {
   })
 
   leavers.max_by(id => run.plan.studios[id].last_end(now))
+}
+
+// Whether a studio made a handover for the shift that ended last, in its last hour or later.
+pub fn handed_over_last_shift(run: Launch, id: StudioId, now: Instant) -> Bool {
+  spec end = run.plan.studios[id].last_end(now)
+  claim every record in run.handovers {
+    if record.from == id and record.shift_end == end and record.at >= end - 60 { result }
+  }
+
+  // Another studio's handover doesn't count, nor an early one, nor one for another day's shift.
+  claim if result {
+    any record in run.handovers {
+      record.from == id
+        and record.at >= end - 60
+        and end - day_length < record.shift_end < end + day_length
+    }
+  }
+
+  team = run.plan.studios[id]
+  went_home = team.last_end(now)
+
+  // The shift's hours may have been edited since, so its end needn't be the one on record.
+  run.handovers.any(record => {
+    record.from == id
+      and team.latest_shift(record.shift_end - 1).end == went_home
+      and record.at >= went_home - handover.notice
+  })
 }
 
 // The preparation that an opening would jump ahead of. It's empty for any other job.

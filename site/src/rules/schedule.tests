@@ -121,3 +121,23 @@ test "whatever happens, each job is listed once with a fit owner, and nothing un
     }
   }
 }
+
+test "a handover counts for its own studio and shift, even if the shift's hours are then edited" {
+  var run = fresh_launch()
+  for (at, shift_end) in [(utc(7, 20), utc(8)), (utc(23), utc(24 + 8))] {
+    run.hand_over(Handover { from: seoul, at, shift_end, message: "", passes: Map() })
+  }
+
+  expect [utc(7, 59), utc(8), utc(24 + 7, 59), utc(24 + 8)].map(
+    now => handed_over_last_shift(run, seoul, now)
+  ) == [false, true, true, false]
+  expect not handed_over_last_shift(run, montreal, utc(8))
+
+  // Seoul now goes home at 07:45, 08:15 or 09:00 in UTC.
+  for (ends, is_in_last_hour) in [(16 * 60 + 45, true), (17 * 60 + 15, true), (18 * 60, false)] {
+    var revised = run.plan
+    revised.studios[seoul].ends = ends
+    run.revise(revised)
+    expect handed_over_last_shift(run, seoul, utc(10)) == is_in_last_hour
+  }
+}

@@ -69,7 +69,13 @@ pub view Trail(job: Job) {
     </p>
   }
   if schedule.dropped_by(state.run, job, state.now) is some(id) {
-    <p class="dropped">"Left by {studios[id].name} with no handover"</p>
+    <p class="dropped">
+      if schedule.handed_over_last_shift(state.run, id, state.now) {
+        "Not in {studios[id].name}'s handover"
+      } else {
+        "Left by {studios[id].name} with no handover"
+      }
+    </p>
   }
 }
 
