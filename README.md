@@ -92,8 +92,8 @@ and say nothing of one that panics.
 
 **A handover passes on all of a shift's unfinished work.**
 - Proved (briefing.stet): a handover lists exactly the open steps that the studio owns and that fall
-  due before its shift ends. One that's made after the shift leaves out any that were handed over
-  since. In its last hour a studio is called until each of those steps is in a handover of that hour,
+  due before its shift ends. A late one leaves out any that were handed over since that shift
+  ended. In its last hour a studio is called until each of those steps is in a handover of that hour,
   and one that has them all ends the call.
 - Proved (briefing.stet, launch.stet): each step keeps the note that was typed, and goes to the studio
   that was chosen if that one has the skill and is on shift as the sender's ends. Otherwise it goes
@@ -109,7 +109,7 @@ and say nothing of one that panics.
   sender's shift ends, and that studio will own it then.
 - Only tested: who has a step that was passed to nobody, or once its receiver's shift is over, which
   of several studios the mark names, that a studio with nothing to pass on is called, who is asked to
-  read a handover, and its list of things to watch.
+  read a handover, its list of things to watch, and when a late one is offered.
 
 The proofs stop at those functions. What the page passes to them and all that it draws is only
 tested, and so are turning a form into a new plan, saving, several tabs, files, the Log and Undo.

@@ -23,8 +23,8 @@ spec fn is_to_pass_on(
     and every record in run.handovers { record.at < shift_end or not record.passes.has(job) }
 }
 
-// The open jobs of one shift. If it ends while the handover is being written, they stay the same,
-// apart from any that a later shift passes on.
+// The open jobs of one shift. Once it's over they stay the same, apart from any that have been
+// passed on since.
 pub fn unfinished(run: Launch, from: StudioId, shift_end: Instant, now: Instant) -> List<Job> {
   claim every id: JobId {
     result.any(job => job.id == id) == is_to_pass_on(run, id, from, shift_end, now)
@@ -109,6 +109,13 @@ pub fn passes(
     is_passed_rightly(run, job, shift_end, entered.get(job), pass)
   }
 
+  // A late handover never takes back a job that has been handed over since its shift ended.
+  claim every record in run.handovers {
+    every job, _ in result {
+      now < shift_end or record.at < shift_end or not record.passes.has(job)
+    }
+  }
+
   jobs = unfinished(run, from, shift_end, now)
   var all = Map<JobId, Pass>()
   for at, job in jobs {
@@ -169,6 +176,12 @@ pub fn is_called(run: Launch, id: StudioId, now: Instant) -> Bool {
   if run.plan.job_ids().all(job => run.done.has(job)) { return false }
   shift_end = run.plan.studios[id].latest_shift(now).end
   0 < shift_end - now <= handover.notice and not is_complete(run, id, shift_end, now)
+}
+
+// Whether a studio has gone home, and one of the jobs is marked as left behind by it.
+pub fn can_hand_over_late(run: Launch, jobs: [Job], id: StudioId, now: Instant) -> Bool {
+  not run.plan.studios[id].is_on_shift(now)
+    and jobs.any(job => schedule.dropped_by(run, job, now) == id)
 }
 
 // Holds, untrue announcements, and what's uncovered in the day that follows a shift.

@@ -163,13 +163,21 @@ fn finished_work_in_log(run: Launch) -> List<(Int, Text)> {
     )
 }
 
-// If the studio has gone home, this is a handover whose dialog was left open.
+// If the studio has gone home, this is a late handover.
 fn hand_over(edit run: Launch, edit plain: Model, from: StudioId, to: StudioId) {
   shift_end = run.plan.studios[from].latest_shift(plain.now).end
   entered = Map.of(plain.jobs(), job => (job, Pass { to, note: "" }))
   passes = briefing.passes(run, from, shift_end, plain.now, entered)
   expect passes.map((job, pass) => (job, pass.to)) == plain.hand_over(from, shift_end, to)
   run.hand_over(Handover { from, at: plain.now, shift_end, message: "", passes })
+  if plain.now < shift_end { return }
+
+  // Its marks go, apart from those on jobs that it mustn't take back.
+  for job in schedule.checklist(run, plain.now) {
+    if schedule.dropped_by(run, job, plain.now) == from {
+      expect plain.passed[job.id].at >= shift_end and not passes.has(job.id)
+    }
+  }
 }
 
 fn expect_agreement(run: Launch, plain: Model) {

@@ -1,6 +1,6 @@
 // The three studios, their shifts, and the choice of who owns a piece of work.
 import json { Json }
-import ./clock { ClockTime, Instant, Offset, day_length }
+import ./clock { ClockTime, Instant, Offset, SavedInstant, day_length }
 
 pub const studio_count = 3
 
@@ -57,6 +57,14 @@ pub fn Studio.is_on_shift(self, moment: Instant) -> Bool {
   claim if @starts > @ends { result == (time >= @starts or time < @ends) }
 
   @latest_shift(moment).includes(moment)
+}
+
+// A late handover is for the latest shift, and the marks go by the last end, so those have to
+// agree.
+pub proof fn a_closed_studio_last_ended_its_latest_shift(team: Studio, moment: SavedInstant) {
+  claim if not team.is_on_shift(moment) {
+    team.next_end(team.latest_shift(moment).start) == team.last_end(moment)
+  }
 }
 
 pub fn Studio.can_take(self, skill: Str, moment: Instant) -> Bool {

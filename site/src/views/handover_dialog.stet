@@ -69,7 +69,15 @@ pub view HandoverDialog(from: StudioId, shift_start: Instant) {
             />
           }
         </ul>
-        if @jobs.is_empty() { <p>"Nothing is left unfinished."</p> }
+        if @jobs.is_empty() {
+          <p>
+            if state.now < @shift_end {
+              "Nothing is left unfinished."
+            } else {
+              "That shift's steps have all been finished or handed over."
+            }
+          </p>
+        }
       }
       <footer>
         <button type="button" class="ghost" on.click={overlay.close()}>"Cancel"</button>

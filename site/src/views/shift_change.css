@@ -12,5 +12,5 @@ q { margin-top: 0.25rem; font-style: italic; white-space: pre-line; }
 .reminder { background: var(--studio); color: var(--night); }
 .handed { display: flex; align-items: center; gap: 0.4em; margin-inline: 0.25rem; font-weight: 600; }
 
-/* This shares a line with the heading that follows it. */
-.early { position: relative; top: 0.3rem; justify-self: end; height: 1.25rem; min-height: 0; margin-bottom: -1.75rem; font-size: 0.8rem; }
+/* These share a line with the heading that follows them. */
+.early, .late { position: relative; top: 0.3rem; justify-self: end; height: 1.25rem; min-height: 0; margin-bottom: -1.75rem; font-size: 0.8rem; }

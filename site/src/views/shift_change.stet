@@ -8,9 +8,19 @@ import ../rules/words
 import ../state
 
 pub view HandoverCall(id: StudioId, team: Studio) {
+  shift = team.latest_shift(state.now)
+
+  if briefing.can_hand_over_late(state.run, state.jobs, id, state.now) {
+    <button
+      class="link late"
+      aria-label="Hand over late from {team.name}"
+      on.click={overlay.open(:handover(id, shift.start))}
+    >
+      "Hand over late"
+    </button>
+  }
   if not team.is_on_shift(state.now) { return }
 
-  shift = team.latest_shift(state.now)
   count = briefing.unfinished(state.run, id, shift.end, state.now).size
 
   if briefing.is_complete(state.run, id, shift.end, state.now) {

@@ -1,0 +1,105 @@
+import test_tabs { BrowserTab, css, open_tab }
+import ./rehearsing { go_to }
+
+with test_tabs
+
+const late_from_seoul = "Hand over late from Seoul"
+const crashes = "Check crashes and purchases (India)"
+
+fn offering_late(tab: BrowserTab) -> List<Text> { tab.texts(css(".desk:has(button.late) h2")) }
+
+fn hand_over(tab: BrowserTab, start: Str) {
+  for button in [start, "Continue", "Hand over"] { tab.click(button) }
+}
+
+test "a studio that's five minutes late can still hand over, with its notes" {
+  tab = open_tab("/")
+  expect offering_late(tab).is_empty()
+  for _ in 0..3 { tab.click("+15 min") }
+  expect tab.texts(css(".dropped")) == List.filled(3, "Left by Seoul with no handover")
+  expect offering_late(tab) == ["Seoul"]
+  tab.click(late_from_seoul)
+  tab.type("Note on {crashes}", "Refunds look high")
+  tab.click("Continue")
+  passed: List<Text> = [
+    "{crashes} → Helsinki: Refunds look high",
+    "Open the game in Europe → Helsinki",
+    "Send the lunchtime push (India) → Helsinki",
+  ]
+  expect tab.texts(css(".passing li")) == passed
+  tab.click("Copy for chat")
+  expect (tab.copied() else "").starts_with("Handover from Seoul (times in UTC+2)\n- {passed[0]}\n")
+  tab.click("Hand over")
+
+  expect tab.count(css(".dropped")) == 0 and offering_late(tab).is_empty()
+  expect tab.texts(css(".studio-1 .trail"))[0] == "From Seoul: Refunds look high"
+  expect tab.texts(css(".studio-1 .received p > *"))
+    == ["Seoul handed over at 10:05", "3 steps for you"]
+  tab.click("Log")
+  expect tab.texts(css(".log time, .log strong"))[..2] == ["Thu 4 Mar, 08:05", "Handed over"]
+  expect tab.texts(css(".log p")) == passed
+}
+
+test "a second, late handover has just the step that wasn't in the first" {
+  tab = open_tab("/")
+  for button in ["Hold Europe", "Hold until Fri 5 Mar"] { tab.click(button) }
+  hand_over(tab, "Start handover from Seoul")
+  tab.click("+1 hour")
+  expect offering_late(tab).is_empty()
+  for button in ["Lift hold on Europe", late_from_seoul] { tab.click(button) }
+  expect tab.texts(css(".passes strong")) == ["Open the game in Europe"]
+  for button in ["Continue", "Hand over"] { tab.click(button) }
+  expect tab.count(css(".dropped")) == 0 and offering_late(tab).is_empty()
+}
+
+test "a late handover isn't offered for steps that have been passed on, and can't take them back" {
+  (tab, other) = (open_tab("/"), open_tab("/"))
+  go_to(tab, 15, 20)
+  other.click(late_from_seoul)
+  expect other.count(css(".passes li")) == 3
+  hand_over(tab, "Start handover from Helsinki")
+  expect offering_late(tab).is_empty()
+
+  // The other tab's dialog was open all along.
+  expect other.is_visible("That shift's steps have all been finished or handed over.")
+  for button in ["Continue", "Hand over"] { other.click(button) }
+  expect tab.texts(css(".desk.studio-2 .now .trail")) == List.filled(12, "From Helsinki")
+}
+
+test "each studio that left steps behind is offered its own late handover" {
+  tab = open_tab("/")
+  go_to(tab, 21, 35)
+  expect offering_late(tab) == ["Helsinki", "Montréal"]
+  hand_over(tab, "Hand over late from Montréal")
+  tab.click("Hand over late from Helsinki")
+  expect tab.texts(css(".passes strong")) == ["Lift the review embargo"]
+  for button in ["Continue", "Hand over"] { tab.click(button) }
+  expect tab.count(css(".dropped")) == 0 and offering_late(tab).is_empty()
+}
+
+test "a step that an earlier shift has just handed over late isn't taken back either" {
+  tab = open_tab("/")
+  go_to(tab, 21, 35)
+  hand_over(tab, "Hand over late from Helsinki")
+  tab.click("Hand over late from Montréal")
+  expect tab.texts(css(".passes strong")) == [
+    "Check crashes and purchases (North America)",
+    "Start the harvest festival",
+    "Send the lunchtime push (North America)",
+  ]
+  for button in ["Continue", "Hand over"] { tab.click(button) }
+  expect tab.texts(css(".dropped")) == List.filled(13, "Not in Montréal's handover")
+  expect offering_late(tab) == ["Montréal"]
+}
+
+test "a studio that's back on shift isn't offered a late handover, though its marks remain" {
+  tab = open_tab("/")
+  for button in ["Plan", "Edit Helsinki"] { tab.click(button) }
+  tab.type("Shift ends", "01:00")
+  for button in ["Save", "Control room"] { tab.click(button) }
+  go_to(tab, 21, 59)
+  expect offering_late(tab) == ["Seoul"]
+  go_to(tab, 22, 0)
+  expect offering_late(tab).is_empty()
+  expect tab.texts(css(".dropped")) == List.filled(3, "Left by Seoul with no handover")
+}
