@@ -292,3 +292,16 @@ test "a real tick blocks a removal, even once a rehearsal has taken it back" {
   tab.click("Edit Scale up the servers")
   expect complaint_after(tab, "Remove") == [refusal]
 }
+
+fn listed_as(tab: BrowserTab, title: Str) -> Text {
+  tab.texts(css(".entry[aria-label='Edit {title}'] small"))[0]
+}
+
+test "a new launch day doesn't give a finished step a new time" {
+  tab = editing("Edit Moonberry Farm")
+  tab.type("Launch day", "2027-03-09")
+  tab.click("Save")
+  expect listed_as(tab, asia)
+    == "Finished · Thu 4 Mar, 03:00 · Community · Announces Japan and India"
+  expect listed_as(tab, "Out now worldwide").starts_with("Tue 9 Mar, 15:00 · Community")
+}
