@@ -1,4 +1,5 @@
 import test_tabs { BrowserTab, css, open_tab, role }
+import ./rehearsing { go_to }
 
 with test_tabs
 
@@ -227,6 +228,7 @@ test "every form says that it changes the real launch, for as long as there's a 
 }
 
 const asia = "Now live in Japan and India"
+const atlantic = "Europe and Brazil, come and play"
 const japan_push = "Send the lunchtime push (Japan) · Thu 4 Mar, 03:30"
 
 fn log_of(tab: BrowserTab) -> List<Text> {
@@ -304,4 +306,54 @@ test "a new launch day doesn't give a finished step a new time" {
   expect listed_as(tab, asia)
     == "Finished · Thu 4 Mar, 03:00 · Community · Announces Japan and India"
   expect listed_as(tab, "Out now worldwide").starts_with("Tue 9 Mar, 15:00 · Community")
+}
+
+// An entry, one of its fields, and a new value that would move a step if it were still open.
+const retimings: List<(Text, Text, Text)> = [
+  ("Edit Moonberry Farm", "Launch day", "2027-03-09"),
+  ("Edit Moonberry Farm", "Launch day", "2027-03-01"),
+  ("Edit {asia}", "Time in UTC+9", "23:45"),
+  ("Edit Scale up the servers", "Date", "2027-03-20"),
+  ("Edit Start the harvest festival", "Date", "2027-03-02"),
+]
+
+test "Plan and Checklist agree on every simultaneous step, whichever time is edited" {
+  set_time_limit(120s)
+  (entry, field, value) = retimings[each(0..retimings.size)]
+  tab = open_tab("/")
+  tab.resize(1300, 2000)
+
+  // One step is finished early, and one announcement is moved before it's released.
+  for button in [
+    "Done: Start the harvest festival",
+    "Go live: Open the game in Europe",
+    "Hold Brazil",
+    "Hold until Fri 5 Mar",
+    "Move to Fri 5 Mar, 11:00: {atlantic}",
+  ] {
+    tab.click(button)
+  }
+
+  go_to(tab, 24 + 11, 30)
+  for button in ["Go live: Open the game in Brazil", "Go live anyway", "Release: {atlantic}"] {
+    tab.click(button)
+  }
+
+  tab.type("Show times in", "Seoul (UTC+9)")
+  for button in ["Plan", entry] { tab.click(button) }
+  tab.type(field, value)
+  tab.click("Save")
+  part = "[aria-label='Simultaneous steps']"
+  titles = tab.texts(css("{part} .entry strong"))
+  lines = tab.texts(css("{part} .entry small"))
+
+  tab.click("Checklist")
+  steps = tab.texts(css(".checklist .step"))
+  (moments, standings) = (tab.texts(css("tbody time")), tab.texts(css(".checklist .standing")))
+  expect titles.size == 7 and titles == steps.filter(title => titles.has(title))
+  for n, title in titles {
+    row = steps.find(title) else panic("it's listed")
+    state = if standings[row] == "Finished" { "Finished · " } else { "" }
+    expect lines[n].starts_with("{state}{moments[row]} · ")
+  }
 }
