@@ -2,6 +2,7 @@
 import icons { Icon }
 import page
 import ../overlay { Overlay }
+import ../rules/clock { Instant }
 import ../rules/studio
 import ../rules/words
 import ../state
@@ -82,11 +83,13 @@ view WorldSteps() {
     add="Add simultaneous step"
     on.add={overlay.open(:world_step(page.uuid()))}
   >
-    for id in @steps.keys().sorted_by(key => @steps[key].at) {
+    for id in @steps.keys().sorted_by(key => listed_at(key)) {
       step = @steps[id]
+      is_finished = state.run.done.has(:world(id))
       <Entry name={step.title} editor={:world_step(id)}>
-        "{words.moment(step.at, zone.offset)}"
-        if state.run.postponed.get(id) is some(later) {
+        if is_finished { "Finished · " }
+        "{words.moment(listed_at(id), zone.offset)}"
+        if not is_finished and state.run.postponed.get(id) is some(later) {
           ", moved to {words.moment(later, zone.offset)}"
         }
         " · {step.skill}"
@@ -95,6 +98,11 @@ view WorldSteps() {
     }
     if @steps.is_empty() { <li class="nothing">"There are none yet."</li> }
   </Part>
+}
+
+// A finished step keeps the moment that it had, whatever has been entered since.
+fn listed_at(step: Str) -> Instant {
+  state.run.done.get(:world(step))?.due else @plan.world_steps[step].at
 }
 
 view Part(title: Str, hint: Str, add: Str? = none, children: view(), on.add) {
