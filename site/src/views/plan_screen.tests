@@ -1,5 +1,9 @@
+import json
 import test_tabs { BrowserTab, css, open_tab, role }
-import ./rehearsing { go_to }
+import ../rules/clock
+import ../rules/example
+import ../rules/plan { JobId }
+import ../rules/session { Session }
 
 with test_tabs
 
@@ -228,7 +232,6 @@ test "every form says that it changes the real launch, for as long as there's a 
 }
 
 const asia = "Now live in Japan and India"
-const atlantic = "Europe and Brazil, come and play"
 const japan_push = "Send the lunchtime push (Japan) · Thu 4 Mar, 03:30"
 
 fn log_of(tab: BrowserTab) -> List<Text> {
@@ -317,28 +320,25 @@ const retimings: List<(Text, Text, Text)> = [
   ("Edit Start the harvest festival", "Date", "2027-03-02"),
 ]
 
+// The example, once a step has been finished early, and an announcement moved and then released.
+fn finished_out_of_turn() -> Session {
+  var saved = example.rehearsal(20_878)
+  (thursday, friday) = (clock.instant_at(20_881, 440, 0), clock.instant_at(20_882, 690, 0))
+  edit run = saved.current()
+  for job in [JobId.world("festival"), :opening("europe")] { run.finish(job, thursday) }
+  run.hold("brazil", "", thursday)
+  run.postpone("atlantic", thursday)
+  for job in [JobId.opening("brazil"), :world("atlantic")] { run.finish(job, friday) }
+  saved
+}
+
 test "Plan and Checklist agree on every simultaneous step, whichever time is edited" {
   set_time_limit(120s)
   (entry, field, value) = retimings[each(0..retimings.size)]
   tab = open_tab("/")
   tab.resize(1300, 2000)
 
-  // One step is finished early, and one announcement is moved before it's released.
-  for button in [
-    "Done: Start the harvest festival",
-    "Go live: Open the game in Europe",
-    "Hold Brazil",
-    "Hold until Fri 5 Mar",
-    "Move to Fri 5 Mar, 11:00: {atlantic}",
-  ] {
-    tab.click(button)
-  }
-
-  go_to(tab, 24 + 11, 30)
-  for button in ["Go live: Open the game in Brazil", "Go live anyway", "Release: {atlantic}"] {
-    tab.click(button)
-  }
-
+  tab.store(:unsent, "launch", json.encode(finished_out_of_turn()))
   tab.type("Show times in", "Seoul (UTC+9)")
   for button in ["Plan", entry] { tab.click(button) }
   tab.type(field, value)
