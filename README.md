@@ -9,6 +9,16 @@ pages are experimental.
     stet prove          # proves the claims
     stet release        # writes the site to site/dist
 
+## Open questions
+
+1. **Should two late handovers be able to carry the same step?** If Helsinki and Montréal both go
+   home with no handover, and Helsinki makes its late one first, those steps have been handed over
+   since Montréal's shift ended. So Montréal's leaves them out, though they keep its mark, and its desk
+   keeps the offer. The alternative is to count only handovers for later shifts.
+2. **Should a region that a released announcement names keep its name?** It can be renamed, and the
+   Log then says that it went live under the new name. The announcement's title and its choice of
+   regions don't change. The alternative is to refuse that too, which would keep any misspelling.
+
 ## Using it
 
 A first visit opens an example, stopped 40 minutes before Seoul goes home.
@@ -61,7 +71,8 @@ and say nothing of one that panics.
 - Proved (launch.stet): no change to a launch takes a finished step out of its plan, or changes a
   released announcement's title or the regions that it names. Only an untick takes back a tick.
 - Proved (session.stet): an edit in a rehearsal keeps the finished work of both launches.
-- Only tested: that the Log then shows the same finished work.
+- Only tested: that the Log then shows the same finished work, and how Plan lists it.
+- An older save may have ticks for steps that were removed. They aren't shown, and block no edit.
 
 **Changing the displayed time zone never changes a step's moment or order.**
 - Proved (clock.stet, schedule.stet): a moment's day and time in any zone convert back to that same
@@ -134,15 +145,18 @@ Finished work:
   released announcement can't be retitled. The refusal says to mark it as not done first. A
   rehearsal's ticks count too, and the refusal says if they're the only ones. Other steps can be
   retitled.
-- Plan lists a finished simultaneous step as finished, at the moment that Checklist gives.
+- Plan lists a finished simultaneous step as finished, at the moment that Checklist gives. Its form
+  has the time that it would get if it were marked as not done.
 - A step that names no region is ordinary, and can be ticked off early.
 
 Mornings:
 - A lift gives a region its first suitable morning, from launch day on, whose breakfast was still
   ahead at the lift, or less than four hours past. That may be later than the hold's own day, and
-  the same rule applies if launch day changes afterwards.
+  the same rule applies if launch day or the region is edited afterwards, or the lift is in an older
+  save.
 - A region that's simply late keeps its day, and can still open. From four hours after its breakfast,
   Go live asks first, giving the day and time there. One question covers unfinished preparation too.
+  If the four hours run out while a question about preparation is open, it's asked again.
 - A new launch day undoes moves. Holds keep their dates, and show until they're lifted or the region
   opens.
 - Put back may offer a time that has passed, so that the announcement can go out at once.
