@@ -9,16 +9,6 @@ pages are experimental.
     stet prove          # proves the claims
     stet release        # writes the site to site/dist
 
-## Open questions
-
-1. **Should two late handovers be able to carry the same step?** If Helsinki and Montréal both go
-   home with no handover, and Helsinki makes its late one first, those steps have been handed over
-   since Montréal's shift ended. So Montréal's leaves them out, though they keep its mark, and its desk
-   keeps the offer. The alternative is to count only handovers for later shifts.
-2. **Should a region that a released announcement names keep its name?** It can be renamed, and the
-   Log then says that it went live under the new name. The announcement's title and its choice of
-   regions don't change. The alternative is to refuse that too, which would keep any misspelling.
-
 ## Using it
 
 A first visit opens an example, stopped 40 minutes before Seoul goes home.
@@ -32,8 +22,12 @@ A first visit opens an example, stopped 40 minutes before Seoul goes home.
 - A **rehearsal** is a copy of the launch with a clock that you move yourself. End it to work by the
   real clock. Edits to the plan are kept, and all else that you rehearsed is forgotten.
 - The launch is saved in this browser, and shared by its tabs. To get it to another studio, download
-  it and send the file, or copy a handover for chat. Opening a file replaces the launch, and doesn't
-  merge with it.
+  it and send the file, or copy a handover for chat.
+- Opening a file shows a preview of what a **merge** would change here, with Merge, Replace and
+  Cancel. One Undo takes back a merge.
+- **Undo doesn't travel.** If a file has carried a tick, a hold, a move or a handover to another
+  studio, undoing it here leaves it there, and that studio's next file brings it back. Use Mark as
+  not done, Lift hold or Put back, which do travel. A handover can't be taken back.
 - A tab that has missed another's change catches up, and asks you to try again. A form isn't saved
   if another tab has changed the same entry since it opened.
 - Escape, a click outside and a reload ask before they discard what's typed in a dialog. Cancel
@@ -138,13 +132,19 @@ These must always hold:
 - No edit to the plan takes a finished step out of the Log, or changes a released announcement's
   title or regions.
 - A lift never leaves a region due on an unsuitable day, or already four hours or more late.
-- A late handover never takes back a step that has been handed over since that shift ended.
+- A late handover never takes back a step that has since been handed over for the same shift or a
+  later one. It leaves out no other.
+- A merge never loses finished work, a hold or a handover from either copy, unless somebody took it
+  back.
+- Two devices that swap files and choose the same plan end with the same real launch. Merging a file
+  again, with the same choices, changes nothing.
+- Rehearsed work never reaches the real launch.
 
 Finished work:
 - A step that's finished anywhere can't be removed, nor can a region with a finished step, and a
   released announcement can't be retitled. The refusal says to mark it as not done first. A
   rehearsal's ticks count too, and the refusal says if they're the only ones. Other steps can be
-  retitled.
+  retitled, and a region that a released announcement names can be renamed.
 - Plan lists a finished simultaneous step as finished, at the moment that Checklist gives. Its form
   has the time that it would get if it were marked as not done.
 - A step that names no region is ordinary, and can be ticked off early.
@@ -167,7 +167,29 @@ Handovers:
 - While a studio is off shift and a step bears either mark with its name, its desk offers **Hand over
   late**. That's a handover for the shift that ended last, like any that's finished after its shift.
 
-A rehearsal shares the real plan, as each form warns.
+Merging progress:
+- A merge keeps both copies' ticks, holds, lifts, moves and handovers, and the Log shows nothing
+  twice. A step that's finished in both keeps the earlier tick.
+- Marking as not done, lifting and putting back each cancel only the ticks, holds or moves that their
+  device knew of, and no older file brings those back. One made afterwards stands, even in the same
+  minute.
+- An opening that a released announcement needs stays, even if the other copy took it back. A region
+  that one copy opened while the other held it is live. The preview points out both.
+- Of two standing holds or moves, the one to the later time counts. Of two lifts, the later counts.
+- Where each copy handed over a step, the handover for the later shift decides, or else the one made
+  later. What a studio has read in either copy stays read.
+
+Merging the plan:
+- The preview shows both versions of the game, a studio, a region or a step that differs, or that
+  only one copy has. Nothing is chosen for you, and Merge waits until each is.
+- It's refused, with the reason, if the chosen plan would drop a step that the merge leaves finished,
+  change a release's title or regions, or break a rule that the forms keep.
+- A move goes if the chosen plan changes the time that its copy had entered.
+
+Rehearsals:
+- A rehearsal shares the real plan, as each form warns.
+- The real launches always merge. If both copies are rehearsing, the rehearsals merge too, and take
+  the later clock. Otherwise the file's rehearsal is ignored, and this one gets only the chosen plan.
 
 ## Where the brief was silent
 
