@@ -97,9 +97,9 @@ and say nothing of one that panics.
 
 **A handover passes on all of a shift's unfinished work.**
 - Proved (briefing.stet): a handover lists exactly the open steps that the studio owns and that fall
-  due before its shift ends. A late one leaves out any that were handed over since that shift
-  ended. In its last hour a studio is called until each of those steps is in a handover of that hour,
-  and one that has them all ends the call.
+  due before its shift ends. A late one leaves out any that have since been handed over for that
+  shift or a later one. In its last hour a studio is called until each of those steps is in a handover
+  of that hour, and one that has them all ends the call.
 - Proved (briefing.stet, launch.stet): each step keeps the note that was typed, and goes to the studio
   that was chosen if that one has the skill and is on shift as the sender's ends. Otherwise it goes
   to one that is, or to nobody if none is. The receiver then owns it for all of that shift. Until the

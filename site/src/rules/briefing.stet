@@ -8,8 +8,8 @@ import ./studio { StudioId }
 import ./words
 
 // A job is a shift's to pass on if it's open, falls due before the shift ends, and is that
-// studio's. Once the shift is over, that lasts only until the job is in a newer handover, which
-// mustn't be undone.
+// studio's. Once the shift is over, that lasts only until the job is handed over for that shift or
+// a later one, which mustn't be undone.
 spec fn is_to_pass_on(
   run: Launch,
   job: JobId,
@@ -20,11 +20,13 @@ spec fn is_to_pass_on(
   if not run.plan.has_job(job) or run.done.has(job) or run.due(job) >= shift_end { return false }
   if now < shift_end { return run.owner_at(job, max(run.due(job), now)) == from }
   run.owner_at(job, shift_end - 1) == from
-    and every record in run.handovers { record.at < shift_end or not record.passes.has(job) }
+    and every record in run.handovers {
+      record.at < shift_end or record.shift_end < shift_end or not record.passes.has(job)
+    }
 }
 
 // The open jobs of one shift. Once it's over they stay the same, apart from any that have been
-// passed on since.
+// passed on since, for that shift or a later one.
 pub fn unfinished(run: Launch, from: StudioId, shift_end: Instant, now: Instant) -> List<Job> {
   claim every id: JobId {
     result.any(job => job.id == id) == is_to_pass_on(run, id, from, shift_end, now)
@@ -47,8 +49,10 @@ fn owned_before(run: Launch, owner: StudioId, deadline: Instant, now: Instant) -
   schedule.checklist(run, now).filter(job => job.standing == :owned(owner) and job.due < deadline)
 }
 
-fn was_passed_since(run: Launch, job: JobId, moment: Instant) -> Bool {
-  run.handovers.any(record => record.at >= moment and record.passes.has(job))
+fn was_passed_since(run: Launch, job: JobId, shift_end: Instant) -> Bool {
+  run.handovers.any(record => {
+    record.at >= shift_end and record.shift_end >= shift_end and record.passes.has(job)
+  })
 }
 
 pub fn receivers(run: Launch, job: JobId, shift_end: Instant) -> List<StudioId> {
@@ -109,10 +113,11 @@ pub fn passes(
     is_passed_rightly(run, job, shift_end, entered.get(job), pass)
   }
 
-  // A late handover never takes back a job that has been handed over since its shift ended.
+  // A late handover never takes back a job that has since been handed over for the same shift or a
+  // later one.
   claim every record in run.handovers {
-    every job, _ in result {
-      now < shift_end or record.at < shift_end or not record.passes.has(job)
+    if now >= shift_end and record.at >= shift_end and record.shift_end >= shift_end {
+      every job, _ in result { not record.passes.has(job) }
     }
   }
 

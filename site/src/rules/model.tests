@@ -18,7 +18,7 @@ pub data Model {
   held_to: Map<Text, Int> = Map(),
   lifted_at: Map<Text, Int> = Map(),
   moved_to: Map<Text, Int> = Map(),
-  passed: Map<JobId, Passed> = Map(),
+  passed: Map<JobId, List<Passed>> = Map(),
 }
 
 pub fn Model.jobs(self) -> List<JobId> {
@@ -94,7 +94,8 @@ pub fn Model.owner(self, job: JobId, moment: Int) -> StudioId? {
 }
 
 fn Model.named_in_handover(self, job: JobId, moment: Int) -> StudioId? {
-  pass = try @passed.get(job)
+  passes = try @passed.get(job)
+  pass = try passes.last()
   if pass.to is some(to) and minutes_in(@plan.studios[to], moment) is some(minutes) {
     arrival = moment - minutes
     if arrival <= pass.shift_end < arrival + day { return to }
@@ -151,6 +152,11 @@ pub fn Model.postpone(edit self, step: Str) {
   }
 }
 
+// Whether a job has been handed over since a shift ended, for that shift or a later one.
+pub fn Model.was_passed_since(self, job: JobId, shift_end: Int) -> Bool {
+  @passed.get(job) is some(passes) and passes.any(pass => min(pass.at, pass.shift_end) >= shift_end)
+}
+
 // Passes on the shift's jobs, to the wanted studio where it can take them, and lists them.
 pub fn Model.hand_over(
   edit self,
@@ -161,10 +167,10 @@ pub fn Model.hand_over(
   var listed = List<(JobId, StudioId?)>()
   for job in @jobs() {
     if @ticks.has(job) or @due(job) >= shift_end { continue }
-    if @passed.get(job) is some(newer) and newer.at >= shift_end { continue }
+    if @was_passed_since(job, shift_end) { continue }
     if @owner(job, @now.clamp(@due(job), shift_end - 1)) != from { continue }
     to = if @can_do(wanted, job, shift_end) { some(wanted) } else { @owner(job, shift_end) }
-    @passed[job] = Passed { from, to, at: @now, shift_end }
+    @passed.get_or_insert(job, []).push(Passed { from, to, at: @now, shift_end })
     listed.push((job, to))
   }
 

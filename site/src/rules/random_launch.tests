@@ -175,7 +175,7 @@ fn hand_over(edit run: Launch, edit plain: Model, from: StudioId, to: StudioId) 
   // Its marks go, apart from those on jobs that it mustn't take back.
   for job in schedule.checklist(run, plain.now) {
     if schedule.dropped_by(run, job, plain.now) == from {
-      expect plain.passed[job.id].at >= shift_end and not passes.has(job.id)
+      expect plain.was_passed_since(job.id, shift_end) and not passes.has(job.id)
     }
   }
 }

@@ -77,19 +77,16 @@ test "each studio that left steps behind is offered its own late handover" {
   expect tab.count(css(".dropped")) == 0 and offering_late(tab).is_empty()
 }
 
-test "a step that an earlier shift has just handed over late isn't taken back either" {
+test "a step that an earlier shift has just handed over late is in the later shift's too" {
   tab = open_tab("/")
-  go_to(tab, 21, 35)
+  go_to(tab, 22, 20)
   hand_over(tab, "Hand over late from Helsinki")
   tab.click("Hand over late from Montréal")
-  expect tab.texts(css(".passes strong")) == [
-    "Check crashes and purchases (North America)",
-    "Start the harvest festival",
-    "Send the lunchtime push (North America)",
-  ]
+  listed = tab.texts(css(".passes strong"))
+  expect listed.size == 16 and listed.has("Open the game in Europe")
+  expect listed.has("Start the harvest festival")
   for button in ["Continue", "Hand over"] { tab.click(button) }
-  expect tab.texts(css(".dropped")) == List.filled(13, "Not in Montréal's handover")
-  expect offering_late(tab) == ["Montréal"]
+  expect tab.count(css(".dropped")) == 0 and offering_late(tab).is_empty()
 }
 
 test "a studio that's back on shift isn't offered a late handover, though its marks remain" {
