@@ -1,5 +1,6 @@
 // The saved launch and the clock. Views read them here, and change them only by these functions.
 import json
+import page
 import storage
 import extra/undo
 import widgets/toasts
@@ -87,7 +88,9 @@ pub fn redo_change() {
   if @history.redo(edit later) { attempt(() => save(later)) }
 }
 
-pub fn finish(job: JobId) { change(saved => saved.current().finish(job, @now)) }
+pub fn finish(job: JobId) {
+  change(saved => saved.current().finish(job, @now, stamp: page.uuid()))
+}
 
 pub fn rehearse() { change(saved => saved.rehearse(@real_now)) }
 
@@ -102,12 +105,14 @@ pub fn skip_to_next_event() {
 }
 
 pub fn hold(region: Str, reason: Str) -> Bool {
-  change(saved => saved.current().hold(region, reason, @now))
+  change(saved => saved.current().hold(region, reason, @now, stamp: page.uuid()))
 }
 
 pub fn lift_hold(region: Str) { change(saved => saved.current().lift_hold(region, @now)) }
 
-pub fn postpone(step: Str) { change(saved => saved.current().postpone(step, @now)) }
+pub fn postpone(step: Str) {
+  change(saved => saved.current().postpone(step, @now, stamp: page.uuid()))
+}
 
 pub fn put_back(step: Str) { change(saved => saved.current().put_back(step)) }
 
@@ -117,7 +122,9 @@ pub fn mark_read(position: Int, reader: StudioId) {
   change(saved => saved.current().mark_read(position, reader))
 }
 
-pub fn reopen(job: JobId) { change(saved => saved.current().reopen(job)) }
+pub fn reopen(job: JobId) {
+  change(saved => saved.current().reopen(job, stamp: page.uuid()))
+}
 
 // This fails if the edit is refused, so that a form can say why.
 pub fn revise(revision: Revision) {

@@ -7,15 +7,31 @@ import ./plan { JobId, Plan, RegionId, StepId, is_fit }
 import ./region { morning_length }
 import ./studio { StudioId }
 
+// Tells apart two things that were done alike, even in the same minute or on two devices. The page
+// draws one at random each time. It's empty in the example, and in an older save.
+pub type Stamp = Text
+
 // A finished job keeps the moment that it was due, so that later changes don't rewrite the past.
 // An opening also keeps its day on the region's calendar, though one from an older save has none.
-pub data Completion { at: SavedInstant, due: SavedInstant, by: StudioId?, day: SavedDay? = none }
+pub data Completion {
+  at: SavedInstant,
+  due: SavedInstant,
+  by: StudioId?,
+  day: SavedDay? = none,
+  stamp: Stamp = "",
+}
+
+// A tick that was marked as not done. It's remembered so that no file brings the tick back.
+pub data Untick { tick: Completion, stamp: Stamp }
 
 // A held region doesn't open before the day `until`, on its own calendar.
-pub data Hold { until: SavedDay, reason: Text, at: SavedInstant }
+pub data Hold { until: SavedDay, reason: Text, at: SavedInstant, stamp: Stamp = "" }
 
 // A hold that was lifted, or else replaced by a later one.
 pub data PastHold { region: RegionId, hold: Hold, lifted_at: SavedInstant? }
+
+// An announcement was moved to the moment `to`.
+pub data Postponement { to: SavedInstant, stamp: Stamp }
 
 pub type Launch {
   pub readonly plan: Plan,
@@ -25,7 +41,21 @@ pub type Launch {
   pub readonly past_holds: List<PastHold> = [],
   pub readonly postponed: Map<StepId, SavedInstant> = Map(),
   pub readonly handovers: List<Handover> = [],
+  // The rest is for merging. A spare still stands, but lost to the one in `done` or `holds`. It may
+  // come to count, if a device that never knew of it takes back the winner.
+  pub readonly spare_ticks: Map<JobId, List<Completion>> = Map(),
+  pub readonly spare_holds: Map<RegionId, List<Hold>> = Map(),
+  // Every move that stands. `postponed` has the latest of their times.
+  pub readonly moves: Map<StepId, List<Postponement>> = Map(),
+  pub readonly moves_put_back: Map<StepId, List<Postponement>> = Map(),
+  pub readonly unticks: Map<JobId, List<Untick>> = Map(),
+  // The unticks that a merge set aside, because a released announcement needed that opening.
+  pub readonly overruled: Map<JobId, List<Untick>> = Map(),
 }
+  // Of a job's ticks, the earliest is the one that counts.
+  claim every job, spares in @spare_ticks {
+    @done.get(job) is some(first) and every tick in spares { first.at <= tick.at }
+  }
   // No announcement was released before every region that it names had gone live.
   claim every id, step in @plan.world_steps {
     if @done.get(:world(id)) is some(release) {
@@ -87,6 +117,24 @@ pub fn Launch.is_live(self, region: Str) -> Bool {
   @done.has(:opening(region))
 }
 
+// The ticks that stand for a job, with the one that counts first.
+pub fn Launch.ticks_of(self, job: JobId) -> List<Completion> {
+  first = @done.get(job) else return []
+  [first] + (@spare_ticks.get(job) else [])
+}
+
+// The holds that stand on a region, with the one that counts last.
+pub fn Launch.holds_on(self, region: Str) -> List<Hold> {
+  last = @holds.get(region) else return []
+  (@spare_holds.get(region) else []) + [last]
+}
+
+// The moves that stand for an announcement. An older save has only the time of its last.
+pub fn Launch.moves_of(self, step: Str) -> List<Postponement> {
+  to = @postponed.get(step) else return []
+  @moves.get(step) else [Postponement { to, stamp: "" }]
+}
+
 // When a region's hold was lifted, unless it has been held again since.
 fn Launch.lifted_at(self, region: Str) -> Instant? {
   claim if result is some(lift) {
@@ -95,7 +143,7 @@ fn Launch.lifted_at(self, region: Str) -> Instant? {
   }
 
   if @holds.has(region) { return none }
-  last = try @past_holds.last_where(past => past.region == region)
+  last = try @past_holds.last_where(past => past.region == region and past.lifted_at is not none)
   last.lifted_at
 }
 
@@ -298,13 +346,22 @@ pub fn Launch.opens_late(self, job: JobId, now: Instant) -> Bool {
 }
 
 spec fn differs_only_in_tick(run: Launch, earlier: Launch, job: JobId) -> Bool {
-  identical(run, Launch { ..earlier, done: run.done }) and every other: JobId {
-    other == job or run.done.get(other) == earlier.done.get(other)
-  }
+  identical(run, Launch {
+    ..earlier,
+    done: run.done,
+    spare_ticks: run.spare_ticks,
+    unticks: run.unticks,
+  })
+    and every other: JobId {
+      other == job
+        or (run.done.get(other) == earlier.done.get(other)
+          and run.spare_ticks.get(other) == earlier.spare_ticks.get(other)
+          and run.unticks.get(other) == earlier.unticks.get(other))
+    }
 }
 
 // Ticks off a step, opens a region or releases an announcement.
-pub fn Launch.finish(edit self, job: JobId, now: SavedInstant) {
+pub fn Launch.finish(edit self, job: JobId, now: SavedInstant, stamp: Str = "") {
   claim succeeds == ((old self).obstacle(job, now) is none)
   claim if fails { identical(self, old self) } else { @done.get(job)?.at == now }
   claim if succeeds { @done.get(job)?.due == (old self).due(job) }
@@ -320,7 +377,7 @@ pub fn Launch.finish(edit self, job: JobId, now: SavedInstant) {
   }
 
   if @obstacle(job, now) is some(refusal) { fail refusal }
-  var completion = Completion { at: now, due: @due(job), by: @worker(job, now) }
+  var completion = Completion { at: now, due: @due(job), by: @worker(job, now), stamp }
   if job is :opening(region) { completion.day = @opening_day(region) }
   @done[job] = completion
 }
@@ -332,7 +389,7 @@ fn Launch.worker(self, job: JobId, now: Instant) -> StudioId? {
 }
 
 // Takes back a job that was ticked off by mistake.
-pub fn Launch.reopen(edit self, job: JobId) {
+pub fn Launch.reopen(edit self, job: JobId, stamp: Str = "") {
   claim fails
     == (job is :opening(region) and any id, step in @plan.world_steps {
       step.names.has(region) and (old @done).has(:world(id))
@@ -346,6 +403,8 @@ pub fn Launch.reopen(edit self, job: JobId) {
   claim differs_only_in_tick(self, old self, job)
 
   if job is :opening(region) and @is_announced(region) { fail Refusal.already_announced }
+  for tick in @ticks_of(job) { @unticks.get_or_insert(job, []).push(Untick { tick, stamp }) }
+  _ = @spare_ticks.swap_remove(job)
   @done.retain((other, _) => other != job)
 }
 
@@ -395,14 +454,19 @@ spec fn is_in(job: JobId, region: Str) -> Bool {
 }
 
 spec fn differs_only_in_hold(run: Launch, earlier: Launch, region: Str) -> Bool {
-  identical(run, Launch { ..earlier, holds: run.holds, past_holds: run.past_holds })
+  identical(run, Launch {
+    ..earlier,
+    holds: run.holds,
+    past_holds: run.past_holds,
+    spare_holds: run.spare_holds,
+  })
     and (every past in earlier.past_holds { run.past_holds.has(past) })
     and every other: RegionId {
-      other == region or run.holds.get(other) == earlier.holds.get(other)
+      other == region or run.holds_on(other) == earlier.holds_on(other)
     }
 }
 
-pub fn Launch.hold(edit self, region: Str, reason: Str, now: SavedInstant) {
+pub fn Launch.hold(edit self, region: Str, reason: Str, now: SavedInstant, stamp: Str = "") {
   spec earlier = old self
   claim succeeds == (earlier.plan.regions.has(region) and not earlier.is_live(region))
   claim if fails {
@@ -430,11 +494,9 @@ pub fn Launch.hold(edit self, region: Str, reason: Str, now: SavedInstant) {
   if not @plan.regions.has(region) { fail Refusal.gone }
   if @is_live(region) { fail Refusal.already_live }
   until = @next_morning(region, now)
-  if @holds.get(region) is some(hold) {
-    @past_holds.push(PastHold { region, hold, lifted_at: none })
-  }
-
-  @holds[region] = Hold { until, reason, at: now }
+  @past_holds += @holds_on(region).map(hold => PastHold { region, hold, lifted_at: none })
+  _ = @spare_holds.swap_remove(region)
+  @holds[region] = Hold { until, reason, at: now, stamp }
   prove @plan.regions.has(region) and not @is_live(region)
   prove @plan.regions[region].suits(until) and until >= @plan.launch_day
   prove @opening_day(region) == until
@@ -467,6 +529,8 @@ pub fn Launch.lift_hold(edit self, region: Str, now: SavedInstant) {
 
   if @is_live(region) { fail Refusal.already_live }
   if @holds.swap_remove(region) is some(hold) {
+    spares = @spare_holds.swap_remove(region) else []
+    @past_holds += spares.map(spare => PastHold { region, hold: spare, lifted_at: none })
     @past_holds.push(PastHold { region, hold, lifted_at: now })
   }
 }
@@ -500,13 +564,22 @@ pub fn Launch.true_from(self, job: JobId, now: Instant) -> Instant? {
 }
 
 spec fn differs_only_in_move(run: Launch, earlier: Launch, step: Str) -> Bool {
-  identical(run, Launch { ..earlier, postponed: run.postponed }) and every other: StepId {
-    other == step or run.postponed.get(other) == earlier.postponed.get(other)
-  }
+  identical(run, Launch {
+    ..earlier,
+    postponed: run.postponed,
+    moves: run.moves,
+    moves_put_back: run.moves_put_back,
+  })
+    and every other: StepId {
+      other == step
+        or (run.postponed.get(other) == earlier.postponed.get(other)
+          and run.moves.get(other) == earlier.moves.get(other)
+          and run.moves_put_back.get(other) == earlier.moves_put_back.get(other))
+    }
 }
 
 // The plan keeps the announcement's first time, so a rehearsed hold leaves no mark on it.
-pub fn Launch.postpone(edit self, step: Str, now: Instant) {
+pub fn Launch.postpone(edit self, step: Str, now: Instant, stamp: Str = "") {
   claim if (old self).true_from(:world(step), now) is some(moment) {
     @postponed.get(step) == moment
   } else {
@@ -520,7 +593,10 @@ pub fn Launch.postpone(edit self, step: Str, now: Instant) {
     @is_live(region) or @due(:opening(region)) <= @due(:world(step))
   }
 
-  if @true_from(:world(step), now) is some(moment) { @postponed[step] = moment }
+  if @true_from(:world(step), now) is some(moment) {
+    @moves[step] = @moves_of(step) + [Postponement { to: moment, stamp }]
+    @postponed[step] = moment
+  }
 }
 
 // Whether an announcement was moved for the sake of a region that's now on time again.
@@ -533,6 +609,8 @@ pub fn Launch.can_put_back(self, id: Str) -> Bool {
 pub fn Launch.put_back(edit self, step: Str) {
   claim not @postponed.has(step) and differs_only_in_move(self, old self, step)
 
+  for move in @moves_of(step) { @moves_put_back.get_or_insert(step, []).push(move) }
+  _ = @moves.swap_remove(step)
   _ = @postponed.swap_remove(step)
 }
 
@@ -584,5 +662,6 @@ pub fn Launch.revise(edit self, take revised: Plan) {
 
   // A time that the producer has just entered overrides an earlier postponement.
   @postponed.retain((id, _) => revised.world_steps.get(id)?.at == @plan.world_steps.get(id)?.at)
+  @moves.retain((id, _) => @postponed.has(id))
   @plan = revised
 }

@@ -215,3 +215,24 @@ test "a morning that runs past midnight is still its own day's" {
   run.lift_hold("brazil", utc(2 * 24 + 5, 59))
   expect run.opening_day("brazil") == thursday + 1
 }
+
+test "a launch remembers each tick and move that was taken back, and each hold that has ended" {
+  var run = fresh_launch()
+  job = JobId.world("scale")
+  for stamp in ["first", "second"] {
+    run.finish(job, utc(0), stamp: stamp)
+    run.reopen(job, stamp: "not {stamp}")
+    run.hold("brazil", "", utc(0), stamp: stamp)
+    run.postpone("trailer", utc(0), stamp: stamp)
+  }
+
+  expect run.ticks_of(job).is_empty()
+  expect run.unticks[job].map(untick => "{untick.tick.stamp}, {untick.stamp}")
+    == ["first, not first", "second, not second"]
+  expect run.holds_on("brazil").map(hold => hold.stamp) == ["second"]
+  expect run.past_holds.map(past => past.hold.stamp) == ["first"]
+
+  run.put_back("trailer")
+  expect run.moves_of("trailer").is_empty()
+  expect run.moves_put_back["trailer"].map(move => move.to) == [utc(24 + 11), utc(4 * 24 + 11)]
+}
