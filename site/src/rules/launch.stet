@@ -1,8 +1,10 @@
 // A plan and what has happened to it so far. Only this file can change either, so the claim on
 // Launch holds whatever the page does.
 import json { Json }
+import ./both
 import ./clock { Day, Instant, SavedDay, SavedInstant, day_length }
 import ./handover { Handover }
+import ./merge
 import ./plan { JobId, Plan, RegionId, StepId, is_fit }
 import ./region { morning_length }
 import ./studio { StudioId }
@@ -73,6 +75,7 @@ pub type Launch {
   }
 
 pub Launch is Json
+pub Untick is Json
 
 // A plan still has each of a launch's finished jobs, and its announcements as they were released.
 // An older save may have ticks for jobs that were removed, which have no say.
@@ -664,4 +667,23 @@ pub fn Launch.revise(edit self, take revised: Plan) {
   @postponed.retain((id, _) => revised.world_steps.get(id)?.at == @plan.world_steps.get(id)?.at)
   @moves.retain((id, _) => @postponed.has(id))
   @plan = revised
+}
+
+// Two copies of a launch as one, under the plan that was chosen for both.
+pub fn merged(mine: Launch, theirs: Launch, chosen: Plan) -> Launch {
+  if merge.conflict(mine, theirs, chosen) is some(conflict) { fail conflict }
+  (my_jobs, their_jobs) = (mine.done.keys(), theirs.done.keys())
+
+  Launch {
+    plan: chosen,
+    done: both.by_key(my_jobs, their_jobs, job => merge.ticks(mine, theirs, chosen, job).first()),
+    spare_ticks: both.by_key(my_jobs, their_jobs, job => spares(merge.ticks(mine, theirs, chosen, job))),
+    unticks: both.lists(mine.unticks, theirs.unticks),
+    overruled: merge.overruled(mine, theirs, chosen),
+  }
+}
+
+// All but the first, which is the one that counts.
+fn spares<T: Copy + Owned>(standing: List<T>) -> List<T>? {
+  if standing.size > 1 { standing[1..].list() } else { none }
 }

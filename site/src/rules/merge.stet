@@ -1,0 +1,105 @@
+// What two copies of a launch come to together, under the plan that was chosen for both. These are
+// the parts, and `launch.merged` puts them together.
+import ./both
+import ./launch { Completion, Launch, Untick }
+import ./plan { JobId, Plan }
+import ./words
+
+// Why a plan can't be the merged one. Each case has the names to tell the person.
+pub type Conflict =
+  | drops_finished(step: Text)
+  | retitles_release(title: Text)
+  | changes_regions(step: Text)
+  | names_missing_region(step: Text)
+
+fn unticks_of(mine: Launch, theirs: Launch, job: JobId) -> List<Untick> {
+  overruled = (mine.overruled.get(job) else []) + (theirs.overruled.get(job) else [])
+  made = (mine.unticks.get(job) else []) + (theirs.unticks.get(job) else [])
+  made.filter(untick => not overruled.has(untick))
+}
+
+// One copy's ticks for a job, apart from those that somebody took back.
+pub fn surviving_ticks(run: Launch, other: Launch, job: JobId) -> List<Completion> {
+  unticks = unticks_of(run, other, job)
+  run.ticks_of(job).filter(tick => not unticks.any(untick => untick.tick == tick))
+}
+
+// An older save may have a tick for a step that it has removed. That can't release an announcement
+// that the other copy brings back, since nothing says which regions it named.
+fn ticks_from(run: Launch, other: Launch, chosen: Plan, job: JobId) -> List<Completion> {
+  if not run.plan.has_job(job) and not chosen.named_by(job).is_empty() { return [] }
+  surviving_ticks(run, other, job)
+}
+
+fn standing_ticks(mine: Launch, theirs: Launch, chosen: Plan, job: JobId) -> List<Completion> {
+  ticks_from(mine, theirs, chosen, job) + ticks_from(theirs, mine, chosen, job)
+}
+
+// Within a minute the order is arbitrary, but it's the same on both devices.
+fn earliest_first(found: List<Completion>) -> List<Completion> {
+  Set.of(found)
+    .keys()
+    .sorted_by(tick => (tick.at, tick.stamp, tick.due, tick.by else -1, tick.day else -1))
+}
+
+// The opening that has to stay though it was taken back, as a release would be untrue without it.
+fn needed_opening(mine: Launch, theirs: Launch, chosen: Plan, job: JobId) -> Completion? {
+  :opening(region) = job else return none
+  openings = standing_ticks(mine, theirs, chosen, job)
+  is_needed = chosen.world_steps.any((id, step) => {
+    step.names.has(region)
+      and standing_ticks(mine, theirs, chosen, :world(id))
+        .any(release => openings.all(opening => opening.at > release.at))
+  })
+
+  if not is_needed { return none }
+  earliest_first(mine.ticks_of(job) + theirs.ticks_of(job)).first()
+}
+
+// Every tick that stands for a job after the merge, with the one that counts first.
+pub fn ticks(mine: Launch, theirs: Launch, chosen: Plan, job: JobId) -> List<Completion> {
+  var found = standing_ticks(mine, theirs, chosen, job)
+  if needed_opening(mine, theirs, chosen, job) is some(opening) { found.push(opening) }
+  earliest_first(found)
+}
+
+// An opening that stays does so for good, and not just while the release stands. It takes a new
+// untick to close the region again.
+pub fn overruled(mine: Launch, theirs: Launch, chosen: Plan) -> Map<JobId, List<Untick>> {
+  var all = both.lists(mine.overruled, theirs.overruled)
+  for job, unticks in both.lists(mine.unticks, theirs.unticks) {
+    opening = needed_opening(mine, theirs, chosen, job) else continue
+    all[job] = both.union(all.get(job) else [], unticks.filter(untick => untick.tick == opening))
+  }
+
+  all
+}
+
+// Whether the chosen plan would rewrite work of one copy's that the merge leaves finished.
+fn rewritten_work(run: Launch, other: Launch, chosen: Plan) -> Conflict? {
+  for job, _ in run.done {
+    if not run.plan.has_job(job) or surviving_ticks(run, other, job).is_empty() { continue }
+    title = words.full_title(run.plan, job)
+    if not chosen.has_job(job) { return :drops_finished(title) }
+    (named, to_name) = (run.plan.named_by(job), chosen.named_by(job))
+    if not named.all(id => to_name.has(id)) or not to_name.all(id => named.has(id)) {
+      return :changes_regions(title)
+    }
+
+    if not named.is_empty() and words.title(chosen, job) != title {
+      return :retitles_release(title)
+    }
+  }
+
+  none
+}
+
+pub fn conflict(mine: Launch, theirs: Launch, chosen: Plan) -> Conflict? {
+  if rewritten_work(mine, theirs, chosen) is some(found) { return found }
+  if rewritten_work(theirs, mine, chosen) is some(found) { return found }
+  for _, step in chosen.world_steps {
+    if step.names.any(id => not chosen.regions.has(id)) { return :names_missing_region(step.title) }
+  }
+
+  none
+}

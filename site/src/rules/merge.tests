@@ -1,0 +1,109 @@
+import json
+import ./fixtures { announced_in_asia, fresh_launch, utc }
+import ./journal
+
+const embargo = JobId.world("embargo")
+const brazil = JobId.opening("brazil")
+const atlantic = JobId.world("atlantic")
+
+// Merges under the first copy's plan, and checks that it's the same from the other side.
+fn swapped(mine: Launch, theirs: Launch) -> Launch {
+  run = launch.merged(mine, theirs, mine.plan)
+  expect json.encode(launch.merged(theirs, mine, mine.plan)) == json.encode(run)
+  run
+}
+
+fn log(run: Launch) -> List<Text> { journal.entries(run).reversed().map(entry => entry.headline) }
+
+fn ticked(job: JobId, at: Int, stamp: Str) -> Launch {
+  var run = fresh_launch()
+  run.finish(job, at, stamp: stamp)
+  run
+}
+
+fn unticked(take run: Launch, job: JobId, stamp: Str) -> Launch {
+  run.reopen(job, stamp: stamp)
+  run
+}
+
+test "a step that's finished in both keeps the earlier tick, and is in the Log once" {
+  run = swapped(ticked(embargo, utc(8), "a"), ticked(embargo, utc(7), "b"))
+  expect run.done[embargo].at == utc(7) and log(run) == ["Finished “Lift the review embargo”"]
+}
+
+test "an untick cancels just the ticks that its device knew of, even in the same minute" {
+  later = each(utc(7), utc(8))
+  (mine, theirs) = (ticked(embargo, utc(7), "a"), ticked(embargo, later, "b"))
+  knowing = swapped(mine, theirs)
+  expect swapped(unticked(mine, embargo, "u"), knowing).done[embargo] == theirs.done[embargo]
+
+  var taken_back = unticked(knowing, embargo, "u")
+  for older in [mine, theirs, knowing] { expect swapped(taken_back, older).done.is_empty() }
+  taken_back.finish(embargo, utc(7), stamp: "c")
+  expect swapped(taken_back, unticked(knowing, embargo, "v")).done[embargo].stamp == "c"
+}
+
+// One copy has taken back Brazil's opening, and the other has announced it.
+fn at_odds_over_brazil() -> (Launch, Launch) {
+  var run = ticked(brazil, utc(12), "opened")
+  run.finish(:opening("europe"), utc(12))
+  closed = unticked(run, brazil, "closed")
+  run.finish(atlantic, utc(12), stamp: "released")
+  (closed, run)
+}
+
+test "an opening that a release needs stays, even if it was taken back and made again later" {
+  (closed, released) = at_odds_over_brazil()
+  var mine = closed
+  if each(true, false) { mine.finish(brazil, utc(13), stamp: "again") }
+  run = swapped(mine, released)
+  expect run.done[brazil].at == utc(12)
+  expect log(run)
+    == ["Brazil went live", "Europe went live", "Released “Europe and Brazil, come and play”"]
+}
+
+test "an opening that stayed outlasts its release, until somebody takes it back again" {
+  (closed, released) = at_odds_over_brazil()
+  run = swapped(closed, released)
+  expect swapped(unticked(run, atlantic, "u"), closed).is_live("brazil")
+
+  // This device never heard that the opening had to stay.
+  withdrawn = unticked(unticked(released, atlantic, "u"), brazil, "v")
+  expect swapped(run, withdrawn).done.keys() == [:opening("europe")]
+}
+
+test "a plan is refused if it would rewrite finished work, unless that was taken back" {
+  var released = announced_in_asia()
+  released.finish(embargo, utc(7))
+  asia = released.plan.world_steps["asia"]
+  (revision, refusal) = each(
+    (
+      plan.Revision.remove_world_step("embargo"),
+      Conflict.drops_finished("Lift the review embargo"),
+    ),
+    (
+      :set_world_step("asia", plan.WorldStep { ..asia, title: "New" }),
+      :retitles_release(asia.title),
+    ),
+    (
+      :set_world_step("asia", plan.WorldStep { ..asia, names: ["japan"] }),
+      :changes_regions(asia.title),
+    ),
+  )
+  chosen = released.plan.revised(revision)
+  expect conflict(released, Launch(chosen), chosen) == refusal
+  expect conflict(Launch(chosen), released, chosen) == refusal
+
+  var reworked = unticked(unticked(released, embargo, "u"), :world("asia"), "v")
+  reworked.revise(chosen)
+  expect swapped(reworked, released).done.keys() == [:opening("japan"), :opening("india")]
+}
+
+test "a plan is refused if it names a region that it lacks, but not for the order of its names" {
+  released = announced_in_asia()
+  expect conflict(released, released, released.plan.revised(:remove_region("brazil")))
+    == :names_missing_region("Europe and Brazil, come and play")
+  var reordered = copy released.plan
+  reordered.world_steps["asia"].names.reverse()
+  expect conflict(released, released, reordered) is none
+}
