@@ -14,6 +14,17 @@ pub fn union<T: Key + Copy + Owned + Json>(mine: List<T>, theirs: List<T>) -> Li
   Set.of(if leads(mine, theirs) { mine + theirs } else { theirs + mine }).keys()
 }
 
+// If each list has something that the other lacks, the whole is put in order of `key`.
+pub fn interleaved<T: Equal + Copy + Owned + Json, K: Ordered>(
+  mine: List<T>,
+  theirs: List<T>,
+  key: fn(T) -> K,
+) -> List<T> {
+  (lead, other) = if leads(mine, theirs) { (mine, theirs) } else { (theirs, mine) }
+  rest = other.filter(item => not lead.has(item))
+  if rest.is_empty() { lead } else { (lead + rest).sorted_by(key) }
+}
+
 // An entry for each key of either list that has a value.
 pub fn by_key<K: Key + Copy + Owned + Json, V: Copy + Owned>(
   mine: List<K>,

@@ -2,8 +2,8 @@
 import ./briefing
 import ./clock { Instant }
 import ./handover { Handover }
-import ./launch { Hold, Launch }
-import ./plan { JobId, Plan }
+import ./launch { Hold, Launch, PastHold }
+import ./plan { JobId, Plan, RegionId }
 import ./studio { StudioId }
 import ./words
 
@@ -11,9 +11,7 @@ pub data Entry { at: Instant, by: StudioId?, headline: Text, details: List<Text>
 
 // The newest comes first. Within a minute, holds count as the oldest and handovers as the newest.
 pub fn entries(run: Launch) -> List<Entry> {
-  var all =
-    run.past_holds.flat_map(past => hold_entries(run.plan, past.region, past.hold, past.lifted_at))
-  for id, hold in run.holds { all += hold_entries(run.plan, id, hold, none) }
+  var all = hold_entries(run)
   for job, completion in run.done {
     if not run.plan.has_job(job) { continue }
     all.push(Entry { at: completion.at, by: completion.by, headline: headline(run.plan, job) })
@@ -23,11 +21,34 @@ pub fn entries(run: Launch) -> List<Entry> {
   all.sorted_by(entry => entry.at).reversed()
 }
 
-fn hold_entries(of: Plan, id: Str, hold: Hold, lifted_at: Instant?) -> List<Entry> {
-  region = of.regions.get(id) else return []
-  made = Entry { at: hold.at, by: none, headline: "Held {region.name}", details: [hold.reason] }
-  at = lifted_at else return [made]
-  [made, Entry { at, by: none, headline: "Lifted the hold on {region.name}" }]
+// Two devices may have made the same hold, or lifted the same one. It's told once.
+fn hold_entries(run: Launch) -> List<Entry> {
+  standing = run.holds.keys().flat_map(region => {
+    run.holds_on(region).map(hold => PastHold { region, hold, lifted_at: none })
+  })
+
+  var all = List<Entry>(), told = Set<(RegionId, Hold)>(), lifts = Set<(RegionId, Hold, Instant)>()
+  for past in run.past_holds + standing {
+    region = run.plan.regions.get(past.region) else continue
+    alike = Hold { ..past.hold, stamp: "" }
+
+    // An older save has no repeats until it's merged, and its holds have no turns to go by.
+    is_older = past.hold.stamp.is_empty()
+    if is_older or told.add((past.region, alike)) {
+      all.push(Entry {
+        at: alike.at,
+        by: none,
+        headline: "Held {region.name}",
+        details: [alike.reason],
+      })
+    }
+
+    if past.lifted_at is some(at) and (is_older or lifts.add((past.region, alike, at))) {
+      all.push(Entry { at, by: none, headline: "Lifted the hold on {region.name}" })
+    }
+  }
+
+  all
 }
 
 fn headline(of: Plan, job: JobId) -> Text {

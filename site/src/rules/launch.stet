@@ -26,8 +26,9 @@ pub data Completion {
 // A tick that was marked as not done. It's remembered so that no file brings the tick back.
 pub data Untick { tick: Completion, stamp: Stamp }
 
-// A held region doesn't open before the day `until`, on its own calendar.
-pub data Hold { until: SavedDay, reason: Text, at: SavedInstant, stamp: Stamp = "" }
+// A held region doesn't open before the day `until`, on its own calendar. `turn` counts the region's
+// earlier holds of the same minute, so the Log can tell one made again from one made on two devices.
+pub data Hold { until: SavedDay, reason: Text, at: SavedInstant, stamp: Stamp = "", turn: Int = 0 }
 
 // A hold that was lifted, or else replaced by a later one.
 pub data PastHold { region: RegionId, hold: Hold, lifted_at: SavedInstant? }
@@ -76,6 +77,7 @@ pub type Launch {
 
 pub Launch is Json
 pub Untick is Json
+pub PastHold is Json
 
 // A plan still has each of a launch's finished jobs, and its announcements as they were released.
 // An older save may have ticks for jobs that were removed, which have no say.
@@ -456,6 +458,10 @@ spec fn is_in(job: JobId, region: Str) -> Bool {
   }
 }
 
+pub fn turn_after(earlier: [PastHold], region: Str, at: Instant) -> Int {
+  earlier.count(past => past.region == region and past.hold.at == at)
+}
+
 spec fn differs_only_in_hold(run: Launch, earlier: Launch, region: Str) -> Bool {
   identical(run, Launch {
     ..earlier,
@@ -499,7 +505,7 @@ pub fn Launch.hold(edit self, region: Str, reason: Str, now: SavedInstant, stamp
   until = @next_morning(region, now)
   @past_holds += @holds_on(region).map(hold => PastHold { region, hold, lifted_at: none })
   _ = @spare_holds.swap_remove(region)
-  @holds[region] = Hold { until, reason, at: now, stamp }
+  @holds[region] = Hold { until, reason, at: now, stamp, turn: turn_after(@past_holds, region, now) }
   prove @plan.regions.has(region) and not @is_live(region)
   prove @plan.regions[region].suits(until) and until >= @plan.launch_day
   prove @opening_day(region) == until
@@ -673,11 +679,15 @@ pub fn Launch.revise(edit self, take revised: Plan) {
 pub fn merged(mine: Launch, theirs: Launch, chosen: Plan) -> Launch {
   if merge.conflict(mine, theirs, chosen) is some(conflict) { fail conflict }
   (my_jobs, their_jobs) = (mine.done.keys(), theirs.done.keys())
+  (my_regions, their_regions) = (mine.holds.keys(), theirs.holds.keys())
 
   Launch {
     plan: chosen,
     done: both.by_key(my_jobs, their_jobs, job => merge.ticks(mine, theirs, chosen, job).first()),
     spare_ticks: both.by_key(my_jobs, their_jobs, job => spares(merge.ticks(mine, theirs, chosen, job))),
+    holds: both.by_key(my_regions, their_regions, id => merge.holds(mine, theirs, id).first()),
+    spare_holds: both.by_key(my_regions, their_regions, id => spares(merge.holds(mine, theirs, id))),
+    past_holds: merge.past_holds(mine, theirs),
     unticks: both.lists(mine.unticks, theirs.unticks),
     overruled: merge.overruled(mine, theirs, chosen),
   }

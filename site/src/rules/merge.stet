@@ -1,7 +1,7 @@
 // What two copies of a launch come to together, under the plan that was chosen for both. These are
 // the parts, and `launch.merged` puts them together.
 import ./both
-import ./launch { Completion, Launch, Untick }
+import ./launch { Completion, Hold, Launch, PastHold, Untick }
 import ./plan { JobId, Plan }
 import ./words
 
@@ -73,6 +73,50 @@ pub fn overruled(mine: Launch, theirs: Launch, chosen: Plan) -> Map<JobId, List<
   }
 
   all
+}
+
+// An older save's hold has no stamp. It gets one that every copy of it will get too.
+fn stamped(hold: Hold, region: Str, earlier: [PastHold]) -> Hold {
+  if not hold.stamp.is_empty() { return hold }
+  Hold { ..hold, stamp: "older", turn: launch.turn_after(earlier, region, hold.at) }
+}
+
+// The holds that were lifted or replaced in one copy.
+pub fn ended_in(run: Launch) -> List<PastHold> {
+  List.filled_by(run.past_holds.size, position => {
+    past = run.past_holds[position]
+    PastHold { ..past, hold: stamped(past.hold, past.region, run.past_holds[..position]) }
+  })
+}
+
+pub fn standing_in(run: Launch, region: Str) -> List<Hold> {
+  run.holds_on(region).map(hold => stamped(hold, region, run.past_holds))
+}
+
+// Every hold that stands on a region after the merge, with the one that counts first. A hold that
+// was replaced can end like one that was lifted, since its successor is to a later day.
+pub fn holds(mine: Launch, theirs: Launch, region: Str) -> List<Hold> {
+  ended = (ended_in(mine) + ended_in(theirs)).filter(past => past.region == region)
+  Set.of(standing_in(mine, region) + standing_in(theirs, region))
+    .keys()
+    .filter(hold => not ended.any(past => past.hold == hold))
+    .sorted_by(hold => (-hold.until, -hold.at, hold.stamp, hold.reason, hold.turn))
+}
+
+// A hold that one copy replaced and the other lifted counts as lifted. The latest lift comes last.
+pub fn past_holds(mine: Launch, theirs: Launch) -> List<PastHold> {
+  (here, there) = (ended_in(mine), ended_in(theirs))
+  lifts = (here + there).filter(past => past.lifted_at is not none)
+  both.interleaved(
+    here.filter(past => adds_to(lifts, past)),
+    there.filter(past => adds_to(lifts, past)),
+    past => past.lifted_at else past.hold.at,
+  )
+}
+
+fn adds_to(lifts: [PastHold], past: PastHold) -> Bool {
+  past.lifted_at is not none
+    or not lifts.any(lift => lift.region == past.region and lift.hold == past.hold)
 }
 
 // Whether the chosen plan would rewrite work of one copy's that the merge leaves finished.

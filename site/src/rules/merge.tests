@@ -1,5 +1,5 @@
 import json
-import ./fixtures { announced_in_asia, fresh_launch, utc }
+import ./fixtures { announced_in_asia, fresh_launch, thursday, utc }
 import ./journal
 
 const embargo = JobId.world("embargo")
@@ -106,4 +106,64 @@ test "a plan is refused if it names a region that it lacks, but not for the orde
   var reordered = copy released.plan
   reordered.world_steps["asia"].names.reverse()
   expect conflict(released, released, reordered) is none
+}
+
+fn held(take run: Launch, at: Int, stamp: Str) -> Launch {
+  run.hold("brazil", "", at, stamp: stamp)
+  run
+}
+
+fn lifted(take run: Launch, at: Int) -> Launch {
+  run.lift_hold("brazil", at)
+  run
+}
+
+const hold_line = "Held Brazil"
+const lift_line = "Lifted the hold on Brazil"
+
+test "of two holds the one to the later day counts, and the other outlasts a lift that missed it" {
+  (to_friday, to_monday) = (held(fresh_launch(), utc(9), "a"), held(fresh_launch(), utc(40), "b"))
+  run = swapped(to_friday, to_monday)
+  expect run.opening_day("brazil") == thursday + 4 and log(run) == [hold_line, hold_line]
+  expect swapped(run, lifted(to_monday, utc(41))).holds["brazil"] == to_friday.holds["brazil"]
+  for older in [to_friday, to_monday, run] {
+    after = swapped(lifted(run, utc(41)), older)
+    expect not after.is_held("brazil") and log(after) == [hold_line, hold_line, lift_line]
+  }
+}
+
+test "of two lifts the later counts, and their hold is in the Log once" {
+  run = held(fresh_launch(), utc(9), "a")
+  twice = swapped(lifted(run, utc(15)), lifted(run, utc(9)))
+  expect twice.opening_day("brazil") == thursday + 1
+  expect log(twice) == [hold_line, lift_line, lift_line]
+  expect log(swapped(lifted(run, utc(9)), lifted(run, utc(9)))) == [hold_line, lift_line]
+}
+
+test "a hold that two devices made alike is in the Log once, and a lift of one leaves the other" {
+  (mine, theirs) = (held(fresh_launch(), utc(9), "a"), held(fresh_launch(), utc(9), "b"))
+  expect log(swapped(mine, theirs)) == [hold_line]
+  expect log(lifted(swapped(mine, theirs), utc(9))) == [hold_line, lift_line]
+  expect swapped(lifted(mine, utc(9)), theirs).is_held("brazil")
+}
+
+test "a hold that's made again in the minute of its lift stands, in an older save too" {
+  (first_stamp, second_stamp) = each(("a", "b"), ("", "b"), ("", ""))
+  first = held(fresh_launch(), utc(9), first_stamp)
+  var again = held(lifted(first, utc(9)), utc(9), second_stamp)
+  if second_stamp.is_empty() {
+    again = json.decode<Launch>(json.encode(again).replace(`"turn":1`, `"turn":0`))
+  }
+
+  for run in [again, swapped(again, first), swapped(swapped(again, first), again)] {
+    expect run.is_held("brazil") and log(run) == [hold_line, lift_line, hold_line]
+  }
+
+  expect not swapped(lifted(again, utc(9)), swapped(again, first)).is_held("brazil")
+}
+
+test "a region that one copy opened while the other held it is live, on the day that it opened" {
+  run = swapped(held(fresh_launch(), utc(9), "a"), ticked(brazil, utc(11), "b"))
+  expect not run.is_held("brazil") and run.opening_day("brazil") == thursday
+  expect log(run) == [hold_line, "Brazil went live"]
 }
