@@ -21,6 +21,13 @@ pub data Handover {
 
 pub Handover is Json
 
+// Whether two records are of one handover, whoever has read each.
+pub fn Handover.is_same_as(self, other: Handover) -> Bool {
+  (@from, @at, @shift_end) == (other.from, other.at, other.shift_end)
+    and @message == other.message
+    and @passes == other.passes
+}
+
 // Who this handover puts in charge of a job at a moment. The sender keeps it until the receiver is
 // in, and the handover has no more say once the receiver's shift is over.
 pub fn Handover.keeper(self, studios: Studios, job: JobId, moment: Instant) -> StudioId? {

@@ -78,6 +78,7 @@ pub type Launch {
 pub Launch is Json
 pub Untick is Json
 pub PastHold is Json
+pub Postponement is Json
 
 // A plan still has each of a launch's finished jobs, and its announcements as they were released.
 // An older save may have ticks for jobs that were removed, which have no say.
@@ -680,6 +681,7 @@ pub fn merged(mine: Launch, theirs: Launch, chosen: Plan) -> Launch {
   if merge.conflict(mine, theirs, chosen) is some(conflict) { fail conflict }
   (my_jobs, their_jobs) = (mine.done.keys(), theirs.done.keys())
   (my_regions, their_regions) = (mine.holds.keys(), theirs.holds.keys())
+  moves = merge.moves(mine, theirs, chosen)
 
   Launch {
     plan: chosen,
@@ -688,6 +690,10 @@ pub fn merged(mine: Launch, theirs: Launch, chosen: Plan) -> Launch {
     holds: both.by_key(my_regions, their_regions, id => merge.holds(mine, theirs, id).first()),
     spare_holds: both.by_key(my_regions, their_regions, id => spares(merge.holds(mine, theirs, id))),
     past_holds: merge.past_holds(mine, theirs),
+    postponed: both.by_key(moves.keys(), [], step => moves[step].map(move => move.to).max()),
+    moves,
+    moves_put_back: both.lists(mine.moves_put_back, theirs.moves_put_back),
+    handovers: merge.handovers(mine, theirs, chosen),
     unticks: both.lists(mine.unticks, theirs.unticks),
     overruled: merge.overruled(mine, theirs, chosen),
   }

@@ -1,8 +1,10 @@
 // What two copies of a launch come to together, under the plan that was chosen for both. These are
 // the parts, and `launch.merged` puts them together.
 import ./both
-import ./launch { Completion, Hold, Launch, PastHold, Untick }
-import ./plan { JobId, Plan }
+import ./handover { Handover }
+import ./launch { Completion, Hold, Launch, PastHold, Postponement, Untick }
+import ./plan { JobId, Plan, StepId }
+import ./studio
 import ./words
 
 // Why a plan can't be the merged one. Each case has the names to tell the person.
@@ -117,6 +119,44 @@ pub fn past_holds(mine: Launch, theirs: Launch) -> List<PastHold> {
 fn adds_to(lifts: [PastHold], past: PastHold) -> Bool {
   past.lifted_at is not none
     or not lifts.any(lift => lift.region == past.region and lift.hold == past.hold)
+}
+
+// One copy's moves of an announcement, unless they were put back or its entered time is to change.
+fn surviving_moves(run: Launch, other: Launch, chosen: Plan, step: Str) -> List<Postponement> {
+  if chosen.world_steps.get(step)?.at != run.plan.world_steps.get(step)?.at { return [] }
+  put_back = (run.moves_put_back.get(step) else []) + (other.moves_put_back.get(step) else [])
+  run.moves_of(step).filter(move => not put_back.has(move))
+}
+
+// Every move that stands after the merge.
+pub fn moves(mine: Launch, theirs: Launch, chosen: Plan) -> Map<StepId, List<Postponement>> {
+  both.by_key(mine.postponed.keys(), theirs.postponed.keys(), step => {
+    standing = both.union(
+      surviving_moves(mine, theirs, chosen, step),
+      surviving_moves(theirs, mine, chosen, step),
+    )
+
+    if standing.is_empty() { none } else { standing }
+  })
+}
+
+// The last handover with a job decides who has it, so they go by shift, and then by when they were
+// made. The copies may give a shift different hours, so its end needn't be the one on record.
+pub fn handovers(mine: Launch, theirs: Launch, chosen: Plan) -> List<Handover> {
+  all = mine.handovers + theirs.handovers
+  both.interleaved(
+    mine.handovers.map(record => with_readers(record, all)),
+    theirs.handovers.map(record => with_readers(record, all)),
+    record => (chosen.studios[record.from].latest_shift(record.shift_end - 1).end, record.at),
+  )
+}
+
+fn with_readers(record: Handover, all: [Handover]) -> Handover {
+  copies = all.filter(other => other.is_same_as(record))
+  Handover {
+    ..record,
+    read_by: studio.ids.filter(id => copies.any(other => other.read_by.has(id))),
+  }
 }
 
 // Whether the chosen plan would rewrite work of one copy's that the merge leaves finished.

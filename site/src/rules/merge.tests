@@ -1,5 +1,6 @@
 import json
-import ./fixtures { announced_in_asia, fresh_launch, thursday, utc }
+import ./fixtures { announced_in_asia, fresh_launch, helsinki, montreal, seoul, thursday, utc }
+import ./handover { Pass }
 import ./journal
 
 const embargo = JobId.world("embargo")
@@ -166,4 +167,67 @@ test "a region that one copy opened while the other held it is live, on the day 
   run = swapped(held(fresh_launch(), utc(9), "a"), ticked(brazil, utc(11), "b"))
   expect not run.is_held("brazil") and run.opening_day("brazil") == thursday
   expect log(run) == [hold_line, "Brazil went live"]
+}
+
+const trailer = JobId.world("trailer")
+
+fn moved(take run: Launch, stamp: Str) -> Launch {
+  run.postpone("trailer", utc(9), stamp: stamp)
+  run
+}
+
+fn put_back(take run: Launch) -> Launch {
+  run.put_back("trailer")
+  run
+}
+
+test "of two moves the later counts, and putting back cancels just those that its device knew of" {
+  to_friday = moved(held(fresh_launch(), utc(9), "a"), "a")
+  to_monday = moved(held(fresh_launch(), utc(40), "b"), "b")
+  run = swapped(to_friday, to_monday)
+  expect run.due(trailer) == utc(4 * 24 + 11)
+  expect swapped(run, put_back(to_monday)).due(trailer) == utc(24 + 11)
+  for older in [to_friday, to_monday, run] {
+    expect swapped(put_back(run), older).due(trailer) == utc(15)
+  }
+
+  expect swapped(put_back(to_friday), moved(put_back(to_friday), "c")).due(trailer) == utc(24 + 11)
+}
+
+test "a move goes if the chosen plan changes the time that its copy had entered" {
+  run = moved(held(fresh_launch(), utc(9), "a"), "a")
+  var retimed = fresh_launch().plan
+  retimed.world_steps["trailer"].at = utc(16)
+  expect swapped(Launch(retimed), run).due(trailer) == utc(16)
+  expect swapped(run, Launch(retimed)).due(trailer) == utc(24 + 11)
+}
+
+fn handed(take run: Launch, from: studio.StudioId, at: Int, shift_end: Int, note: Str) -> Launch {
+  passes = Map.of([brazil], job => (job, Pass { to: montreal, note }))
+  run.hand_over(Handover { from, at, shift_end, message: "", passes })
+  run
+}
+
+fn note_on_brazil(run: Launch) -> Text { run.last_handover(brazil)?.passes[brazil].note else "" }
+
+test "the handover for the later shift decides, or else the one that was made later" {
+  on_time = handed(fresh_launch(), helsinki, utc(15), utc(16), "on time")
+  for (from, at, shift_end, decider) in [
+    (seoul, utc(17), utc(8), "on time"),
+    (helsinki, utc(15, 1), utc(16), "other"),
+    (montreal, utc(14), utc(21, 30), "other"),
+    // In this copy, Helsinki's shift ran later. It's still the same shift.
+    (helsinki, utc(14), utc(21), "on time"),
+  ] {
+    run = swapped(on_time, handed(fresh_launch(), from, at, shift_end, "other"))
+    expect note_on_brazil(run) == decider and run.handovers.size == 2
+  }
+}
+
+test "a handover that's in both copies is kept once, and stays read" {
+  unread = handed(fresh_launch(), helsinki, utc(15), utc(16), "")
+  var seen = copy unread
+  seen.mark_read(0, montreal)
+  expect swapped(unread, unread).unread_by(montreal) == [0]
+  expect swapped(unread, seen).handovers == seen.handovers
 }
