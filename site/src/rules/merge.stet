@@ -13,6 +13,10 @@ pub type Conflict =
   | retitles_release(title: Text)
   | changes_regions(step: Text)
   | names_missing_region(step: Text)
+  | studios_share_name(name: Text)
+  | regions_share_name(name: Text)
+  | spells_twice(spellings: List<Text>)
+  | has_blank
 
 fn unticks_of(mine: Launch, theirs: Launch, job: JobId) -> List<Untick> {
   overruled = (mine.overruled.get(job) else []) + (theirs.overruled.get(job) else [])
