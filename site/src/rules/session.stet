@@ -3,6 +3,7 @@ import json { Json }
 import ./clock { Instant, SavedInstant, day_length, hour }
 import ./handover
 import ./launch { Launch, Refusal }
+import ./merge { Conflict }
 import ./plan { Plan }
 import ./schedule
 
@@ -35,11 +36,24 @@ fn dates_in(run: Launch) -> List<Instant> {
   [run.plan.launch_day * day_length]
     + run.plan.job_ids().map(job => run.due(job))
     + event_times(run)
+    + dates_in_reserve(run)
+}
+
+// These may have no say now, but a merge can make them count.
+fn dates_in_reserve(run: Launch) -> List<Instant> {
+  ticks = run.done.values() + run.spare_ticks.values().flatten()
+  holds = run.holds.values() + run.spare_holds.values().flatten()
+  ticks.map(tick => Instant(tick.due))
+    + ticks.filter_map(tick => tick.day).map(day => day * day_length)
+    + holds.map(hold => hold.until * day_length)
+    + run.moves.values().flatten().map(move => Instant(move.to))
 }
 
 fn event_times(run: Launch) -> List<Instant> {
   run.done.map((_, completion) => completion.at)
+    + run.spare_ticks.values().flatten().map(completion => completion.at)
     + run.holds.map((_, hold) => hold.at)
+    + run.spare_holds.values().flatten().map(hold => hold.at)
     + run.past_holds.map(past => past.lifted_at else past.hold.at)
     + run.handovers.map(record => record.at)
 }
@@ -91,6 +105,25 @@ pub fn Session.revise(edit self, revised: Plan) {
   if edit both.rehearsal is some(rehearsal) { rehearsal.run.revise(revised) }
   both.real.revise(revised)
   self = both
+}
+
+pub data Clash { conflict: Conflict, is_rehearsed: Bool }
+
+// This session with a file's, under the plan that was chosen for both.
+pub fn Session.merged(self, file: Session, chosen: Plan) -> Session {
+  real = launch.merged(@real, file.real, chosen) catch conflict {
+    fail Clash { conflict, is_rehearsed: false }
+  }
+
+  mine = @rehearsal else return Session { real }
+
+  // Merged with itself, a rehearsal gets only the plan.
+  theirs = file.rehearsal else mine
+  run = launch.merged(mine.run, theirs.run, chosen) catch conflict {
+    fail Clash { conflict, is_rehearsed: true }
+  }
+
+  Session { real, rehearsal: Rehearsal { run, now: max(mine.now, theirs.now) } }
 }
 
 // The next moment at which a job falls due, a shift starts or ends, or a handover is called for.

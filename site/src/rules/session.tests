@@ -95,3 +95,62 @@ test "a file with a lift at either end of the calendar is turned away" {
   run.lift_hold("japan", each(0, 2_500_000 * day_length))
   expect from_file(json.encode(Session { real: run })) is none
 }
+
+// Each launch has one step of its own finished: the real one, and the rehearsal if there is one.
+fn with_ticks(real_step: Str, rehearsed_step: Str?, now: Instant) -> Session {
+  var real = fresh_launch(), run = fresh_launch()
+  real.finish(:world(real_step), now)
+  run.finish(:world(rehearsed_step else return Session { real }), now)
+  Session { real, rehearsal: Rehearsal { run, now } }
+}
+
+fn finished_in(run: Launch) -> List<Text> {
+  run.plan.world_steps.keys().filter(step => run.done.has(:world(step)))
+}
+
+test "the real launches always merge, and rehearsals only with each other, at the later clock" {
+  (i_rehearse, file_rehearses) = (each(true, false), each(true, false))
+  mine = with_ticks("scale", if i_rehearse { "festival" } else { none }, utc(1))
+  file = with_ticks("embargo", if file_rehearses { "numbers" } else { none }, utc(2))
+  chosen = Plan { ..mine.real.plan, game: "Renamed" }
+  after = mine.merged(file, chosen)
+  expect finished_in(after.real) == ["scale", "embargo"] and after.current().plan == chosen
+  if not i_rehearse {
+    expect after.rehearsal is none
+  } else if file_rehearses {
+    expect finished_in(after.current()) == ["festival", "numbers"]
+      and after.rehearsal?.now == utc(2)
+  } else {
+    expect finished_in(after.current()) == ["festival"] and after.rehearsal?.now == utc(1)
+  }
+}
+
+test "a rehearsed tick keeps its step in the plan, unless its rehearsal is ignored" {
+  (rehearsing, real) = (with_ticks("scale", "festival", utc(1)), with_ticks("scale", none, utc(1)))
+  chosen = real.real.plan.revised(:remove_world_step("festival"))
+  expect real.merged(rehearsing, chosen) succeeds
+  expect rehearsing.merged(real, chosen) fails Clash { is_rehearsed: true, .. }
+}
+
+test "an older file merges, and its ticks for removed steps block nothing and release nothing" {
+  older = from_file(older_save) else panic("it was refused")
+  mine = Session { real: fresh_launch() }
+  expect older.merged(mine, older.real.plan).real.done == older.real.done
+  after = mine.merged(older, mine.real.plan).real
+  expect after.done == older.real.done
+  expect after.due(:opening("brazil")) == older.real.due(:opening("brazil"))
+
+  var announcing = copy mine.real.plan
+  announcing.world_steps["scale"].names = ["japan"]
+  expect not mine.merged(older, announcing).real.done.has(:world("scale"))
+}
+
+test "a file is turned away if a hold that a merge could bring back is at the end of the calendar" {
+  var first = fresh_launch(), second = fresh_launch()
+  first.hold("brazil", "", utc(0), stamp: "a")
+  second.hold("brazil", "", utc(0), stamp: "b")
+  text = json.encode(Session { real: launch.merged(first, second, first.plan) })
+  spare = `"spare_holds":{"brazil":[{"until":`
+  expect from_file(text) is not none
+  expect from_file(text.replace("{spare}20833", "{spare}2500000")) is none
+}
