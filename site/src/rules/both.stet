@@ -40,16 +40,24 @@ pub fn by_key<K: Key + Copy + Owned + Json, V: Copy + Owned>(
   Map.of(keys, key => (key, found[key]))
 }
 
+// An entry for each key of either list that has any items.
+pub fn lists_by_key<K: Key + Copy + Owned + Json, T: Copy + Owned>(
+  mine: List<K>,
+  theirs: List<K>,
+  items: fn(K) -> List<T>,
+) -> Map<K, List<T>> {
+  by_key(mine, theirs, key => {
+    found = items(key)
+    if found.is_empty() { none } else { some(found) }
+  })
+}
+
 // Each list of either map, with the items that it has in either.
 pub fn lists<K: Key + Copy + Owned + Json, T: Key + Copy + Owned + Json>(
   mine: Map<K, List<T>>,
   theirs: Map<K, List<T>>,
 ) -> Map<K, List<T>> {
-  by_key(
-    mine.keys(),
-    theirs.keys(),
-    key => some(union(mine.get(key) else [], theirs.get(key) else [])),
-  )
+  lists_by_key(mine.keys(), theirs.keys(), key => union(mine.get(key) else [], theirs.get(key) else []))
 }
 
 test "a union is the same from either side, and adding one side again changes nothing" (

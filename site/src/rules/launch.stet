@@ -679,27 +679,27 @@ pub fn Launch.revise(edit self, take revised: Plan) {
 // Two copies of a launch as one, under the plan that was chosen for both.
 pub fn merged(mine: Launch, theirs: Launch, chosen: Plan) -> Launch {
   if merge.conflict(mine, theirs, chosen) is some(conflict) { fail conflict }
-  (my_jobs, their_jobs) = (mine.done.keys(), theirs.done.keys())
-  (my_regions, their_regions) = (mine.holds.keys(), theirs.holds.keys())
-  moves = merge.moves(mine, theirs, chosen)
+  ticks = both.lists_by_key(mine.done.keys(), theirs.done.keys(), job => merge.ticks(mine, theirs, chosen, job))
+  holds = both.lists_by_key(mine.holds.keys(), theirs.holds.keys(), region => merge.holds(mine, theirs, region))
+  moves = both.lists_by_key(mine.postponed.keys(), theirs.postponed.keys(), step => merge.moves(mine, theirs, chosen, step))
 
   Launch {
     plan: chosen,
-    done: both.by_key(my_jobs, their_jobs, job => merge.ticks(mine, theirs, chosen, job).first()),
-    spare_ticks: both.by_key(my_jobs, their_jobs, job => spares(merge.ticks(mine, theirs, chosen, job))),
-    holds: both.by_key(my_regions, their_regions, id => merge.holds(mine, theirs, id).first()),
-    spare_holds: both.by_key(my_regions, their_regions, id => spares(merge.holds(mine, theirs, id))),
+    done: Map.of(ticks.keys(), job => (job, ticks[job][0])),
+    spare_ticks: spares(ticks),
+    unticks: both.lists(mine.unticks, theirs.unticks),
+    overruled: merge.overruled(mine, theirs, chosen),
+    holds: Map.of(holds.keys(), region => (region, holds[region][0])),
+    spare_holds: spares(holds),
     past_holds: merge.past_holds(mine, theirs),
-    postponed: both.by_key(moves.keys(), [], step => moves[step].map(move => move.to).max()),
+    postponed: Map.of(moves.keys(), step => (step, moves[step][moves[step].size - 1].to)),
     moves,
     moves_put_back: both.lists(mine.moves_put_back, theirs.moves_put_back),
     handovers: merge.handovers(mine, theirs, chosen),
-    unticks: both.lists(mine.unticks, theirs.unticks),
-    overruled: merge.overruled(mine, theirs, chosen),
   }
 }
 
-// All but the first, which is the one that counts.
-fn spares<T: Copy + Owned>(standing: List<T>) -> List<T>? {
-  if standing.size > 1 { standing[1..].list() } else { none }
+// All but the first of each list, which is the one that counts.
+fn spares<K: Key + Copy + Owned, T: Copy + Owned>(standing: Map<K, List<T>>) -> Map<K, List<T>> {
+  Map.of(standing.keys().filter(key => standing[key].size > 1), key => (key, standing[key][1..].list()))
 }

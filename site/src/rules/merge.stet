@@ -3,7 +3,7 @@
 import ./both
 import ./handover { Handover }
 import ./launch { Completion, Hold, Launch, PastHold, Postponement, Untick }
-import ./plan { JobId, Plan, StepId }
+import ./plan { JobId, Plan }
 import ./studio
 import ./words
 
@@ -132,16 +132,11 @@ fn surviving_moves(run: Launch, other: Launch, chosen: Plan, step: Str) -> List<
   run.moves_of(step).filter(move => not put_back.has(move))
 }
 
-// Every move that stands after the merge.
-pub fn moves(mine: Launch, theirs: Launch, chosen: Plan) -> Map<StepId, List<Postponement>> {
-  both.by_key(mine.postponed.keys(), theirs.postponed.keys(), step => {
-    standing = both.union(
-      surviving_moves(mine, theirs, chosen, step),
-      surviving_moves(theirs, mine, chosen, step),
-    )
-
-    if standing.is_empty() { none } else { standing }
-  })
+// Every move that stands for an announcement after the merge, with the one that counts last.
+pub fn moves(mine: Launch, theirs: Launch, chosen: Plan, step: Str) -> List<Postponement> {
+  standing =
+    surviving_moves(mine, theirs, chosen, step) + surviving_moves(theirs, mine, chosen, step)
+  Set.of(standing).keys().sorted_by(move => (move.to, move.stamp))
 }
 
 // The last handover with a job decides who has it, so they go by shift, and then by when they were

@@ -1,0 +1,216 @@
+// Three devices work on a small launch, and merge each other's files, new and old. There are few
+// steps, and the clock mostly stands still, so that they often do the same thing in the same
+// minute.
+import json
+import ./briefing
+import ./choosing { Side }
+import ./example
+import ./fixtures { thursday, utc }
+import ./handover { Handover, Pass }
+import ./journal
+import ./launch { Launch, Refusal }
+import ./merge_model { Delay, Heard, Tick }
+import ./plan { JobId, Plan, Revision, WorldStep }
+import ./studio { StudioId }
+
+type Device = Int where 0 <= it < 3
+type Place = europe | brazil
+type Hours = Int where 1 <= it <= 12
+
+table Step | job: JobId {
+  europe   | :opening("europe")
+  brazil   | :opening("brazil")
+  atlantic | :world("atlantic")
+  festival | :world("festival")
+  push     | :local("push", "brazil")
+}
+
+type Edit =
+  | announcement(is_retitled: Bool, is_later: Bool, names_brazil: Bool)
+  | festival(is_kept: Bool)
+  | brazil(is_kept: Bool)
+  | shift(StudioId, Hours)
+
+// `sides` has a bit for each entry that differs, and `age` counts back through the other's files.
+data Merge { from: Device, age: Device, sides: u8 }
+
+type Deed =
+  | wait(Hours)
+  | toggle(Step)
+  | toggle_again(Step)
+  | announce
+  | withdraw
+  | hold(Place)
+  | lift(Place)
+  | postpone
+  | put_back
+  | hand_over(StudioId)
+  | read(StudioId)
+  | revise(Edit)
+
+data Turn { device: Device, deed: Deed, merge: Merge? }
+data Replica { run: Launch, heard: Heard }
+
+fn small_plan() -> Plan {
+  var made = example.plan(thursday)
+  made.regions.retain((id, _) => Place.from_name(id) is not none)
+  made.local_steps.retain((id, _) => id == "push")
+  made.world_steps.retain((id, _) => id == "atlantic" or id == "festival")
+  made
+}
+
+fn Edit.entered(self) -> Revision {
+  first = small_plan()
+  match self {
+    :announcement(is_retitled, is_later, names_brazil) => :set_world_step("atlantic", WorldStep {
+      title: if is_retitled { "Retitled" } else { first.world_steps["atlantic"].title },
+      skill: "Community",
+      at: utc(12, Int(is_later)),
+      names: if names_brazil { ["europe", "brazil"] } else { ["europe"] },
+    })
+    :festival(true) => :set_world_step("festival", first.world_steps["festival"])
+    :festival(false) => :remove_world_step("festival")
+    :brazil(true) => :set_region("brazil", first.regions["brazil"])
+    :brazil(false) => :remove_region("brazil")
+    :shift(id, hours) => :set_studio(id, studio.Studio {
+      ..first.studios[id],
+      ends: (first.studios[id].starts + hours * 60) % 1440,
+    })
+  }
+}
+
+// Stamps sort as the model's numbers do.
+fn stamp_of(number: Int) -> Text { number.zero_pad(4) }
+
+fn Replica.tick(edit self, job: JobId, now: Int, number: Int) {
+  @run.finish(job, now, stamp: stamp_of(number)) catch _ { return }
+  @heard.ticks[number] = Tick { job, at: now }
+}
+
+fn Replica.untick(edit self, job: JobId, number: Int) {
+  @run.reopen(job, stamp: stamp_of(number)) catch _ { return }
+  @heard.untick(job, number)
+}
+
+fn Replica.play(edit self, deed: Deed, edit now: Int, number: Int) fails Refusal {
+  match deed {
+    :wait(hours) => now += hours * 60
+    :toggle(step) => if @run.done.has(step.job) {
+      @untick(step.job, number)
+    } else {
+      @tick(step.job, now, number)
+    }
+    :toggle_again(step) => {
+      @untick(step.job, number)
+      @tick(step.job, now, number + 1)
+    }
+    :announce => for i, step in [Step.europe, :brazil, :atlantic] {
+      @tick(step.job, now, number + i)
+    }
+    :withdraw => for i, step in [Step.atlantic, :brazil] { @untick(step.job, number + i) }
+    :hold(place) => {
+      @run.hold(place.name, "{number}", now, stamp: stamp_of(number))
+      @heard.holds[number] = Delay { of: place.name, to: @run.holds[place.name].until }
+    }
+    :lift(place) => {
+      @run.lift_hold(place.name, now)
+      @heard.lift(place.name, now)
+    }
+    :postpone => if @run.true_from(:world("atlantic"), now) is some(to) {
+      @run.postpone("atlantic", now, stamp: stamp_of(number))
+      @heard.moves[number] = Delay { of: "atlantic", to }
+    }
+    :put_back => {
+      @run.put_back("atlantic")
+      @heard.put_back("atlantic")
+    }
+    :hand_over(from) => {
+      shift_end = @run.plan.studios[from].latest_shift(now).end
+      passes = briefing.passes(@run, from, shift_end, now, Map<JobId, Pass>())
+      @run.hand_over(Handover { from, at: now, shift_end, message: "{number}", passes })
+    }
+    :read(reader) => for position in @run.unread_by(reader) { @run.mark_read(position, reader) }
+    :revise(change) => {
+      entered = copy @run.plan
+      @run.revise(entered.revised(change.entered()))
+      @heard.change_plan(entered, @run.plan)
+    }
+  }
+}
+
+// Each handover by its message, once for itself and once for each studio that has read it.
+fn handovers_in(run: Launch) -> List<Text> {
+  run.handovers.flat_map(
+    record => [record.message] + record.read_by.map(id => "{record.message} {id}")
+  )
+}
+
+fn Replica.merge(edit self, file: Replica, sides: u8) {
+  var choices = choosing.Choices(), mirrored = choosing.Choices()
+  for i, entry in choosing.differences(@run.plan, file.run.plan) {
+    is_mine = (sides >> i) & 1 == 0
+    choices[entry] = if is_mine { Side.mine } else { :theirs }
+    mirrored[choosing.Difference { mine: entry.theirs, theirs: entry.mine }] = if is_mine {
+      Side.theirs
+    } else {
+      :mine
+    }
+  }
+
+  chosen = choosing.chosen(@run.plan, file.run.plan, choices)
+  heard = merge_model.pooled([(@heard, @run.plan), (file.heard, file.run.plan)], chosen) else {
+    expect launch.merged(@run, file.run, chosen) fails _
+    return
+  }
+
+  run = launch.merged(@run, file.run, chosen)
+  expect handovers_in(run).sorted()
+    == Set.of(handovers_in(@run) + handovers_in(file.run)).keys().sorted()
+
+  // The other device ends with the very same launch, and merging the file again changes nothing.
+  there = launch.merged(file.run, @run, choosing.chosen(file.run.plan, @run.plan, mirrored))
+  again = launch.merged(run, file.run, choosing.chosen(run.plan, file.run.plan, choices))
+  expect identical_as_saved(there, run) and identical_as_saved(again, run)
+  self = Replica { run, heard }
+}
+
+fn identical_as_saved(one: Launch, other: Launch) -> Bool { json.encode(one) == json.encode(other) }
+
+fn Replica.expect_agreement(self) {
+  for step in Step.all {
+    expect @run.done.get(step.job)?.at == @heard.finished_at(step.job)
+  }
+
+  expect @run.postponed.get("atlantic") == @heard.moved_to("atlantic")
+  for place in Place.all {
+    expect @run.holds.get(place.name)?.until == @heard.held_to(place.name)
+    lifts =
+      @run.past_holds.filter(past => past.region == place.name).filter_map(past => past.lifted_at)
+    expect lifts.last() == @heard.last_lift.get(place.name)
+  }
+
+  logged = journal.entries(@run).filter(entry => entry.headline.starts_with("Held"))
+  made =
+    @heard.holds.filter((_, hold) => @run.plan.regions.has(hold.of)).map((number, _) => "{number}")
+  expect logged.map(entry => entry.details[0]).sorted() == made.sorted()
+}
+
+test "any merges go as the plain model says, the same from either side and only once" (
+  turns: [Turn; 40],
+) {
+  set_time_limit(120s)
+  start = Replica { run: Launch(small_plan()), heard: Heard {} }
+  var histories = List.filled(3, [start].list()), now = utc(12, 1)
+  for count, turn in turns {
+    var here = copy histories[turn.device][histories[turn.device].size - 1]
+    here.play(turn.deed, edit now, count * 3) catch _ {}
+    if turn.merge is some(merge) {
+      files = histories[merge.from]
+      here.merge(files[max(0, files.size - 1 - merge.age * merge.age)], merge.sides)
+    }
+
+    here.expect_agreement()
+    expect json.try_decode<Launch>(json.encode(here.run)) == here.run
+    histories[turn.device].push(here)
+  }
+}
