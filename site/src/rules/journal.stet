@@ -2,7 +2,7 @@
 import ./briefing
 import ./clock { Instant }
 import ./handover { Handover }
-import ./launch { Hold, Launch, PastHold }
+import ./launch { Hold, Launch }
 import ./plan { JobId, Plan, RegionId }
 import ./studio { StudioId }
 import ./words
@@ -23,12 +23,8 @@ pub fn entries(run: Launch) -> List<Entry> {
 
 // Two devices may have made the same hold, or lifted the same one. It's told once.
 fn hold_entries(run: Launch) -> List<Entry> {
-  standing = run.holds.keys().flat_map(region => {
-    run.holds_on(region).map(hold => PastHold { region, hold, lifted_at: none })
-  })
-
   var all = List<Entry>(), told = Set<(RegionId, Hold)>(), lifts = Set<(RegionId, Hold, Instant)>()
-  for past in run.past_holds + standing {
+  for past in run.every_hold() {
     region = run.plan.regions.get(past.region) else continue
     alike = Hold { ..past.hold, stamp: "" }
 
@@ -51,7 +47,7 @@ fn hold_entries(run: Launch) -> List<Entry> {
   all
 }
 
-fn headline(of: Plan, job: JobId) -> Text {
+pub fn headline(of: Plan, job: JobId) -> Text {
   if job is :opening(_) { return "{words.place(of, job)} went live" }
   verb = if of.named_by(job).is_empty() { "Finished" } else { "Released" }
   "{verb} “{words.full_title(of, job)}”"

@@ -135,6 +135,13 @@ pub fn Launch.holds_on(self, region: Str) -> List<Hold> {
   (@spare_holds.get(region) else []) + [last]
 }
 
+// Every hold on record, with those that still stand last.
+pub fn Launch.every_hold(self) -> List<PastHold> {
+  @past_holds + @holds.keys().flat_map(region => {
+    @holds_on(region).map(hold => PastHold { region, hold, lifted_at: none })
+  })
+}
+
 // The moves that stand for an announcement. An older save has only the time of its last.
 pub fn Launch.moves_of(self, step: Str) -> List<Postponement> {
   to = @postponed.get(step) else return []

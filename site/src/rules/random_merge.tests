@@ -3,6 +3,7 @@
 // minute.
 import json
 import ./briefing
+import ./changes
 import ./choosing { Side }
 import ./example
 import ./fixtures { thursday, utc }
@@ -11,7 +12,9 @@ import ./journal
 import ./launch { Launch, Refusal }
 import ./merge_model { Delay, Heard, Tick }
 import ./plan { JobId, Plan, Revision, WorldStep }
+import ./schedule
 import ./studio { StudioId }
+import ./words
 
 type Device = Int where 0 <= it < 3
 type Place = europe | brazil
@@ -171,7 +174,23 @@ fn Replica.merge(edit self, file: Replica, sides: u8) {
   there = launch.merged(file.run, @run, choosing.chosen(file.run.plan, @run.plan, mirrored))
   again = launch.merged(run, file.run, choosing.chosen(run.plan, file.run.plan, choices))
   expect identical_as_saved(there, run) and identical_as_saved(again, run)
+  expect changes.between(run, file.run, again, 0).is_empty()
+  if chosen == @run.plan and changes.between(@run, file.run, run, 0).is_empty() {
+    expect shown_of(run) == shown_of(@run)
+  }
+
   self = Replica { run, heard }
+}
+
+// What the page shows of a launch, in no particular order.
+fn shown_of(run: Launch) -> List<Text> {
+  jobs = schedule.checklist(run, utc(12)).map(job => {
+    "{json.encode(job.id)} {job.due} {words.standing(run.plan, job)} {run.last_handover(job.id)?.message else ""}"
+  })
+
+  log = journal.entries(run).map(entry => "{entry.at} {entry.by else -1} {entry.headline}")
+  held = run.plan.regions.keys().filter(id => run.is_held(id))
+  (jobs + log + held + handovers_in(run)).sorted()
 }
 
 fn identical_as_saved(one: Launch, other: Launch) -> Bool { json.encode(one) == json.encode(other) }
