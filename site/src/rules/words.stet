@@ -2,9 +2,10 @@
 import time
 import ./clock { ClockTime, Day, Instant, Offset, day_length, hour }
 import ./launch { Erasure, Launch, Refusal }
-import ./plan { JobId, Plan, RegionId }
+import ./plan { JobId, LocalStep, Plan, RegionId }
+import ./region { Region }
 import ./schedule { Job }
-import ./studio
+import ./studio { Studio }
 
 pub const weekdays: List<Text> = ["Mon", "Tue", "Wed", "Thu", "Fri", "Sat", "Sun"]
 
@@ -57,6 +58,20 @@ pub fn countdown(due: Instant, now: Instant) -> Text {
 pub fn days_from_opening(days: Int) -> Text {
   if days == 0 { return "Opening day" }
   "{days.abs().with_noun("day", "days")} {if days < 0 { "before" } else { "after" }}"
+}
+
+pub fn about_studio(team: Studio) -> Text {
+  skills = if team.skills.is_empty() { "No skills" } else { team.skills.join(", ") }
+  "{clock_time(team.starts)}–{clock_time(team.ends)}, {offset(team.offset)} · {skills}"
+}
+
+pub fn about_region(area: Region) -> Text {
+  mornings = area.mornings.map(day => weekdays[day]).join(" ")
+  "Opens at {clock_time(area.breakfast)}, {offset(area.offset)} · {mornings}"
+}
+
+pub fn about_local_step(step: LocalStep) -> Text {
+  "{days_from_opening(step.days)}, {clock_time(step.time)} · {step.skill}"
 }
 
 pub fn list(items: [Text]) -> Text {

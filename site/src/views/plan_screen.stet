@@ -27,10 +27,7 @@ view Studios() {
   <Part title="Studios" hint="Each works the same hours every day, by its own clock.">
     for id in studio.ids {
       team = @plan.studios[id]
-      <Entry name={team.name} editor={:studio(id)}>
-        "{words.clock_time(team.starts)}–{words.clock_time(team.ends)}, {words.offset(team.offset)} · "
-        if team.skills.is_empty() { "No skills" } else { {team.skills.join(", ")} }
-      </Entry>
+      <Entry name={team.name} editor={:studio(id)}>{words.about_studio(team)}</Entry>
     }
   </Part>
 }
@@ -44,10 +41,7 @@ view Regions() {
   >
     for id in @plan.regions_by_sunrise() {
       region = @plan.regions[id]
-      <Entry name={region.name} editor={:region(id)}>
-        "Opens at {words.clock_time(region.breakfast)}, {words.offset(region.offset)} · "
-        {region.mornings.map(day => words.weekdays[day]).join(" ")}
-      </Entry>
+      <Entry name={region.name} editor={:region(id)}>{words.about_region(region)}</Entry>
     }
     if @plan.regions.is_empty() { <li class="nothing">"There are no regions yet."</li> }
   </Part>
@@ -64,9 +58,7 @@ view LocalSteps() {
   >
     for id in @steps.keys().sorted_by(key => (@steps[key].days, @steps[key].time)) {
       step = @steps[id]
-      <Entry name={step.title} editor={:local_step(id)}>
-        "{words.days_from_opening(step.days)}, {words.clock_time(step.time)} · {step.skill}"
-      </Entry>
+      <Entry name={step.title} editor={:local_step(id)}>{words.about_local_step(step)}</Entry>
     }
     if @steps.is_empty() {
       <li class="nothing">"There are none yet, apart from each region's opening."</li>
