@@ -12,6 +12,7 @@ import ./state
 import ./views/checklist { Checklist }
 import ./views/clock_bar { ClockBar }
 import ./views/desks { Desks }
+import ./views/file_dialog { FileDialog }
 import ./views/file_menu { FileMenu }
 import ./views/handover_dialog { HandoverDialog }
 import ./views/hold_dialog { HoldDialog }
@@ -118,5 +119,6 @@ view OpenDialog() {
       saved={plan.world_steps.get(id) else step_editors.blank_world(plan)}
     />
     :game => <GameEditor saved={plan}/>
+    :file(opened_file) => <FileDialog file={opened_file}/>
   }
 }

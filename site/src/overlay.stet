@@ -3,6 +3,7 @@ import router
 import widgets/dialog
 import ./rules/clock { Instant }
 import ./rules/plan { JobId, RegionId, StepId }
+import ./rules/session { Session }
 import ./rules/studio { StudioId }
 import ./state
 
@@ -15,6 +16,7 @@ pub type Overlay =
   | local_step(StepId)
   | world_step(StepId)
   | game
+  | file(Session)
 
 var wanted: Overlay? = none
 var has_entries = false

@@ -22,6 +22,7 @@ var history = undo.History<Session>.new(max_steps: 100)
 live store =
   storage.slot("launch", @first_visit, area: :unsent, on.outside_change: @history.clear())
 
+pub live session = @store.value
 pub live run = @store.value.current()
 pub live is_rehearsal = @store.value.rehearsal is not none
 pub live now: Instant = @store.value.rehearsal?.now else @real_now
@@ -135,6 +136,6 @@ pub fn start_blank() { replace_with(example.blank(today())) }
 
 pub fn start_example() { replace_with(example.rehearsal(today())) }
 
-pub fn replace_with(other: Session) { change(saved => saved = copy other) }
+pub fn replace_with(other: Session) -> ignorable Bool { change(saved => saved = copy other) }
 
 pub fn as_json() -> Text { json.encode(@store.value) }

@@ -5,10 +5,11 @@ import uploads
 import widgets/dialog
 import widgets/menus
 import widgets/toasts
-import ../rules/session { Session }
+import ../overlay
+import ../rules/session
 import ../state
 
-type Replacement = blank | example | file(Session)
+type Replacement = blank | example
 
 pub view FileMenu(on.blank) {
   var offered: Replacement? = none
@@ -26,7 +27,6 @@ pub view FileMenu(on.blank) {
         await on.blank()
       }
       :example => if await may_replace("the example") { state.start_example() }
-      :file(opened) => if await may_replace("this file") { state.replace_with(opened) }
     }
 
     @offered = none
@@ -41,7 +41,7 @@ pub view FileMenu(on.blank) {
       return
     }
 
-    @offered = :file(opened)
+    overlay.open(:file(opened))
   }
 
   <uploads.FileButton

@@ -1,16 +1,7 @@
-import test_tabs { BrowserTab, css, open_tab }
+import test_tabs { css, open_tab }
+import ./swapping { choose_file, download }
 
 with test_tabs
-
-fn choose_file(tab: BrowserTab, text: Str) {
-  tab.add_file("launch.json", "application/json", text.bytes)
-  tab.type(css("input[type=file]"), "launch.json")
-}
-
-fn download(tab: BrowserTab) -> Text {
-  tab.click("Download this launch")
-  tab.downloads()[0].text()
-}
 
 test "a downloaded launch opens in another browser, with its progress" {
   (here, there) = (open_tab("/"), open_tab("/", browser: "helsinki"))
