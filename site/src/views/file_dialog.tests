@@ -1,4 +1,5 @@
 import test_tabs { BrowserTab, css, open_tab }
+import ./rehearsing { go_to }
 import ./swapping { choose_file, download }
 
 with test_tabs
@@ -107,4 +108,149 @@ test "each entry that differs has to be chosen, and a finished step can't be lef
   ] {
     expect b.is_visible(pin)
   }
+}
+
+// Merges a file, and returns the warnings that its preview gave.
+fn merge_file(tab: BrowserTab, file: Str) -> ignorable List<Text> {
+  choose_file(tab, file)
+  warnings = tab.texts(css("dialog .caution"))
+  tab.click("Merge")
+  warnings
+}
+
+fn swap(a: BrowserTab, b: BrowserTab) -> ignorable List<List<Text>> {
+  (from_a, from_b) = (download(a), download(b))
+  [merge_file(a, from_b), merge_file(b, from_a)]
+}
+
+// The times at which the Log has a line.
+fn logged(tab: BrowserTab, headline: Str) -> List<Text> {
+  tab.click("Log")
+  (lines, times) = (tab.texts(css(".log strong")), tab.texts(css(".log time")))
+  tab.click("Control room")
+  List.filled_by(lines.size, i => i).filter(i => lines[i] == headline).map(i => times[i])
+}
+
+fn untick(tab: BrowserTab, step: Str) {
+  press(tab, ["{step} · Finished", "Mark as not done", "Close"])
+}
+
+test "a tick, its taking back and a new tick each travel, and an older file undoes none of it" {
+  set_time_limit(120s)
+  finished = "Finished “Lift the review embargo”"
+  (a, b) = two_browsers()
+  a.click(embargo)
+  press(b, ["+15 min", embargo])
+  first_from_b = download(b)
+  swap(a, b)
+  for tab in [a, b] {
+    expect tab.texts(css(".clock-bar time")) == ["Thu 4 Mar, 07:35"]
+    expect logged(tab, finished) == ["Thu 4 Mar, 07:20"]
+  }
+
+  untick(a, "Lift the review embargo · Thu 4 Mar, 07:15")
+  swap(a, b)
+  for tab in [a, b] {
+    merge_file(tab, first_from_b)
+    expect tab.is_visible(embargo)
+  }
+
+  b.click(embargo)
+  swap(a, b)
+  for tab in [a, b] { expect logged(tab, finished) == ["Thu 4 Mar, 07:35"] }
+}
+
+test "an untick leaves a tick that it never knew of, though it's of the same step and minute" {
+  set_time_limit(120s)
+  (a, b) = two_browsers()
+  for tab in [a, b] { tab.click(embargo) }
+  untick(a, "Lift the review embargo · Thu 4 Mar, 07:15")
+  swap(a, b)
+  expect not a.is_visible(embargo) and not b.is_visible(embargo)
+}
+
+test "a region stays live for the sake of its released announcement, and both previews say so" {
+  set_time_limit(120s)
+  (a, b) = two_browsers()
+  go_to(a, 12, 20)
+  press(a, ["Go live: Open the game in Europe", "Go live anyway"])
+  press(a, ["Go live: Open the game in Brazil", "Go live anyway"])
+  merge_file(b, download(a))
+  untick(a, "Open the game in Brazil · Thu 4 Mar, 11:00")
+  b.click("Release: Europe and Brazil, come and play")
+  reason = "Brazil stays live because of the release of “Europe and Brazil, come and play”, though its opening was marked as not done."
+  expect swap(a, b) == [[reason], [reason]]
+  for tab in [a, b] {
+    expect tab.texts(css(".region small"))[3] == "Live since 12:20"
+    expect logged(tab, "Released “Europe and Brazil, come and play”") == ["Thu 4 Mar, 12:20"]
+  }
+}
+
+test "a lift and a putting back travel, and leave a hold that they never knew of" {
+  set_time_limit(120s)
+  is_held_again = each(false, true)
+  (a, b) = two_browsers()
+  press(a, ["Hold Brazil", "Hold until Fri 5 Mar", "Move to Fri 5 Mar, 11:00: Out now worldwide"])
+  merge_file(b, download(a))
+  expect b.is_visible("Out now worldwide · Fri 5 Mar, 11:00 · Helsinki")
+  press(a, ["Lift hold on Brazil", "Put back: Out now worldwide"])
+  if is_held_again { press(b, ["Hold Brazil", "Hold until Mon 8 Mar"]) }
+  swap(a, b)
+  for tab in [a, b] {
+    expect tab.is_visible("Out now worldwide · Thu 4 Mar, 15:00 · Helsinki")
+    expect tab.texts(css(".untrue strong")).has("Out now worldwide") == is_held_again
+    expect tab.count(css(".on-hold")) == Int(is_held_again)
+    expect tab.texts(css(".region small"))[3]
+      == if is_held_again { "Held to Mon 8 Mar, 11:00" } else { "Opens 11:00" }
+    expect logged(tab, "Held Brazil").size == 1 + Int(is_held_again)
+    expect logged(tab, "Lifted the hold on Brazil").size == 1
+  }
+}
+
+test "a lift and a putting back leave the same hold and move, made on another device" {
+  set_time_limit(120s)
+  delay = ["Hold Brazil", "Hold until Fri 5 Mar", "Move to Fri 5 Mar, 11:00: Out now worldwide"]
+  (a, b) = two_browsers()
+  for tab in [a, b] { press(tab, delay) }
+  press(a, ["Lift hold on Brazil", "Put back: Out now worldwide"])
+  merge_file(a, download(b))
+  expect a.texts(css(".on-hold strong")) == ["Brazil"]
+  expect a.is_visible("Out now worldwide · Fri 5 Mar, 11:00 · Helsinki")
+}
+
+test "a region that one copy opened while the other held it is live, and both previews warn" {
+  set_time_limit(120s)
+  (a, b) = two_browsers()
+  press(a, ["Hold Europe", "Hold until Fri 5 Mar"])
+  b.click("Go live: Open the game in Europe")
+  warning = "Europe was opened in one copy while the other held it. It would be live, and not held."
+  expect swap(a, b) == [[warning], [warning]]
+  for tab in [a, b] {
+    expect tab.texts(css(".region small"))[2] == "Live since 07:20"
+    expect tab.count(css(".on-hold")) == 0
+    expect tab.is_visible("Check crashes and purchases (Europe) · Thu 4 Mar, 09:00 · Helsinki")
+    expect logged(tab, "Held Europe").size == 1 and logged(tab, "Europe went live").size == 1
+  }
+}
+
+test "rehearsed work stays out of the real launch, and real work out of a rehearsal" {
+  set_time_limit(120s)
+  end_rehearsal = ["End rehearsal", "Use the real clock"]
+  (a, b) = two_browsers()
+  press(b, end_rehearsal)
+  choose_file(b, download(a))
+  expect b.is_visible(unchanged)
+  b.click("Merge")
+  expect b.is_visible("Real time") and b.texts(css(".dial .count")) == ["0 of 5"]
+
+  press(b, ["Checklist", "Done: Scale up the servers"])
+  (_, rehearsal) = download(a).cut_text(`"rehearsal"`)
+  choose_file(a, download(b))
+  expect a.texts(css("dialog .real li")) == ["Finished “Scale up the servers” on Mon 1 Mar, 09:00."]
+  expect rehearsed(a).is_empty()
+  a.click("Merge")
+  expect download(a).ends_with(rehearsal else panic("it's rehearsing"))
+  press(a, end_rehearsal)
+  a.click("Log")
+  expect a.texts(css(".log strong")) == ["Finished “Scale up the servers”"]
 }
