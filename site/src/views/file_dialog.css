@@ -10,7 +10,7 @@ ul { margin: 0; }
 
 .differences { display: grid; gap: 0.75rem; }
 .differences header { display: flex; flex-wrap: wrap; align-items: center; gap: 0.5rem; }
-.differences h3 { flex: 1 1 auto; }
+.differences h3 { flex: 1 1 12rem; }
 fieldset { display: grid; grid-template-columns: repeat(auto-fit, minmax(13rem, 1fr)); gap: 0.5rem; }
 .version { align-items: start; padding: 0.5rem 0.7rem; border: 1px solid var(--border); border-radius: var(--radius); }
 .version:has(:checked) { border-color: var(--primary); }

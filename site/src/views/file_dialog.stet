@@ -64,7 +64,7 @@ pub view FileDialog(file: Session) {
       }
       match @shown.outcome {
         :waiting(left) => <p class="waiting" role="status">
-          "Choose a version of {left.with_noun("more entry", "more entries")}. That may alter the changes above."
+          "Merge waits for your choice on {left.with_noun("entry", "entries")}, which may alter what would change."
         </p>
         :refused(clash) => <p class="alert danger" role="alert">{preview.why_refused(clash)}</p>
         :ready(_) => {}

@@ -254,3 +254,80 @@ test "rehearsed work stays out of the real launch, and real work out of a rehear
   a.click("Log")
   expect a.texts(css(".log strong")) == ["Finished “Scale up the servers”"]
 }
+
+test "what another tab does while the preview is open is kept" {
+  set_time_limit(120s)
+  (a, b) = two_browsers()
+  a.click(embargo)
+  choose_file(b, download(a))
+  open_tab("/", browser: "b").click("Go live: Open the game in Europe")
+  b.click("Merge")
+  expect not b.is_visible(embargo) and b.texts(css(".dial .count")) == ["3 of 5"]
+  b.click("Undo")
+  expect b.is_visible(embargo) and b.texts(css(".dial .count")) == ["3 of 5"]
+}
+
+test "a tab that missed another's work catches up, and merges at the second try" {
+  set_time_limit(120s)
+  (a, b) = two_browsers()
+  a.click(embargo)
+  choose_file(b, download(a))
+  other = open_tab("/", browser: "other")
+  other.click("Go live: Open the game in Europe")
+  b.store(:unsent, "launch", other.stored(:unsent, "launch"), is_heard: false)
+  b.click("Merge")
+  expect b.screen().contains("Another tab has just changed the launch")
+  b.click("Merge")
+  expect not b.is_visible(embargo) and b.texts(css(".dial .count")) == ["3 of 5"]
+}
+
+fn rename_game(tab: BrowserTab, name: Str) {
+  press(tab, ["Plan", "Edit Moonberry Farm"])
+  tab.type("Name", name)
+  tab.click("Save")
+}
+
+test "a choice has to be made again if another tab edits that entry" {
+  set_time_limit(120s)
+  (a, b) = two_browsers()
+  rename_game(a, "Sunberry Farm")
+  choose_file(b, download(a))
+  b.click("All from the file")
+  expect b.is_enabled("Merge")
+  rename_game(open_tab("/", browser: "b"), "Starberry Farm")
+  expect b.texts(css(".version strong")) == ["Starberry Farm", "Sunberry Farm"]
+  expect b.count(css("dialog input:checked")) == 0 and b.is_disabled("Merge")
+}
+
+// The version before merging wrote this, with Brazil held and "Out now worldwide" moved.
+const before_merging: Str = embed "before_merging.json"
+
+test "an older save merges with an older file, and its ticks, holds and moves can be taken back" {
+  set_time_limit(120s)
+  (a, b) = (open_tab("/"), open_tab("/", browser: "b"))
+  a.store(:unsent, "launch", before_merging)
+  choose_file(a, before_merging)
+  expect a.is_visible(unchanged)
+  a.click("Cancel")
+  merge_file(b, before_merging)
+  expect b.is_visible("Out now worldwide · Fri 5 Mar, 11:00 · Helsinki")
+    and not b.is_visible(embargo)
+
+  press(a, ["Lift hold on Brazil", "Put back: Out now worldwide"])
+  untick(a, "Lift the review embargo · Thu 4 Mar, 07:15")
+  swap(a, b)
+  for tab in [a, b] {
+    merge_file(tab, before_merging)
+    expect tab.is_visible("Out now worldwide · Thu 4 Mar, 15:00 · Helsinki")
+    expect tab.is_visible(embargo) and tab.count(css(".on-hold")) == 0
+    expect logged(tab, "Held Brazil").size == 2 and logged(tab, "Handed over").size == 1
+  }
+}
+
+test "the preview fits a phone" {
+  set_time_limit(120s)
+  tab = open_tab("/")
+  tab.resize(360, 760)
+  choose_file(tab, download(tab).replace("harvest", "spring"))
+  expect tab.count(css("fieldset")) == 1 and not tab.overflows_horizontally(css("dialog"))
+}
