@@ -19,10 +19,9 @@ spec fn is_to_pass_on(
 ) -> Bool {
   if not run.plan.has_job(job) or run.done.has(job) or run.due(job) >= shift_end { return false }
   if now < shift_end { return run.owner_at(job, max(run.due(job), now)) == from }
-  run.owner_at(job, shift_end - 1) == from
-    and every record in run.handovers {
-      record.at < shift_end or record.shift_end < shift_end or not record.passes.has(job)
-    }
+  run.owner_at(job, shift_end - 1) == from and every record in run.handovers {
+    record.at < shift_end or record.shift_end < shift_end or not record.passes.has(job)
+  }
 }
 
 // The open jobs of one shift. Once it's over they stay the same, apart from any that have been

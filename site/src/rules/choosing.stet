@@ -80,16 +80,16 @@ pub fn chosen(mine: Plan, theirs: Plan, choices: Choices) -> Plan {
   // The plan's order settles ties in the checklist, so both devices need the same one.
   Plan {
     ..mixed,
-    regions: both.by_key(mine.regions.keys(), theirs.regions.keys(), id => mixed.regions.get(id)),
-    local_steps: both.by_key(
+    regions: both.in_order(mixed.regions, mine.regions.keys(), theirs.regions.keys()),
+    local_steps: both.in_order(
+      mixed.local_steps,
       mine.local_steps.keys(),
       theirs.local_steps.keys(),
-      id => mixed.local_steps.get(id),
     ),
-    world_steps: both.by_key(
+    world_steps: both.in_order(
+      mixed.world_steps,
       mine.world_steps.keys(),
       theirs.world_steps.keys(),
-      id => mixed.world_steps.get(id),
     ),
   }
 }

@@ -6,6 +6,7 @@ import ./clock { Day, Instant, SavedDay, SavedInstant, day_length }
 import ./handover { Handover }
 import ./merge
 import ./plan { JobId, Plan, RegionId, StepId, is_fit }
+import ./promises
 import ./region { morning_length }
 import ./studio { StudioId }
 
@@ -26,8 +27,9 @@ pub data Completion {
 // A tick that was marked as not done. It's remembered so that no file brings the tick back.
 pub data Untick { tick: Completion, stamp: Stamp }
 
-// A held region doesn't open before the day `until`, on its own calendar. `turn` counts the region's
-// earlier holds of the same minute, so the Log can tell one made again from one made on two devices.
+// A held region doesn't open before the day `until`, on its own calendar. `turn` counts the
+// region's earlier holds of the same minute, so the Log can tell one made again from one made on
+// two devices.
 pub data Hold { until: SavedDay, reason: Text, at: SavedInstant, stamp: Stamp = "", turn: Int = 0 }
 
 // A hold that was lifted, or else replaced by a later one.
@@ -125,6 +127,8 @@ pub fn Launch.is_live(self, region: Str) -> Bool {
 
 // The ticks that stand for a job, with the one that counts first.
 pub fn Launch.ticks_of(self, job: JobId) -> List<Completion> {
+  claim every tick: Completion { result.has(tick) == promises.has_tick(self, job, tick) }
+
   first = @done.get(job) else return []
   [first] + (@spare_ticks.get(job) else [])
 }
@@ -144,6 +148,8 @@ pub fn Launch.every_hold(self) -> List<PastHold> {
 
 // The moves that stand for an announcement. An older save has only the time of its last.
 pub fn Launch.moves_of(self, step: Str) -> List<Postponement> {
+  claim every move: Postponement { result.has(move) == promises.has_move(self, step, move) }
+
   to = @postponed.get(step) else return []
   @moves.get(step) else [Postponement { to, stamp: "" }]
 }
@@ -415,8 +421,18 @@ pub fn Launch.reopen(edit self, job: JobId, stamp: Str = "") {
 
   claim differs_only_in_tick(self, old self, job)
 
+  // It cancels each tick that this device knows of, and no other.
+  claim if succeeds {
+    every untick: Untick {
+      promises.lists(@unticks, job, untick)
+        == (promises.lists(old @unticks, job, untick)
+          or (untick.stamp == stamp and promises.has_tick(old self, job, untick.tick)))
+    }
+  }
+
   if job is :opening(region) and @is_announced(region) { fail Refusal.already_announced }
-  for tick in @ticks_of(job) { @unticks.get_or_insert(job, []).push(Untick { tick, stamp }) }
+  made = @ticks_of(job).map(tick => Untick { tick, stamp })
+  if not made.is_empty() { @unticks.get_or_insert(job, []).append(made) }
   _ = @spare_ticks.swap_remove(job)
   @done.retain((other, _) => other != job)
 }
@@ -513,7 +529,14 @@ pub fn Launch.hold(edit self, region: Str, reason: Str, now: SavedInstant, stamp
   until = @next_morning(region, now)
   @past_holds += @holds_on(region).map(hold => PastHold { region, hold, lifted_at: none })
   _ = @spare_holds.swap_remove(region)
-  @holds[region] = Hold { until, reason, at: now, stamp, turn: turn_after(@past_holds, region, now) }
+  @holds[region] = Hold {
+    until,
+    reason,
+    at: now,
+    stamp,
+    turn: turn_after(@past_holds, region, now),
+  }
+
   prove @plan.regions.has(region) and not @is_live(region)
   prove @plan.regions[region].suits(until) and until >= @plan.launch_day
   prove @opening_day(region) == until
@@ -526,6 +549,11 @@ pub fn Launch.lift_hold(edit self, region: Str, now: SavedInstant) {
   claim if fails { identical(self, old self) } else { not @holds.has(region) }
   claim if (old self).is_held(region) { @lifted_at(region) == now }
   claim differs_only_in_hold(self, old self, region)
+  claim if succeeds {
+    every hold in (old self).holds_on(region) {
+      @past_holds.any(past => past.region == region and past.hold == hold)
+    }
+  }
 
   // The region isn't left due on an unsuitable day, or already four hours late. Nor is it kept
   // waiting past a morning that would do.
@@ -626,7 +654,15 @@ pub fn Launch.can_put_back(self, id: Str) -> Bool {
 pub fn Launch.put_back(edit self, step: Str) {
   claim not @postponed.has(step) and differs_only_in_move(self, old self, step)
 
-  for move in @moves_of(step) { @moves_put_back.get_or_insert(step, []).push(move) }
+  // It cancels each move that this device knows of, and no other.
+  claim every move: Postponement {
+    promises.lists(@moves_put_back, step, move)
+      == (promises.lists(old @moves_put_back, step, move)
+        or promises.has_move(old self, step, move))
+  }
+
+  canceled = @moves_of(step)
+  if not canceled.is_empty() { @moves_put_back.get_or_insert(step, []).append(canceled) }
   _ = @moves.swap_remove(step)
   _ = @postponed.swap_remove(step)
 }
@@ -685,28 +721,53 @@ pub fn Launch.revise(edit self, take revised: Plan) {
 
 // Two copies of a launch as one, under the plan that was chosen for both.
 pub fn merged(mine: Launch, theirs: Launch, chosen: Plan) -> Launch {
+  // It's refused only if the plan would rewrite finished work, or names a region that it lacks.
+  claim succeeds
+    == (promises.has_work_of(chosen, mine, theirs)
+      and promises.has_work_of(chosen, theirs, mine)
+      and not chosen.names_a_missing_region())
+  claim if succeeds { identical(result.plan, chosen) }
+
+  // No finished work, hold, lift, move or handover is lost, unless somebody took it back.
+  claim if succeeds { promises.has_right_ticks(result.done, mine, theirs, chosen) }
+  claim if succeeds { promises.has_right_holds(result.holds, mine, theirs) }
+  claim if succeeds {
+    promises.has_right_moves(result.postponed, mine, theirs, chosen)
+  }
+
+  claim if succeeds {
+    promises.keeps_past_holds(result.past_holds, mine)
+      and promises.keeps_past_holds(result.past_holds, theirs)
+  }
+
+  claim if succeeds {
+    promises.keeps_handovers(result.handovers, mine)
+      and promises.keeps_handovers(result.handovers, theirs)
+  }
+
+  // What either copy took back is remembered, so that no older file brings it back.
+  claim if succeeds {
+    promises.lists_both(result.unticks, mine.unticks, theirs.unticks)
+      and promises.lists_both(result.moves_put_back, mine.moves_put_back, theirs.moves_put_back)
+  }
+
   if merge.conflict(mine, theirs, chosen) is some(conflict) { fail conflict }
-  ticks = both.lists_by_key(mine.done.keys(), theirs.done.keys(), job => merge.ticks(mine, theirs, chosen, job))
-  holds = both.lists_by_key(mine.holds.keys(), theirs.holds.keys(), region => merge.holds(mine, theirs, region))
-  moves = both.lists_by_key(mine.postponed.keys(), theirs.postponed.keys(), step => merge.moves(mine, theirs, chosen, step))
+  (done, spare_ticks) = merge.all_ticks(mine, theirs, chosen)
+  (holds, spare_holds) = merge.all_holds(mine, theirs)
+  (postponed, moves) = merge.all_moves(mine, theirs, chosen)
 
   Launch {
     plan: chosen,
-    done: Map.of(ticks.keys(), job => (job, ticks[job][0])),
-    spare_ticks: spares(ticks),
-    unticks: both.lists(mine.unticks, theirs.unticks),
-    overruled: merge.overruled(mine, theirs, chosen),
-    holds: Map.of(holds.keys(), region => (region, holds[region][0])),
-    spare_holds: spares(holds),
+    done,
+    holds,
     past_holds: merge.past_holds(mine, theirs),
-    postponed: Map.of(moves.keys(), step => (step, moves[step][moves[step].size - 1].to)),
+    postponed,
+    handovers: merge.handovers(mine, theirs, chosen),
+    spare_ticks,
+    spare_holds,
     moves,
     moves_put_back: both.lists(mine.moves_put_back, theirs.moves_put_back),
-    handovers: merge.handovers(mine, theirs, chosen),
+    unticks: both.lists(mine.unticks, theirs.unticks),
+    overruled: merge.overruled(mine, theirs, chosen),
   }
-}
-
-// All but the first of each list, which is the one that counts.
-fn spares<K: Key + Copy + Owned, T: Copy + Owned>(standing: Map<K, List<T>>) -> Map<K, List<T>> {
-  Map.of(standing.keys().filter(key => standing[key].size > 1), key => (key, standing[key][1..].list()))
 }

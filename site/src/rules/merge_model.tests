@@ -1,5 +1,5 @@
-// What one device has heard of, by the words of README.md. Each deed has a number, and a merge pools
-// what two devices have heard. It must call none of the rules' functions.
+// What one device has heard of, by the words of README.md. Each deed has a number, and a merge
+// pools what two devices have heard. It must call none of the rules' functions.
 import ./plan { JobId, Plan }
 
 pub data Tick { job: JobId, at: Int }
@@ -29,7 +29,8 @@ pub fn Heard.finished_at(self, job: JobId) -> Int? {
 }
 
 fn Heard.latest(self, delays: Map<Int, Delay>, of: Str) -> Int? {
-  delays.filter((number, delay) => delay.of == of and not @canceled.has(number))
+  delays
+    .filter((number, delay) => delay.of == of and not @canceled.has(number))
     .map((_, delay) => delay.to)
     .max()
 }
@@ -56,7 +57,9 @@ pub fn Heard.put_back(edit self, step: Str) {
 }
 
 pub fn Heard.change_plan(edit self, entered: Plan, chosen: Plan) {
-  @moves.retain((_, move) => entered.world_steps.get(move.of)?.at == chosen.world_steps.get(move.of)?.at)
+  @moves.retain(
+    (_, move) => entered.world_steps.get(move.of)?.at == chosen.world_steps.get(move.of)?.at
+  )
 }
 
 // Returns none if the chosen plan has to be refused.
@@ -68,7 +71,10 @@ pub fn pooled(copies: [(Heard, Plan)], chosen: Plan) -> Heard? {
     for number, tick in kept.ticks { all.ticks[number] = tick }
     for number, hold in kept.holds { all.holds[number] = hold }
     for number, move in kept.moves { all.moves[number] = move }
-    for region, at in kept.last_lift { all.last_lift[region] = max(at, all.last_lift.get(region) else at) }
+    for region, at in kept.last_lift {
+      all.last_lift[region] = max(at, all.last_lift.get(region) else at)
+    }
+
     all.unticks.add_all(kept.unticks)
     all.overruled.add_all(kept.overruled)
     all.canceled.add_all(kept.canceled)

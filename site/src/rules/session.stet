@@ -111,6 +111,18 @@ pub data Clash { conflict: Conflict, is_rehearsed: Bool }
 
 // This session with a file's, under the plan that was chosen for both.
 pub fn Session.merged(self, file: Session, chosen: Plan) -> Session {
+  // Rehearsed work never reaches the real launch, which comes from the two real launches alone.
+  claim if succeeds {
+    identical(result.real, launch.merged(@real, file.real, chosen))
+  }
+
+  claim if succeeds { (result.rehearsal is none) == (@rehearsal is none) }
+  claim if succeeds and @rehearsal is some(here) and result.rehearsal is some(after) {
+    there = file.rehearsal else here
+    identical(after.run, launch.merged(here.run, there.run, chosen))
+      and after.now == max(here.now, there.now)
+  }
+
   real = launch.merged(@real, file.real, chosen) catch conflict {
     fail Clash { conflict, is_rehearsed: false }
   }
