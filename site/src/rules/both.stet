@@ -29,16 +29,7 @@ pub fn interleaved<T: Equal + Copy + Owned + Json, K: Ordered>(
   (lead, other) = if leads(mine, theirs) { (mine[..], theirs[..]) } else { (theirs[..], mine[..]) }
   rest = other.filter(item => not lead.has(item))
   all = lead.list() + rest
-  prove every item in lead { all.has(item) }
-  prove every item in other { all.has(item) }
-  if rest.is_empty() { return all }
-  spec unsorted = all
-  ordered = all.sorted_by(key)
-  prove every item in unsorted {
-    any kept in ordered { identical(kept, item) }
-  }
-
-  ordered
+  if rest.is_empty() { all } else { all.sorted_by(key) }
 }
 
 // A map's entries, in the order that the two copies have their keys.
@@ -55,6 +46,24 @@ pub fn in_order<K: Key + Copy + Owned + Json, V: Copy + Owned>(
 
   keys = union(mine.filter(key => found.has(key)), theirs.filter(key => found.has(key)))
   Map.of(keys, key => (key, found[key]))
+}
+
+// The lists that have any items, in the order that the two copies have their keys.
+pub fn nonempty<K: Key + Copy + Owned + Json, T: Copy + Owned>(
+  found: Map<K, List<T>>,
+  mine: List<K>,
+  theirs: List<K>,
+) -> Map<K, List<T>> {
+  proved require every key, _ in found { mine.has(key) or theirs.has(key) }
+  claim every key, items in result {
+    found.has(key) and identical(items, found[key]) and not items.is_empty()
+  }
+
+  claim every key, items in found {
+    items.is_empty() or (result.has(key) and identical(result[key], items))
+  }
+
+  in_order(found.filter((_, items) => not items.is_empty()), mine, theirs)
 }
 
 // The first of each list, which is the one that counts.

@@ -169,20 +169,14 @@ pub fn all_ticks(
   }
 
   (here, there) = (mine.done.keys(), theirs.done.keys())
-  found = Map.of(both.union(here, there), job => (job, ticks(mine, theirs, chosen, job)))
-  prove every job, standing in found { identical(standing, ticks(mine, theirs, chosen, job)) }
   prove every job: JobId {
     every tick: Completion {
-      if promises.is_ticked(chosen, mine, theirs, job, tick) { found.has(job) }
+      if promises.is_ticked(chosen, mine, theirs, job, tick) { here.has(job) or there.has(job) }
     }
   }
 
-  prove every job, standing in found {
-    every tick: Completion {
-      if promises.is_ticked(chosen, mine, theirs, job, tick) { standing.has(tick) }
-    }
-  }
-
+  found = Map.of(both.union(here, there), job => (job, ticks(mine, theirs, chosen, job)))
+  prove every job: JobId { found.has(job) == (here.has(job) or there.has(job)) }
   prove every job, standing in found {
     every id, step in chosen.world_steps {
       every release: Completion {
@@ -195,33 +189,20 @@ pub fn all_ticks(
     }
   }
 
-  ranked = both.in_order(found.filter((_, standing) => not standing.is_empty()), here, there)
-  prove every job, standing in ranked {
-    found.has(job) and identical(standing, found[job]) and not standing.is_empty()
-  }
-
-  prove every job, standing in found { standing.is_empty() or ranked.has(job) }
+  ranked = both.nonempty(found, here, there)
   prove every _, standing in ranked {
     every tick in standing { standing[0].at <= tick.at }
+  }
+
+  prove every job, standing in found {
+    every tick: Completion {
+      if promises.is_ticked(chosen, mine, theirs, job, tick) { standing.has(tick) }
+    }
   }
 
   prove every job, standing in ranked {
     promises.is_ticked(chosen, mine, theirs, job, standing[0])
       or promises.is_announced_opening(chosen, mine, theirs, job, standing[0])
-  }
-
-  prove every job: JobId {
-    every tick: Completion {
-      if promises.is_ticked(chosen, mine, theirs, job, tick) { found.has(job) }
-    }
-  }
-
-  prove every job: JobId {
-    every tick: Completion {
-      if promises.is_ticked(chosen, mine, theirs, job, tick) {
-        ranked.has(job) and ranked[job].has(tick)
-      }
-    }
   }
 
   prove every id, _ in chosen.world_steps {
@@ -310,12 +291,6 @@ pub fn all_holds(mine: Launch, theirs: Launch) -> (Map<RegionId, Hold>, Map<Regi
 
   (here, there) = (mine.holds.keys(), theirs.holds.keys())
   found = Map.of(both.union(here, there), region => (region, holds(mine, theirs, region)))
-  prove every region, standing in found { identical(standing, holds(mine, theirs, region)) }
-  prove every region: RegionId {
-    every hold: Hold {
-      if promises.stands_after(mine, theirs, region, hold) { found.has(region) }
-    }
-  }
 
   prove every region, standing in found {
     every hold: Hold {
@@ -323,26 +298,9 @@ pub fn all_holds(mine: Launch, theirs: Launch) -> (Map<RegionId, Hold>, Map<Regi
     }
   }
 
-  ranked = both.in_order(found.filter((_, standing) => not standing.is_empty()), here, there)
-  prove every region, standing in ranked {
-    found.has(region) and identical(standing, found[region]) and not standing.is_empty()
-  }
-
-  prove every region, standing in found { standing.is_empty() or ranked.has(region) }
+  ranked = both.nonempty(found, here, there)
   prove every _, standing in ranked {
     every hold in standing { standing[0].until >= hold.until }
-  }
-
-  prove every region, standing in ranked {
-    promises.stands_after(mine, theirs, region, standing[0])
-  }
-
-  prove every region: RegionId {
-    every hold: Hold {
-      if promises.stands_after(mine, theirs, region, hold) {
-        ranked.has(region) and ranked[region].has(hold)
-      }
-    }
   }
 
   (both.firsts(ranked), both.spares(ranked))
@@ -362,7 +320,6 @@ pub fn past_holds(mine: Launch, theirs: Launch) -> List<PastHold> {
 
   prove every past in here { not adds_to(lifts, past) or all.has(past) }
   prove every past in there { not adds_to(lifts, past) or all.has(past) }
-  prove every lift in lifts { here.has(lift) or there.has(lift) }
   prove every lift in lifts { all.has(lift) }
   all
 }
@@ -402,39 +359,15 @@ pub fn all_moves(
 
   (here, there) = (mine.postponed.keys(), theirs.postponed.keys())
   found = Map.of(both.union(here, there), step => (step, moves(mine, theirs, chosen, step)))
-  prove every step, standing in found { identical(standing, moves(mine, theirs, chosen, step)) }
-  prove every step: StepId {
-    every move: Postponement {
-      if promises.is_moved(chosen, mine, theirs, step, move) { found.has(step) }
-    }
-  }
-
   prove every step, standing in found {
     every move: Postponement {
       if promises.is_moved(chosen, mine, theirs, step, move) { standing.has(move) }
     }
   }
 
-  ranked = both.in_order(found.filter((_, standing) => not standing.is_empty()), here, there)
-  prove every step, standing in ranked {
-    found.has(step) and identical(standing, found[step]) and not standing.is_empty()
-  }
-
-  prove every step, standing in found { standing.is_empty() or ranked.has(step) }
+  ranked = both.nonempty(found, here, there)
   prove every _, standing in ranked {
     every move in standing { standing[0].to >= move.to }
-  }
-
-  prove every step, standing in ranked {
-    promises.is_moved(chosen, mine, theirs, step, standing[0])
-  }
-
-  prove every step: StepId {
-    every move: Postponement {
-      if promises.is_moved(chosen, mine, theirs, step, move) {
-        ranked.has(step) and ranked[step].has(move)
-      }
-    }
   }
 
   latest = both.firsts(ranked)
@@ -449,8 +382,6 @@ pub fn handovers(mine: Launch, theirs: Launch, chosen: Plan) -> List<Handover> {
   all = mine.handovers + theirs.handovers
   here = mine.handovers.map(record => with_readers(record, all))
   there = theirs.handovers.map(record => with_readers(record, all))
-  prove every at, record in mine.handovers { promises.has_all_of(here[at], record) }
-  prove every at, record in theirs.handovers { promises.has_all_of(there[at], record) }
   both.interleaved(
     here,
     there,
