@@ -41,10 +41,14 @@ fn knows(run: Launch, region: Str, hold: Hold) -> Bool {
 // The holds that would stand for nothing, since their region is live or has left the plan.
 fn holds_overtaken(before: Launch, file: Launch, after: Launch) -> List<Text> {
   var lines = List<Text>()
-  for id, _ in after.holds {
+  for id, longest in after.holds {
     region = after.plan.regions.get(id) else {
       if before.plan.regions.get(id) is some(gone) and before.is_held(id) {
         lines.push("The hold on {gone.name} would go from the launch with that region.")
+      } else if file.plan.regions.get(id) is some(left_out)
+          and file.is_held(id)
+          and not knows(before, id, longest) {
+        lines.push("The file's hold on {left_out.name} would be left out with that region.")
       }
 
       continue

@@ -51,6 +51,9 @@ test "a move or a hold that would go with the chosen plan is pointed out" {
     "The hold on North America would go from the launch with that region.",
     "“Out now worldwide” would lose its move, since the chosen plan sets it for Thu 14 Jan, 16:00.",
   ]
+  expect listed(file, mine)
+    == ["The file's hold on North America would be left out with that region."]
+  expect listed(launch.merged(file, mine, chosen), mine).is_empty()
 }
 
 test "an opening during a hold is warned of once, unless it waited for that hold's day" {
