@@ -51,11 +51,25 @@ fn dates_in_reserve(run: Launch) -> List<Instant> {
 
 fn event_times(run: Launch) -> List<Instant> {
   run.done.map((_, completion) => completion.at)
-    + run.spare_ticks.values().flatten().map(completion => completion.at)
     + run.holds.map((_, hold) => hold.at)
-    + run.spare_holds.values().flatten().map(hold => hold.at)
     + run.past_holds.map(past => past.lifted_at else past.hold.at)
     + run.handovers.map(record => record.at)
+    + spare_times(run)
+}
+
+fn spare_times(run: Launch) -> List<Instant> {
+  claim every _, spares in run.spare_ticks {
+    every tick in spares { result.has(tick.at) }
+  }
+
+  claim every _, spares in run.spare_holds {
+    every hold in spares { result.has(hold.at) }
+  }
+
+  var times = List<Instant>()
+  for _, spares in run.spare_ticks { times += spares.map(tick => tick.at) }
+  for _, spares in run.spare_holds { times += spares.map(hold => hold.at) }
+  times
 }
 
 pub fn Session.current(self) -> edit Launch {
@@ -64,7 +78,13 @@ pub fn Session.current(self) -> edit Launch {
 
 spec fn has_no_event_after(run: Launch, moment: Instant) -> Bool {
   (every _, completion in run.done { completion.at <= moment })
+    and (every _, spares in run.spare_ticks {
+      every tick in spares { tick.at <= moment }
+    })
     and (every _, hold in run.holds { hold.at <= moment })
+    and (every _, spares in run.spare_holds {
+      every hold in spares { hold.at <= moment }
+    })
     and (every past in run.past_holds { (past.lifted_at else past.hold.at) <= moment })
     and every record in run.handovers { record.at <= moment }
 }
