@@ -9,6 +9,15 @@ pages are experimental.
     stet prove          # proves the claims
     stet release        # writes the site to site/dist
 
+## Open questions
+
+1. **What if both copies released an announcement, each under its own title or regions?** Either
+   choice would change a release, so the merge is refused until one studio marks its release as not
+   done. The alternative is to let the earlier release win, and drop the other from the Log.
+2. **Should a merge be refused if the chosen plan leaves out a held region?** It's allowed, as
+   removing that region is, and the preview warns of it. The hold leaves the Log, but stays in the
+   save, and returns if a later merge brings the region back.
+
 ## Using it
 
 A first visit opens an example, stopped 40 minutes before Seoul goes home.
@@ -49,8 +58,8 @@ and say nothing of one that panics.
 
 **An announcement is never released before all the regions that it names are live.**
 - Proved (launch.stet): in every launch, each region that a released announcement names went live no
-  later than the release. No tick, untick, hold or edit to the plan can break that. It says nothing
-  of an announcement that has since been unticked.
+  later than the release. No tick, untick, hold, merge or edit to the plan can break that. It says
+  nothing of an announcement that has since been unticked.
 - Proved (launch.stet): a waiting announcement can be released exactly when it's due and its regions
   are live. A region can open exactly when it's due, which is never before breakfast on launch day,
   or on the day that it's held to. A tick or an untick changes no other tick, nor their order.
@@ -63,7 +72,8 @@ and say nothing of one that panics.
 
 **Finished work stays on record.**
 - Proved (launch.stet): no change to a launch takes a finished step out of its plan, or changes a
-  released announcement's title or the regions that it names. Only an untick takes back a tick.
+  released announcement's title or the regions that it names. Only an untick takes back a tick. A
+  merge makes a new launch, and has its own claims, below.
 - Proved (session.stet): an edit in a rehearsal keeps the finished work of both launches.
 - Only tested: that the Log then shows the same finished work, and how Plan lists it.
 - An older save may have ticks for steps that were removed. They aren't shown, and block no edit.
@@ -116,6 +126,29 @@ and say nothing of one that panics.
   of several studios the mark names, that a studio with nothing to pass on is called, who is asked to
   read a handover, its list of things to watch, and when a late one is offered.
 
+**A merge never loses finished work, a hold or a handover, unless somebody took it back.**
+- Proved (launch.stet, merge.stet, by the words in promises.stet): a step that either copy finished is
+  finished at that time or earlier, unless that very tick was marked as not done. No tick is made up,
+  and the only canceled one that can return is an opening that a released announcement names.
+- Proved (the same): two launches fail to merge exactly when the chosen plan lacks such a step,
+  changes the regions that it names or a release's title, or names a region that it lacks.
+- Proved (the same): a region has a hold exactly if one was neither lifted nor replaced in either
+  copy, and it's the one to the latest day. An announcement is moved exactly if a move wasn't put
+  back and its copy's entered time is kept, and it's to the latest such time. Every past hold, lift
+  and handover stays on record, and a handover stays read by whoever had read it.
+- Proved (launch.stet): an untick or a putting back cancels exactly the ticks or moves that stand on
+  its device, a lift ends each hold that stands there, and a merge remembers what either copy
+  canceled.
+- Proved (session.stet): the merged real launch is the merge of the two real launches alone. There's
+  a rehearsal afterwards exactly if this copy had one. It's the merge of the two rehearsals, at the
+  later clock, or of this one with itself if the file has none.
+- Only tested: **that two devices end with the same launch, and that merging again changes nothing.**
+- Only tested: that a rehearsal merged with itself gets only the plan, that a tick, hold or move that
+  lost to another can count later, that an opening returns only if it's needed, which lift and which
+  handover count, telling an older save's holds apart, and that the Log shows nothing twice.
+- Only tested: listing the plans' differences, building the chosen plan, the forms' other rules, and
+  all that the preview says.
+
 The proofs stop at those functions. What the page passes to them and all that it draws is only
 tested, and so are turning a form into a new plan, saving, several tabs, files, the Log and Undo.
 It's proved (session.stet) that starting a rehearsal, or editing the plan in one, leaves the real
@@ -124,7 +157,9 @@ opens only if its rehearsal has the real plan. That all else in a rehearsal stay
 is only tested.
 
 The rules are also compared with a plain model (model.tests), on generated studios, regions, steps and
-edits, after each of 40 moves (random_launch.tests).
+edits, after each of 40 moves (random_launch.tests). Merges are compared with another
+(merge_model.tests), as three devices work and open each other's new and old files
+(random_merge.tests).
 
 ## The owner's rules
 
@@ -200,7 +235,24 @@ Rehearsals:
 - A region goes live, and an announcement goes out, only when someone presses its button, and not
   before its time. Other steps can be ticked off early, or while they're uncovered.
 - A local-time step is done in every region. A hold leaves finished steps finished.
-- A file is turned away if its launch day, steps or events fall outside the years 1997 to 3065.
+- A file is turned away if its launch day, steps, holds or events fall outside the years 1997 to 3065.
+- An opening that a merge kept for a release stays until it's marked as not done again, even if the
+  release is taken back first.
+- The preview doesn't warn of a region that opened on the day of a hold that its opener knew of.
+- The Log has each lift of a hold, unless two were in the same minute. A hold or a handover that two
+  devices made alike, in the same minute, is there once.
+- Two handovers count as one shift's if they are by the chosen plan's hours. A tie in the same minute,
+  between ticks or handovers, is settled arbitrarily, but alike on both devices.
+- The forms' rules that a merge checks are that no two studios or regions share a name, that nothing
+  required is blank, that an announcement's regions are in the plan, and that it doesn't bring
+  together two spellings of one skill.
+- Choosing the file's launch day moves no simultaneous step, since each is chosen with its own time.
+  A choice lapses if another tab edits that entry.
+- Merge is offered even if nothing would change, since the file may tell of ticks that a later untick
+  here should cancel too.
+- What was marked as not done or put back before merging existed left no record, so it doesn't
+  travel. An older save's lifts do. Its tick for a removed step counts again if a merge brings the
+  step back, unless that's an announcement.
 - Clock offsets are fixed, with no daylight saving, so enter those of launch week. Shifts are the
   same on all seven days.
 
@@ -209,6 +261,8 @@ Rehearsals:
 The page uses the starter's look, data_table, undo, uploads, icons, dialog, toasts, tabs, menus,
 tooltips, and combobox with its MultiSelect. It leaves out:
 
+- diff_view, since it marks changed words in a document, and the preview offers a choice of two
+  entries.
 - sortable, since time decides the order of steps.
 - zoomable, since it scales a picture both ways with its labels, and the timeline fits itself to the
   launch, up to a week at a time.
