@@ -9,15 +9,6 @@ pages are experimental.
     stet prove          # proves the claims
     stet release        # writes the site to site/dist
 
-## Open questions
-
-1. **What if both copies released an announcement, each under its own title or regions?** Either
-   choice would change a release, so the merge is refused until one studio marks its release as not
-   done. The alternative is to let the earlier release win, and drop the other from the Log.
-2. **Should a merge be refused if the chosen plan leaves out a held region?** It's allowed, as
-   removing that region is, and the preview warns of it. The hold leaves the Log, but stays in the
-   save, and returns if a later merge brings the region back.
-
 ## Using it
 
 A first visit opens an example, stopped 40 minutes before Seoul goes home.
@@ -28,15 +19,18 @@ A first visit opens an example, stopped 40 minutes before Seoul goes home.
   untrue, which you can then move or reword.
 - **Checklist** has every step in order. **Plan** is where you enter the studios, regions and steps.
   **Log** lists finished steps, handovers, holds and lifts.
+- A finished step's details offer **Change time**, for work that was ticked off at another time than
+  it was done.
 - A **rehearsal** is a copy of the launch with a clock that you move yourself. End it to work by the
   real clock. Edits to the plan are kept, and all else that you rehearsed is forgotten.
 - The launch is saved in this browser, and shared by its tabs. To get it to another studio, download
   it and send the file, or copy a handover for chat.
 - Opening a file shows a preview of what a **merge** would change here, with Merge, Replace and
   Cancel. One Undo takes back a merge.
-- **Undo doesn't travel.** If a file has carried a tick, a hold, a move or a handover to another
-  studio, undoing it here leaves it there, and that studio's next file brings it back. Use Mark as
-  not done, Lift hold or Put back, which do travel. A handover can't be taken back.
+- **Undo doesn't travel.** If a file has carried a tick, a corrected time, a hold, a move or a
+  handover to another studio, undoing it here leaves it there, and that studio's next file brings it
+  back. Use Mark as not done, Change time, Lift hold or Put back, which do travel. A handover can't
+  be taken back.
 - A tab that has missed another's change catches up, and asks you to try again. A form isn't saved
   if another tab has changed the same entry since it opened.
 - Escape, a click outside and a reload ask before they discard what's typed in a dialog. Cancel
@@ -174,6 +168,9 @@ These must always hold:
 - Two devices that swap files and choose the same plan end with the same real launch. Merging a file
   again, with the same choices, changes nothing.
 - Rehearsed work never reaches the real launch.
+- Correcting a time never changes which steps are finished, when any step is due, or who owns an
+  open one.
+- A corrected time is the same moment in every displayed time zone.
 
 Finished work:
 - A step that's finished anywhere can't be removed, nor can a region with a finished step, and a
@@ -183,6 +180,21 @@ Finished work:
 - Plan lists a finished simultaneous step as finished, at the moment that Checklist gives. Its form
   has the time that it would get if it were marked as not done.
 - A step that names no region is ordinary, and can be ticked off early.
+
+Correcting a time:
+- Change time asks when a step was really finished, in the displayed zone, starting from the recorded
+  time. The step's details, the Log and "Live since" then go by the new time, with the same studio.
+- The time can't be after the clock's, and an opening or a release can't be set to before it was due.
+- Since no announcement is released before its regions are live, a release can't be set to before one
+  of them opened, nor an opening to after a release that names it. The same minute will do.
+- A refusal gives the reason, and changes nothing. A correction is also refused if another tab has
+  changed that tick since the form opened. Saving the recorded time changes nothing.
+- One Undo takes a correction back. In a rehearsal it changes only the rehearsal.
+- In a merge it counts as marking the step as not done and ticking it off again at the new time. So no
+  older file brings the old time back, the earlier of two corrections counts, and a correction
+  outlasts an untick that never knew of it.
+- The exception is an opening that's changed to after a release that its device didn't know of. The
+  merge keeps the earlier opening for that release, and the preview says so.
 
 Mornings:
 - A lift gives a region its first suitable morning, from launch day on, whose breakfast was still
@@ -219,6 +231,10 @@ Merging the plan:
   only one copy has. Nothing is chosen for you, and Merge waits until each is.
 - It's refused, with the reason, if the chosen plan would drop a step that the merge leaves finished,
   change a release's title or regions, or break a rule that the forms keep.
+- If the copies released one announcement under different titles or regions, the merge is refused
+  until one of them marks its release as not done.
+- The chosen plan may leave out a held region, and the preview warns of that. The hold leaves the
+  Log, but stays in the save, and returns if a later merge brings the region back.
 - A move goes if the chosen plan changes the time that its copy had entered.
 
 Rehearsals:
@@ -234,6 +250,8 @@ Rehearsals:
   the last studio that left it.
 - A region goes live, and an announcement goes out, only when someone presses its button, and not
   before its time. Other steps can be ticked off early, or while they're uncovered.
+- Change time takes dates in the years 2000 to 2999, as the other forms do, and keeps the zone that it
+  opened with. Among steps finished in one minute, a corrected one goes by when it was first ticked.
 - A local-time step is done in every region. A hold leaves finished steps finished.
 - A file is turned away if its launch day, steps, holds or events fall outside the years 1997 to 3065.
 - An opening that a merge kept for a release stays until it's marked as not done again, even if the
