@@ -73,8 +73,13 @@ pub type Launch {
   claim not @plan.names_a_missing_region()
   // Finished work stays on record, until somebody marks it as not done.
   claim every method { keeps_finished_work(old self, @plan) }
-  claim every method except [reopen] {
+  claim every method except [reopen, correct] {
     every job, completion in old @done { @done.get(job) == completion }
+  }
+  claim every method except [reopen] {
+    every job, completion in old @done {
+      @done.get(job) is some(kept) and differs_only_in_time(kept, completion)
+    }
   }
 
 pub Launch is Json
@@ -95,6 +100,10 @@ pub spec fn keeps_finished_work(run: Launch, later: Plan) -> Bool {
     }
 }
 
+spec fn differs_only_in_time(tick: Completion, earlier: Completion) -> Bool {
+  tick == Completion { ..earlier, at: tick.at, stamp: tick.stamp }
+}
+
 // What an edit would take off the record: a finished step, its region or a release's title.
 pub type Erasure = step | region | title
 
@@ -112,6 +121,12 @@ pub type Refusal =
   | erases_real(Erasure)
   | erases_rehearsed(Erasure)
   | out_of_date
+  // These say why a finished job can't be given another time.
+  | tick_changed
+  | after_clock
+  | before_due
+  | before_opening(region: Text)
+  | after_release(title: Text)
 
 pub fn Launch.new(take first_plan: Plan) -> Launch {
   require not first_plan.names_a_missing_region()
@@ -348,9 +363,12 @@ pub fn Launch.obstacle(self, job: JobId, now: Instant) -> Refusal? {
   if not @plan.has_job(job) { return :gone }
   if @done.has(job) { return :already_done }
   if not @awaited_by(job, now).is_empty() { return :not_live }
-  is_public = job is :opening(_) or not @plan.named_by(job).is_empty()
-  if is_public and now < @due(job) { return :too_early }
+  if @is_public(job) and now < @due(job) { return :too_early }
   none
+}
+
+fn Launch.is_public(self, job: JobId) -> Bool {
+  job is :opening(_) or not @plan.named_by(job).is_empty()
 }
 
 // Whether a job is an opening that can go ahead, though its region's morning is over.
@@ -435,6 +453,44 @@ pub fn Launch.reopen(edit self, job: JobId, stamp: Str = "") {
   if not made.is_empty() { @unticks.get_or_insert(job, []).append(made) }
   _ = @spare_ticks.swap_remove(job)
   @done.retain((other, _) => other != job)
+}
+
+// Gives a finished job the time at which it was really done. `seen` is the tick that the person
+// means to correct. To a merge, this is an untick and a new tick, which share a stamp.
+pub fn Launch.correct(
+  edit self,
+  job: JobId,
+  seen: Completion,
+  at: SavedInstant,
+  now: Instant,
+  stamp: Str,
+) {
+  if not @plan.has_job(job) { fail Refusal.gone }
+  if @done.get(job) != seen { fail Refusal.tick_changed }
+  if at == seen.at { return }
+  if @objection_to(job, at, now) is some(refusal) { fail refusal }
+  made = @ticks_of(job).map(tick => Untick { tick, stamp })
+  @unticks.get_or_insert(job, []).append(made)
+  _ = @spare_ticks.swap_remove(job)
+  @done[job] = Completion { ..seen, at, stamp }
+}
+
+// Why a finished job can't have been done at a moment.
+fn Launch.objection_to(self, job: JobId, at: Instant, now: Instant) -> Refusal? {
+  if at > now { return :after_clock }
+  if @is_public(job) and at < @due(job) { return :before_due }
+  if @awaited_by(job, at).first() is some(region) {
+    return :before_opening(@plan.regions[region].name)
+  }
+
+  :opening(region) = job else return none
+  for id, step in @plan.world_steps {
+    if step.names.has(region) and @done.get(:world(id)) is some(release) and release.at < at {
+      return :after_release(step.title)
+    }
+  }
+
+  none
 }
 
 fn Launch.is_announced(self, region: Str) -> Bool {

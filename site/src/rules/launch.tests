@@ -236,3 +236,64 @@ test "a launch remembers each tick and move that was taken back, and each hold t
   expect run.moves_of("trailer").is_empty()
   expect run.moves_put_back["trailer"].map(move => move.to) == [utc(24 + 11), utc(4 * 24 + 11)]
 }
+
+fn set_time(edit run: Launch, job: JobId, at: Int) {
+  seen = copy run.done[job]
+  run.correct(job, seen, at, utc(9), "corrected to {at}")
+}
+
+test "a correction changes a tick's time, and keeps its studio, its due time and its place" {
+  var run = announced_in_asia()
+  order = run.done.keys()
+  set_time(edit run, :world("asia"), utc(9))
+  set_time(edit run, :opening("japan"), utc(8, 30))
+  japan = run.done[:opening("japan")]
+  expect (japan.at, japan.due) == (utc(8, 30), utc(-1)) and japan.by == 0 and japan.day == thursday
+  expect run.done.keys() == order
+}
+
+test "a corrected time is from when a public job was due until the clock's" {
+  var run = announced_in_asia()
+  run.finish(:opening("europe"), utc(8))
+  run.finish(:world("scale"), utc(8))
+  before = copy run
+  for (job, due) in [(JobId.opening("europe"), utc(7)), (JobId.world("asia"), utc(3))] {
+    expect set_time(edit run, job, due - 1) fails Refusal.before_due
+    expect set_time(edit run, job, utc(9, 1)) fails Refusal.after_clock
+  }
+
+  expect set_time(edit run, :world("scale"), utc(9, 1)) fails Refusal.after_clock
+  expect run == before
+  set_time(edit run, :opening("europe"), utc(7))
+  set_time(edit run, :world("scale"), utc(-100))
+}
+
+test "no correction dates a release before one of its regions went live" {
+  var run = announced_in_asia()
+  expect set_time(edit run, :opening("india"), utc(3, 1)) fails Refusal.after_release(
+    "Now live in Japan and India"
+  )
+  set_time(edit run, :world("asia"), utc(5))
+  set_time(edit run, :opening("india"), utc(4))
+  expect set_time(edit run, :world("asia"), utc(3, 59)) fails Refusal.before_opening("India")
+  set_time(edit run, :world("asia"), utc(4))
+}
+
+test "the recorded time changes nothing, even if it's ahead of this device's clock" {
+  var run = fresh_launch()
+  at = each(utc(8), utc(10))
+  run.finish(:world("scale"), at)
+  before = copy run
+  set_time(edit run, :world("scale"), at)
+  expect run == before
+}
+
+test "a tick can't be corrected once it's taken back, even if it's made again in that minute" {
+  var run = fresh_launch()
+  job = JobId.world("scale")
+  run.finish(job, utc(8), stamp: "first")
+  seen = copy run.done[job]
+  run.reopen(job)
+  if each(true, false) { run.finish(job, utc(8), stamp: "second") }
+  expect run.correct(job, seen, each(utc(7), utc(8)), utc(9), "late") fails Refusal.tick_changed
+}

@@ -127,6 +127,21 @@ pub fn Model.reopen(edit self, job: JobId) -> Bool {
   true
 }
 
+// The time is tried, and kept if every release still comes after its regions' openings.
+pub fn Model.correct(edit self, job: JobId, at: Int) -> Bool {
+  if at == @ticks[job].at { return true }
+  is_ordinary = job is not :opening(_) and @names(job).is_empty()
+  if at > @now or (at < @ticks[job].due and not is_ordinary) { return false }
+  var tried = copy @ticks
+  tried[job].at = at
+  for other, tick in tried {
+    if @names(other).any(region => tried[:opening(region)].at > tick.at) { return false }
+  }
+
+  @ticks = tried
+  true
+}
+
 pub fn Model.hold(edit self, region: Str) -> Bool {
   if not @plan.regions.has(region) or @is_live(region) { return false }
   jobs = @plan.local_steps.keys().map(step => JobId.local(step, region)) + [JobId.opening(region)]

@@ -105,12 +105,17 @@ fn AnyEdit.entered(self) -> Revision {
   }
 }
 
+// A corrected time is within a minute of one of these, where the limits lie.
+type Landmark = clock | due | tick(u8)
+type Nudge = Int where -1 <= it <= 1
+
 type Move =
   | wait(Hour)
   | wait_for(AnyJob, is_a_minute_short: Bool)
   | finish(AnyJob)
   | finish_what_is_due
   | reopen(AnyJob)
+  | correct_all(Landmark, Nudge)
   | hold(Key)
   | lift(Key)
   | postpone(Key)
@@ -135,6 +140,17 @@ fn play(edit run: Launch, edit plain: Model, move: Move) {
       expect is_allowed(() => run.finish(job, now)) == plain.finish(job)
     }
     :reopen(job) => expect is_allowed(() => run.reopen(job.id())) == plain.reopen(job.id())
+    :correct_all(landmark, nudge) => for job in plain.ticks.keys() {
+      at = nudge + match landmark {
+        :clock => now
+        :due => plain.due(job)
+        :tick(position) => plain.ticks.values()[Int(position) % plain.ticks.size].at
+      }
+
+      seen = copy run.done[job]
+      expect is_allowed(() => run.correct(job, seen, at, now, "")) == plain.correct(job, at)
+      expect run.done[job].by == seen.by
+    }
     :hold(key) => expect is_allowed(() => run.hold(key.name, "", now)) == plain.hold(key.name)
     :lift(key) => expect is_allowed(() => run.lift_hold(key.name, now)) == plain.lift_hold(key.name)
     :postpone(key) => {

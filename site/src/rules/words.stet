@@ -144,4 +144,9 @@ pub table refusal(reason: Refusal) -> Text {
   :erases_real(work)      => "{finished_work(work)} in the real launch. Mark it as not done first, in real time."
   :erases_rehearsed(work) => "{finished_work(work)} only in this rehearsal. Mark it as not done first."
   :out_of_date            => "Another tab has just changed the launch. Check it, and try again."
+  :tick_changed           => "Another tab has changed this step since you opened it. Cancel, and see how it stands now."
+  :after_clock            => "That time is still to come."
+  :before_due             => "An opening or a release can't be set to before it was due."
+  :before_opening(region) => "That's before {region} went live, and this announcement names it."
+  :after_release(title)   => "That's after the release of “{title}”, which names this region."
 }
