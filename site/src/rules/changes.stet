@@ -1,5 +1,5 @@
 // What a merge would change in one launch, in words.
-import ./clock { Offset }
+import ./clock { Instant, Offset }
 import ./journal
 import ./launch { Completion, Hold, Launch }
 import ./merge
@@ -10,8 +10,9 @@ pub data Change { text: Text, is_warning: Bool = false }
 
 // The warnings come first.
 pub fn between(before: Launch, file: Launch, after: Launch, zone: Offset) -> List<Change> {
-  warnings =
-    kept_openings(before, after) + holds_overtaken(before, file, after) + untruths(before, after)
+  warnings = kept_openings(before, after, zone)
+    + holds_overtaken(before, file, after)
+    + untruths(before, after)
   others = ticks(before, after, zone)
     + holds(before, after, zone)
     + moves(before, after, zone)
@@ -19,7 +20,7 @@ pub fn between(before: Launch, file: Launch, after: Launch, zone: Offset) -> Lis
   warnings.map(text => Change { text, is_warning: true }) + others.map(text => Change { text })
 }
 
-fn kept_openings(before: Launch, after: Launch) -> List<Text> {
+fn kept_openings(before: Launch, after: Launch, zone: Offset) -> List<Text> {
   after.plan.regions.filter_map((id, region) => {
     (job, known) = (JobId.opening(id), before.overruled.get(:opening(id)) else [])
     overruled = try after.overruled.get(job)
@@ -27,10 +28,22 @@ fn kept_openings(before: Launch, after: Launch) -> List<Text> {
       .filter((step, entered) => entered.names.has(id) and after.done.has(:world(step)))
       .map((_, entered) => "“{entered.title}”")
     if releases.is_empty() or overruled.all(untick => known.has(untick)) { return none }
+    fate = if corrected_time(after, job) is some(at) {
+      "changed to {words.moment(at, zone)}. It keeps the time of {words.moment(after.done[job].at, zone)}"
+    } else {
+      "marked as not done"
+    }
+
     some(
-      "{region.name} stays live because of the release of {words.list(releases)}, though its opening was marked as not done."
+      "{region.name} stays live because of the release of {words.list(releases)}, though its opening was {fate}."
     )
   })
+}
+
+// The time of a correction that stands, but lost to an earlier tick.
+fn corrected_time(run: Launch, job: JobId) -> Instant? {
+  (spares, unticks) = (try run.spare_ticks.get(job), try run.unticks.get(job))
+  spares.first_where(tick => unticks.any(untick => untick.stamp == tick.stamp))?.at
 }
 
 fn knows(run: Launch, region: Str, hold: Hold) -> Bool {

@@ -1,4 +1,4 @@
-import ./fixtures { fresh_launch, helsinki, seoul, utc }
+import ./fixtures { corrected, fresh_launch, helsinki, seoul, utc }
 import ./handover { Handover, Pass }
 
 fn listed(mine: Launch, file: Launch) -> List<Text> {
@@ -16,6 +16,28 @@ test "a tick is listed if it's new, takes the place of mine, or was taken back" 
   var taken_back = copy early
   taken_back.reopen(:world("scale"), stamp: "c")
   expect listed(early, taken_back) == ["Marked “Scale up the servers” as not done."]
+}
+
+test "a correction is listed, or warned of if a release needs the opening's earlier time" {
+  (india, asia) = (JobId.opening("india"), JobId.world("asia"))
+  var opened = fresh_launch()
+  opened.finish(:opening("japan"), utc(-1), stamp: "a")
+  opened.finish(india, utc(2, 30), stamp: "b")
+  changed = corrected(opened, india, utc(4), "c")
+  expect listed(opened, changed)
+    == ["India went live on Thu 14 Jan, 05:00, in place of this copy's tick of Thu 14 Jan, 03:30."]
+  expect listed(changed, opened).is_empty()
+
+  var released = copy opened
+  released.finish(asia, utc(3), stamp: "d")
+  warning = "India stays live because of the release of “Now live in Japan and India”, though its opening was"
+  reason = "{warning} changed to Thu 14 Jan, 05:00. It keeps the time of Thu 14 Jan, 03:30."
+  expect listed(released, changed) == [reason] and listed(changed, released)[0] == reason
+
+  var redone = copy changed
+  redone.reopen(india, stamp: "e")
+  redone.finish(india, utc(5), stamp: "f")
+  expect listed(released, redone) == ["{warning} marked as not done."]
 }
 
 test "holds, lifts and moves are listed with what comes of them, and what becomes untrue" {

@@ -2,6 +2,7 @@
 import ./clock { Instant, day_length, hour }
 import ./example
 import ./launch { Launch }
+import ./plan { JobId }
 
 pub const thursday = 20_832
 pub const seoul = 0
@@ -21,5 +22,12 @@ pub fn announced_in_asia() -> Launch {
   run.finish(:opening("japan"), utc(-1))
   run.finish(:opening("india"), utc(2, 30))
   run.finish(:world("asia"), utc(3))
+  run
+}
+
+// The clock is a day on, so it's in no correction's way.
+pub fn corrected(take run: Launch, job: JobId, at: Instant, stamp: Str) -> Launch {
+  seen = copy run.done[job]
+  run.correct(job, seen, at, utc(24), stamp)
   run
 }

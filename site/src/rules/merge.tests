@@ -1,5 +1,7 @@
 import json
-import ./fixtures { announced_in_asia, fresh_launch, helsinki, montreal, seoul, thursday, utc }
+import ./fixtures {
+  announced_in_asia, corrected, fresh_launch, helsinki, montreal, seoul, thursday, utc,
+}
 import ./handover { Pass }
 import ./journal
 
@@ -42,6 +44,37 @@ test "an untick cancels just the ticks that its device knew of, even in the same
   for older in [mine, theirs, knowing] { expect swapped(taken_back, older).done.is_empty() }
   taken_back.finish(embargo, utc(7), stamp: "c")
   expect swapped(taken_back, unticked(knowing, embargo, "v")).done[embargo].stamp == "c"
+}
+
+test "a correction cancels each tick that its device knew of, and no older file brings one back" {
+  (mine, theirs) = (ticked(embargo, utc(7), "a"), ticked(embargo, utc(8), "b"))
+  knowing = swapped(mine, theirs)
+  later = corrected(knowing, embargo, utc(9), "c")
+  back_again = corrected(later, embargo, utc(7), "d")
+  for older in [mine, theirs, knowing] { expect swapped(later, older).done == later.done }
+  for older in [mine, theirs, later] { expect swapped(back_again, older).done == back_again.done }
+  expect log(swapped(later, knowing)) == ["Finished “Lift the review embargo”"]
+  expect swapped(corrected(mine, embargo, utc(9), "c"), theirs).done == theirs.done
+}
+
+test "the earlier of two corrections counts, and either outlasts an untick that never knew of it" {
+  run = ticked(embargo, utc(7), "a")
+  (early, late) = (corrected(run, embargo, utc(8), "c"), corrected(run, embargo, utc(9), "b"))
+  expect swapped(early, late).done == early.done
+  expect swapped(late, unticked(run, embargo, "u")).done == late.done
+  expect swapped(late, unticked(late, embargo, "u")).done.is_empty()
+}
+
+test "an opening keeps its time if it was changed to after a release that its device didn't know" {
+  (_, released) = at_odds_over_brazil()
+  unaware = ticked(brazil, utc(12), "opened")
+  expect swapped(corrected(unaware, brazil, utc(11), "c"), released).done[brazil].at == utc(11)
+  run = swapped(corrected(unaware, brazil, utc(13), "c"), released)
+  expect run.done[brazil].at == utc(12)
+
+  // With the release put right too, the correction can be made again.
+  mended = corrected(corrected(run, atlantic, utc(14), "d"), brazil, utc(13), "e")
+  for older in [run, released] { expect swapped(mended, older).done == mended.done }
 }
 
 // One copy has taken back Brazil's opening, and the other has announced it.

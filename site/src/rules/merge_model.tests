@@ -43,6 +43,13 @@ pub fn Heard.untick(edit self, job: JobId, number: Int) {
   for tick in @standing(job) { @unticks.add((number, tick)) }
 }
 
+// A correction counts as marking the step as not done, and ticking it off again at the new time.
+pub fn Heard.correct(edit self, job: JobId, at: Int, number: Int) {
+  if @finished_at(job) == at { return }
+  @untick(job, number)
+  @ticks[number] = Tick { job, at }
+}
+
 pub fn Heard.lift(edit self, region: Str, now: Int) {
   if @held_to(region) is not none { @last_lift[region] = now }
   for number in @holds.keys() {

@@ -19,6 +19,7 @@ import ./words
 type Device = Int where 0 <= it < 3
 type Place = europe | brazil
 type Hours = Int where 1 <= it <= 12
+type Minutes = Int where 0 <= it <= 2
 
 table Step | job: JobId {
   europe   | :opening("europe")
@@ -41,6 +42,8 @@ type Deed =
   | wait(Hours)
   | toggle(Step)
   | toggle_again(Step)
+  | correct(Step, ago: Minutes)
+  | correct_all(ago: Minutes)
   | announce
   | withdraw
   | hold(Place)
@@ -95,6 +98,12 @@ fn Replica.untick(edit self, job: JobId, number: Int) {
   @heard.untick(job, number)
 }
 
+fn Replica.correct(edit self, job: JobId, at: Int, now: Int, number: Int) {
+  seen = copy @run.done.get(job) else return
+  @run.correct(job, seen, at, now, stamp_of(number)) catch _ { return }
+  @heard.correct(job, at, number)
+}
+
 fn Replica.play(edit self, deed: Deed, edit now: Int, number: Int) fails Refusal {
   match deed {
     :wait(hours) => now += hours * 60
@@ -106,6 +115,10 @@ fn Replica.play(edit self, deed: Deed, edit now: Int, number: Int) fails Refusal
     :toggle_again(step) => {
       @untick(step.job, number)
       @tick(step.job, now, number + 1)
+    }
+    :correct(step, ago) => @correct(step.job, now - ago, now, number)
+    :correct_all(ago) => for i, step in [Step.atlantic, :europe, :brazil] {
+      @correct(step.job, now - ago, now, number + i)
     }
     :announce => for i, step in [Step.europe, :brazil, :atlantic] {
       @tick(step.job, now, number + i)
