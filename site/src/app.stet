@@ -21,6 +21,7 @@ import ./views/log { LogScreen }
 import ./views/overview { Overview }
 import ./views/plan_screen { PlanScreen }
 import ./views/shift_change { HandoverReminders }
+import ./views/time_dialog { TimeDialog }
 import ./views/warnings { Warnings }
 
 table Screen   | label: Str {
@@ -108,6 +109,7 @@ view OpenDialog() {
     :hold(id) => <HoldDialog id={id}/>
     :handover(from, shift_start) => <HandoverDialog from={from} shift_start={shift_start}/>
     :job(id) => <JobDialog id={id}/>
+    :time(id, seen) => <TimeDialog id={id} seen={seen}/>
     :studio(id) => <StudioEditor id={id} saved={plan.studios[id]}/>
     :region(id) => <RegionEditor id={id} saved={plan.regions.get(id) else region_editor.blank}/>
     :local_step(id) => <LocalStepEditor

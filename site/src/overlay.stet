@@ -2,6 +2,7 @@
 import router
 import widgets/dialog
 import ./rules/clock { Instant }
+import ./rules/launch { Completion }
 import ./rules/plan { JobId, RegionId, StepId }
 import ./rules/session { Session }
 import ./rules/studio { StudioId }
@@ -11,6 +12,7 @@ pub type Overlay =
   | hold(RegionId)
   | handover(from: StudioId, shift_start: Instant)
   | job(JobId)
+  | time(JobId, seen: Completion)
   | studio(StudioId)
   | region(RegionId)
   | local_step(StepId)
@@ -29,15 +31,15 @@ pub live current: Overlay? = if @wanted is some(wanted) and still_applies(wanted
   none
 }
 
-// Another tab may take away what a dialog is about. If it ends a rehearsal, a hold or a handover
-// that was begun as practice mustn't land on the real launch.
+// Another tab may take away what a dialog is about. If it ends a rehearsal, a hold, a handover or
+// a correction that was begun as practice mustn't land on the real launch.
 fn still_applies(overlay: Overlay) -> Bool {
   run = state.run
   match overlay {
-    :hold(_) | :handover(_, _) | :job(_) if @was_rehearsal != state.is_rehearsal => false
+    :hold(_) | :handover(_, _) | :job(_) | :time(_, _) if @was_rehearsal != state.is_rehearsal => false
     :handover(_, shift_start) => state.now >= shift_start
     :hold(region) => run.plan.regions.has(region) and not run.is_live(region)
-    :job(id) => run.plan.has_job(id)
+    :job(id) | :time(id, _) => run.plan.has_job(id)
     else => true
   }
 }

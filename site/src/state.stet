@@ -4,10 +4,10 @@ import page
 import storage
 import extra/undo
 import widgets/toasts
-import ./rules/clock { Instant }
+import ./rules/clock { Instant, SavedInstant }
 import ./rules/example
 import ./rules/handover { Handover }
-import ./rules/launch { Refusal }
+import ./rules/launch { Completion, Refusal }
 import ./rules/plan { JobId, Revision }
 import ./rules/schedule
 import ./rules/session { Session }
@@ -125,6 +125,11 @@ pub fn mark_read(position: Int, reader: StudioId) {
 
 pub fn reopen(job: JobId) {
   change(saved => saved.current().reopen(job, stamp: page.uuid()))
+}
+
+// This fails if the time is refused, so that the form can say why.
+pub fn correct(job: JobId, seen: Completion, at: SavedInstant) {
+  try_change(saved => saved.current().correct(job, seen, at, @now, page.uuid()))
 }
 
 // This fails if the edit is refused, so that a form can say why.

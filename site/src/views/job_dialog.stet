@@ -34,10 +34,11 @@ pub view JobDialog(id: JobId) {
         <Trail job={job}/>
       </div>
       <footer>
-        if job.is_open() {
-          <FinishButton id={id}/>
-        } else {
+        if job.standing is :done(completion) {
+          <button type="button" on.click={overlay.open(:time(id, completion))}>"Change time"</button>
           <button type="button" on.click={state.reopen(id)}>"Mark as not done"</button>
+        } else {
+          <FinishButton id={id}/>
         }
         <button autofocus>"Close"</button>
       </footer>

@@ -1,0 +1,137 @@
+import test_tabs { BrowserTab, css, open_tab }
+import ./swapping { download }
+
+with test_tabs
+
+const europe = "Open the game in Europe · Thu 4 Mar, 07:00"
+const japan = "Open the game in Japan · Wed 3 Mar, 23:00"
+const crashes = "Check crashes and purchases (Japan) · Thu 4 Mar, 01:00"
+const asia = "Now live in Japan and India · Thu 4 Mar, 03:00"
+const push = "Send the lunchtime push (Japan) · Thu 4 Mar, 03:30"
+
+fn press(tab: BrowserTab, buttons: [Str]) {
+  for button in buttons { tab.click(button) }
+}
+
+fn open_form(tab: BrowserTab, step: Str) { press(tab, ["{step} · Finished", "Change time"]) }
+
+// Saves a time, and returns the reason if it's refused.
+fn save(tab: BrowserTab, time: Str) -> Text? {
+  tab.type(css("input[type=time]"), time)
+  tab.click("Save")
+  tab.texts(css("dialog .alert")).first()
+}
+
+fn change(tab: BrowserTab, step: Str, time: Str) {
+  open_form(tab, step)
+  expect save(tab, time) is none
+  tab.click("Close")
+}
+
+// The Log's lines, newest first. This ends in the control room.
+fn log(tab: BrowserTab) -> List<Text> {
+  tab.click("Log")
+  (times, lines) = (tab.texts(css(".log time")), tab.texts(css(".log li > div")))
+  tab.click("Control room")
+  List.filled_by(lines.size, i => "{times[i]} {lines[i]}")
+}
+
+fn logged(tab: BrowserTab, words: Str) -> List<Text> {
+  log(tab).filter(line => line.contains(words))
+}
+
+fn europe_opened_late() -> BrowserTab {
+  tab = open_tab("/")
+  press(tab, ["+1 hour", "Go live: Open the game in Europe"])
+  tab
+}
+
+test "an opening goes by its corrected time, nothing else moves, and one Undo takes it back" {
+  tab = europe_opened_late()
+  open_form(tab, europe)
+  expect tab.value("Date") == "2027-03-04" and tab.value("Time in UTC") == "08:20"
+  expect save(tab, "07:05") is none
+  expect tab.texts(css(".verdict")) == ["Done by Helsinki on Thu 4 Mar, 07:05 (UTC)."]
+  tab.click("Close")
+  expect tab.texts(css(".region small"))[2] == "Live since 07:05"
+  expect logged(tab, "Europe went live") == ["Thu 4 Mar, 07:05 Europe went live · Helsinki"]
+  expect tab.is_visible("{europe} · Finished")
+  expect tab.is_visible("Check crashes and purchases (Europe) · Thu 4 Mar, 09:00 · Helsinki")
+  tab.click("Undo")
+  expect tab.texts(css(".region small"))[2] == "Live since 08:20"
+}
+
+test "a time that's too early, still to come or blank is refused with the reason" {
+  tab = europe_opened_late()
+  saved = tab.stored(:unsent, "launch")
+  open_form(tab, europe)
+  expect save(tab, "06:59") == "An opening or a release can't be set to before it was due."
+  expect save(tab, "08:21") == "That time is still to come."
+  expect save(tab, "") == "Enter a time."
+  for date in ["", "1969-12-31"] {
+    tab.type("Date", date)
+    expect save(tab, "07:00") == "Enter a date in the years 2000 to 2999."
+  }
+
+  expect tab.stored(:unsent, "launch") == saved
+  tab.type("Date", "2027-03-04")
+  expect save(tab, "07:00") is none
+  tab.click("Close")
+  change(tab, crashes, "00:30")
+  expect logged(tab, "Europe went live") == ["Thu 4 Mar, 07:00 Europe went live · Helsinki"]
+  expect logged(tab, "purchases (Japan)")
+    == ["Thu 4 Mar, 00:30 Finished “Check crashes and purchases (Japan)” · Seoul"]
+}
+
+test "a time is entered in the displayed zone, and saving the recorded one changes nothing" {
+  smoke = "Smoke-test the store build (Japan) · Thu 4 Mar, 07:00"
+  tab = open_tab("/")
+  tab.type("Show times in", "Seoul (UTC+9)")
+  before = download(tab)
+  open_form(tab, smoke)
+  expect tab.value("Date") == "2027-03-04" and tab.value("Time in UTC+9") == "07:00"
+  press(tab, ["Save", "Close"])
+  expect download(tab) == before and tab.is_disabled("Undo")
+  change(tab, smoke, "06:40")
+  tab.type("Show times in", "Universal time (UTC)")
+  expect log(tab).last() == "Wed 3 Mar, 21:40 Finished “Smoke-test the store build (Japan)” · Seoul"
+}
+
+fn checklist(tab: BrowserTab) -> List<Text> {
+  tab.click("Checklist")
+  cells = tab.texts(css("tbody time, .checklist .step, .checklist .where, .checklist .standing"))
+  tab.click("Control room")
+  cells
+}
+
+test "later times reorder the Log, and leave Checklist as it was" {
+  tab = open_tab("/")
+  tab.resize(1300, 2000)
+  before = checklist(tab)
+  change(tab, japan, "23:10")
+  change(tab, asia, "03:45")
+  expect log(tab)[1..3] == [
+    "Thu 4 Mar, 03:45 Released “Now live in Japan and India” · Seoul",
+    "Thu 4 Mar, 03:30 Finished “Send the lunchtime push (Japan)” · Seoul",
+  ]
+  expect logged(tab, "Japan went live") == ["Wed 3 Mar, 23:10 Japan went live · Seoul"]
+  expect before.size == 4 * 27 and checklist(tab) == before
+}
+
+test "a release stays after its regions' openings, or above them in the same minute" {
+  tab = open_tab("/")
+  open_form(tab, japan)
+  tab.type("Date", "2027-03-04")
+  expect save(tab, "03:01")
+    == "That's after the release of “Now live in Japan and India”, which names this region."
+  press(tab, ["Cancel", "Close"])
+  change(tab, asia, "03:45")
+  change(tab, "Open the game in India · Thu 4 Mar, 02:30", "03:45")
+  open_form(tab, asia)
+  expect save(tab, "03:44") == "That's before India went live, and this announcement names it."
+  press(tab, ["Cancel", "Close"])
+  expect logged(tab, "03:45") == [
+    "Thu 4 Mar, 03:45 Released “Now live in Japan and India” · Seoul",
+    "Thu 4 Mar, 03:45 India went live · Seoul",
+  ]
+}
