@@ -1,5 +1,5 @@
 import test_tabs { BrowserTab, css, open_tab }
-import ./swapping { download }
+import ./swapping { choose_file, download }
 
 with test_tabs
 
@@ -134,4 +134,122 @@ test "a release stays after its regions' openings, or above them in the same min
     "Thu 4 Mar, 03:45 Released “Now live in Japan and India” · Seoul",
     "Thu 4 Mar, 03:45 India went live · Seoul",
   ]
+}
+
+fn merge_file(tab: BrowserTab, file: Str) {
+  choose_file(tab, file)
+  tab.click("Merge")
+}
+
+test "a correction travels, the earlier of two counts, and an older file undoes neither" {
+  set_time_limit(120s)
+  is_changed_on_both = each(false, true)
+  (a, b) = (open_tab("/"), open_tab("/", browser: "b"))
+  older = download(a)
+  choose_file(b, older)
+  b.click("Replace")
+  change(a, crashes, "01:40")
+  choose_file(b, download(a))
+  expect b.texts(css("dialog .rehearsed li")) == [
+    "Finished “Check crashes and purchases (Japan)” on Thu 4 Mar, 01:40, in place of this copy's tick of Thu 4 Mar, 01:00.",
+  ]
+  b.click("Cancel")
+  if is_changed_on_both { change(b, crashes, "01:20") }
+
+  (from_a, from_b) = (download(a), download(b))
+  time = if is_changed_on_both { "01:20" } else { "01:40" }
+  for (tab, from_other) in [(a, from_b), (b, from_a)] {
+    for file in [from_other, older] {
+      merge_file(tab, file)
+      expect logged(tab, "purchases (Japan)")
+        == ["Thu 4 Mar, {time} Finished “Check crashes and purchases (Japan)” · Seoul"]
+    }
+  }
+}
+
+const end_rehearsal = ["End rehearsal", "Use the real clock"]
+const scale = "Scale up the servers · Wed 3 Mar, 22:00"
+
+// The real clock says Mon 1 Mar, 09:00.
+fn scaled_up_for_real() -> BrowserTab {
+  tab = open_tab("/")
+  press(tab, end_rehearsal)
+  press(tab, ["Checklist", "Done: Scale up the servers", "Control room"])
+  tab
+}
+
+test "a correction in a rehearsal stays there, and one in real time goes by the real clock" {
+  tab = scaled_up_for_real()
+  tab.click("Rehearse")
+  change(tab, scale, "08:30")
+  expect log(tab) == ["Mon 1 Mar, 08:30 Finished “Scale up the servers”"]
+  press(tab, end_rehearsal)
+  expect log(tab) == ["Mon 1 Mar, 09:00 Finished “Scale up the servers”"]
+
+  open_form(tab, scale)
+  expect save(tab, "09:01") == "That time is still to come."
+  expect save(tab, "08:45") is none
+  tab.reload()
+  expect log(tab) == ["Mon 1 Mar, 08:45 Finished “Scale up the servers”"]
+}
+
+test "a correction that was begun in a rehearsal can't land on the real launch" {
+  tab = scaled_up_for_real()
+  tab.click("Rehearse")
+  open_form(tab, scale)
+  tab.type("Time in UTC", "08:30")
+  press(open_tab("/"), end_rehearsal)
+  expect tab.count(css("dialog")) == 0
+  expect log(tab) == ["Mon 1 Mar, 09:00 Finished “Scale up the servers”"]
+}
+
+const tick_changed =
+  "Another tab has changed this step since you opened it. Cancel, and see how it stands now."
+
+test "a tick that another tab has taken back can't be corrected, and the step stays open" {
+  (tab, other) = (open_tab("/"), open_tab("/"))
+  open_form(tab, push)
+  press(other, ["{push} · Finished", "Mark as not done"])
+  expect save(tab, "03:40") == tick_changed
+  press(tab, ["Cancel", "Close"])
+  expect tab.is_visible("{push} · Seoul") and logged(tab, "push (Japan)").is_empty()
+}
+
+test "another tab's correction isn't overwritten, even by a tab that missed it" {
+  (tab, other) = (open_tab("/"), open_tab("/", browser: "other"))
+  open_form(tab, push)
+  change(other, push, "03:50")
+  is_heard = each(true, false)
+  tab.store(:unsent, "launch", other.stored(:unsent, "launch"), is_heard: is_heard)
+  if not is_heard {
+    expect save(tab, "03:40") == "Another tab has just changed the launch. Check it, and try again."
+  }
+
+  for time in ["03:40", "03:30"] { expect save(tab, time) == tick_changed }
+  expect tab.stored(:unsent, "launch") == other.stored(:unsent, "launch")
+}
+
+test "another tab's other work, or its choice of zone, doesn't change what a form saves" {
+  (tab, other) = (open_tab("/"), open_tab("/"))
+  open_form(tab, push)
+  change(other, crashes, "01:40")
+  other.type("Show times in", "Seoul (UTC+9)")
+  expect tab.value("Time in UTC") == "03:30" and save(tab, "03:40") is none
+  expect logged(other, ":40") == [
+    "Thu 4 Mar, 12:40 Finished “Send the lunchtime push (Japan)” · Seoul",
+    "Thu 4 Mar, 10:40 Finished “Check crashes and purchases (Japan)” · Seoul",
+  ]
+}
+
+test "Escape asks before it discards a typed time, and not once that's saved or canceled" {
+  tab = open_tab("/")
+  open_form(tab, push)
+  expect tab.is_focused("Time in UTC")
+  tab.type("Time in UTC", "03:40")
+  tab.press("escape")
+  press(tab, ["Keep editing", each("Save", "Cancel")])
+  tab.press("escape")
+  expect tab.count(css("dialog")) == 0 and tab.is_focused("{push} · Finished")
+  tab.reload()
+  expect tab.browser_messages().is_empty()
 }
