@@ -36,7 +36,8 @@ pub live current: Overlay? = if @wanted is some(wanted) and still_applies(wanted
 fn still_applies(overlay: Overlay) -> Bool {
   run = state.run
   match overlay {
-    :hold(_) | :handover(_, _) | :job(_) | :time(_, _) if @was_rehearsal != state.is_rehearsal => false
+    :hold(_) | :handover(_, _) | :job(_) | :time(_, _) if @was_rehearsal != state.is_rehearsal =>
+      false
     :handover(_, shift_start) => state.now >= shift_start
     :hold(region) => run.plan.regions.has(region) and not run.is_live(region)
     :job(id) | :time(id, _) => run.plan.has_job(id)

@@ -455,6 +455,20 @@ pub fn Launch.reopen(edit self, job: JobId, stamp: Str = "") {
   @done.retain((other, _) => other != job)
 }
 
+// A job can't have been done after the clock's time, an opening or a release before it was due, or
+// a release before the opening of a region that it names.
+spec fn may_be_dated(run: Launch, job: JobId, at: Instant, now: Instant) -> Bool {
+  at <= now and match job {
+    :opening(region) => run.done[job].due <= at and every id, step in run.plan.world_steps {
+      if step.names.has(region) and run.done.get(:world(id)) is some(release) { at <= release.at }
+    }
+    :local(_, _) => true
+    :world(id) => every region in run.plan.world_steps[id].names {
+      run.done[job].due <= at and run.done[:opening(region)].at <= at
+    }
+  }
+}
+
 // Gives a finished job the time at which it was really done. `seen` is the tick that the person
 // means to correct. To a merge, this is an untick and a new tick, which share a stamp.
 pub fn Launch.correct(
@@ -465,6 +479,39 @@ pub fn Launch.correct(
   now: Instant,
   stamp: Str,
 ) {
+  spec earlier = old self
+  claim succeeds
+    == (earlier.plan.has_job(job)
+      and earlier.done.get(job) == seen
+      and (at == seen.at or may_be_dated(earlier, job, at, now)))
+
+  claim if fails or at == seen.at {
+    identical(self, earlier)
+  } else {
+    @done.get(job) == Completion { ..seen, at, stamp }
+  }
+
+  claim differs_only_in_tick(self, earlier, job)
+
+  // No job is finished or reopened by it, none falls due at another time, and none changes hands.
+  claim @done.keys() == earlier.done.keys()
+  claim every other: JobId {
+    if @plan.has_job(other) {
+      @due(other) == earlier.due(other) and every moment: SavedInstant {
+        @owner_at(other, moment) == earlier.owner_at(other, moment)
+      }
+    }
+  }
+
+  // It cancels each tick that this device knows of, and no other. Only the new one stands.
+  claim if succeeds and at != seen.at {
+    not @spare_ticks.has(job) and every untick: Untick {
+      promises.lists(@unticks, job, untick)
+        == (promises.lists(earlier.unticks, job, untick)
+          or (untick.stamp == stamp and promises.has_tick(earlier, job, untick.tick)))
+    }
+  }
+
   if not @plan.has_job(job) { fail Refusal.gone }
   if @done.get(job) != seen { fail Refusal.tick_changed }
   if at == seen.at { return }

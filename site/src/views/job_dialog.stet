@@ -35,7 +35,9 @@ pub view JobDialog(id: JobId) {
       </div>
       <footer>
         if job.standing is :done(completion) {
-          <button type="button" on.click={overlay.open(:time(id, completion))}>"Change time"</button>
+          <button type="button" on.click={overlay.open(:time(id, completion))}>
+            "Change time"
+          </button>
           <button type="button" on.click={state.reopen(id)}>"Mark as not done"</button>
         } else {
           <FinishButton id={id}/>
