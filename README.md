@@ -52,8 +52,8 @@ and say nothing of one that panics.
 
 **An announcement is never released before all the regions that it names are live.**
 - Proved (launch.stet): in every launch, each region that a released announcement names went live no
-  later than the release. No tick, untick, hold, merge or edit to the plan can break that. It says
-  nothing of an announcement that has since been unticked.
+  later than the release. No tick, untick, correction, hold, merge or edit to the plan can break
+  that. It says nothing of an announcement that has since been unticked.
 - Proved (launch.stet): a waiting announcement can be released exactly when it's due and its regions
   are live. A region can open exactly when it's due, which is never before breakfast on launch day,
   or on the day that it's held to. A tick or an untick changes no other tick, nor their order.
@@ -66,11 +66,25 @@ and say nothing of one that panics.
 
 **Finished work stays on record.**
 - Proved (launch.stet): no change to a launch takes a finished step out of its plan, or changes a
-  released announcement's title or the regions that it names. Only an untick takes back a tick. A
-  merge makes a new launch, and has its own claims, below.
+  released announcement's title or the regions that it names. Only an untick takes back a tick, and
+  only a correction changes one, in nothing but its time and its stamp for merging. A merge makes a
+  new launch, and has its own claims, below.
 - Proved (session.stet): an edit in a rehearsal keeps the finished work of both launches.
 - Only tested: that the Log then shows the same finished work, and how Plan lists it.
 - An older save may have ticks for steps that were removed. They aren't shown, and block no edit.
+
+**Correcting a time never changes which steps are finished, when any is due, or who owns one.**
+- Proved (launch.stet): a correction gives one tick the time that was asked for, and keeps its studio.
+  The same steps are finished, every step is due when it was, and each has the same owner at every
+  moment. A refused one changes nothing, and nor does the recorded time.
+- Proved (launch.stet): another time is accepted exactly if the step is in the plan, its tick is the
+  one that was seen, the time isn't after the clock's, an opening or a release isn't before it was
+  due, and no release would come before the opening of a region that it names.
+- Proved (launch.stet): it cancels exactly the step's ticks that stand on its device, as an untick
+  does, and leaves just the new one. The claims on a merge, below, count it as those two things.
+- Only tested: that the form turns its date and time into the right moment in the displayed zone,
+  which reason a refusal gives, that the details, the Log and "Live since" follow, and that no older
+  file brings back an opening's old time unless a release needs it.
 
 **Changing the displayed time zone never changes a step's moment or order.**
 - Proved (clock.stet, schedule.stet): a moment's day and time in any zone convert back to that same
@@ -78,8 +92,8 @@ and say nothing of one that panics.
   with no zone, is in order of time.
 - Proved (launch.stet): an open local step falls due when its region's clock shows the day and time
   that were entered, and a simultaneous one at the moment that was entered, or that it was moved to.
-  A finished step keeps the moment that it had, and a region keeps the day that was recorded for it
-  as it went live.
+  A finished step keeps the moment that it was due, and a region keeps the day that was recorded for
+  it as it went live.
 - Only tested: the order of steps at the same moment, putting days and times into words, and that
   choosing a zone, or saving a form under another zone, leaves the launch as it was.
 
@@ -122,8 +136,9 @@ and say nothing of one that panics.
 
 **A merge never loses finished work, a hold or a handover, unless somebody took it back.**
 - Proved (launch.stet, merge.stet, by the words in promises.stet): a step that either copy finished is
-  finished at that time or earlier, unless that very tick was marked as not done. No tick is made up,
-  and the only canceled one that can return is an opening that a released announcement names.
+  finished at that time or earlier, unless that very tick was marked as not done or corrected. No
+  tick is made up, and the only canceled one that can return is an opening that a released
+  announcement names.
 - Proved (the same): two launches fail to merge exactly when the chosen plan lacks such a step,
   changes the regions that it names or a release's title, or names a region that it lacks.
 - Proved (the same): a region has a hold exactly if one was neither lifted nor replaced in either
