@@ -38,8 +38,15 @@ A first visit opens an example, stopped 40 minutes before Seoul goes home.
 
 ## The rules
 
-The rules are in site/src/rules, which has no vars or views. The proofs are about calls that return,
-and say nothing of one that panics.
+The rules are functions in site/src/rules, which has no vars or views. Below, a *tick* is the record
+of a finished step, an *untick* is Mark as not done, and a *correction* is Change time.
+
+The proofs stop at those functions, and say nothing of a call that panics. For every rule, these are
+only tested:
+- What the page passes to the functions, and all that it draws, including the Log and its order.
+- Turning a form into a new plan, and the forms' own checks, such as for a name that's taken.
+- Saving, getting files in and out of the browser, and several tabs.
+- Undo, Redo, Replace and New. Each swaps the whole launch for another, so it can drop finished work.
 
 **Every open step has exactly one owner on shift, or is shown as uncovered.**
 - Proved (schedule.stet, studio.stet, launch.stet): the checklist has every step of the plan, once.
@@ -51,40 +58,39 @@ and say nothing of one that panics.
 - Only tested: which of two studios that came in at the same minute gets a step.
 
 **An announcement is never released before all the regions that it names are live.**
-- Proved (launch.stet): in every launch, each region that a released announcement names went live no
-  later than the release. No tick, untick, correction, hold, merge or edit to the plan can break
-  that. It says nothing of an announcement that has since been unticked.
-- Proved (launch.stet): a waiting announcement can be released exactly when it's due and its regions
-  are live. A region can open exactly when it's due, which is never before breakfast on launch day,
-  or on the day that it's held to. A tick or an untick changes no other tick, nor their order.
+- Proved (launch.stet): each region that a released announcement names is recorded as live by the
+  minute of the release. No tick, untick, correction, hold, merge or edit to the plan can break that.
+  It says nothing of an announcement that has since been unticked.
+- Not proved: their order in the Log, if they share a minute. A merge can get it wrong (REVIEWS.md).
+- Proved (launch.stet): an announcement can be released once it's due and its regions are live, and
+  no sooner. A region can open once it's due, and no sooner. That's never before breakfast on launch
+  day, or on the day that it's held to. A tick or an untick changes no other tick, nor their order.
 - Proved (launch.stet): an untick is refused only for a region that a released announcement names.
-  An edit is refused only if the plan would lack a finished step or a named region, a released
-  announcement would have another title, or a finished step would name other regions.
+  A launch refuses a new plan only if it lacks a finished step or a named region, retitles a
+  released announcement, or changes the regions that a finished step names.
 - Checked each time that a saved launch or a file is read: one that breaks the rule is refused.
 - Only tested: which reason a refusal gives.
 - "Names" means the regions that are ticked in the announcement's form. Its title isn't read.
 
 **Finished work stays on record.**
-- Proved (launch.stet): no change to a launch takes a finished step out of its plan, or changes a
-  released announcement's title or the regions that it names. Only an untick takes back a tick, and
-  only a correction changes one, in nothing but its time and its stamp for merging. A merge makes a
-  new launch, and has its own claims, below.
-- Proved (session.stet): an edit in a rehearsal keeps the finished work of both launches.
+- Proved (launch.stet): no edit takes a finished step out of the plan, or changes a released
+  announcement's title or regions. Only an untick takes back a tick. Only a correction changes one,
+  and it keeps the studio and the due time. Merges have their own rule, below.
+- Proved (session.stet): an edit in a rehearsal keeps both real and rehearsed finished work.
 - Only tested: that the Log then shows the same finished work, and how Plan lists it.
 - An older save may have ticks for steps that were removed. They aren't shown, and block no edit.
 
 **Correcting a time never changes which steps are finished, when any is due, or who owns one.**
 - Proved (launch.stet): a correction gives one tick the time that was asked for, and keeps its studio.
   The same steps are finished, every step is due when it was, and each has the same owner at every
-  moment. A refused one changes nothing, and nor does the recorded time.
-- Proved (launch.stet): another time is accepted exactly if the step is in the plan, its tick is the
-  one that was seen, the time isn't after the clock's, an opening or a release isn't before it was
-  due, and no release would come before the opening of a region that it names.
-- Proved (launch.stet): it cancels exactly the step's ticks that stand on its device, as an untick
-  does, and leaves just the new one. The claims on a merge, below, count it as those two things.
+  moment. A refused correction changes nothing, and nor does saving the recorded time.
+- Proved (launch.stet): a new time is refused exactly if the step has left the plan, its tick has
+  changed since the form opened, the time is after the clock's, an opening or a release would be
+  before it was due, or a release would be before the opening of a region that it names.
+- Proved (launch.stet): a correction cancels exactly the ticks of that step that its device has, and
+  leaves one new tick. So in a merge, an earlier tick that it never knew of still wins.
 - Only tested: that the form turns its date and time into the right moment in the displayed zone,
-  which reason a refusal gives, that the details, the Log and "Live since" follow, and that no older
-  file brings back an opening's old time unless a release needs it.
+  which reason a refusal gives, and that the details and "Live since" follow.
 
 **Changing the displayed time zone never changes a step's moment or order.**
 - Proved (clock.stet, schedule.stet): a moment's day and time in any zone convert back to that same
@@ -100,18 +106,20 @@ and say nothing of one that panics.
 **A hold moves a region's steps to its next suitable morning, and flags what becomes untrue.**
 - Proved (launch.stet): any region that isn't live can be held. It moves to the first later day that's
   one of its suitable weekdays and leaves all its unfinished steps in the future. Those steps move
-  by that many whole days, and no other step moves. The regions that count against an announcement
-  are exactly those that it names, that aren't live, and that are to open after it's due.
+  by that many whole days, and no other step moves.
+- Proved (launch.stet): an announcement counts as untrue exactly if it names a region that isn't live,
+  and is to open after the announcement is due.
 - Proved (launch.stet): lifting a hold moves that region alone, to its first suitable morning from
   launch day on that's less than four hours late at the lift. Until it's held again or opens, the
-  same rule gives its day under any later plan.
-- Proved (launch.stet): an untrue announcement moves to the first moment, from now on, at which it
-  would be true. Moving one, or putting it back, changes nothing else. An edit to the plan keeps every
-  tick, hold, lift and handover, and keeps a move unless it removes that announcement or changes its
-  time.
+  same rule gives its day under any later plan. A merge can bring in another hold, even to a day
+  that has passed, and that hold then decides.
+- Proved (launch.stet): Move takes an untrue announcement to the first moment, from now on, at which
+  it would be true. Moving one, or putting it back, changes nothing else.
+- Proved (launch.stet): an edit to the plan keeps every tick, hold, lift and handover in the save. It
+  keeps a move too, unless it removes that announcement or changes its time.
 - Proved (launch.stet): a waiting opening counts as late exactly from four hours after it's due.
-- Only tested: that Go live then asks first, when putting an announcement back is offered, and that
-  the Log has every hold.
+- Only tested: that Go live then asks first, when Put back is offered, and that the Log has every
+  hold. It leaves out those of a region that has been removed.
 
 **A handover passes on all of a shift's unfinished work.**
 - Proved (briefing.stet): a handover lists exactly the open steps that the studio owns and that fall
@@ -120,11 +128,12 @@ and say nothing of one that panics.
   of that hour, and one that has them all ends the call.
 - Proved (briefing.stet, launch.stet): each step keeps the note that was typed, and goes to the studio
   that was chosen if that one has the skill and is on shift as the sender's ends. Otherwise it goes
-  to one that is, or to nobody if none is. The receiver then owns it for all of that shift. Until the
-  receiver is in, the sender keeps it, if it's able to. No other step changes hands.
-- Proved (schedule.stet): a step is marked as left behind exactly when a studio that doesn't own it
-  now would have had it as its last shift ended, going by the launch as it stands, and the step's
-  latest handover, if any, was for an earlier shift.
+  to another such studio, or to nobody if there's none. No other step changes hands.
+- Proved (launch.stet): the sender keeps the step until the receiver is in, if it's able to, and the
+  receiver owns it for the rest of its shift. A later handover, hold, edit or merge can change that.
+- Proved (schedule.stet): an open step is marked as left behind exactly if it was due, and with some
+  studio, as that studio's last shift ended, and is no longer with it. There's no mark if its latest
+  handover was for that shift or a later one. Who had it is worked out from the launch as it is now.
 - Proved (schedule.stet): a studio counts as having handed over its last shift if it did so in that
   shift's last hour or later, and never for an earlier handover, or another studio's or another day's.
   That the mark's words follow from this is only tested, and so is a shift whose hours were edited.
@@ -135,35 +144,38 @@ and say nothing of one that panics.
   read a handover, its list of things to watch, and when a late one is offered.
 
 **A merge never loses finished work, a hold or a handover, unless somebody took it back.**
-- Proved (launch.stet, merge.stet, by the words in promises.stet): a step that either copy finished is
-  finished at that time or earlier, unless that very tick was marked as not done or corrected. No
-  tick is made up, and the only canceled one that can return is an opening that a released
-  announcement names.
-- Proved (the same): two launches fail to merge exactly when the chosen plan lacks such a step,
-  changes the regions that it names or a release's title, or names a region that it lacks.
-- Proved (the same): a region has a hold exactly if one was neither lifted nor replaced in either
-  copy, and it's the one to the latest day. An announcement is moved exactly if a move wasn't put
-  back and its copy's entered time is kept, and it's to the latest such time. Every past hold, lift
-  and handover stays on record, and a handover stays read by whoever had read it.
-- Proved (launch.stet): an untick or a putting back cancels exactly the ticks or moves that stand on
-  its device, a lift ends each hold that stands there, and a merge remembers what either copy
-  canceled.
-- Proved (session.stet): the merged real launch is the merge of the two real launches alone. There's
-  a rehearsal afterwards exactly if this copy had one. It's the merge of the two rehearsals, at the
-  later clock, or of this one with itself if the file has none.
+- Proved (launch.stet, merge.stet, promises.stet): a step that either copy finished is finished at
+  that time or earlier, unless that very tick was unticked or corrected. No tick is made up. A
+  canceled tick returns only if it opens a region that a released announcement names, or if an
+  earlier merge kept it. So a kept opening can return even after its release is taken back.
+- Proved (the same): two launches fail to merge exactly if the chosen plan lacks a step that stays
+  finished, changes that step's regions or a release's title, or names a region that it lacks. The
+  page also refuses a plan that breaks the forms' rules, which is only tested.
+- Proved (the same): a region keeps a hold unless one of the copies lifted or replaced it, and the
+  hold to the latest day counts. An announcement keeps a move unless it was put back, or the chosen
+  plan changes the time that its copy had entered, and the move to the latest time counts.
+- Proved (the same): every hold that has ended, every lift and every handover stays in the save, and
+  a handover stays read by whoever had read it.
+- Proved (launch.stet): an untick or Put back cancels exactly the ticks or moves that its device has.
+  A lift ends each hold that its device has on that region. A merge keeps the record of all three.
 - Only tested: **that two devices end with the same launch, and that merging again changes nothing.**
-- Only tested: that a rehearsal merged with itself gets only the plan, that a tick, hold or move that
-  lost to another can count later, that an opening returns only if it's needed, which lift and which
-  handover count, telling an older save's holds apart, and that the Log shows nothing twice.
-- Only tested: listing the plans' differences, building the chosen plan, the forms' other rules, and
-  all that the preview says.
+- Only tested: **that no older file brings back a canceled tick, apart from those openings.** The
+  proofs cover one merge, and not all that it leaves for the next. They don't say that it marks a
+  tick as kept only when a release needs it, or that it remembers a tick, hold or move that lost to
+  another.
+- Only tested: that work which is done again after being taken back stands, which of two lifts or
+  handovers counts, telling an older save's holds apart, and that the Log shows nothing twice.
+- Only tested: listing the plans' differences, building the chosen plan, and all that the preview says.
 
-The proofs stop at those functions. What the page passes to them and all that it draws is only
-tested, and so are turning a form into a new plan, saving, several tabs, files, the Log and Undo.
-It's proved (session.stet) that starting a rehearsal, or editing the plan in one, leaves the real
-ticks, holds and handovers alone, that a rehearsal starts no earlier than any of them, and that a file
-opens only if its rehearsal has the real plan. That all else in a rehearsal stays off the real launch
-is only tested.
+**Rehearsed work never reaches the real launch.**
+- Proved (session.stet): starting a rehearsal, or editing the plan in one, leaves the real ticks, holds
+  and handovers alone. A rehearsal starts no earlier than any of them, and a file opens only if its
+  rehearsal has the real plan.
+- Proved (session.stet): a merge makes the real launch from the two real launches and the chosen plan
+  alone. There's a rehearsal afterwards exactly if this copy had one. If both had one, they're merged,
+  at the later clock.
+- Only tested: **that ticks, holds and all else done in a rehearsal stay there,** and that a rehearsal
+  gets only the plan from a file that has no rehearsal.
 
 The rules are also compared with a plain model (model.tests), on generated studios, regions, steps and
 edits, after each of 40 moves (random_launch.tests). Merges are compared with another
