@@ -331,3 +331,46 @@ test "the preview fits a phone" {
   choose_file(tab, download(tab).replace("harvest", "spring"))
   expect tab.count(css("fieldset")) == 1 and not tab.overflows_horizontally(css("dialog"))
 }
+
+const no_rating = "No age rating yet"
+const payments = "Payments are failing"
+
+fn hold_brazil(tab: BrowserTab, reason: Str, day: Str = "Fri 5 Mar") {
+  tab.click("Hold Brazil")
+  tab.type("Reason", reason)
+  tab.click("Hold until {day}")
+}
+
+test "Needs attention gives the reasons of both copies' holds, and one lift ends them" {
+  set_time_limit(120s)
+  (reason, shown) =
+    each((payments, "{no_rating} · {payments}"), (no_rating, "{no_rating}"), ("", "{no_rating}"))
+  (a, b) = two_browsers()
+  hold_brazil(b, no_rating)
+  a.click("+15 min")
+  hold_brazil(a, reason)
+  merge_file(a, download(b))
+  merge_file(b, download(a))
+  for tab in [a, b] {
+    expect tab.texts(css(".on-hold p > *"))
+      == ["Brazil", "Until Fri 5 Mar, 08:00, local time. {shown}"]
+    tab.click("Lift hold on Brazil")
+    expect tab.texts(css(".region small"))[3] == "Opens 11:00" and tab.count(css(".on-hold")) == 0
+  }
+}
+
+test "a new hold starts from the reasons of all that it replaces, and of no other" {
+  set_time_limit(120s)
+  (a, b) = two_browsers()
+  hold_brazil(b, no_rating)
+  a.click("+15 min")
+  hold_brazil(a, "Store is down")
+  hold_brazil(a, payments, day: "Mon 8 Mar")
+  merge_file(a, download(b))
+  both = "{no_rating} · {payments}"
+  expect a.texts(css(".on-hold .why")) == ["Until Mon 8 Mar, 08:00, local time. {both}"]
+  a.click("Hold Brazil")
+  expect a.value("Reason") == both
+  a.click("Hold until Tue 9 Mar")
+  expect a.texts(css(".on-hold .why")) == ["Until Tue 9 Mar, 08:00, local time. {both}"]
+}

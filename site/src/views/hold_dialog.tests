@@ -59,6 +59,16 @@ test "a region that goes live in another tab can't be held from a dialog that wa
   expect not tab.is_visible("Hold until Fri 5 Mar")
 }
 
+test "a form that was left open gains the reason of a hold that it would now replace" {
+  tab = open_tab("/")
+  tab.click("Hold Brazil")
+  tab.type("Reason", "Store is down")
+  _ = with_brazil_held()
+  expect tab.value("Reason") == "Store is down · Payments fail."
+  tab.click("Hold until Mon 8 Mar")
+  expect tab.has_text(css(".on-hold .why"), "Store is down · Payments fail.")
+}
+
 test "a time that's entered in the plan overrides a move" {
   tab = with_brazil_held()
   for button in ["Move to Fri 5 Mar, 11:00: Out now worldwide", "Plan", "Edit Out now worldwide"] {
