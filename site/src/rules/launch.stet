@@ -81,6 +81,14 @@ pub type Launch {
       @done.get(job) is some(kept) and differs_only_in_time(kept, completion)
     }
   }
+  // Nothing ends a hold whose reason wasn't being given.
+  claim every method {
+    every past in @past_holds {
+      (old @past_holds).has(past)
+        or past.hold.reason.is_empty()
+        or (old self).hold_reasons(past.region).has(past.hold.reason)
+    }
+  }
 
 pub Launch is Json
 pub Untick is Json
@@ -152,6 +160,12 @@ pub fn Launch.ticks_of(self, job: JobId) -> List<Completion> {
 pub fn Launch.holds_on(self, region: Str) -> List<Hold> {
   last = @holds.get(region) else return []
   (@spare_holds.get(region) else []) + [last]
+}
+
+// Why a region is held, as Needs attention and the Hold form give it.
+pub fn Launch.hold_reasons(self, region: Str) -> List<Text> {
+  hold = @holds.get(region) else return []
+  [hold.reason].filter(reason => not reason.is_empty())
 }
 
 // Every hold on record, with those that still stand last.

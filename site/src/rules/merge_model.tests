@@ -12,7 +12,7 @@ pub data Heard {
   overruled: Set<(Int, Int)> = Set(),
   holds: Map<Int, Delay> = Map(),
   moves: Map<Int, Delay> = Map(),
-  // The holds that were lifted, and the moves that were put back.
+  // The holds that were lifted or replaced, and the moves that were put back.
   canceled: Set<Int> = Set(),
   last_lift: Map<Text, Int> = Map(),
 }
@@ -36,6 +36,16 @@ fn Heard.latest(self, delays: Map<Int, Delay>, of: Str) -> Int? {
 }
 
 pub fn Heard.held_to(self, region: Str) -> Int? { @latest(@holds, region) }
+
+pub fn Heard.standing_holds(self, region: Str) -> List<Int> {
+  @holds.keys().filter(number => @holds[number].of == region and not @canceled.has(number))
+}
+
+// A hold replaces all that its device has on that region.
+pub fn Heard.hold(edit self, region: Str, to: Int, number: Int) {
+  for replaced in @standing_holds(region) { @canceled.add(replaced) }
+  @holds[number] = Delay { of: region, to }
+}
 
 pub fn Heard.moved_to(self, step: Str) -> Int? { @latest(@moves, step) }
 

@@ -126,7 +126,7 @@ fn Replica.play(edit self, deed: Deed, edit now: Int, number: Int) fails Refusal
     :withdraw => for i, step in [Step.atlantic, :brazil] { @untick(step.job, number + i) }
     :hold(place) => {
       @run.hold(place.name, "{number}", now, stamp: stamp_of(number))
-      @heard.holds[number] = Delay { of: place.name, to: @run.holds[place.name].until }
+      @heard.hold(place.name, @run.holds[place.name].until, number)
     }
     :lift(place) => {
       @run.lift_hold(place.name, now)
@@ -216,6 +216,8 @@ fn Replica.expect_agreement(self) {
   expect @run.postponed.get("atlantic") == @heard.moved_to("atlantic")
   for place in Place.all {
     expect @run.holds.get(place.name)?.until == @heard.held_to(place.name)
+    expect @run.hold_reasons(place.name).sorted()
+      == @heard.standing_holds(place.name).map(number => "{number}").sorted()
     lifts =
       @run.past_holds.filter(past => past.region == place.name).filter_map(past => past.lifted_at)
     expect lifts.last() == @heard.last_lift.get(place.name)

@@ -79,6 +79,9 @@ pub fn list(items: [Text]) -> Text {
   "{items[..items.size - 1].join(", ")} and {items[items.size - 1]}"
 }
 
+// Reasons are free text, with commas and full stops of their own.
+pub fn reasons(given: [Text]) -> Text { given.join(" · ") }
+
 pub fn regions(of: Plan, ids: [RegionId]) -> Text { list(ids.map(id => of.regions[id].name)) }
 
 pub fn title(of: Plan, job: JobId) -> Text {

@@ -10,7 +10,7 @@ import ../state
 import ./job_card { StandingBadge }
 
 pub view HoldDialog(id: Text) {
-  var reason = state.run.holds.get(id)?.reason else ""
+  var reason = words.reasons(state.run.hold_reasons(id))
 
   fn hold() {
     if state.hold(id, unicode.trim(@reason)) { overlay.close() }

@@ -1,7 +1,6 @@
 // What needs the producer's attention.
 import icons { Icon }
 import ../overlay
-import ../rules/launch { Hold }
 import ../rules/schedule { Job }
 import ../rules/words
 import ../state
@@ -19,7 +18,7 @@ pub view Warnings() {
       </li>
     }
     for id, _ in state.run.plan.regions key id {
-      if state.run.is_held(id) { <Held id={id} hold={state.run.holds[id]}/> }
+      if state.run.is_held(id) { <Held id={id}/> }
     }
     for id, _ in state.run.plan.world_steps key id {
       if state.run.true_from(:world(id), state.now) is some(moment) {
@@ -32,15 +31,16 @@ pub view Warnings() {
   </ul>
 }
 
-view Held(id: Text, hold: Hold) {
+view Held(id: Text) {
   region = state.run.plan.regions[id]
   morning = words.moment(state.run.due(:opening(id)), region.offset)
+  reasons = words.reasons(state.run.hold_reasons(id))
 
   <li class="on-hold">
     <span class="kind"><Icon name={icons.pause}/>"Held"</span>
     <p>
       <strong>{region.name}</strong>
-      <span class="why">"Until {morning}, local time. {hold.reason}"</span>
+      <span class="why">"Until {morning}, local time. {reasons}"</span>
     </p>
     <button class="small" aria-label="Lift hold on {region.name}" on.click={state.lift_hold(id)}>
       "Lift hold"
