@@ -118,8 +118,11 @@ only tested:
 - Proved (launch.stet): an edit to the plan keeps every tick, hold, lift and handover in the save. It
   keeps a move too, unless it removes that announcement or changes its time.
 - Proved (launch.stet): a waiting opening counts as late exactly from four hours after it's due.
-- Only tested: that Go live then asks first, when Put back is offered, and that the Log has every
-  hold. It leaves out those of a region that has been removed.
+- Proved (launch.stet): a region's list of reasons has that of each hold that stands on it, once, and
+  no other. Neither a lift nor a new hold ends a hold whose reason wasn't in that list. That it's
+  oldest first, and that Needs attention and the Hold form show it, is only tested.
+- Only tested: that Go live asks first if it's late, when Put back is offered, and that the Log has
+  every hold. It leaves out those of a region that has been removed.
 
 **A handover passes on all of a shift's unfinished work.**
 - Proved (briefing.stet): a handover lists exactly the open steps that the studio owns and that fall
@@ -188,6 +191,7 @@ These must always hold:
 - No edit to the plan takes a finished step out of the Log, or changes a released announcement's
   title or regions.
 - A lift never leaves a region due on an unsuitable day, or already four hours or more late.
+- No lift ends a hold whose reason Needs attention wasn't showing.
 - A late handover never takes back a step that has since been handed over for the same shift or a
   later one. It leaves out no other.
 - A merge never loses finished work, a hold or a handover from either copy, unless somebody took it
@@ -233,6 +237,9 @@ Mornings:
   If the four hours run out while a question about preparation is open, it's asked again.
 - A new launch day undoes moves. Holds keep their dates, and show until they're lifted or the region
   opens.
+- After a merge, a region may have several holds. Needs attention gives all their reasons, oldest
+  first, and each different one once. Lift hold ends them all. A new hold replaces them all, so its
+  form starts from those reasons, and gains any that another tab brings in while it's open.
 - Put back may offer a time that has passed, so that the announcement can go out at once.
 
 Handovers:

@@ -162,10 +162,17 @@ pub fn Launch.holds_on(self, region: Str) -> List<Hold> {
   (@spare_holds.get(region) else []) + [last]
 }
 
-// Why a region is held, as Needs attention and the Hold form give it.
+// Why a region is held, oldest first, as Needs attention and the Hold form give it.
 pub fn Launch.hold_reasons(self, region: Str) -> List<Text> {
-  hold = @holds.get(region) else return []
-  [hold.reason].filter(reason => not reason.is_empty())
+  claim every reason: Text {
+    result.has(reason)
+      == (not reason.is_empty() and @holds_on(region).any(hold => hold.reason == reason))
+  }
+
+  claim result.all_distinct(reason => reason)
+
+  given = @holds_on(region).sorted_by(hold => hold.at).map(hold => hold.reason)
+  Set.of(given.filter(reason => not reason.is_empty())).keys()
 }
 
 // Every hold on record, with those that still stand last.

@@ -264,3 +264,21 @@ test "a handover that's in both copies is kept once, and stays read" {
   expect swapped(unread, unread).unread_by(montreal) == [0]
   expect swapped(unread, seen).handovers == seen.handovers
 }
+
+test "reasons go by when each was first given, whichever hold counts and whoever merges" {
+  var all = fresh_launch()
+  for (reason, minutes, times) in [("b", 20, 1), ("c", 30, 1), ("a", 40, 1), ("a", 10, 2)] {
+    var other = fresh_launch()
+    for _ in 0..times {
+      other.hold("brazil", reason, utc(7, minutes), stamp: "{minutes}")
+    }
+
+    all = if each(true, false) {
+      launch.merged(all, other, all.plan)
+    } else {
+      launch.merged(other, all, all.plan)
+    }
+  }
+
+  expect all.holds_on("brazil").size == 4 and all.hold_reasons("brazil") == ["a", "b", "c"]
+}

@@ -10,7 +10,20 @@ import ../state
 import ./job_card { StandingBadge }
 
 pub view HoldDialog(id: Text) {
-  var reason = words.reasons(state.run.hold_reasons(id))
+  var offered = state.run.hold_reasons(id)
+  var reason = words.reasons(@offered)
+
+  live standing = state.run.hold_reasons(id)
+
+  // This hold would also replace any that another tab makes or merges while the form is open.
+  task offer_new_reasons {
+    restart on @standing
+
+    for added in @standing.filter(given => not @offered.has(given)) {
+      @offered.push(added)
+      @reason = if @reason.is_blank() { added } else { words.reasons([@reason, added]) }
+    }
+  }
 
   fn hold() {
     if state.hold(id, unicode.trim(@reason)) { overlay.close() }
