@@ -6,6 +6,7 @@ with test_tabs
 
 const unchanged = "Nothing would change."
 const embargo = "Done: Lift the review embargo"
+const end_rehearsal: List<Text> = ["End rehearsal", "Use the real clock"]
 
 // The second has opened the first's file by Replace.
 fn two_browsers() -> (BrowserTab, BrowserTab) {
@@ -235,7 +236,6 @@ test "a region that one copy opened while the other held it is live, and both pr
 
 test "rehearsed work stays out of the real launch, and real work out of a rehearsal" {
   set_time_limit(120s)
-  end_rehearsal = ["End rehearsal", "Use the real clock"]
   (a, b) = two_browsers()
   press(b, end_rehearsal)
   choose_file(b, download(a))
@@ -373,4 +373,41 @@ test "a new hold starts from the reasons of all that it replaces, and of no othe
   expect a.value("Reason") == both
   a.click("Hold until Tue 9 Mar")
   expect a.texts(css(".on-hold .why")) == ["Until Tue 9 Mar, 08:00, local time. {both}"]
+}
+
+const ends_yours = "Replace would end your rehearsal, since the file has none."
+
+test "in real time, Replace takes only the file's real launch, and later work is real" {
+  set_time_limit(120s)
+  (a, b) = two_browsers()
+  rename_game(a, "Sunberry Farm")
+  press(b, end_rehearsal)
+  choose_file(b, download(a))
+  expect b.is_visible("The file's rehearsal is ignored, since you aren't rehearsing.")
+  expect not b.is_visible(ends_yours)
+  press(b, ["Replace", "Log"])
+  expect b.is_visible("Real time") and b.texts(css("h1")) == ["Sunberry Farm"]
+  expect b.count(css(".log li")) == 0
+  press(b, ["Control room", "Done: Scale up the servers", "Rehearse"])
+  press(b, end_rehearsal)
+  expect logged(b, "Finished “Scale up the servers”") == ["Mon 1 Mar, 09:00"]
+}
+
+test "in a rehearsal, Replace takes the file's, or says that it ends this one" {
+  set_time_limit(120s)
+  (a, b) = (open_tab("/"), open_tab("/", browser: "b"))
+  a.click(embargo)
+  rehearsing = download(a)
+  choose_file(b, rehearsing)
+  expect not b.is_visible(ends_yours)
+  b.click("Replace")
+  expect b.is_visible("Rehearsal") and download(b) == rehearsing
+
+  press(a, end_rehearsal)
+  choose_file(b, download(a))
+  expect b.is_visible(ends_yours)
+  b.click("Replace")
+  expect b.is_visible("Real time")
+  b.click("Undo")
+  expect b.is_visible("Rehearsal") and download(b) == rehearsing
 }
