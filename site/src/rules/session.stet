@@ -127,6 +127,16 @@ pub fn Session.revise(edit self, revised: Plan) {
   self = both
 }
 
+// What Replace makes of a file.
+pub fn Session.replaced_by(self, file: Session) -> Session {
+  claim identical(result.real, file.real)
+
+  // A file never takes anybody out of real time, where their next work would be forgotten.
+  claim if @rehearsal is none { result.rehearsal is none } else { identical(result, file) }
+
+  file
+}
+
 pub data Clash { conflict: Conflict, is_rehearsed: Bool }
 
 // This session with a file's, under the plan that was chosen for both.

@@ -71,7 +71,11 @@ pub view FileDialog(file: Session) {
       }
       <p class="muted">"Replace keeps only the file. To keep this launch, download it first."</p>
       <footer>
-        <button type="button" class="danger replace" on.click={replace_with(file)}>
+        <button
+          type="button"
+          class="danger replace"
+          on.click={replace_with(state.session.replaced_by(file))}
+        >
           "Replace"
         </button>
         <button type="button" on.click={overlay.close()}>"Cancel"</button>
