@@ -46,7 +46,8 @@ only tested:
 - What the page passes to the functions, and all that it draws, including the Log and its order.
 - Turning a form into a new plan, and the forms' own checks, such as for a name that's taken.
 - Saving, getting files in and out of the browser, and several tabs.
-- Undo, Redo, Replace and New. Each swaps the whole launch for another, so it can drop finished work.
+- Undo, Redo, New, and saving what Replace takes. Each swaps the whole launch for another, so it can
+  drop finished work.
 
 **Every open step has exactly one owner on shift, or is shown as uncovered.**
 - Proved (schedule.stet, studio.stet, launch.stet): the checklist has every step of the plan, once.
@@ -177,6 +178,8 @@ only tested:
 - Proved (session.stet): a merge makes the real launch from the two real launches and the chosen plan
   alone. There's a rehearsal afterwards exactly if this copy had one. If both had one, they're merged,
   at the later clock.
+- Proved (session.stet): in real time, Replace takes the file's real launch and starts no rehearsal.
+  In a rehearsal it takes the whole file.
 - Only tested: **that ticks, holds and all else done in a rehearsal stay there,** and that a rehearsal
   gets only the plan from a file that has no rehearsal.
 
@@ -275,6 +278,8 @@ Rehearsals:
 - A rehearsal shares the real plan, as each form warns.
 - The real launches always merge. If both copies are rehearsing, the rehearsals merge too, and take
   the later clock. Otherwise the file's rehearsal is ignored, and this one gets only the chosen plan.
+- In real time, Replace takes only the file's real launch, and stays in real time. In a rehearsal it
+  takes the whole file. If that has no rehearsal, Replace ends this one, as the dialog says.
 
 ## Where the brief was silent
 

@@ -134,7 +134,7 @@ pub fn Session.replaced_by(self, file: Session) -> Session {
   // A file never takes anybody out of real time, where their next work would be forgotten.
   claim if @rehearsal is none { result.rehearsal is none } else { identical(result, file) }
 
-  file
+  if @rehearsal is none { Session { real: file.real } } else { file }
 }
 
 pub data Clash { conflict: Conflict, is_rehearsed: Bool }

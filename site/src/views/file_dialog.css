@@ -6,7 +6,7 @@ h3 { margin: 0; font-size: 0.85rem; }
 .real:empty, .rehearsed:empty { display: none; }
 .rehearsed { border: 1px dashed var(--border); background: none; }
 ul { margin: 0; }
-.caution { color: var(--caution); font-weight: 600; }
+.caution, .ends-rehearsal { color: var(--caution); font-weight: 600; }
 
 .differences { display: grid; gap: 0.75rem; }
 .differences header { display: flex; flex-wrap: wrap; align-items: center; gap: 0.5rem; }

@@ -69,6 +69,9 @@ pub view FileDialog(file: Session) {
         :refused(clash) => <p class="alert danger" role="alert">{preview.why_refused(clash)}</p>
         :ready(_) => {}
       }
+      if file.rehearsal is none and state.is_rehearsal {
+        <p class="ends-rehearsal">"Replace would end your rehearsal, since the file has none."</p>
+      }
       <p class="muted">"Replace keeps only the file. To keep this launch, download it first."</p>
       <footer>
         <button
