@@ -1,0 +1,125 @@
+// Whatever is done on the page, the file that it downloads has to open again.
+import json
+import test_tabs { BrowserTab, css, open_tab }
+import ../rules/clock { day_length }
+import ../rules/example
+import ../rules/session { Session }
+import ./swapping { choose_file, download }
+
+with test_tabs
+
+const game = "Moonberry Farm"
+const festival = "Start the harvest festival"
+const embargo = "Lift the review embargo"
+const scale = "Scale up the servers"
+
+fn refusal_over(step: Str) -> Text {
+  "That would put “{step}” off the calendar, and the launch's file wouldn't open. Check its date in Plan."
+}
+
+// Saves a date in one of Plan's forms, and returns the reason if it's refused.
+fn set_date(tab: BrowserTab, entry: Str, date: Str) -> Text? {
+  for button in ["Plan", "Edit {entry}"] { tab.click(button) }
+  tab.type(css("input[type=date]"), date)
+  tab.click("Save")
+  reason = try tab.texts(css("form .alert")).first()
+  tab.click("Cancel")
+  reason
+}
+
+fn has_backup(tab: BrowserTab) -> Bool { session.from_file(download(tab)) is not none }
+
+test "launch day can't be moved so as to take a step off the calendar, finished or not" {
+  set_time_limit(120s)
+  (step, year, listed) = each(
+    (festival, 2072, "Thu 4 Mar, 17:00 · Servers"),
+    (festival, 2207, "Thu 4 Mar, 17:00 · Servers"),
+    (scale, 2072, "Finished · Wed 3 Mar, 22:00 · Servers"),
+  )
+  (a, b) = (open_tab("/"), open_tab("/", browser: "b"))
+  expect set_date(a, game, "{year}-03-04") is none and set_date(a, step, "2027-03-04") is none
+  before = download(a)
+  expect set_date(a, game, "2027-03-04") == refusal_over(step)
+  expect download(a) == before
+  choose_file(b, before)
+  expect b.is_visible("Replace")
+
+  expect set_date(a, step, "{year}-03-04") is none and set_date(a, game, "2027-03-04") is none
+  expect a.texts(css(".entry[aria-label='Edit {step}'] small")) == [listed] and has_backup(a)
+}
+
+// The example as an older version could save it, with some steps in 1982.
+fn stranded(steps: [Str]) -> Session {
+  var saved = example.rehearsal(20_878)
+  var moved = copy saved.real.plan
+  for step in steps { moved.world_steps[step].at -= 16_437 * day_length }
+  saved.revise(moved)
+  saved
+}
+
+fn opened_on(saved: Session) -> BrowserTab {
+  tab = open_tab("/")
+  tab.store(:unsent, "launch", json.encode(saved))
+  tab
+}
+
+test "a launch that was saved with steps off the calendar can be mended a step at a time" {
+  set_time_limit(120s)
+  tab = opened_on(stranded(["festival", "embargo"]))
+  expect set_date(tab, game, "2027-03-04") is none
+  expect set_date(tab, festival, "2027-03-04") is none and not has_backup(tab)
+  if each(true, false) {
+    expect set_date(tab, embargo, "2027-03-04") is none
+  } else {
+    for button in ["Edit {embargo}", "Remove"] { tab.click(button) }
+  }
+
+  expect has_backup(tab)
+}
+
+test "launch day can be moved back to mend such a launch" {
+  tab = opened_on(stranded(["festival"]))
+  expect set_date(tab, game, "2072-03-04") is none and has_backup(tab)
+}
+
+test "Undo doesn't take a mended launch back to one whose file won't open" {
+  set_time_limit(120s)
+  tab = opened_on(stranded(["festival"]))
+  expect set_date(tab, festival, "2027-03-04") is none
+  mended = download(tab)
+  for button in ["+15 min", "Undo", "Undo"] { tab.click(button) }
+  expect download(tab) == mended and tab.has_text(css(".toast"), refusal_over(festival))
+  tab.click("Redo")
+  expect tab.texts(css(".clock-bar time")) == ["Thu 4 Mar, 07:35"] and has_backup(tab)
+}
+
+// Its file opens, since the step is finished in both launches, and so keeps the time that it had.
+fn stranded_but_finished() -> Session {
+  var saved = example.rehearsal(20_878)
+  saved.real.finish(:world("scale"), 20_878 * day_length)
+  saved.revise(stranded(["scale"]).real.plan)
+  saved
+}
+
+test "a finished step whose entered time is off the calendar needs a new one to be reopened" {
+  set_time_limit(120s)
+  reopen = ["Control room", "{scale} · Wed 3 Mar, 22:00 · Finished", "Mark as not done", "Close"]
+  tab = opened_on(stranded_but_finished())
+  for button in reopen { tab.click(button) }
+  expect has_backup(tab) and tab.has_text(css(".toast"), refusal_over(scale))
+  expect set_date(tab, scale, "2027-03-03") is none
+  for button in reopen { tab.click(button) }
+  expect tab.is_visible("Done: {scale}") and has_backup(tab)
+}
+
+test "nor can a merge reopen such a step, and keep that time" {
+  set_time_limit(120s)
+  var other = example.rehearsal(20_878)
+  other.current().reopen(:world("scale"))
+  tab = opened_on(stranded_but_finished())
+  choose_file(tab, json.encode(other))
+  for button in ["All from here", "Merge"] { tab.click(button) }
+  expect tab.has_text(css(".toast"), refusal_over(scale))
+  for button in ["All from the file", "Merge"] { tab.click(button) }
+  expect tab.is_visible("Done: {scale}") and has_backup(tab)
+}
