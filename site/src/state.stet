@@ -45,8 +45,12 @@ task keep_time {
 
 // Every save comes through here. A tab can miss another's save, as when it's frozen. What it then
 // asks for was meant for a launch that has gone, perhaps a rehearsal, so it only catches up.
-fn save(changed: Session) {
-  shown = copy @store.value
+fn save(changed: Session) { overwrite(copy @store.value, changed) }
+
+fn overwrite(shown: Session, changed: Session) {
+  // A file is the only backup, so a launch whose file opens never becomes one whose file doesn't.
+  proved require changed.can_open() or not shown.can_open()
+
   @store.change(saved => {
     if saved != shown { fail Refusal.out_of_date }
     saved = copy changed

@@ -19,14 +19,22 @@ pub fn from_file(text: Str) -> Session? {
     practice.run.plan == opened.real.plan
   }
 
+  claim (result is not none)
+    == (json.try_decode<Session>(text) is some(read_in) and read_in.can_open())
+
   opened = try json.try_decode<Session>(text)
-  var moments = dates_in(opened.real)
-  if opened.rehearsal is some(practice) {
-    if practice.run.plan != opened.real.plan { return none }
+  if opened.can_open() { opened } else { none }
+}
+
+// Whether a file with this session in it would be accepted.
+pub fn Session.can_open(self) -> Bool {
+  var moments = dates_in(@real)
+  if @rehearsal is some(practice) {
+    if practice.run.plan != @real.plan { return false }
     moments += dates_in(practice.run) + [practice.now]
   }
 
-  if moments.all(is_workable_date) { opened } else { none }
+  moments.all(is_workable_date)
 }
 
 // The years 1997 to 3065 have every date that a form takes, and leave room to move steps about.
