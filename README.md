@@ -41,8 +41,8 @@ A first visit opens an example, stopped 40 minutes before Seoul goes home.
 The rules are functions in site/src/rules, which has no vars or views. Below, a *tick* is the record
 of a finished step, an *untick* is Mark as not done, and a *correction* is Change time.
 
-The proofs stop at those functions, and say nothing of a call that panics. For every rule, these are
-only tested:
+Apart from one about saving, the proofs stop at those functions. They say nothing of a call that
+panics. For every rule, these are only tested:
 - What the page passes to the functions, and all that it draws, including the Log and its order.
 - Turning a form into a new plan, and the forms' own checks, such as for a name that's taken.
 - Saving, getting files in and out of the browser, and several tabs.
@@ -183,6 +183,15 @@ only tested:
 - Only tested: **that ticks, holds and all else done in a rehearsal stay there,** and that a rehearsal
   gets only the plan from a file that has no rehearsal.
 
+**Nothing turns a launch whose file opens into one whose file doesn't.**
+- Checked on every save, including Undo and Merge. It's proved (state.stet, session.stet) that the
+  function which writes the launch is never called against that check, and that a file which can be
+  read opens exactly if it passes the same check.
+- Proved (plan.stet): a new launch day is objected to exactly if it would give a simultaneous step,
+  finished or not, a date that no file may have.
+- Only tested: that a launch's file reads back as that launch, that the form then refuses that launch
+  day, which step a refusal names, and mending an older save.
+
 The rules are also compared with a plain model (model.tests), on generated studios, regions, steps and
 edits, after each of 40 moves (random_launch.tests). Merges are compared with another
 (merge_model.tests), as three devices work and open each other's new and old files
@@ -205,6 +214,7 @@ These must always hold:
 - Correcting a time never changes which steps are finished, when any step is due, or who owns an
   open one.
 - A corrected time is the same moment in every displayed time zone.
+- Nothing that's done on the page turns a launch whose file opens into one whose file doesn't.
 
 Finished work:
 - A step that's finished anywhere can't be removed, nor can a region with a finished step, and a
@@ -214,6 +224,14 @@ Finished work:
 - Plan lists a finished simultaneous step as finished, at the moment that Checklist gives. Its form
   has the time that it would get if it were marked as not done.
 - A step that names no region is ordinary, and can be ticked off early.
+
+Files:
+- An edit that could leave the launch's file unable to open is refused, naming the step, and changes
+  nothing. So launch day can't take a simultaneous step outside a file's years, even a finished one.
+- A launch that's already saved like that can be mended in Plan, by giving each such step a new date
+  or removing it. One that was ticked off while it had that date has to be marked as not done first,
+  and a rehearsal that was started in that year has to be restarted or ended afterwards.
+- Any other change is refused too if the file would stop opening. That includes Undo of a mend.
 
 Correcting a time:
 - Change time asks when a step was really finished, in the displayed zone, starting from the recorded

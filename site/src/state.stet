@@ -43,10 +43,16 @@ task keep_time {
   }
 }
 
-// Every save comes through here. A tab can miss another's save, as when it's frozen. What it then
-// asks for was meant for a launch that has gone, perhaps a rehearsal, so it only catches up.
-fn save(changed: Session) { overwrite(copy @store.value, changed) }
+// Every save comes through here. A launch whose file already won't open can be changed, so that it
+// can be mended a step at a time.
+fn save(changed: Session) {
+  shown = copy @store.value
+  if not changed.can_open() and shown.can_open() { fail Refusal.off_calendar(changed.stranded_step()) }
+  overwrite(shown, changed)
+}
 
+// A tab can miss another's save, as when it's frozen. What it then asks for was meant for a launch
+// that has gone, perhaps a rehearsal, so it only catches up.
 fn overwrite(shown: Session, changed: Session) {
   // A file is the only backup, so a launch whose file opens never becomes one whose file doesn't.
   proved require changed.can_open() or not shown.can_open()
@@ -85,7 +91,10 @@ fn change(make: fn(edit Session) fails Refusal) -> ignorable Bool {
 
 pub fn undo_change() {
   var earlier = copy @store.value
-  if @history.undo(edit earlier) { attempt(() => save(earlier)) }
+  if not @history.undo(edit earlier) { return }
+
+  // Taking back a mend is refused, and the history has to stay in step with the launch.
+  if not attempt(() => save(earlier)) { @history.redo(edit earlier) }
 }
 
 pub fn redo_change() {

@@ -1,5 +1,6 @@
 import time
 import ../rules/plan { Plan }
+import ../rules/words
 import ./form { Frame, Problem }
 
 pub view GameEditor(saved: Plan) {
@@ -9,8 +10,8 @@ pub view GameEditor(saved: Plan) {
 
   fn save() {
     (name, day) = (form.required(@game, "the game's name"), form.required_day(@date))
-    if not saved.can_move_launch_to(day) {
-      fail Problem { message: "That would move a simultaneous step off the calendar." }
+    if saved.stranded_by(day) is some(step) {
+      fail Problem { message: words.refusal(:off_calendar(step.title)) }
     }
 
     form.commit(:set_game(name, day))

@@ -69,9 +69,17 @@ pub fn Plan.has_same_entry(self, other: Plan, revision: Revision) -> Bool {
   }
 }
 
-pub fn Plan.can_move_launch_to(self, day: SavedDay) -> Bool {
+// A step that a new launch day would move to a date that no file may have. It makes no difference if
+// the step is finished, since it gets that date once it's marked as not done.
+pub fn Plan.stranded_by(self, day: SavedDay) -> WorldStep? {
+  claim (result is none) == every _, step in @world_steps {
+    moved = step.at + (day - @launch_day) * 24 * 60
+    moved == step.at or 10_000 * 24 * 60 <= moved < 400_001 * 24 * 60
+  }
+
+  if day == @launch_day { return none }
   minutes = (day - @launch_day) * clock.day_length
-  @world_steps.all((_, step) => SavedInstant.of(step.at + minutes) is not none)
+  @world_steps.values().first_where(step => not clock.is_workable_date(step.at + minutes))
 }
 
 fn Plan.move_launch_to(edit self, day: SavedDay) {

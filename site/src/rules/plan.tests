@@ -14,8 +14,10 @@ test "a skill is spelled as the plan already spells it" {
 }
 
 test "launch day can't move so far that a step leaves the calendar" {
-  expect example.plan(7).can_move_launch_to(1)
-  expect not example.plan(7).can_move_launch_to(0)
+  first = example.plan(20_000)
+  for day in [10_001, 400_000] { expect first.stranded_by(day) is none }
+  for day in [0, 10_000] { expect first.stranded_by(day)?.title == "Scale up the servers" }
+  expect first.stranded_by(400_001)?.title == "Lift the review embargo"
 }
 
 test "removing a region or a step removes that one alone" {

@@ -1,11 +1,12 @@
 // All that the browser saves: the real launch, and a rehearsal of it if one is under way.
 import json { Json }
-import ./clock { Instant, SavedInstant, day_length, hour }
+import ./clock { Instant, SavedInstant, day_length, hour, is_workable_date }
 import ./handover
 import ./launch { Launch, Refusal }
 import ./merge { Conflict }
 import ./plan { Plan }
 import ./schedule
+import ./words
 
 // A copy of the launch, with a clock that moves only when it's told to.
 pub data Rehearsal { run: Launch, now: SavedInstant }
@@ -37,8 +38,15 @@ pub fn Session.can_open(self) -> Bool {
   moments.all(is_workable_date)
 }
 
-// The years 1997 to 3065 have every date that a form takes, and leave room to move steps about.
-fn is_workable_date(moment: Instant) -> Bool { 10_000 <= moment / day_length <= 400_000 }
+// The title of a step whose date would stop the file from opening.
+pub fn Session.stranded_step(self) -> Text? {
+  stranded_in(@real) else stranded_in(try @rehearsal?.run)
+}
+
+fn stranded_in(run: Launch) -> Text? {
+  job = try run.plan.job_ids().first_where(id => not is_workable_date(run.due(id)))
+  words.full_title(run.plan, job)
+}
 
 fn dates_in(run: Launch) -> List<Instant> {
   [run.plan.launch_day * day_length]

@@ -2,7 +2,6 @@ import time
 import ./briefing
 import ./fixtures { announced_in_asia, fresh_launch, seoul, utc }
 import ./region { Region }
-import ./words
 
 test "a rehearsal changes the real launch's plan, and none of its progress" {
   var session = Session { real: fresh_launch() }
@@ -153,4 +152,28 @@ test "a file is turned away if a hold that a merge could bring back is at the en
   spare = `"spare_holds":{"brazil":[{"until":`
   expect from_file(text) is not none
   expect from_file(text.replace("{spare}20833", "{spare}2500000")) is none
+}
+
+// The dates that the forms take, which are in the years 2000 to 2999.
+type EnteredDay = Int where 10_957 <= it <= 376_199
+
+test "after any dates that Plan accepts, the file opens, whatever is then marked as not done" (
+  edits: [(EnteredDay, u8?); 6],
+) {
+  var session = Session { real: announced_in_asia() }
+  session.real.finish(:world("scale"), utc(3))
+  for (day, position) in edits {
+    var revised = copy session.real.plan
+    if position is some(n) {
+      ids = revised.world_steps.keys()
+      revised.world_steps[ids[Int(n) % ids.size]].at = day * day_length
+    } else if revised.stranded_by(day) is none {
+      revised = revised.revised(:set_game("Game", day))
+    }
+
+    session.revise(revised)
+    for saved in [session, Session { real: Launch(revised) }] {
+      expect from_file(json.encode(saved)) == saved
+    }
+  }
 }

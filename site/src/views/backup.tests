@@ -3,7 +3,9 @@ import json
 import test_tabs { BrowserTab, css, open_tab }
 import ../rules/clock { day_length }
 import ../rules/example
-import ../rules/session { Session }
+import ../rules/launch { Launch }
+import ../rules/plan { Plan }
+import ../rules/session { Rehearsal, Session }
 import ./swapping { choose_file, download }
 
 with test_tabs
@@ -122,4 +124,18 @@ test "nor can a merge reopen such a step, and keep that time" {
   expect tab.has_text(css(".toast"), refusal_over(scale))
   for button in ["All from the file", "Merge"] { tab.click(button) }
   expect tab.is_visible("Done: {scale}") and has_backup(tab)
+}
+
+test "neither a hold nor a rehearsal's clock can run off the end of the calendar" {
+  set_time_limit(120s)
+  last_day = 400_000
+  run = Launch(Plan { ..example.plan(last_day - 7), world_steps: Map() })
+  now = (last_day + 1) * day_length - 1
+  tab = opened_on(Session { real: run, rehearsal: Rehearsal { run, now } })
+  before = download(tab)
+  expect has_backup(tab)
+  for button in ["+15 min", "Hold Brazil", css("dialog .primary")] { tab.click(button) }
+  expect tab.has_text(css(".toast"), "That would put a date off the calendar")
+  expect tab.has_text(css(".toast"), refusal_over("Open the game in Brazil"))
+  expect tab.stored(:unsent, "launch") == before
 }
