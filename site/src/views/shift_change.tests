@@ -1,5 +1,6 @@
 import test_tabs { BrowserTab, css, open_tab }
 import ./rehearsing { go_to }
+import ./swapping { choose_file, download }
 
 with test_tabs
 
@@ -99,4 +100,66 @@ test "a studio that's back on shift isn't offered a late handover, though its ma
   go_to(tab, 22, 0)
   expect offering_late(tab).is_empty()
   expect tab.texts(css(".dropped")) == List.filled(3, "Left by Seoul with no handover")
+}
+
+// The Log's lines, newest first, each with its studio.
+fn log(tab: BrowserTab) -> List<Text> {
+  tab.click("Log")
+  lines = tab.texts(css(".log li > div"))
+  tab.click("Control room")
+  lines
+}
+
+fn in_handover(label: Str) -> Text { css(".passes button[aria-label='{label}']") }
+
+test "a step that's ticked off in a late handover is that studio's, after a correction or a merge" {
+  set_time_limit(120s)
+  (a, b) = (open_tab("/"), open_tab("/", browser: "b"))
+  go_to(a, 8, 5)
+  for button in [
+    "Done: Send the lunchtime push (India)",
+    late_from_seoul,
+    in_handover("Done: {crashes}"),
+    "Cancel",
+  ] {
+    a.click(button)
+  }
+
+  by_seoul = "Finished “{crashes}” · Seoul"
+  expect log(a)[..2] == [by_seoul, "Finished “Send the lunchtime push (India)” · Helsinki"]
+  for button in ["{crashes} · Thu 4 Mar, 04:30 · Finished", "Change time"] { a.click(button) }
+  a.type("Time in UTC", "04:40")
+  a.click("Save")
+  expect a.texts(css(".verdict")) == ["Done by Seoul on Thu 4 Mar, 04:40 (UTC)."]
+  a.click("Close")
+  choose_file(b, download(a))
+  b.click("Merge")
+  for tab in [a, b] { expect log(tab).has(by_seoul) }
+}
+
+test "an uncovered step and an opening are Helsinki's only if they're done in its late handover" {
+  set_time_limit(120s)
+  (embargo, europe) = ("Done: Lift the review embargo", "Go live: Open the game in Europe")
+  is_inside = each(true, false)
+  tab = open_tab("/")
+  go_to(tab, 16, 20)
+  buttons: List<Text> = if is_inside {
+    [
+      "Hand over late from Helsinki",
+      in_handover(embargo),
+      in_handover(europe),
+      "Go live anyway",
+      "Cancel",
+    ]
+  } else {
+    [css(".uncovered button[aria-label='{embargo}']"), europe, "Go live anyway"]
+  }
+
+  for button in buttons { tab.click(button) }
+  expect log(tab)[..2]
+    == if is_inside {
+      ["Europe went live · Helsinki", "Finished “Lift the review embargo” · Helsinki"]
+    } else {
+      ["Europe went live · Montréal", "Finished “Lift the review embargo”"]
+    }
 }
