@@ -163,3 +163,31 @@ test "an uncovered step and an opening are Helsinki's only if they're done in it
       ["Europe went live · Montréal", "Finished “Lift the review embargo”"]
     }
 }
+
+test "all that's finished in any handover is that studio's, whoever else is in" {
+  set_time_limit(120s)
+  (team, id, hours, minutes, count) = each(
+    ("Helsinki", 1, 7, 20, 7),
+    ("Seoul", 0, 7, 59, 3),
+    ("Seoul", 0, 8, 0, 3),
+    ("Seoul", 0, 21, 45, 3),
+    ("Helsinki", 1, 15, 30, 14),
+    ("Helsinki", 1, 16, 0, 14),
+    ("Montréal", 2, 21, 45, 16),
+    ("Montréal", 2, 22, 20, 16),
+  )
+  tab = open_tab("/")
+  go_to(tab, hours, minutes)
+  earlier = log(tab).size
+  tab.click(css(".desk.studio-{id} :is(.early, .call button, button.late)"))
+  for _ in 0..count {
+    tab.click(css(".passes li:nth-child(1 of :has(button:enabled)) button"))
+    if tab.is_visible("Go live anyway") { tab.click("Go live anyway") }
+  }
+
+  expect tab.count(css(".passes button:enabled")) == 0
+  tab.click("Cancel")
+  lines = log(tab)
+  expect lines.size == earlier + count
+  expect lines[..count].filter(line => not line.ends_with(" · {team}")) == []
+}
