@@ -47,7 +47,10 @@ task keep_time {
 // can be mended a step at a time.
 fn save(changed: Session) {
   shown = copy @store.value
-  if not changed.can_open() and shown.can_open() { fail Refusal.off_calendar(changed.stranded_step()) }
+  if not changed.can_open() and shown.can_open() {
+    fail Refusal.off_calendar(changed.stranded_step())
+  }
+
   overwrite(shown, changed)
 }
 

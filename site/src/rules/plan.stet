@@ -69,8 +69,8 @@ pub fn Plan.has_same_entry(self, other: Plan, revision: Revision) -> Bool {
   }
 }
 
-// A step that a new launch day would move to a date that no file may have. It makes no difference if
-// the step is finished, since it gets that date once it's marked as not done.
+// A step that a new launch day would move to a date that no file may have. It makes no difference
+// if the step is finished, since it gets that date once it's marked as not done.
 pub fn Plan.stranded_by(self, day: SavedDay) -> WorldStep? {
   claim (result is none) == every _, step in @world_steps {
     moved = step.at + (day - @launch_day) * 24 * 60

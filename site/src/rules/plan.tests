@@ -16,7 +16,10 @@ test "a skill is spelled as the plan already spells it" {
 test "launch day can't move so far that a step leaves the calendar" {
   first = example.plan(20_000)
   for day in [10_001, 400_000] { expect first.stranded_by(day) is none }
-  for day in [0, 10_000] { expect first.stranded_by(day)?.title == "Scale up the servers" }
+  for day in [0, 10_000] {
+    expect first.stranded_by(day)?.title == "Scale up the servers"
+  }
+
   expect first.stranded_by(400_001)?.title == "Lift the review embargo"
 }
 
