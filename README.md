@@ -143,6 +143,9 @@ panics. For every rule, these are only tested:
   That the mark's words follow from this is only tested, and so is a shift whose hours were edited.
 - Proved (schedule.stet): a step is said to be on its way to a studio only if it's due before the
   sender's shift ends, and that studio will own it then.
+- Proved (launch.stet): a tick that's made for a studio's handover records that studio. Any other
+  records the step's owner if that's on shift, and otherwise nobody. That the handover's buttons, and
+  no others, make such a tick is only tested.
 - Only tested: who has a step that was passed to nobody, or once its receiver's shift is over, which
   of several studios the mark names, that a studio with nothing to pass on is called, who is asked to
   read a handover, its list of things to watch, and when a late one is offered.
@@ -268,6 +271,9 @@ Handovers:
   shift, in its last hour or later. Otherwise it's marked "Left by Seoul with no handover".
 - While a studio is off shift and a step bears either mark with its name, its desk offers **Hand over
   late**. That's a handover for the shift that ended last, like any that's finished after its shift.
+- A step that's ticked off, opened or released inside a studio's handover is recorded as that
+  studio's, even after its shift has ended. Anywhere else it's its owner's if that studio is on shift,
+  and otherwise nobody's.
 
 Merging progress:
 - A merge keeps both copies' ticks, holds, lifts, moves and handovers, and the Log shows nothing

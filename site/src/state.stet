@@ -105,8 +105,10 @@ pub fn redo_change() {
   if @history.redo(edit later) { attempt(() => save(later)) }
 }
 
-pub fn finish(job: JobId) {
-  change(saved => saved.current().finish(job, @now, stamp: page.uuid()))
+pub fn finish(job: JobId, in_handover_of: StudioId?) {
+  change(
+    saved => saved.current().finish(job, @now, stamp: page.uuid(), in_handover_of: in_handover_of)
+  )
 }
 
 pub fn rehearse() { change(saved => saved.rehearse(@real_now)) }

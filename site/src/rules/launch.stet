@@ -421,13 +421,28 @@ spec fn differs_only_in_tick(run: Launch, earlier: Launch, job: JobId) -> Bool {
 }
 
 // Ticks off a step, opens a region or releases an announcement.
-pub fn Launch.finish(edit self, job: JobId, now: SavedInstant, stamp: Str = "") {
+pub fn Launch.finish(
+  edit self,
+  job: JobId,
+  now: SavedInstant,
+  stamp: Str = "",
+  in_handover_of: StudioId? = none,
+) {
   claim succeeds == ((old self).obstacle(job, now) is none)
   claim if fails { identical(self, old self) } else { @done.get(job)?.at == now }
   claim if succeeds { @done.get(job)?.due == (old self).due(job) }
   claim if succeeds and job is :opening(id) { @done[job].day == (old self).opening_day(id) }
   claim if succeeds { @done.keys() == (old @done).keys() + [job] }
   claim differs_only_in_tick(self, old self, job)
+
+  // What's done in a studio's handover is that studio's. Anything else is its owner's, if that's
+  // in.
+  claim if succeeds and in_handover_of is some(id) { @done[job].by == id }
+  claim if succeeds and in_handover_of is none {
+    owner = (old self).owner_at(job, max((old self).due(job), now))
+    is_working = owner is some(id) and @plan.studios[id].is_on_shift(now)
+    @done[job].by == if is_working { owner } else { none }
+  }
 
   // Players never get in before breakfast on launch day, or on the day that they were held to.
   claim if succeeds and job is :opening(id) {
@@ -437,12 +452,13 @@ pub fn Launch.finish(edit self, job: JobId, now: SavedInstant, stamp: Str = "") 
   }
 
   if @obstacle(job, now) is some(refusal) { fail refusal }
-  var completion = Completion { at: now, due: @due(job), by: @worker(job, now), stamp }
+  by = in_handover_of else @worker(job, now)
+  var completion = Completion { at: now, due: @due(job), by, stamp }
   if job is :opening(region) { completion.day = @opening_day(region) }
   @done[job] = completion
 }
 
-// A studio gets no credit for what's done while it's off shift.
+// Outside its handover, a studio gets no credit for what's done while it's off shift.
 fn Launch.worker(self, job: JobId, now: Instant) -> StudioId? {
   owner = try @owner_at(job, @needed_at(job, now))
   if @plan.studios[owner].is_on_shift(now) { owner } else { none }

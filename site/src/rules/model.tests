@@ -6,7 +6,7 @@ import ./studio { Studio, StudioId }
 const day = 1440
 const studios: List<StudioId> = [0, 1, 2]
 
-pub data Tick { at: Int, due: Int }
+pub data Tick { at: Int, due: Int, by: StudioId? }
 pub data Passed { from: StudioId, to: StudioId?, at: Int, shift_end: Int }
 
 // A change that returns a Bool says whether it was allowed.
@@ -108,13 +108,15 @@ pub fn Model.untrue_of(self, job: JobId) -> List<Text> {
   @names(job).filter(region => not @is_live(region) and @due(job) < @due(:opening(region)))
 }
 
-pub fn Model.finish(edit self, job: JobId) -> Bool {
+pub fn Model.finish(edit self, job: JobId, in_handover_of: StudioId? = none) -> Bool {
   if not @jobs().has(job) or @ticks.has(job) { return false }
   is_early = @now < @due(job)
   if job is :opening(_) and is_early { return false }
   if @names(job).any(region => is_early or not @is_live(region)) { return false }
   if job is :opening(region) { @opened_on[region] = @opening_day(region) }
-  @ticks[job] = Tick { at: @now, due: @due(job) }
+  var by = @owner(job, max(@due(job), @now))
+  if by is some(id) and minutes_in(@plan.studios[id], @now) is none { by = none }
+  @ticks[job] = Tick { at: @now, due: @due(job), by: in_handover_of else by }
   true
 }
 

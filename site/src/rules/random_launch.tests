@@ -112,7 +112,7 @@ type Nudge = Int where -1 <= it <= 1
 type Move =
   | wait(Hour)
   | wait_for(AnyJob, is_a_minute_short: Bool)
-  | finish(AnyJob)
+  | finish(AnyJob, in_handover_of: StudioId?)
   | finish_what_is_due
   | reopen(AnyJob)
   | correct_all(Landmark, Nudge)
@@ -135,7 +135,10 @@ fn play(edit run: Launch, edit plain: Model, move: Move) {
     :wait_for(job, is_a_minute_short) => if plain.jobs().has(job.id()) {
       plain.now = max(now, plain.due(job.id()) - Int(is_a_minute_short))
     }
-    :finish(job) => expect is_allowed(() => run.finish(job.id(), now)) == plain.finish(job.id())
+    :finish(job, team) => {
+      was_allowed = is_allowed(() => run.finish(job.id(), now, in_handover_of: team))
+      expect was_allowed == plain.finish(job.id(), in_handover_of: team)
+    }
     :finish_what_is_due => for job in plain.jobs().filter(job => plain.due(job) <= now + 1) {
       expect is_allowed(() => run.finish(job, now)) == plain.finish(job)
     }
@@ -207,7 +210,8 @@ fn expect_agreement(run: Launch, plain: Model) {
     match job.standing {
       :owned(id) => expect owner == id
       :uncovered => expect owner is none
-      :done(completion) => expect plain.ticks[job.id].at == completion.at
+      :done(completion) =>
+        expect (plain.ticks[job.id].at, plain.ticks[job.id].by) == (completion.at, completion.by)
     }
   }
 }

@@ -62,6 +62,7 @@ pub view HandoverDialog(from: StudioId, shift_start: Instant) {
         <ul class="passes" tabindex="-1" autofocus>
           for job in @jobs {
             <PassRow
+              from={from}
               job={job}
               pass={@passes[job.id]}
               shift_end={@shift_end}
@@ -99,11 +100,13 @@ pub view HandoverDialog(from: StudioId, shift_start: Instant) {
   </dialog.AlertDialog>
 }
 
-view PassRow(job: Job, pass: Pass, shift_end: Instant, on.change: Pass) {
+view PassRow(from: StudioId, job: Job, pass: Pass, shift_end: Instant, on.change: Pass) {
   live title = words.full_title(state.run.plan, job.id)
 
   <li>
-    <div class="heading"><strong>{@title}</strong><FinishButton id={job.id}/></div>
+    <div class="heading">
+      <strong>{@title}</strong><FinishButton id={job.id} in_handover_of={from}/>
+    </div>
     if pass.to is some(to) {
       <select
         aria-label="Receiver of {@title}"

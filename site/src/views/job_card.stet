@@ -5,6 +5,7 @@ import widgets/toasts
 import ../rules/clock { Instant, Offset }
 import ../rules/plan { JobId }
 import ../rules/schedule { Job }
+import ../rules/studio { StudioId }
 import ../rules/words
 import ../state
 
@@ -89,7 +90,7 @@ pub view StandingBadge(job: Job) {
   }
 }
 
-pub view FinishButton(id: JobId) {
+pub view FinishButton(id: JobId, in_handover_of: StudioId? = none) {
   live verb = if id is :opening(_) {
     "Go live"
   } else if state.run.plan.named_by(id).is_empty() {
@@ -103,13 +104,13 @@ pub view FinishButton(id: JobId) {
     class="small"
     aria-label="{@verb}: {words.full_title(state.run.plan, id)}"
     disabled={state.run.obstacle(id, state.now) is not none}
-    on.click={finish(id)}
+    on.click={finish(id, in_handover_of)}
   >
     {@verb}
   </button>
 }
 
-action finish(id: JobId) {
+action finish(id: JobId, in_handover_of: StudioId?) {
   skip if running
 
   was_rehearsal = state.is_rehearsal
@@ -126,7 +127,7 @@ action finish(id: JobId) {
     if was_late or not state.run.opens_late(id, state.now) { break }
   }
 
-  state.finish(id)
+  state.finish(id, in_handover_of)
 }
 
 // What to say before a region opens, if it's late or unprepared.

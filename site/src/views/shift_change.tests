@@ -170,9 +170,10 @@ test "all that's finished in any handover is that studio's, whoever else is in" 
     ("Helsinki", 1, 7, 20, 7),
     ("Seoul", 0, 7, 59, 3),
     ("Seoul", 0, 8, 0, 3),
-    ("Seoul", 0, 21, 45, 3),
+    ("Seoul", 0, 15, 30, 3),
     ("Helsinki", 1, 15, 30, 14),
     ("Helsinki", 1, 16, 0, 14),
+    ("Helsinki", 1, 21, 45, 14),
     ("Montréal", 2, 21, 45, 16),
     ("Montréal", 2, 22, 20, 16),
   )
