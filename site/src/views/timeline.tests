@@ -1,4 +1,11 @@
+import json
+import random
 import test_tabs { BrowserTab, css, open_tab }
+import ../rules/clock { day_length }
+import ../rules/fixtures { fresh_launch, utc }
+import ../rules/launch { Launch }
+import ../rules/plan { LocalStep, WorldStep }
+import ../rules/session { Rehearsal, Session }
 
 with test_tabs
 
@@ -40,6 +47,44 @@ test "a pointer can open each of several steps at or just after 20:00, on a phon
     tab.resize(width, 900)
     for (title, rest) in pins {
       expect open_by_pointer(tab, "{title} · Thu 4 Mar, {rest}") == [title]
+    }
+  }
+}
+
+// The example, with more steps of each kind drawn from a stretch of minutes. Half of the
+// simultaneous ones are announcements, whose pins are larger.
+fn crowded(minutes: Int) -> Session {
+  var rng = random.new(minutes), made = fresh_launch().plan
+  for n in 0..30 {
+    names: List<Text> = if n % 2 == 0 { ["japan"] } else { [] }
+    at = utc(8) + rng.below(minutes)
+    made.world_steps["{n}"] = WorldStep { title: "Post {n}", skill: "Press", at, names }
+  }
+
+  for n in 0..6 {
+    at = 8 * 60 + rng.below(minutes)
+    made.local_steps["{n}"] = LocalStep {
+      title: "Check {n}",
+      skill: "QA",
+      days: at / day_length,
+      time: at % day_length,
+    }
+  }
+
+  Session { real: Launch(made), rehearsal: Rehearsal { run: Launch(made), now: utc(0) } }
+}
+
+test "however steps crowd together, each has a pin that nothing overlaps, at any width" {
+  set_time_limit(120s)
+  tab = open_tab("/")
+  tab.store(:unsent, "launch", json.encode(crowded(each(1, 45, 600, day_length, 5 * day_length))))
+  for width in [240, 320, 360, 500, 768, 769, 900, 1056, 1057, 1200, 1272, 1300, 1920] {
+    tab.resize(width, 900)
+    expect tab.count(css(".pin")) == 27 + 30 + 5 * 6
+    (pins, labels) = (tab.bounding_boxes(css(".pin")), tab.bounding_boxes(css(".lane .label")))
+    for i, pin in pins {
+      expect (pins[..i].list() + labels).filter(other => other.overlaps(pin)) == []
+      expect pin.width >= 12.0 and 0.0 <= pin.x <= F64(width) - pin.width
     }
   }
 }
