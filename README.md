@@ -186,6 +186,12 @@ panics. For every rule, these are only tested:
 - Only tested: **that ticks, holds and all else done in a rehearsal stay there,** and that a rehearsal
   gets only the plan from a file that has no rehearsal.
 
+**No step in the timeline's span is hidden by another.**
+- Proved (scale.stet): each step that a lane is given, and that's in the span, gets one pin. Two pins
+  in one row are at least 26 pixels apart, on a track of the width that the rows were worked out for.
+- Only tested: that each lane is given its steps, and that the page draws the rows for its width, with
+  no pin over another, in windows from 240 to 1920 pixels wide.
+
 **Nothing turns a launch whose file opens into one whose file doesn't.**
 - Checked on every save, including Undo and Merge. It's proved (state.stet, session.stet) that the
   function which writes the launch is never called against that check, and that a file which can be
@@ -217,6 +223,7 @@ These must always hold:
 - Correcting a time never changes which steps are finished, when any step is due, or who owns an
   open one.
 - A corrected time is the same moment in every displayed time zone.
+- No step in the timeline's span is hidden by another.
 - Nothing that's done on the page turns a launch whose file opens into one whose file doesn't.
 
 Finished work:
@@ -315,6 +322,8 @@ Rehearsals:
   before its time. Other steps can be ticked off early, or while they're uncovered.
 - Change time takes dates in the years 2000 to 2999, as the other forms do, and keeps the zone that it
   opened with. Among steps finished in one minute, a corrected one goes by when it was first ticked.
+- Steps that lie close together on the timeline each keep their own pin. They go in rows, and the lane
+  grows to fit them.
 - A local-time step is done in every region. A hold leaves finished steps finished.
 - A file is turned away if its launch day, steps, holds or events fall outside the years 1997 to 3065.
 - An opening that a merge kept for a release stays until it's marked as not done again, even if the

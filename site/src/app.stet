@@ -57,7 +57,7 @@ view Page() {
     <div on.input={overlay.note_entry()}><OpenDialog/></div>
     <dialog.ConfirmDialog/>
     <toasts.ToastList/>
-    <tooltips.Tooltips/>
+    <tooltips.Tooltips popup_class="tooltip"/>
   </div>
 }
 

@@ -6,7 +6,7 @@ import ./studio { Shift, Studio }
 const margin = 90
 const longest = 7 * day_length
 
-pub data Scale { start: Instant, end: Instant }
+pub data Scale { start: Instant, end: Instant } where start < end
 
 // Fits every job, and the present if it's near. Of a longer launch, it takes the week nearest now.
 pub fn fit(jobs: [Job], now: Instant) -> Scale {
@@ -49,18 +49,66 @@ pub fn Scale.ticks(self, zone: Offset) -> List<Instant> {
     .filter(tick => 3.0 <= @percent(tick) <= 97.0)
 }
 
-// `lift` raises or lowers a marker, so that it doesn't hide a close neighbor.
-pub data Marker { job: Job, percent: F64, lift: Int }
+// The pixels that a pin has to itself, both across and down.
+const pin_room = 26
+
+// The row that a marker is in, for each width of track. timeline.css chooses by the same widths.
+pub data Rows { narrow: Int, medium: Int, wide: Int }
+pub data Marker { job: Job, percent: F64, rows: Rows }
 
 pub fn Scale.markers(self, jobs: [Job]) -> List<Marker> {
-  var markers = jobs
-    .filter(job => @includes(job.due))
-    .map(job => Marker { job, percent: @percent(job.due), lift: 0 })
-  for i in 1..markers.size {
-    if markers[i].percent - markers[i - 1].percent >= 1.8 { continue }
-    if markers[i - 1].lift == 0 { markers[i - 1].lift = 1 }
-    markers[i].lift = -markers[i - 1].lift
+  claim result.map(marker => marker.job) == jobs.filter(job => @start <= job.due <= @end)
+  claim every later, second in result {
+    every first in result[..later] {
+      (first.rows.narrow != second.rows.narrow or are_apart(self, first.job, second.job, 260))
+        and (first.rows.medium != second.rows.medium or are_apart(self, first.job, second.job, 440))
+        and (first.rows.wide != second.rows.wide or are_apart(self, first.job, second.job, 660))
+    }
   }
 
-  markers
+  shown = jobs.filter(job => @includes(job.due))
+  (narrow, medium, wide) = (@rows(shown, 260), @rows(shown, 440), @rows(shown, 660))
+  List.filled_by(shown.size, i => Marker {
+    job: shown[i],
+    percent: @percent(shown[i].due),
+    rows: Rows { narrow: narrow[i], medium: medium[i], wide: wide[i] },
+  })
+}
+
+// On a track of that many pixels, the second job's pin is clear of the first's, and after it.
+spec fn are_apart(axis: Scale, first: Job, second: Job, pixels: Int) -> Bool {
+  second.due * pixels - first.due * pixels >= pin_room * (axis.end - axis.start)
+}
+
+// Puts each job in the first row that has room for its pin, on a track of that many pixels.
+fn Scale.rows(self, jobs: [Job], pixels: Int) -> List<Int> {
+  claim result.size == jobs.size
+  claim every later in 0..jobs.size {
+    every earlier in 0..later {
+      result[earlier] != result[later] or are_apart(self, jobs[earlier], jobs[later], pixels)
+    }
+  }
+
+  // Distances are in pixels times the scale's minutes, so that they're whole numbers.
+  room = pin_room * (@end - @start)
+  var rows = List<Int>(), free_from = List<Int>()
+  for at, job in jobs {
+    invariant rows.size == at
+    invariant every earlier, its_row in rows {
+      0 <= its_row < free_from.size and jobs[earlier].due * pixels + room <= free_from[its_row]
+    }
+
+    invariant every later in 0..at {
+      every earlier in 0..later {
+        rows[earlier] != rows[later] or are_apart(self, jobs[earlier], jobs[later], pixels)
+      }
+    }
+
+    place = job.due * pixels
+    row = free_from.find_where(free => free <= place) else free_from.size
+    if row == free_from.size { free_from.push(place + room) } else { free_from[row] = place + room }
+    rows.push(row)
+  }
+
+  rows
 }

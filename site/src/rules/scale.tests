@@ -20,6 +20,10 @@ test "ticks fall on round hours of the zone, and a shift that's partly in view i
 }
 
 test "markers that would overlap are set apart" {
-  markers = Scale { start: 0, end: 1000 }.markers(jobs_at([100, 100, 500, 2000]))
-  expect markers.map(marker => (marker.percent, marker.lift)) == [(10.0, 1), (10.0, -1), (50.0, 0)]
+  markers =
+    Scale { start: 0, end: 1000 }.markers(jobs_at([100, 100, 100, 140, 160, 200, 500, 2000]))
+  expect markers.map(marker => marker.percent) == [10.0, 10.0, 10.0, 14.0, 16.0, 20.0, 50.0]
+  expect markers.map(marker => marker.rows.narrow) == [0, 1, 2, 3, 4, 0, 0]
+  expect markers.map(marker => marker.rows.medium) == [0, 1, 2, 3, 0, 1, 0]
+  expect markers.map(marker => marker.rows.wide) == [0, 1, 2, 0, 1, 0, 0]
 }

@@ -9,7 +9,7 @@
 .hold:hover { background: #ffffff33; }
 .shifts .label { color: var(--studio); font-size: 0.75rem; }
 
-.track { position: relative; height: 32px; border-radius: 8px; background: #ffffff0d; }
+.track { position: relative; container-type: inline-size; border-radius: 8px; background: #ffffff0d; }
 .ruler .track { height: 1.1rem; background: none; }
 .shifts .track { height: 14px; background: none; }
 .clip { position: absolute; inset: 0; overflow: hidden; border-radius: 8px; background: #1d2258; }
@@ -31,12 +31,21 @@
 .bar { inset-block: 0; border-radius: 4px; background: var(--studio); }
 .now-line { inset-block: -2px; width: 2px; background: white; translate: -50%; }
 
+/* Pins that are close go in rows. These widths, and the 26px that a pin has, are scale.stet's. */
+.pins, .pin { --row: var(--narrow); }
+@container (min-width: 440px) { .pins, .pin { --row: var(--medium); } }
+@container (min-width: 660px) { .pins, .pin { --row: var(--wide); } }
+.pins { height: calc(32px + var(--row) * 26px); }
+
 .pin {
+  --size: 15px;
+  top: calc(16px + var(--row) * 26px);
   display: grid;
-  place-items: center;
-  width: 15px;
+  place-content: center;
+  /* On a track that's under 260px, a pin shrinks with its room. */
+  width: min(var(--size), 100cqw * 24 / 260);
   min-width: 0;
-  height: 15px;
+  height: min(var(--size), 100cqw * 24 / 260);
   min-height: 0;
   padding: 0;
   border: 2px solid var(--night);
@@ -45,12 +54,15 @@
   color: var(--night);
   translate: -50% -50%;
 }
-.pin:has(> :global(svg)) { width: 24px; height: 24px; }
+.pin:has(> :global(svg)) { --size: 24px; }
 .pin :global(svg) { width: 14px; height: 14px; }
 .pin:hover, .pin:focus-visible { z-index: 1; scale: 1.25; }
 .pin.finished { background: #666c9e; color: white; }
 .pin.unowned { border: 2px dashed var(--sun); background: var(--night); color: var(--sun); }
 .pin.flagged { box-shadow: 0 0 0 2px #ff5c5c, 0 0 12px 2px #ff5c5c; }
+
+/* A pin's tooltip lies over the pin below it, which the pointer has to be able to go on to. */
+:global(html):has(.timeline:hover) :global(.tooltip) { pointer-events: none; }
 
 .first-region { height: 5rem; border: 1px dashed var(--faint); background: none; color: var(--sun); }
 .beyond { color: var(--faint); font-size: 0.75rem; text-align: end; }

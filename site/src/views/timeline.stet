@@ -112,10 +112,17 @@ view NowLine() {
 }
 
 view Markers(region: Text?) {
-  for marker in @axis.markers(state.jobs.filter(job => job.id.region() == region))
-      key marker.job.id {
-    <Pin marker={marker}/>
-  }
+  live markers = @axis.markers(state.jobs.filter(job => job.id.region() == region))
+
+  // The lane reaches down to its lowest pin.
+  <div
+    class="pins"
+    style.--narrow="{@markers.map(marker => marker.rows.narrow).max() else 0}"
+    style.--medium="{@markers.map(marker => marker.rows.medium).max() else 0}"
+    style.--wide="{@markers.map(marker => marker.rows.wide).max() else 0}"
+  >
+    for marker in @markers key marker.job.id { <Pin marker={marker}/> }
+  </div>
 }
 
 view Pin(marker: Marker) {
@@ -129,7 +136,9 @@ view Pin(marker: Marker) {
     class.unowned={@job.standing is :uncovered}
     class.flagged={not state.run.untrue_of(@job.id).is_empty()}
     style.left="{marker.percent}%"
-    style.top="{50 - 24 * marker.lift}%"
+    style.--narrow="{marker.rows.narrow}"
+    style.--medium="{marker.rows.medium}"
+    style.--wide="{marker.rows.wide}"
     aria-label={@caption}
     data-tip={@caption}
     on.click={overlay.open(:job(@job.id))}

@@ -1,6 +1,6 @@
 import json
 import random
-import test_tabs { BrowserTab, css, open_tab }
+import test_tabs { BrowserTab, css, open_tab, role, wait }
 import ../rules/clock { day_length }
 import ../rules/fixtures { fresh_launch, utc }
 import ../rules/launch { Launch }
@@ -48,6 +48,19 @@ test "a pointer can open each of several steps at or just after 20:00, on a phon
     for (title, rest) in pins {
       expect open_by_pointer(tab, "{title} · Thu 4 Mar, {rest}") == [title]
     }
+  }
+}
+
+test "the pointer can go on from one pin to the next, though a tooltip lies over that" {
+  set_time_limit(120s)
+  tab = open_tab("/")
+  tab.click("Plan")
+  add_step(tab, "Post", "20:00")
+  tab.click("Control room")
+  for pin in ["{numbers} · Thu 4 Mar, 20:00 · Uncovered", "Post · Thu 4 Mar, 20:00 · Montréal"] {
+    tab.point_at(pin, 7.0, 7.0)
+    wait(1s)
+    expect tab.texts(role(:tooltip)) == [pin]
   }
 }
 
