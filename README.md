@@ -119,9 +119,9 @@ panics. For every rule, these are only tested:
 - Proved (launch.stet): an edit to the plan keeps every tick, hold, lift and handover in the save. It
   keeps a move too, unless it removes that announcement or changes its time.
 - Proved (launch.stet): a waiting opening counts as late exactly from four hours after it's due.
-- Proved (launch.stet): a region's list of reasons has that of each hold that stands on it, once, and
-  no other. Neither a lift nor a new hold ends a hold whose reason wasn't in that list. That it's
-  oldest first, and that Needs attention and the Hold form show it, is only tested.
+- Proved (launch.stet): a region's list of reasons has each that was given for a hold that stands on
+  it, once, and no other. Neither a lift nor a new hold ends a hold whose reason is missing from that
+  list. That it's oldest first, and that Needs attention and the Hold form show it, is only tested.
 - Only tested: that Go live asks first if it's late, when Put back is offered, and that the Log has
   every hold. It leaves out those of a region that has been removed.
 
@@ -196,10 +196,10 @@ panics. For every rule, these are only tested:
 - Checked on every save, including Undo and Merge. It's proved (state.stet, session.stet) that the
   function which writes the launch is never called against that check, and that a file which can be
   read opens exactly if it passes the same check.
-- Proved (plan.stet): a new launch day is objected to exactly if it would give a simultaneous step,
-  finished or not, a date that no file may have.
-- Only tested: that a launch's file reads back as that launch, that the form then refuses that launch
-  day, which step a refusal names, and mending an older save.
+- Proved (plan.stet): a new launch day fails its check exactly if moving the simultaneous steps by as
+  many days would give one of them, finished or not, a date that no file may have.
+- Only tested: that a launch's file reads back as that launch, that the form makes that check and then
+  moves the steps so, which step a refusal names, and mending an older save.
 
 The rules are also compared with a plain model (model.tests), on generated studios, regions, steps and
 edits, after each of 40 moves (random_launch.tests). Merges are compared with another

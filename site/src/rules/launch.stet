@@ -435,8 +435,7 @@ pub fn Launch.finish(
   claim if succeeds { @done.keys() == (old @done).keys() + [job] }
   claim differs_only_in_tick(self, old self, job)
 
-  // What's done in a studio's handover is that studio's. Anything else is its owner's, if that's
-  // in.
+  // Work in a studio's handover is that studio's. Any other is its owner's, if that's on shift.
   claim if succeeds and in_handover_of is some(id) { @done[job].by == id }
   claim if succeeds and in_handover_of is none {
     owner = (old self).owner_at(job, max((old self).due(job), now))
