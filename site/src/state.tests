@@ -1,4 +1,5 @@
 import test_tabs { BrowserTab, css, open_tab }
+import ./driving { store, stored }
 
 with test_tabs
 
@@ -7,9 +8,9 @@ const europe = "Go live: Open the game in Europe"
 // Has a tab miss what another does, as it would while it's frozen.
 fn miss(tab: BrowserTab, buttons: [Str]) {
   other = open_tab("/", browser: "other")
-  other.store(:unsent, "launch", tab.stored(:unsent, "launch"))
+  store(other, stored(tab))
   for button in buttons { other.click(button) }
-  tab.store(:unsent, "launch", other.stored(:unsent, "launch"), is_heard: false)
+  store(tab, stored(other), is_heard: false)
 }
 
 test "a tab that missed the end of a rehearsal doesn't open a region for real" {
@@ -50,9 +51,9 @@ test "a tab changes only a launch that it has shown, and says when it's out of d
   tab = open_tab("/")
   for button in buttons[..buttons.size - 1] { tab.click(button) }
   miss(tab, [europe])
-  saved = tab.stored(:unsent, "launch")
+  saved = stored(tab)
   tab.click(buttons[buttons.size - 1])
-  expect tab.stored(:unsent, "launch") == saved
+  expect stored(tab) == saved
   expect tab.screen().contains("Another tab has just changed the launch")
 
   // Undo and Redo would now erase the other tab's work.
@@ -73,7 +74,7 @@ test "work goes on if the saved launch can't be read, or the device is full" {
   set_time_limit(120s)
   tab = open_tab("/")
   tab.click("+15 min")
-  if each(true, false) { tab.store(:unsent, "launch", "[") } else { tab.set_storage_full(true) }
+  if each(true, false) { store(tab, "[") } else { tab.set_storage_full(true) }
   for button in ["Done: Lift the review embargo", europe, "Undo", "Redo", "Checklist"] {
     tab.click(button)
   }

@@ -1,12 +1,12 @@
 // Whatever is done on the page, the file that it downloads has to open again.
 import json
 import test_tabs { BrowserTab, css, open_tab }
+import ../driving { choose_file, download, opened_on, stored, today }
 import ../rules/clock { day_length }
 import ../rules/example
 import ../rules/launch { Launch }
 import ../rules/plan { Plan }
 import ../rules/session { Rehearsal, Session }
-import ./swapping { choose_file, download }
 
 with test_tabs
 
@@ -52,17 +52,11 @@ test "launch day can't be moved so as to take a step off the calendar, finished 
 
 // The example as an older version could save it, with some steps in 1982.
 fn stranded(steps: [Str]) -> Session {
-  var saved = example.rehearsal(20_878)
+  var saved = example.rehearsal(today)
   var moved = copy saved.real.plan
   for step in steps { moved.world_steps[step].at -= 16_437 * day_length }
   saved.revise(moved)
   saved
-}
-
-fn opened_on(saved: Session) -> BrowserTab {
-  tab = open_tab("/")
-  tab.store(:unsent, "launch", json.encode(saved))
-  tab
 }
 
 test "a launch that was saved with steps off the calendar can be mended a step at a time" {
@@ -97,8 +91,8 @@ test "Undo doesn't take a mended launch back to one whose file won't open" {
 
 // Its file opens, since the step is finished in both launches, and so keeps the time that it had.
 fn stranded_but_finished() -> Session {
-  var saved = example.rehearsal(20_878)
-  saved.real.finish(:world("scale"), 20_878 * day_length)
+  var saved = example.rehearsal(today)
+  saved.real.finish(:world("scale"), today * day_length)
   saved.revise(stranded(["scale"]).real.plan)
   saved
 }
@@ -116,7 +110,7 @@ test "a finished step whose entered time is off the calendar needs a new one to 
 
 test "nor can a merge reopen such a step, and keep that time" {
   set_time_limit(120s)
-  var other = example.rehearsal(20_878)
+  var other = example.rehearsal(today)
   other.current().reopen(:world("scale"))
   tab = opened_on(stranded_but_finished())
   choose_file(tab, json.encode(other))
@@ -137,5 +131,5 @@ test "neither a hold nor a rehearsal's clock can run off the end of the calendar
   for button in ["+15 min", "Hold Brazil", css("dialog .primary")] { tab.click(button) }
   expect tab.has_text(css(".toast"), "That would put a date off the calendar")
   expect tab.has_text(css(".toast"), refusal_over("Open the game in Brazil"))
-  expect tab.stored(:unsent, "launch") == before
+  expect stored(tab) == before
 }

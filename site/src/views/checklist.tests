@@ -1,5 +1,5 @@
-import json
 import test_tabs { BrowserTab, becomes_true, css, open_tab }
+import ../driving { launch_day, opened_on, stored }
 import ../rules/example
 import ../rules/launch { Launch }
 import ../rules/region { Region }
@@ -21,7 +21,7 @@ test "a new time zone changes how the checklist reads, and not its moments or it
   tab.click("Checklist")
   expect tab.texts(css(".checklist h2")) == ["10 of 27 steps done"]
   rows = css(".checklist .step, .checklist .where, .checklist .standing")
-  (order, instants, saved) = (tab.texts(rows), moments(tab), tab.stored(:unsent, "launch"))
+  (order, instants, saved) = (tab.texts(rows), moments(tab), stored(tab))
   expect order.size == 3 * 27 and instants[2] == "2027-03-03T23:00Z" and saved is not none
 
   for (zone, japan_opens) in [
@@ -30,7 +30,7 @@ test "a new time zone changes how the checklist reads, and not its moments or it
     tab.type("Show times in", zone)
     expect tab.texts(css("tbody time"))[2] == japan_opens
     expect tab.texts(rows) == order and moments(tab) == instants
-    expect tab.stored(:unsent, "launch") == saved
+    expect stored(tab) == saved
   }
 }
 
@@ -65,7 +65,7 @@ test "a button in a searched list finishes its own row's step" {
 }
 
 test "a launch of 30 regions and 20 local steps works" {
-  var large = example.plan(20_881)
+  var large = example.plan(launch_day)
   for n in 0..25 {
     large.regions["{n}"] = Region {
       ..large.regions["japan"],
@@ -75,8 +75,7 @@ test "a launch of 30 regions and 20 local steps works" {
   }
 
   for n in 0..17 { large.local_steps["{n}"] = large.local_steps["smoke"] }
-  tab = open_tab("/")
-  tab.store(:unsent, "launch", json.encode(Session { real: Launch(large) }))
+  tab = opened_on(Session { real: Launch(large) })
   tab.click("Done: Send day-one numbers to the press")
   tab.click("Checklist")
   expect tab.texts(css(".checklist h2")) == ["1 of 637 steps done"]

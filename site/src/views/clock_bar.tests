@@ -1,5 +1,5 @@
-import json
 import test_tabs { css, open_blank_tab, open_tab, wait }
+import ../driving { opened_on }
 import ../rules/fixtures { fresh_launch, utc }
 import ../rules/session { Rehearsal, Session }
 
@@ -43,8 +43,7 @@ test "a rehearsed opening doesn't go live for real if another tab ends the rehea
     rehearsal: Rehearsal { run: fresh_launch(), now: utc(0) },
   }
 
-  (tab, other) = (open_tab("/"), open_tab("/"))
-  tab.store(:unsent, "launch", json.encode(saved))
+  (tab, other) = (opened_on(saved), open_tab("/"))
   tab.click("Go live: Open the game in Japan")
   for button in ["End rehearsal", "Use the real clock"] { other.click(button) }
   tab.click("Go live anyway")

@@ -1,6 +1,5 @@
 import test_tabs { BrowserTab, css, open_tab }
-import ./rehearsing { go_to }
-import ./swapping { choose_file, download }
+import ../driving { choose_file, download, go_to, store, stored }
 
 with test_tabs
 
@@ -274,7 +273,7 @@ test "a tab that missed another's work catches up, and merges at the second try"
   choose_file(b, download(a))
   other = open_tab("/", browser: "other")
   other.click("Go live: Open the game in Europe")
-  b.store(:unsent, "launch", other.stored(:unsent, "launch"), is_heard: false)
+  store(b, stored(other), is_heard: false)
   b.click("Merge")
   expect b.screen().contains("Another tab has just changed the launch")
   b.click("Merge")
@@ -305,7 +304,7 @@ const before_merging: Str = embed "before_merging.json"
 test "an older save merges with an older file, and its ticks, holds and moves can be taken back" {
   set_time_limit(120s)
   (a, b) = (open_tab("/"), open_tab("/", browser: "b"))
-  a.store(:unsent, "launch", before_merging)
+  store(a, before_merging)
   choose_file(a, before_merging)
   expect a.is_visible(unchanged)
   a.click("Cancel")

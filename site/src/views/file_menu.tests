@@ -1,5 +1,5 @@
 import test_tabs { css, open_tab }
-import ./swapping { choose_file, download }
+import ../driving { choose_file, download, launch_day, store }
 
 with test_tabs
 
@@ -40,14 +40,15 @@ test "an empty plan asks first, says what to do on each screen, and can be undon
 
 test "a saved launch that can't be read is reported" {
   tab = open_tab("/")
-  tab.store(:unsent, "launch", "[")
+  store(tab, "[")
   tab.reload()
   expect tab.has_text(css(".alert"), "couldn't be read")
 }
 
 test "a file whose launch day leaves no room for a hold is turned away" {
   tab = open_tab("/")
-  choose_file(tab, download(tab).replace(`"launch_day":20881`, `"launch_day":2500000`))
+  field = `"launch_day":`
+  choose_file(tab, download(tab).replace("{field}{launch_day}", "{field}2500000"))
   expect tab.count(css(".toast")) == 1 and not tab.is_visible("Replace")
 }
 

@@ -1,5 +1,5 @@
 import test_tabs { css, open_tab }
-import ./rehearsing { go_to }
+import ../driving { go_to }
 
 with test_tabs
 

@@ -1,6 +1,5 @@
-import json
 import test_tabs { BrowserTab, css, open_tab, role }
-import ../rules/clock
+import ../driving { on_launch_day, opened_on, today }
 import ../rules/example
 import ../rules/plan { JobId }
 import ../rules/session { Session }
@@ -322,8 +321,8 @@ const retimings: List<(Text, Text, Text)> = [
 
 // The example, once a step has been finished early, and an announcement moved and then released.
 fn finished_out_of_turn() -> Session {
-  var saved = example.rehearsal(20_878)
-  (thursday, friday) = (clock.instant_at(20_881, 440, 0), clock.instant_at(20_882, 690, 0))
+  var saved = example.rehearsal(today)
+  (thursday, friday) = (on_launch_day(7, 20), on_launch_day(24 + 11, 30))
   edit run = saved.current()
   for job in [JobId.world("festival"), :opening("europe")] { run.finish(job, thursday) }
   run.hold("brazil", "", thursday)
@@ -335,10 +334,8 @@ fn finished_out_of_turn() -> Session {
 test "Plan and Checklist agree on every simultaneous step, whichever time is edited" {
   set_time_limit(120s)
   (entry, field, value) = retimings[each(0..retimings.size)]
-  tab = open_tab("/")
+  tab = opened_on(finished_out_of_turn())
   tab.resize(1300, 2000)
-
-  tab.store(:unsent, "launch", json.encode(finished_out_of_turn()))
   tab.type("Show times in", "Seoul (UTC+9)")
   for button in ["Plan", entry] { tab.click(button) }
   tab.type(field, value)

@@ -1,6 +1,5 @@
 import test_tabs { BrowserTab, css, open_tab }
-import ./rehearsing { go_to }
-import ./swapping { choose_file, download }
+import ../driving { choose_file, download, go_to }
 
 with test_tabs
 

@@ -1,5 +1,5 @@
 import test_tabs { BrowserTab, css, open_tab }
-import ./swapping { choose_file, download }
+import ../driving { choose_file, download, store, stored }
 
 with test_tabs
 
@@ -63,7 +63,7 @@ test "an opening goes by its corrected time, nothing else moves, and one Undo ta
 
 test "a time that's too early, still to come or blank is refused with the reason" {
   tab = europe_opened_late()
-  saved = tab.stored(:unsent, "launch")
+  saved = stored(tab)
   open_form(tab, europe)
   expect save(tab, "06:59") == "An opening or a release can't be set to before it was due."
   expect save(tab, "08:21") == "That time is still to come."
@@ -73,7 +73,7 @@ test "a time that's too early, still to come or blank is refused with the reason
     expect save(tab, "07:00") == "Enter a date in the years 2000 to 2999."
   }
 
-  expect tab.stored(:unsent, "launch") == saved
+  expect stored(tab) == saved
   tab.type("Date", "2027-03-04")
   expect save(tab, "07:00") is none
   tab.click("Close")
@@ -220,13 +220,13 @@ test "another tab's correction isn't overwritten, even by a tab that missed it" 
   open_form(tab, push)
   change(other, push, "03:50")
   is_heard = each(true, false)
-  tab.store(:unsent, "launch", other.stored(:unsent, "launch"), is_heard: is_heard)
+  store(tab, stored(other), is_heard: is_heard)
   if not is_heard {
     expect save(tab, "03:40") == "Another tab has just changed the launch. Check it, and try again."
   }
 
   for time in ["03:40", "03:30"] { expect save(tab, time) == tick_changed }
-  expect tab.stored(:unsent, "launch") == other.stored(:unsent, "launch")
+  expect stored(tab) == stored(other)
 }
 
 test "another tab's other work, or its choice of zone, doesn't change what a form saves" {

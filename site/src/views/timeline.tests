@@ -1,6 +1,6 @@
-import json
 import random
 import test_tabs { BrowserTab, css, open_tab, role, wait }
+import ../driving { opened_on }
 import ../rules/clock { day_length }
 import ../rules/fixtures { fresh_launch, utc }
 import ../rules/launch { Launch }
@@ -89,8 +89,7 @@ fn crowded(minutes: Int) -> Session {
 
 test "however steps crowd together, each has a pin that nothing overlaps, at any width" {
   set_time_limit(120s)
-  tab = open_tab("/")
-  tab.store(:unsent, "launch", json.encode(crowded(each(1, 45, 600, day_length, 5 * day_length))))
+  tab = opened_on(crowded(each(1, 45, 600, day_length, 5 * day_length)))
   for width in [240, 320, 360, 500, 768, 769, 900, 1056, 1057, 1200, 1272, 1300, 1920] {
     tab.resize(width, 900)
     expect tab.count(css(".pin")) == 27 + 30 + 5 * 6
