@@ -1,4 +1,5 @@
 import test_tabs { BrowserTab, css, open_tab }
+import ./driving { press }
 
 with test_tabs
 
@@ -26,10 +27,7 @@ test "undo and redo take a change back and forth, but never another tab's" {
 
 test "a handover that's due is offered on the other screens too" {
   tab = open_tab("/")
-  for button in ["Checklist", "Seoul's handover is due", "Continue", "Hand over"] {
-    tab.click(button)
-  }
-
+  press(tab, ["Checklist", "Seoul's handover is due", "Continue", "Hand over"])
   expect not tab.is_visible("Seoul's handover is due")
 }
 

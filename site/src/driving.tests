@@ -13,6 +13,17 @@ pub fn on_launch_day(hours: Int, minutes: Int) -> Instant {
   clock.instant_at(launch_day, 0, 0) + hours * hour + minutes
 }
 
+pub fn press(tab: BrowserTab, buttons: [Str]) {
+  for button in buttons { tab.click(button) }
+}
+
+pub fn end_rehearsal(tab: BrowserTab) { press(tab, ["End rehearsal", "Use the real clock"]) }
+
+// `pin` is the step's title and moment, as on the timeline. This ends in the control room.
+pub fn untick(tab: BrowserTab, pin: Str) {
+  press(tab, ["Control room", "{pin} · Finished", "Mark as not done", "Close"])
+}
+
 // What the browser has saved. It has nothing until the example is changed.
 pub fn stored(tab: BrowserTab) -> Text? { tab.stored(:unsent, "launch") }
 
@@ -44,4 +55,12 @@ pub fn download(tab: BrowserTab) -> Text {
 pub fn choose_file(tab: BrowserTab, text: Str) {
   tab.add_file("launch.json", "application/json", text.bytes)
   tab.type(css("input[type=file]"), "launch.json")
+}
+
+// Merges a file, and returns the warnings that its preview gave.
+pub fn merge_file(tab: BrowserTab, file: Str) -> ignorable List<Text> {
+  choose_file(tab, file)
+  warnings = tab.texts(css("dialog .caution"))
+  tab.click("Merge")
+  warnings
 }

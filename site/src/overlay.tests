@@ -1,4 +1,5 @@
 import test_tabs { css, open_tab }
+import ./driving { press }
 
 with test_tabs
 
@@ -37,7 +38,7 @@ test "Escape and a reload ask first exactly when something has been typed" {
   set_time_limit(120s)
   (screen, button, field) = dialogs[each(0..dialogs.size)]
   tab = open_tab("/")
-  for target in [screen, button] { tab.click(target) }
+  press(tab, [screen, button])
   tab.type(field, "Some words")
   tab.press("escape")
   tab.click("Keep editing")
@@ -51,7 +52,7 @@ test "Escape and a reload ask first exactly when something has been typed" {
   tab.reload()
   expect tab.browser_messages().is_empty()
 
-  for target in [screen, button] { tab.click(target) }
+  press(tab, [screen, button])
   tab.type(field, "Some words")
   tab.reload()
   expect tab.browser_messages() == ["Leave site?"]

@@ -1,5 +1,5 @@
 import test_tabs { BrowserTab, css, open_tab }
-import ./driving { store, stored }
+import ./driving { press, store, stored }
 
 with test_tabs
 
@@ -9,7 +9,7 @@ const europe = "Go live: Open the game in Europe"
 fn miss(tab: BrowserTab, buttons: [Str]) {
   other = open_tab("/", browser: "other")
   store(other, stored(tab))
-  for button in buttons { other.click(button) }
+  press(other, buttons)
   store(tab, stored(other), is_heard: false)
 }
 
@@ -49,7 +49,7 @@ test "a tab changes only a launch that it has shown, and says when it's out of d
   set_time_limit(120s)
   buttons = every_kind_of_change[each(0..every_kind_of_change.size)]
   tab = open_tab("/")
-  for button in buttons[..buttons.size - 1] { tab.click(button) }
+  press(tab, buttons[..buttons.size - 1])
   miss(tab, [europe])
   saved = stored(tab)
   tab.click(buttons[buttons.size - 1])
@@ -62,7 +62,7 @@ test "a tab changes only a launch that it has shown, and says when it's out of d
 
 test "a handover from a tab that was out of date keeps its words, and works at the second try" {
   tab = open_tab("/")
-  for button in ["Start handover from Seoul", "Continue"] { tab.click(button) }
+  press(tab, ["Start handover from Seoul", "Continue"])
   tab.type("Message", "Good luck")
   miss(tab, [europe])
   tab.click("Hand over")
@@ -75,9 +75,6 @@ test "work goes on if the saved launch can't be read, or the device is full" {
   tab = open_tab("/")
   tab.click("+15 min")
   if each(true, false) { store(tab, "[") } else { tab.set_storage_full(true) }
-  for button in ["Done: Lift the review embargo", europe, "Undo", "Redo", "Checklist"] {
-    tab.click(button)
-  }
-
+  press(tab, ["Done: Lift the review embargo", europe, "Undo", "Redo", "Checklist"])
   expect tab.is_visible("11 of 27 steps done")
 }

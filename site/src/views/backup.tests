@@ -1,7 +1,7 @@
 // Whatever is done on the page, the file that it downloads has to open again.
 import json
 import test_tabs { BrowserTab, css, open_tab }
-import ../driving { choose_file, download, opened_on, stored, today }
+import ../driving { choose_file, download, opened_on, press, stored, today, untick }
 import ../rules/clock { day_length }
 import ../rules/example
 import ../rules/launch { Launch }
@@ -21,7 +21,7 @@ fn refusal_over(step: Str) -> Text {
 
 // Saves a date in one of Plan's forms, and returns the reason if it's refused.
 fn set_date(tab: BrowserTab, entry: Str, date: Str) -> Text? {
-  for button in ["Plan", "Edit {entry}"] { tab.click(button) }
+  press(tab, ["Plan", "Edit {entry}"])
   tab.type(css("input[type=date]"), date)
   tab.click("Save")
   reason = try tab.texts(css("form .alert")).first()
@@ -67,7 +67,7 @@ test "a launch that was saved with steps off the calendar can be mended a step a
   if each(true, false) {
     expect set_date(tab, embargo, "2027-03-04") is none
   } else {
-    for button in ["Edit {embargo}", "Remove"] { tab.click(button) }
+    press(tab, ["Edit {embargo}", "Remove"])
   }
 
   expect has_backup(tab)
@@ -83,7 +83,7 @@ test "Undo doesn't take a mended launch back to one whose file won't open" {
   tab = opened_on(stranded(["festival"]))
   expect set_date(tab, festival, "2027-03-04") is none
   mended = download(tab)
-  for button in ["+15 min", "Undo", "Undo"] { tab.click(button) }
+  press(tab, ["+15 min", "Undo", "Undo"])
   expect download(tab) == mended and tab.has_text(css(".toast"), refusal_over(festival))
   tab.click("Redo")
   expect tab.texts(css(".clock-bar time")) == ["Thu 4 Mar, 07:35"] and has_backup(tab)
@@ -99,12 +99,12 @@ fn stranded_but_finished() -> Session {
 
 test "a finished step whose entered time is off the calendar needs a new one to be reopened" {
   set_time_limit(120s)
-  reopen = ["Control room", "{scale} · Wed 3 Mar, 22:00 · Finished", "Mark as not done", "Close"]
+  pin = "{scale} · Wed 3 Mar, 22:00"
   tab = opened_on(stranded_but_finished())
-  for button in reopen { tab.click(button) }
+  untick(tab, pin)
   expect has_backup(tab) and tab.has_text(css(".toast"), refusal_over(scale))
   expect set_date(tab, scale, "2027-03-03") is none
-  for button in reopen { tab.click(button) }
+  untick(tab, pin)
   expect tab.is_visible("Done: {scale}") and has_backup(tab)
 }
 
@@ -114,9 +114,9 @@ test "nor can a merge reopen such a step, and keep that time" {
   other.current().reopen(:world("scale"))
   tab = opened_on(stranded_but_finished())
   choose_file(tab, json.encode(other))
-  for button in ["All from here", "Merge"] { tab.click(button) }
+  press(tab, ["All from here", "Merge"])
   expect tab.has_text(css(".toast"), refusal_over(scale))
-  for button in ["All from the file", "Merge"] { tab.click(button) }
+  press(tab, ["All from the file", "Merge"])
   expect tab.is_visible("Done: {scale}") and has_backup(tab)
 }
 
@@ -128,7 +128,7 @@ test "neither a hold nor a rehearsal's clock can run off the end of the calendar
   tab = opened_on(Session { real: run, rehearsal: Rehearsal { run, now } })
   before = download(tab)
   expect has_backup(tab)
-  for button in ["+15 min", "Hold Brazil", css("dialog .primary")] { tab.click(button) }
+  press(tab, ["+15 min", "Hold Brazil", css("dialog .primary")])
   expect tab.has_text(css(".toast"), "That would put a date off the calendar")
   expect tab.has_text(css(".toast"), refusal_over("Open the game in Brazil"))
   expect stored(tab) == before

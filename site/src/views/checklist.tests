@@ -1,5 +1,5 @@
 import test_tabs { BrowserTab, becomes_true, css, open_tab }
-import ../driving { launch_day, opened_on, stored }
+import ../driving { launch_day, opened_on, press, stored }
 import ../rules/example
 import ../rules/launch { Launch }
 import ../rules/region { Region }
@@ -87,7 +87,7 @@ test "Enter finishes the step that has the focus, after another tab's hold reord
   tab.resize(1300, 2000)
   tab.click("Checklist")
   tab.focus("Done: Send the lunchtime push (India)")
-  for button in ["Hold Europe", "Hold until Fri 5 Mar", "+15 min", "Log"] { other.click(button) }
+  press(other, ["Hold Europe", "Hold until Fri 5 Mar", "+15 min", "Log"])
   tab.press("enter")
   expect other.texts(css(".log strong"))[0] == "Finished “Send the lunchtime push (India)”"
 }

@@ -1,5 +1,5 @@
 import test_tabs { css, open_blank_tab, open_tab, wait }
-import ../driving { opened_on }
+import ../driving { end_rehearsal, opened_on }
 import ../rules/fixtures { fresh_launch, utc }
 import ../rules/session { Rehearsal, Session }
 
@@ -23,15 +23,13 @@ test "a rehearsal's clock moves only when it's told to" {
 
 test "the real clock runs by itself, and real progress outlasts a rehearsal" {
   tab = open_tab("/")
-  tab.click("End rehearsal")
-  tab.click("Use the real clock")
+  end_rehearsal(tab)
   wait(122s)
   expect tab.texts(css(clock)) == ["Mon 1 Mar, 09:02"]
   tab.click("Done: Scale up the servers")
   tab.click("Rehearse")
   tab.click("Done: Smoke-test the store build (Japan)")
-  tab.click("End rehearsal")
-  tab.click("Use the real clock")
+  end_rehearsal(tab)
   expect tab.is_visible("Done: Smoke-test the store build (Japan)")
   expect not tab.is_visible("Done: Scale up the servers")
 }
@@ -45,7 +43,7 @@ test "a rehearsed opening doesn't go live for real if another tab ends the rehea
 
   (tab, other) = (opened_on(saved), open_tab("/"))
   tab.click("Go live: Open the game in Japan")
-  for button in ["End rehearsal", "Use the real clock"] { other.click(button) }
+  end_rehearsal(other)
   tab.click("Go live anyway")
   expect tab.is_visible("Real time") and tab.texts(css(".dial .count")) == ["0 of 5"]
   expect tab.has_text(css(".toast"), "nothing was opened")

@@ -1,11 +1,12 @@
 import test_tabs { BrowserTab, css, open_tab }
-import ../driving { choose_file, download, go_to, store, stored }
+import ../driving {
+  choose_file, download, end_rehearsal, go_to, merge_file, press, store, stored, untick,
+}
 
 with test_tabs
 
 const unchanged = "Nothing would change."
 const embargo = "Done: Lift the review embargo"
-const end_rehearsal: List<Text> = ["End rehearsal", "Use the real clock"]
 
 // The second has opened the first's file by Replace.
 fn two_browsers() -> (BrowserTab, BrowserTab) {
@@ -13,10 +14,6 @@ fn two_browsers() -> (BrowserTab, BrowserTab) {
   choose_file(b, download(a))
   b.click("Replace")
   (a, b)
-}
-
-fn press(tab: BrowserTab, buttons: [Str]) {
-  for button in buttons { tab.click(button) }
 }
 
 fn rehearsed(tab: BrowserTab) -> List<Text> { tab.texts(css("dialog .rehearsed li")) }
@@ -110,14 +107,6 @@ test "each entry that differs has to be chosen, and a finished step can't be lef
   }
 }
 
-// Merges a file, and returns the warnings that its preview gave.
-fn merge_file(tab: BrowserTab, file: Str) -> ignorable List<Text> {
-  choose_file(tab, file)
-  warnings = tab.texts(css("dialog .caution"))
-  tab.click("Merge")
-  warnings
-}
-
 fn swap(a: BrowserTab, b: BrowserTab) -> ignorable List<List<Text>> {
   (from_a, from_b) = (download(a), download(b))
   [merge_file(a, from_b), merge_file(b, from_a)]
@@ -129,10 +118,6 @@ fn logged(tab: BrowserTab, headline: Str) -> List<Text> {
   (lines, times) = (tab.texts(css(".log strong")), tab.texts(css(".log time")))
   tab.click("Control room")
   List.filled_by(lines.size, i => i).filter(i => lines[i] == headline).map(i => times[i])
-}
-
-fn untick(tab: BrowserTab, step: Str) {
-  press(tab, ["{step} · Finished", "Mark as not done", "Close"])
 }
 
 test "a tick, its taking back and a new tick each travel, and an older file undoes none of it" {
@@ -236,7 +221,7 @@ test "a region that one copy opened while the other held it is live, and both pr
 test "rehearsed work stays out of the real launch, and real work out of a rehearsal" {
   set_time_limit(120s)
   (a, b) = two_browsers()
-  press(b, end_rehearsal)
+  end_rehearsal(b)
   choose_file(b, download(a))
   expect b.is_visible(unchanged)
   b.click("Merge")
@@ -249,7 +234,7 @@ test "rehearsed work stays out of the real launch, and real work out of a rehear
   expect rehearsed(a).is_empty()
   a.click("Merge")
   expect download(a).ends_with(rehearsal else panic("it's rehearsing"))
-  press(a, end_rehearsal)
+  end_rehearsal(a)
   a.click("Log")
   expect a.texts(css(".log strong")) == ["Finished “Scale up the servers”"]
 }
@@ -380,7 +365,7 @@ test "in real time, Replace takes only the file's real launch, and later work is
   set_time_limit(120s)
   (a, b) = two_browsers()
   rename_game(a, "Sunberry Farm")
-  press(b, end_rehearsal)
+  end_rehearsal(b)
   choose_file(b, download(a))
   expect b.is_visible("The file's rehearsal is ignored, since you aren't rehearsing.")
   expect not b.is_visible(ends_yours)
@@ -388,7 +373,7 @@ test "in real time, Replace takes only the file's real launch, and later work is
   expect b.is_visible("Real time") and b.texts(css("h1")) == ["Sunberry Farm"]
   expect b.count(css(".log li")) == 0
   press(b, ["Control room", "Done: Scale up the servers", "Rehearse"])
-  press(b, end_rehearsal)
+  end_rehearsal(b)
   expect logged(b, "Finished “Scale up the servers”") == ["Mon 1 Mar, 09:00"]
 }
 
@@ -402,7 +387,7 @@ test "in a rehearsal, Replace takes the file's, or says that it ends this one" {
   b.click("Replace")
   expect b.is_visible("Rehearsal") and download(b) == rehearsing
 
-  press(a, end_rehearsal)
+  end_rehearsal(a)
   choose_file(b, download(a))
   expect b.is_visible(ends_yours)
   b.click("Replace")

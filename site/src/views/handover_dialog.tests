@@ -1,4 +1,5 @@
 import test_tabs { css, open_tab }
+import ../driving { end_rehearsal, press }
 
 with test_tabs
 
@@ -110,18 +111,17 @@ test "a rehearsed handover closes if another tab ends or restarts the rehearsal"
   expect not tab.is_visible("Continue")
   tab.click("Start handover from Seoul")
   expect tab.is_visible("Continue")
-  other.click("End rehearsal")
-  other.click("Use the real clock")
+  end_rehearsal(other)
   expect not tab.is_visible("Continue")
 }
 
 test "with two studios on shift, each step goes to the one that's chosen for it" {
   tab = open_tab("/")
-  for button in ["Plan", "Edit Montréal"] { tab.click(button) }
+  press(tab, ["Plan", "Edit Montréal"])
   tab.type("Shift starts", "02:15")
-  for button in ["Save", "Control room", "Start handover from Seoul"] { tab.click(button) }
+  press(tab, ["Save", "Control room", "Start handover from Seoul"])
   tab.type("Receiver of {crashes}", "To Montréal")
-  for button in ["Continue", "Hand over"] { tab.click(button) }
+  press(tab, ["Continue", "Hand over"])
   expect tab.texts(css(".desk.studio-2 .now .title")) == ["Check crashes and purchases"]
   expect tab.texts(css(".received small")) == ["2 steps for you", "1 step for you"]
 }
@@ -130,7 +130,7 @@ test "a receiver whose shift is moved meanwhile isn't given the step, and the no
   (tab, other) = (open_tab("/"), open_tab("/"))
   tab.click("Start handover from Seoul")
   tab.type("Note on {crashes}", "Half done")
-  for button in ["Plan", "Edit Helsinki"] { other.click(button) }
+  press(other, ["Plan", "Edit Helsinki"])
   other.type("Shift starts", "11:00")
   other.click("Save")
   tab.click("Continue")
@@ -142,9 +142,9 @@ test "a receiver whose shift is moved meanwhile isn't given the step, and the no
 test "a handover that was left open all night doesn't undo the next shift's" {
   (tab, other) = (open_tab("/"), open_tab("/"))
   for _ in 0..14 { tab.click("+1 hour") }
-  for button in ["Start handover from Montréal", "Continue"] { tab.click(button) }
+  press(tab, ["Start handover from Montréal", "Continue"])
   for _ in 0..10 { other.click("+1 hour") }
-  for button in ["Start handover from Seoul", "Continue", "Hand over"] { other.click(button) }
+  press(other, ["Start handover from Seoul", "Continue", "Hand over"])
   tab.click("Hand over")
   expect other.count(css(".desk.studio-0 .job")) == 0
   expect other.texts(css(".desk.studio-1 .trail")) == List.filled(16, "From Seoul")
@@ -152,7 +152,7 @@ test "a handover that was left open all night doesn't undo the next shift's" {
 
 fn change_shift(name: Str, field: Str, value: Str) {
   other = open_tab("/")
-  for button in ["Plan", "Edit {name}"] { other.click(button) }
+  press(other, ["Plan", "Edit {name}"])
   other.type(field, value)
   other.click("Save")
 }
@@ -161,7 +161,7 @@ test "a studio whose shift is extended meanwhile doesn't hand over to itself" {
   tab = open_tab("/")
   tab.click("Start handover from Seoul")
   change_shift("Seoul", "Shift ends", "17:15")
-  for button in ["Continue", "Hand over"] { tab.click(button) }
+  press(tab, ["Continue", "Hand over"])
   expect tab.texts(css(".studio-1 .received small")) == ["3 steps for you"]
   expect tab.count(css(".desk.studio-0 .job")) == 0 and tab.is_visible("Handed over")
 }
@@ -187,7 +187,7 @@ test "a handover that's open as its shift is edited comes to say what a new one 
     ("Clock offset", "UTC+5"),
   )
   tab = open_tab("/")
-  for button in ["Hand over early from Helsinki", "Continue"] { tab.click(button) }
+  press(tab, ["Hand over early from Helsinki", "Continue"])
   change_shift("Helsinki", field, value)
   fresh = open_tab("/")
   fresh.click(css(".studio-1 .early, .studio-1 .call button"))
@@ -199,15 +199,13 @@ test "a handover that's open as its shift is edited comes to say what a new one 
 
 test "a step that's held after its handover is no longer promised to the receiver" {
   tab = open_tab("/")
-  for button in [
+  press(tab, [
     "Start handover from Seoul",
     "Continue",
     "Hand over",
     "Hold Europe",
     "Hold until Fri 5 Mar",
-  ] {
-    tab.click(button)
-  }
+  ])
 
   expect tab.texts(css(".desk.studio-0 .title")) == ["Open the game in Europe"]
   expect tab.texts(css(".desk.studio-0 .trail")) == ["From Seoul"]
@@ -215,7 +213,7 @@ test "a step that's held after its handover is no longer promised to the receive
 
 test "a studio that handed over all it had isn't blamed for a step that a lift brings back" {
   tab = open_tab("/")
-  for button in [
+  press(tab, [
     "Hold Europe",
     "Hold until Fri 5 Mar",
     "Start handover from Seoul",
@@ -223,9 +221,7 @@ test "a studio that handed over all it had isn't blamed for a step that a lift b
     "Hand over",
     "+1 hour",
     "Lift hold on Europe",
-  ] {
-    tab.click(button)
-  }
+  ])
 
   marked = ".studio-1 .now .job:has(.dropped)"
   expect tab.texts(css("{marked} .title")) == ["Open the game in Europe"]

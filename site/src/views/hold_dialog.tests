@@ -1,5 +1,5 @@
 import test_tabs { BrowserTab, css, open_tab }
-import ../driving { go_to }
+import ../driving { go_to, press }
 
 with test_tabs
 
@@ -71,30 +71,25 @@ test "a form that was left open gains the reason of a hold that it would now rep
 
 test "a time that's entered in the plan overrides a move" {
   tab = with_brazil_held()
-  for button in ["Move to Fri 5 Mar, 11:00: Out now worldwide", "Plan", "Edit Out now worldwide"] {
-    tab.click(button)
-  }
-
+  press(tab, ["Move to Fri 5 Mar, 11:00: Out now worldwide", "Plan", "Edit Out now worldwide"])
   tab.type("Date", "2027-03-06")
-  for button in ["Save", "Control room"] { tab.click(button) }
+  press(tab, ["Save", "Control room"])
   expect tab.is_visible("Out now worldwide · Sat 6 Mar, 15:00 · Helsinki")
 }
 
 test "a hold and a move outlast another region's lift, and an edit to the announcement's words" {
   tab = with_brazil_held()
-  for button in [
+  press(tab, [
     "Move to Fri 5 Mar, 11:00: Out now worldwide",
     "Hold Europe",
     "Hold until Fri 5 Mar",
     "Lift hold on Europe",
     "Plan",
     "Edit Out now worldwide",
-  ] {
-    tab.click(button)
-  }
+  ])
 
   tab.type("What has to be done or announced", "Out now")
-  for button in ["Save", "Control room"] { tab.click(button) }
+  press(tab, ["Save", "Control room"])
   expect tab.texts(css(".on-hold strong")) == ["Brazil"]
   expect tab.is_visible("Out now · Fri 5 Mar, 11:00 · Helsinki")
 }
@@ -109,7 +104,7 @@ fn brazil_status(tab: BrowserTab) -> Text { tab.texts(css(".region small"))[3] }
 
 test "a hold that's lifted at night waits for the next suitable morning" {
   tab = with_brazil_held()
-  for button in ["Hold Brazil", "Hold until Mon 8 Mar"] { tab.click(button) }
+  press(tab, ["Hold Brazil", "Hold until Mon 8 Mar"])
   go_to(tab, 2 * 24 + 6, 20)
   tab.click("Lift hold on Brazil")
   expect brazil_status(tab) == "Opens Mon 8 Mar, 11:00" and tab.count(css(".on-hold")) == 0
@@ -117,7 +112,7 @@ test "a hold that's lifted at night waits for the next suitable morning" {
   expect tab.is_visible("Send the lunchtime push (Brazil) · Mon 8 Mar, 15:30 · Helsinki")
   tab.click("Open the game in Brazil · Mon 8 Mar, 11:00 · Helsinki")
   expect tab.is_disabled(css("dialog button", text: "Go live"))
-  for button in ["Close", "Log"] { tab.click(button) }
+  press(tab, ["Close", "Log"])
   expect tab.texts(css(".log time, .log strong"))[..2]
     == ["Sat 6 Mar, 06:20", "Lifted the hold on Brazil"]
 }
@@ -136,9 +131,9 @@ test "a lift keeps a morning until four hours after its breakfast" {
 
 test "a new launch day doesn't take a region back to a morning that was over at its lift" {
   tab = with_brazil_held()
-  for button in ["Lift hold on Brazil", "Plan", "Edit Moonberry Farm"] { tab.click(button) }
+  press(tab, ["Lift hold on Brazil", "Plan", "Edit Moonberry Farm"])
   tab.type("Launch day", "2027-03-03")
-  for button in ["Save", "Control room"] { tab.click(button) }
+  press(tab, ["Save", "Control room"])
   expect tab.is_visible("Open the game in Brazil · Thu 4 Mar, 11:00 · Helsinki")
   expect tab.is_visible("Open the game in North America · Wed 3 Mar, 14:00 · Seoul")
 }

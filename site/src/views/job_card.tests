@@ -1,5 +1,5 @@
 import test_tabs { css, open_tab }
-import ../driving { go_to }
+import ../driving { go_to, press }
 
 with test_tabs
 
@@ -24,7 +24,7 @@ test "from four hours after breakfast, Go live asks first, by the region's own c
   expect tab.is_visible(doubt)
   tab.click("Cancel")
   expect tab.texts(css(".region small"))[2] == "Ready to open"
-  for button in [europe, "Go live anyway"] { tab.click(button) }
+  press(tab, [europe, "Go live anyway"])
   expect tab.texts(css(".region small"))[2] == "Live since {hours}:00"
 }
 
@@ -76,14 +76,11 @@ test "a mark says that there was no handover only if that shift had none in its 
   )
   (tab, other) = (open_tab("/"), open_tab("/"))
   go_to(tab, 6, 0)
-  for button in ["Hold Europe", "Hold until Fri 5 Mar", "Hand over early from Seoul", "Continue"] {
-    tab.click(button)
-  }
-
+  press(tab, ["Hold Europe", "Hold until Fri 5 Mar", "Hand over early from Seoul", "Continue"])
   go_to(other, hours, minutes)
   tab.click("Hand over")
   go_to(tab, 8, 20)
-  for button in afterthoughts[each(0..afterthoughts.size)] { tab.click(button) }
+  press(tab, afterthoughts[each(0..afterthoughts.size)])
   expect tab.texts(css(".dropped")) == [mark]
 
   // Nobody's handover for one shift speaks for another.

@@ -1,4 +1,5 @@
 import test_tabs { css, open_tab }
+import ../driving { press }
 
 with test_tabs
 
@@ -12,7 +13,7 @@ test "the log tells what happened, newest first, and outlasts a step's removal" 
   tab.click("Start handover from Seoul")
   tab.click("Continue")
   tab.type("Message", "Good luck")
-  for button in [
+  press(tab, [
     "Hand over",
     "Send the lunchtime push (Japan) · Thu 4 Mar, 03:30 · Finished",
     "Mark as not done",
@@ -21,9 +22,7 @@ test "the log tells what happened, newest first, and outlasts a step's removal" 
     "Edit Send the lunchtime push",
     "Remove",
     "Log",
-  ] {
-    tab.click(button)
-  }
+  ])
 
   expect tab.texts(css(".log strong"))[..5] == [
     "Handed over",
@@ -42,10 +41,10 @@ test "a hold and its reason stay in the log after a second hold, and after a lif
   for (reason, day) in [("Payments", "Fri 5 Mar"), ("Age rating", "Mon 8 Mar")] {
     tab.click("Hold Brazil")
     tab.type("Reason", reason)
-    for button in ["Hold until {day}", "+15 min"] { tab.click(button) }
+    press(tab, ["Hold until {day}", "+15 min"])
   }
 
-  for button in ["Lift hold on Brazil", "Log"] { tab.click(button) }
+  press(tab, ["Lift hold on Brazil", "Log"])
   expect tab.texts(css(".log p")) == ["Age rating", "Payments"]
   expect tab.texts(css(".log strong"))[..3]
     == ["Lifted the hold on Brazil", "Held Brazil", "Held Brazil"]

@@ -1,5 +1,5 @@
 import test_tabs { BrowserTab, css, open_tab, role }
-import ../driving { on_launch_day, opened_on, today }
+import ../driving { end_rehearsal, on_launch_day, opened_on, press, today, untick }
 import ../rules/example
 import ../rules/plan { JobId }
 import ../rules/session { Session }
@@ -53,7 +53,7 @@ test "a region's own hour and skill decide who opens it, and last through a seco
   tab.type("Opens at, local time", "13:00")
   tab.click("Thu")
   tab.type("Skill to open it", "press")
-  for button in ["Save", "Edit Brazil", "Save", "Control room"] { tab.click(button) }
+  press(tab, ["Save", "Edit Brazil", "Save", "Control room"])
   expect tab.is_visible("Open the game in Brazil · Fri 5 Mar, 16:00 · Uncovered")
   expect tab.texts(css(".uncovered strong"))
     == ["Send day-one numbers to the press", "Open the game in Brazil"]
@@ -167,18 +167,15 @@ test "a new launch day takes the simultaneous steps with it" {
 
 test "a removed local step goes from every region" {
   tab = open_tab("/")
-  mark_as_not_done(tab, japan_push)
-  for button in ["Edit Send the lunchtime push", "Remove", "Checklist"] { tab.click(button) }
+  untick(tab, japan_push)
+  press(tab, ["Plan", "Edit Send the lunchtime push", "Remove", "Checklist"])
   expect tab.is_visible("8 of 22 steps done")
 }
 
 test "a form that was left open doesn't take back a region that another tab has announced" {
   (tab, other) = (editing("Edit Out now worldwide"), editing("Add region"))
   other.type("Name", "Nepal")
-  for button in ["Save", "Edit Out now worldwide", role(:checkbox, "Nepal"), "Save"] {
-    other.click(button)
-  }
-
+  press(other, ["Save", "Edit Out now worldwide", role(:checkbox, "Nepal"), "Save"])
   tab.type("What has to be done or announced", "Out now")
   tab.click("Save")
   expect other.has_text(css(".plan"), "Brazil, North America and Nepal")
@@ -211,7 +208,7 @@ test "a form doesn't bring back an entry that another tab removed, or remove one
   set_time_limit(120s)
   (entry, field, value) = edits[each(3, 4)]
   (first, second) = each(("Remove", "Save"), ("Save", "Remove"))
-  mark_as_not_done(open_tab("/"), japan_push)
+  untick(open_tab("/"), japan_push)
   (tab, other) = (editing(entry), editing(entry))
   other.type(field, value)
   other.click(first)
@@ -226,7 +223,7 @@ test "every form says that it changes the real launch, for as long as there's a 
   (tab, other) = (editing(edits[each(0..edits.size)].0), open_tab("/"))
   notice = "This changes the real launch too, and stays when the rehearsal ends."
   expect tab.is_visible(notice)
-  for button in ["End rehearsal", "Use the real clock"] { other.click(button) }
+  end_rehearsal(other)
   expect tab.is_visible("Save") and not tab.is_visible(notice)
 }
 
@@ -238,17 +235,10 @@ fn log_of(tab: BrowserTab) -> List<Text> {
   tab.texts(css(".log li"))
 }
 
-// `pin` is the step's caption on the timeline.
-fn mark_as_not_done(tab: BrowserTab, pin: Str) {
-  for button in ["Control room", "{pin} · Finished", "Mark as not done", "Close", "Plan"] {
-    tab.click(button)
-  }
-}
-
 test "a released announcement can't be removed or retitled until it's marked as not done" {
   tab = open_tab("/")
   log = log_of(tab)
-  for button in ["Plan", "Edit {asia}"] { tab.click(button) }
+  press(tab, ["Plan", "Edit {asia}"])
   refusal = "This announcement has been released only in this rehearsal. Mark it as not done first."
   expect complaint_after(tab, "Remove")
     == ["This step is finished only in this rehearsal. Mark it as not done first."]
@@ -257,12 +247,12 @@ test "a released announcement can't be removed or retitled until it's marked as 
   tab.click("Cancel")
   expect log_of(tab) == log
 
-  mark_as_not_done(tab, "Open the game in Japan · Wed 3 Mar, 23:00")
+  untick(tab, "Open the game in Japan · Wed 3 Mar, 23:00")
   expect tab.has_text(css(".toast"), "A released announcement says that this region is live.")
   expect log_of(tab) == log
 
-  mark_as_not_done(tab, "{asia} · Thu 4 Mar, 03:00")
-  tab.click("Edit {asia}")
+  untick(tab, "{asia} · Thu 4 Mar, 03:00")
+  press(tab, ["Plan", "Edit {asia}"])
   expect complaint_after(tab, "Remove").is_empty() and not tab.is_visible(asia)
 }
 
@@ -271,9 +261,9 @@ test "a step that's finished anywhere can be retitled but not removed, and an op
   expect complaint_after(tab, "Remove")
     == ["This step is finished only in this rehearsal. Mark it as not done first."]
   tab.type("What has to be done", "Try the build")
-  for button in ["Save", "Edit Scale up the servers"] { tab.click(button) }
+  press(tab, ["Save", "Edit Scale up the servers"])
   tab.type("What has to be done or announced", "Add servers")
-  for button in ["Save", "Edit Start the harvest festival", "Remove"] { tab.click(button) }
+  press(tab, ["Save", "Edit Start the harvest festival", "Remove"])
   expect not tab.is_visible("Start the harvest festival")
   log = log_of(tab)
   expect log.count(entry => entry.contains("Try the build")) == 3
@@ -282,18 +272,15 @@ test "a step that's finished anywhere can be retitled but not removed, and an op
 
 test "a real tick blocks a removal, even once a rehearsal has taken it back" {
   tab = open_tab("/")
-  for button in ["End rehearsal", "Use the real clock", "Done: Scale up the servers", "Plan"] {
-    tab.click(button)
-  }
-
-  tab.click("Edit Scale up the servers")
+  end_rehearsal(tab)
+  press(tab, ["Done: Scale up the servers", "Plan", "Edit Scale up the servers"])
   expect complaint_after(tab, "Remove") == ["This step is finished. Mark it as not done first."]
-  for button in ["Cancel", "Rehearse", "Edit Scale up the servers"] { tab.click(button) }
+  press(tab, ["Cancel", "Rehearse", "Edit Scale up the servers"])
   refusal = "This step is finished in the real launch. Mark it as not done first, in real time."
   expect complaint_after(tab, "Remove") == [refusal]
   tab.click("Cancel")
-  mark_as_not_done(tab, "Scale up the servers · Wed 3 Mar, 22:00")
-  tab.click("Edit Scale up the servers")
+  untick(tab, "Scale up the servers · Wed 3 Mar, 22:00")
+  press(tab, ["Plan", "Edit Scale up the servers"])
   expect complaint_after(tab, "Remove") == [refusal]
 }
 
@@ -337,7 +324,7 @@ test "Plan and Checklist agree on every simultaneous step, whichever time is edi
   tab = opened_on(finished_out_of_turn())
   tab.resize(1300, 2000)
   tab.type("Show times in", "Seoul (UTC+9)")
-  for button in ["Plan", entry] { tab.click(button) }
+  press(tab, ["Plan", entry])
   tab.type(field, value)
   tab.click("Save")
   part = "[aria-label='Simultaneous steps']"

@@ -1,5 +1,5 @@
 import test_tabs { BrowserTab, css, open_tab }
-import ../driving { choose_file, download, go_to }
+import ../driving { download, go_to, merge_file, press }
 
 with test_tabs
 
@@ -8,9 +8,7 @@ const crashes = "Check crashes and purchases (India)"
 
 fn offering_late(tab: BrowserTab) -> List<Text> { tab.texts(css(".desk:has(button.late) h2")) }
 
-fn hand_over(tab: BrowserTab, start: Str) {
-  for button in [start, "Continue", "Hand over"] { tab.click(button) }
-}
+fn hand_over(tab: BrowserTab, start: Str) { press(tab, [start, "Continue", "Hand over"]) }
 
 test "a studio that's five minutes late can still hand over, with its notes" {
   tab = open_tab("/")
@@ -42,13 +40,13 @@ test "a studio that's five minutes late can still hand over, with its notes" {
 
 test "a second, late handover has just the step that wasn't in the first" {
   tab = open_tab("/")
-  for button in ["Hold Europe", "Hold until Fri 5 Mar"] { tab.click(button) }
+  press(tab, ["Hold Europe", "Hold until Fri 5 Mar"])
   hand_over(tab, "Start handover from Seoul")
   tab.click("+1 hour")
   expect offering_late(tab).is_empty()
-  for button in ["Lift hold on Europe", late_from_seoul] { tab.click(button) }
+  press(tab, ["Lift hold on Europe", late_from_seoul])
   expect tab.texts(css(".passes strong")) == ["Open the game in Europe"]
-  for button in ["Continue", "Hand over"] { tab.click(button) }
+  press(tab, ["Continue", "Hand over"])
   expect tab.count(css(".dropped")) == 0 and offering_late(tab).is_empty()
 }
 
@@ -62,7 +60,7 @@ test "a late handover isn't offered for steps that have been passed on, and can'
 
   // The other tab's dialog was open all along.
   expect other.is_visible("That shift's steps have all been finished or handed over.")
-  for button in ["Continue", "Hand over"] { other.click(button) }
+  press(other, ["Continue", "Hand over"])
   expect tab.texts(css(".desk.studio-2 .now .trail")) == List.filled(12, "From Helsinki")
 }
 
@@ -73,7 +71,7 @@ test "each studio that left steps behind is offered its own late handover" {
   hand_over(tab, "Hand over late from Montréal")
   tab.click("Hand over late from Helsinki")
   expect tab.texts(css(".passes strong")) == ["Lift the review embargo"]
-  for button in ["Continue", "Hand over"] { tab.click(button) }
+  press(tab, ["Continue", "Hand over"])
   expect tab.count(css(".dropped")) == 0 and offering_late(tab).is_empty()
 }
 
@@ -85,15 +83,15 @@ test "a step that an earlier shift has just handed over late is in the later shi
   listed = tab.texts(css(".passes strong"))
   expect listed.size == 16 and listed.has("Open the game in Europe")
   expect listed.has("Start the harvest festival")
-  for button in ["Continue", "Hand over"] { tab.click(button) }
+  press(tab, ["Continue", "Hand over"])
   expect tab.count(css(".dropped")) == 0 and offering_late(tab).is_empty()
 }
 
 test "a studio that's back on shift isn't offered a late handover, though its marks remain" {
   tab = open_tab("/")
-  for button in ["Plan", "Edit Helsinki"] { tab.click(button) }
+  press(tab, ["Plan", "Edit Helsinki"])
   tab.type("Shift ends", "01:00")
-  for button in ["Save", "Control room"] { tab.click(button) }
+  press(tab, ["Save", "Control room"])
   go_to(tab, 21, 59)
   expect offering_late(tab) == ["Seoul"]
   go_to(tab, 22, 0)
@@ -115,24 +113,21 @@ test "a step that's ticked off in a late handover is that studio's, after a corr
   set_time_limit(120s)
   (a, b) = (open_tab("/"), open_tab("/", browser: "b"))
   go_to(a, 8, 5)
-  for button in [
+  press(a, [
     "Done: Send the lunchtime push (India)",
     late_from_seoul,
     in_handover("Done: {crashes}"),
     "Cancel",
-  ] {
-    a.click(button)
-  }
+  ])
 
   by_seoul = "Finished “{crashes}” · Seoul"
   expect log(a)[..2] == [by_seoul, "Finished “Send the lunchtime push (India)” · Helsinki"]
-  for button in ["{crashes} · Thu 4 Mar, 04:30 · Finished", "Change time"] { a.click(button) }
+  press(a, ["{crashes} · Thu 4 Mar, 04:30 · Finished", "Change time"])
   a.type("Time in UTC", "04:40")
   a.click("Save")
   expect a.texts(css(".verdict")) == ["Done by Seoul on Thu 4 Mar, 04:40 (UTC)."]
   a.click("Close")
-  choose_file(b, download(a))
-  b.click("Merge")
+  merge_file(b, download(a))
   for tab in [a, b] { expect log(tab).has(by_seoul) }
 }
 
@@ -154,7 +149,7 @@ test "an uncovered step and an opening are Helsinki's only if they're done in it
     [css(".uncovered button[aria-label='{embargo}']"), europe, "Go live anyway"]
   }
 
-  for button in buttons { tab.click(button) }
+  press(tab, buttons)
   expect log(tab)[..2]
     == if is_inside {
       ["Europe went live · Helsinki", "Finished “Lift the review embargo” · Helsinki"]

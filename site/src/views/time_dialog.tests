@@ -1,5 +1,5 @@
 import test_tabs { BrowserTab, css, open_tab }
-import ../driving { choose_file, download, store, stored }
+import ../driving { choose_file, download, end_rehearsal, merge_file, press, store, stored }
 
 with test_tabs
 
@@ -8,10 +8,6 @@ const japan = "Open the game in Japan · Wed 3 Mar, 23:00"
 const crashes = "Check crashes and purchases (Japan) · Thu 4 Mar, 01:00"
 const asia = "Now live in Japan and India · Thu 4 Mar, 03:00"
 const push = "Send the lunchtime push (Japan) · Thu 4 Mar, 03:30"
-
-fn press(tab: BrowserTab, buttons: [Str]) {
-  for button in buttons { tab.click(button) }
-}
 
 fn open_form(tab: BrowserTab, step: Str) { press(tab, ["{step} · Finished", "Change time"]) }
 
@@ -136,11 +132,6 @@ test "a release stays after its regions' openings, or above them in the same min
   ]
 }
 
-fn merge_file(tab: BrowserTab, file: Str) {
-  choose_file(tab, file)
-  tab.click("Merge")
-}
-
 test "a correction travels, the earlier of two counts, and an older file undoes neither" {
   set_time_limit(120s)
   is_changed_on_both = each(false, true)
@@ -167,13 +158,12 @@ test "a correction travels, the earlier of two counts, and an older file undoes 
   }
 }
 
-const end_rehearsal = ["End rehearsal", "Use the real clock"]
 const scale = "Scale up the servers · Wed 3 Mar, 22:00"
 
 // The real clock says Mon 1 Mar, 09:00.
 fn scaled_up_for_real() -> BrowserTab {
   tab = open_tab("/")
-  press(tab, end_rehearsal)
+  end_rehearsal(tab)
   press(tab, ["Checklist", "Done: Scale up the servers", "Control room"])
   tab
 }
@@ -183,7 +173,7 @@ test "a correction in a rehearsal stays there, and one in real time goes by the 
   tab.click("Rehearse")
   change(tab, scale, "08:30")
   expect log(tab) == ["Mon 1 Mar, 08:30 Finished “Scale up the servers”"]
-  press(tab, end_rehearsal)
+  end_rehearsal(tab)
   expect log(tab) == ["Mon 1 Mar, 09:00 Finished “Scale up the servers”"]
 
   open_form(tab, scale)
@@ -198,7 +188,7 @@ test "a correction that was begun in a rehearsal can't land on the real launch" 
   tab.click("Rehearse")
   open_form(tab, scale)
   tab.type("Time in UTC", "08:30")
-  press(open_tab("/"), end_rehearsal)
+  end_rehearsal(open_tab("/"))
   expect tab.count(css("dialog")) == 0
   expect log(tab) == ["Mon 1 Mar, 09:00 Finished “Scale up the servers”"]
 }
