@@ -24,6 +24,20 @@ pub fn untick(tab: BrowserTab, pin: Str) {
   press(tab, ["Control room", "{pin} · Finished", "Mark as not done", "Close"])
 }
 
+// The Log's entries, newest first, each as its time and then its words. This ends in the control
+// room.
+pub fn log(tab: BrowserTab) -> List<Text> {
+  tab.click("Log")
+  (times, lines) = (tab.texts(css(".log time")), tab.texts(css(".log li > div")))
+  tab.click("Control room")
+  List.filled_by(lines.size, i => "{times[i]} {lines[i]}")
+}
+
+// The entries of the Log that have some words in them.
+pub fn logged(tab: BrowserTab, words: Str) -> List<Text> {
+  log(tab).filter(line => line.contains(words))
+}
+
 // What the browser has saved. It has nothing until the example is changed.
 pub fn stored(tab: BrowserTab) -> Text? { tab.stored(:unsent, "launch") }
 

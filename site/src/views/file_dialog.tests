@@ -1,6 +1,7 @@
 import test_tabs { BrowserTab, css, open_tab }
 import ../driving {
-  choose_file, download, end_rehearsal, go_to, merge_file, press, store, stored, untick,
+  choose_file, download, end_rehearsal, go_to, log, logged, merge_file, press, store, stored,
+  untick,
 }
 
 with test_tabs
@@ -112,14 +113,6 @@ fn swap(a: BrowserTab, b: BrowserTab) -> ignorable List<List<Text>> {
   [merge_file(a, from_b), merge_file(b, from_a)]
 }
 
-// The times at which the Log has a line.
-fn logged(tab: BrowserTab, headline: Str) -> List<Text> {
-  tab.click("Log")
-  (lines, times) = (tab.texts(css(".log strong")), tab.texts(css(".log time")))
-  tab.click("Control room")
-  List.filled_by(lines.size, i => i).filter(i => lines[i] == headline).map(i => times[i])
-}
-
 test "a tick, its taking back and a new tick each travel, and an older file undoes none of it" {
   set_time_limit(120s)
   finished = "Finished “Lift the review embargo”"
@@ -130,7 +123,7 @@ test "a tick, its taking back and a new tick each travel, and an older file undo
   swap(a, b)
   for tab in [a, b] {
     expect tab.texts(css(".clock-bar time")) == ["Thu 4 Mar, 07:35"]
-    expect logged(tab, finished) == ["Thu 4 Mar, 07:20"]
+    expect logged(tab, finished) == ["Thu 4 Mar, 07:20 {finished} · Helsinki"]
   }
 
   untick(a, "Lift the review embargo · Thu 4 Mar, 07:15")
@@ -142,7 +135,9 @@ test "a tick, its taking back and a new tick each travel, and an older file undo
 
   b.click(embargo)
   swap(a, b)
-  for tab in [a, b] { expect logged(tab, finished) == ["Thu 4 Mar, 07:35"] }
+  for tab in [a, b] {
+    expect logged(tab, finished) == ["Thu 4 Mar, 07:35 {finished} · Helsinki"]
+  }
 }
 
 test "an untick leaves a tick that it never knew of, though it's of the same step and minute" {
@@ -167,7 +162,8 @@ test "a region stays live for the sake of its released announcement, and both pr
   expect swap(a, b) == [[reason], [reason]]
   for tab in [a, b] {
     expect tab.texts(css(".region small"))[3] == "Live since 12:20"
-    expect logged(tab, "Released “Europe and Brazil, come and play”") == ["Thu 4 Mar, 12:20"]
+    expect logged(tab, "come and play")
+      == ["Thu 4 Mar, 12:20 Released “Europe and Brazil, come and play” · Helsinki"]
   }
 }
 
@@ -187,8 +183,9 @@ test "a lift and a putting back travel, and leave a hold that they never knew of
     expect tab.count(css(".on-hold")) == Int(is_held_again)
     expect tab.texts(css(".region small"))[3]
       == if is_held_again { "Held to Mon 8 Mar, 11:00" } else { "Opens 11:00" }
-    expect logged(tab, "Held Brazil").size == 1 + Int(is_held_again)
-    expect logged(tab, "Lifted the hold on Brazil").size == 1
+    expect logged(tab, "Held")
+      == List.filled(1 + Int(is_held_again), "Thu 4 Mar, 07:20 Held Brazil")
+    expect logged(tab, "Lifted") == ["Thu 4 Mar, 07:20 Lifted the hold on Brazil"]
   }
 }
 
@@ -214,7 +211,8 @@ test "a region that one copy opened while the other held it is live, and both pr
     expect tab.texts(css(".region small"))[2] == "Live since 07:20"
     expect tab.count(css(".on-hold")) == 0
     expect tab.is_visible("Check crashes and purchases (Europe) · Thu 4 Mar, 09:00 · Helsinki")
-    expect logged(tab, "Held Europe").size == 1 and logged(tab, "Europe went live").size == 1
+    expect logged(tab, "Held") == ["Thu 4 Mar, 07:20 Held Europe"]
+    expect logged(tab, "Europe went live") == ["Thu 4 Mar, 07:20 Europe went live · Seoul"]
   }
 }
 
@@ -304,7 +302,8 @@ test "an older save merges with an older file, and its ticks, holds and moves ca
     merge_file(tab, before_merging)
     expect tab.is_visible("Out now worldwide · Thu 4 Mar, 15:00 · Helsinki")
     expect tab.is_visible(embargo) and tab.count(css(".on-hold")) == 0
-    expect logged(tab, "Held Brazil").size == 2 and logged(tab, "Handed over").size == 1
+    expect logged(tab, "Held") == List.filled(2, "Thu 4 Mar, 07:20 Held Brazil")
+    expect logged(tab, "Handed over").size == 1
   }
 }
 
@@ -374,7 +373,7 @@ test "in real time, Replace takes only the file's real launch, and later work is
   expect b.count(css(".log li")) == 0
   press(b, ["Control room", "Done: Scale up the servers", "Rehearse"])
   end_rehearsal(b)
-  expect logged(b, "Finished “Scale up the servers”") == ["Mon 1 Mar, 09:00"]
+  expect log(b) == ["Mon 1 Mar, 09:00 Finished “Scale up the servers”"]
 }
 
 test "in a rehearsal, Replace takes the file's, or says that it ends this one" {

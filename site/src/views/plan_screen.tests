@@ -1,5 +1,5 @@
 import test_tabs { BrowserTab, css, open_tab, role }
-import ../driving { end_rehearsal, on_launch_day, opened_on, press, today, untick }
+import ../driving { end_rehearsal, log, logged, on_launch_day, opened_on, press, today, untick }
 import ../rules/example
 import ../rules/plan { JobId }
 import ../rules/session { Session }
@@ -230,14 +230,9 @@ test "every form says that it changes the real launch, for as long as there's a 
 const asia = "Now live in Japan and India"
 const japan_push = "Send the lunchtime push (Japan) · Thu 4 Mar, 03:30"
 
-fn log_of(tab: BrowserTab) -> List<Text> {
-  tab.click("Log")
-  tab.texts(css(".log li"))
-}
-
 test "a released announcement can't be removed or retitled until it's marked as not done" {
   tab = open_tab("/")
-  log = log_of(tab)
+  before = log(tab)
   press(tab, ["Plan", "Edit {asia}"])
   refusal = "This announcement has been released only in this rehearsal. Mark it as not done first."
   expect complaint_after(tab, "Remove")
@@ -245,11 +240,11 @@ test "a released announcement can't be removed or retitled until it's marked as 
   tab.type("What has to be done or announced", "Now live in Brazil")
   expect complaint_after(tab, "Save") == [refusal]
   tab.click("Cancel")
-  expect log_of(tab) == log
+  expect log(tab) == before
 
   untick(tab, "Open the game in Japan · Wed 3 Mar, 23:00")
   expect tab.has_text(css(".toast"), "A released announcement says that this region is live.")
-  expect log_of(tab) == log
+  expect log(tab) == before
 
   untick(tab, "{asia} · Thu 4 Mar, 03:00")
   press(tab, ["Plan", "Edit {asia}"])
@@ -265,9 +260,7 @@ test "a step that's finished anywhere can be retitled but not removed, and an op
   tab.type("What has to be done or announced", "Add servers")
   press(tab, ["Save", "Edit Start the harvest festival", "Remove"])
   expect not tab.is_visible("Start the harvest festival")
-  log = log_of(tab)
-  expect log.count(entry => entry.contains("Try the build")) == 3
-  expect log.count(entry => entry.contains("Add servers")) == 1
+  expect logged(tab, "Try the build").size == 3 and logged(tab, "Add servers").size == 1
 }
 
 test "a real tick blocks a removal, even once a rehearsal has taken it back" {

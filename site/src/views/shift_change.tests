@@ -1,5 +1,5 @@
 import test_tabs { BrowserTab, css, open_tab }
-import ../driving { download, go_to, merge_file, press }
+import ../driving { download, go_to, log, merge_file, press }
 
 with test_tabs
 
@@ -99,14 +99,6 @@ test "a studio that's back on shift isn't offered a late handover, though its ma
   expect tab.texts(css(".dropped")) == List.filled(3, "Left by Seoul with no handover")
 }
 
-// The Log's lines, newest first, each with its studio.
-fn log(tab: BrowserTab) -> List<Text> {
-  tab.click("Log")
-  lines = tab.texts(css(".log li > div"))
-  tab.click("Control room")
-  lines
-}
-
 fn in_handover(label: Str) -> Text { css(".passes button[aria-label='{label}']") }
 
 test "a step that's ticked off in a late handover is that studio's, after a correction or a merge" {
@@ -121,14 +113,17 @@ test "a step that's ticked off in a late handover is that studio's, after a corr
   ])
 
   by_seoul = "Finished “{crashes}” · Seoul"
-  expect log(a)[..2] == [by_seoul, "Finished “Send the lunchtime push (India)” · Helsinki"]
+  expect log(a)[..2] == [
+    "Thu 4 Mar, 08:05 {by_seoul}",
+    "Thu 4 Mar, 08:05 Finished “Send the lunchtime push (India)” · Helsinki",
+  ]
   press(a, ["{crashes} · Thu 4 Mar, 04:30 · Finished", "Change time"])
   a.type("Time in UTC", "04:40")
   a.click("Save")
   expect a.texts(css(".verdict")) == ["Done by Seoul on Thu 4 Mar, 04:40 (UTC)."]
   a.click("Close")
   merge_file(b, download(a))
-  for tab in [a, b] { expect log(tab).has(by_seoul) }
+  for tab in [a, b] { expect log(tab).has("Thu 4 Mar, 04:40 {by_seoul}") }
 }
 
 test "an uncovered step and an opening are Helsinki's only if they're done in its late handover" {
@@ -150,12 +145,13 @@ test "an uncovered step and an opening are Helsinki's only if they're done in it
   }
 
   press(tab, buttons)
-  expect log(tab)[..2]
-    == if is_inside {
-      ["Europe went live · Helsinki", "Finished “Lift the review embargo” · Helsinki"]
-    } else {
-      ["Europe went live · Montréal", "Finished “Lift the review embargo”"]
-    }
+  lines = if is_inside {
+    ["Europe went live · Helsinki", "Finished “Lift the review embargo” · Helsinki"]
+  } else {
+    ["Europe went live · Montréal", "Finished “Lift the review embargo”"]
+  }
+
+  expect log(tab)[..2] == lines.map(line => "Thu 4 Mar, 16:20 {line}")
 }
 
 test "all that's finished in any handover is that studio's, whoever else is in" {

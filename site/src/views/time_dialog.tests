@@ -1,5 +1,7 @@
 import test_tabs { BrowserTab, css, open_tab }
-import ../driving { choose_file, download, end_rehearsal, merge_file, press, store, stored }
+import ../driving {
+  choose_file, download, end_rehearsal, log, logged, merge_file, press, store, stored,
+}
 
 with test_tabs
 
@@ -22,18 +24,6 @@ fn change(tab: BrowserTab, step: Str, time: Str) {
   open_form(tab, step)
   expect save(tab, time) is none
   tab.click("Close")
-}
-
-// The Log's lines, newest first. This ends in the control room.
-fn log(tab: BrowserTab) -> List<Text> {
-  tab.click("Log")
-  (times, lines) = (tab.texts(css(".log time")), tab.texts(css(".log li > div")))
-  tab.click("Control room")
-  List.filled_by(lines.size, i => "{times[i]} {lines[i]}")
-}
-
-fn logged(tab: BrowserTab, words: Str) -> List<Text> {
-  log(tab).filter(line => line.contains(words))
 }
 
 fn europe_opened_late() -> BrowserTab {
