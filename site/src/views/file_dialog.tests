@@ -1,4 +1,4 @@
-import test_tabs { BrowserTab, css, open_tab }
+import test_tabs { BrowserTab, css, open_tab, role }
 import ../driving {
   choose_file, download, end_rehearsal, go_to, log, logged, merge_file, press, store, stored,
   untick,
@@ -263,8 +263,8 @@ test "a tab that missed another's work catches up, and merges at the second try"
   expect not b.is_visible(embargo) and b.texts(css(".dial .count")) == ["3 of 5"]
 }
 
-fn rename_game(tab: BrowserTab, name: Str) {
-  press(tab, ["Plan", "Edit Moonberry Farm"])
+fn rename(tab: BrowserTab, entry: Str, name: Str) {
+  press(tab, ["Plan", "Edit {entry}"])
   tab.type("Name", name)
   tab.click("Save")
 }
@@ -272,11 +272,11 @@ fn rename_game(tab: BrowserTab, name: Str) {
 test "a choice has to be made again if another tab edits that entry" {
   set_time_limit(120s)
   (a, b) = two_browsers()
-  rename_game(a, "Sunberry Farm")
+  rename(a, "Moonberry Farm", "Sunberry Farm")
   choose_file(b, download(a))
   b.click("All from the file")
   expect b.is_enabled("Merge")
-  rename_game(open_tab("/", browser: "b"), "Starberry Farm")
+  rename(open_tab("/", browser: "b"), "Moonberry Farm", "Starberry Farm")
   expect b.texts(css(".version strong")) == ["Starberry Farm", "Sunberry Farm"]
   expect b.count(css("dialog input:checked")) == 0 and b.is_disabled("Merge")
 }
@@ -363,7 +363,7 @@ const ends_yours = "Replace would end your rehearsal, since the file has none."
 test "in real time, Replace takes only the file's real launch, and later work is real" {
   set_time_limit(120s)
   (a, b) = two_browsers()
-  rename_game(a, "Sunberry Farm")
+  rename(a, "Moonberry Farm", "Sunberry Farm")
   end_rehearsal(b)
   choose_file(b, download(a))
   expect b.is_visible("The file's rehearsal is ignored, since you aren't rehearsing.")
@@ -393,4 +393,77 @@ test "in a rehearsal, Replace takes the file's, or says that it ends this one" {
   expect b.is_visible("Real time")
   b.click("Undo")
   expect b.is_visible("Rehearsal") and download(b) == rehearsing
+}
+
+test "a later clock is all that one preview lists, and the other says that nothing would change" {
+  set_time_limit(120s)
+  (a, b) = two_browsers()
+  a.click("+1 hour")
+  choose_file(b, download(a))
+  expect rehearsed(b) == ["The clock would go on to Thu 4 Mar, 08:20."]
+  b.click("Merge")
+  expect b.texts(css(".clock-bar time")) == ["Thu 4 Mar, 08:20"]
+  choose_file(a, download(b))
+  expect a.is_visible(unchanged)
+}
+
+test "a merge waits for each choice, and is refused if two studios would share a name" {
+  set_time_limit(120s)
+  (a, b) = two_browsers()
+  rename(a, "Seoul", "Hub")
+  rename(b, "Helsinki", "hub")
+  choose_file(a, download(b))
+  expect a.is_visible(
+    "Merge waits for your choice on 2 entries, which may alter what would change."
+  )
+  choose(a, 1, "mine")
+  choose(a, 2, "theirs")
+  expect a.texts(css("dialog .alert")) == ["Two studios would be called Hub."]
+  expect a.is_disabled("Merge")
+}
+
+test "a merge is refused if an announcement names a region that the chosen plan leaves out" {
+  set_time_limit(120s)
+  (a, b) = two_browsers()
+  press(a, ["Plan", "Edit Out now worldwide", role(:checkbox, "North America"), "Save"])
+  press(a, ["Edit North America", "Remove"])
+  choose_file(a, download(b))
+  choose(a, 1, "mine")
+  choose(a, 2, "theirs")
+  expect a.texts(css("dialog .alert"))
+    == ["“Out now worldwide” names a region that the chosen plan leaves out."]
+  expect a.is_disabled("Merge")
+}
+
+test "a hold with no reason adds none to the other copy's, and is in the Log all the same" {
+  set_time_limit(120s)
+  (a, b) = two_browsers()
+  hold_brazil(b, no_rating)
+  a.click("+15 min")
+  hold_brazil(a, "")
+  merge_file(a, download(b))
+  expect a.texts(css(".on-hold .why")) == ["Until Fri 5 Mar, 08:00, local time. {no_rating}"]
+  expect logged(a, "Held")
+    == ["Thu 4 Mar, 07:35 Held Brazil", "Thu 4 Mar, 07:20 Held Brazil {no_rating}"]
+  a.click("Hold Brazil")
+  expect a.value("Reason") == no_rating
+}
+
+test "Put back cancels both copies' moves, and the same file doesn't bring one back" {
+  set_time_limit(120s)
+  (a, b) = two_browsers()
+  press(b, ["Hold Brazil", "Hold until Fri 5 Mar", "Move to Fri 5 Mar, 11:00: Out now worldwide"])
+  press(a, ["Hold Brazil", "Hold until Fri 5 Mar", "Hold Brazil", "Hold until Mon 8 Mar"])
+  a.click("Move to Mon 8 Mar, 11:00: Out now worldwide")
+  from_b = download(b)
+  merge_file(a, from_b)
+  a.click("Lift hold on Brazil")
+  expect a.texts(css(".postponed p > *"))
+    == ["Out now worldwide", "It would now be true at its first time, Thu 4 Mar, 15:00."]
+  a.click("Put back: Out now worldwide")
+  merge_file(a, from_b)
+  expect a.is_visible("Out now worldwide · Thu 4 Mar, 15:00 · Helsinki")
+  a.click("Plan")
+  expect a.texts(css(".entry[aria-label='Edit Out now worldwide'] small"))
+    == ["Thu 4 Mar, 15:00 · Community · Announces Japan, India, Europe, Brazil and North America"]
 }

@@ -1,5 +1,5 @@
 import test_tabs { css, open_tab }
-import ../driving { choose_file, download, launch_day, store }
+import ../driving { choose_file, download, end_rehearsal, launch_day, log, press, store }
 
 with test_tabs
 
@@ -76,4 +76,14 @@ test "the New menu works by clicks alone, with no key or pointer" {
   tab = open_tab("/")
   for target in ["+1 hour", "New", item, "Replace"] { tab.fire_event(target, "click") }
   expect tab.texts(css("h1")) == [game] and not tab.is_visible("Thu 4 Mar, 08:20")
+}
+
+test "the example starts a rehearsal even from real time, and one Undo brings back the real work" {
+  tab = open_tab("/")
+  end_rehearsal(tab)
+  press(tab, ["Done: Scale up the servers", "New", "Example launch", "Replace"])
+  expect tab.is_visible("Rehearsal") and tab.texts(css(".clock-bar time")) == ["Thu 4 Mar, 07:20"]
+  tab.click("Undo")
+  expect tab.is_visible("Real time")
+  expect log(tab) == ["Mon 1 Mar, 09:00 Finished “Scale up the servers”"]
 }

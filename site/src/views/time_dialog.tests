@@ -233,3 +233,22 @@ test "Escape asks before it discards a typed time, and not once that's saved or 
   tab.reload()
   expect tab.browser_messages().is_empty()
 }
+
+test "Change time and a step's form both start in the displayed zone, and ask for the date first" {
+  (buttons, date, time) = each(
+    (["Plan", "Edit Send day-one numbers to the press"], "2027-03-05", "05:00"),
+    (
+      ["Open the game in Japan · Thu 4 Mar, 08:00 · Finished", "Change time"],
+      "2027-03-04",
+      "08:00",
+    ),
+  )
+  tab = open_tab("/")
+  tab.type("Show times in", "Seoul (UTC+9)")
+  press(tab, buttons)
+  expect tab.value("Date") == date and tab.value("Time in UTC+9") == time
+  tab.type("Date", "")
+  expect save(tab, "") == "Enter a date in the years 2000 to 2999."
+  tab.type("Date", date)
+  expect save(tab, "") == "Enter a time."
+}

@@ -1,6 +1,6 @@
 import random
 import test_tabs { BrowserTab, css, open_tab, role, wait }
-import ../driving { opened_on }
+import ../driving { opened_on, press }
 import ../rules/clock { day_length }
 import ../rules/fixtures { fresh_launch, utc }
 import ../rules/launch { Launch }
@@ -99,4 +99,16 @@ test "however steps crowd together, each has a pin that nothing overlaps, at any
       expect pin.width >= 12.0 and 0.0 <= pin.x <= F64(width) - pin.width
     }
   }
+}
+
+test "a step beyond the timeline's week has no pin, but is counted, and is in Checklist" {
+  tab = open_tab("/")
+  tab.resize(1300, 2000)
+  press(tab, ["Plan", "Edit Start the harvest festival"])
+  tab.type("Date", "2027-03-20")
+  press(tab, ["Save", "Control room"])
+  expect tab.count(css(".pin")) == 26 and tab.is_visible("Beyond this week: 1 step")
+  tab.click("Checklist")
+  expect tab.texts(css(".checklist .step")).last() == "Start the harvest festival"
+  expect tab.texts(css("tbody time")).last() == "Sat 20 Mar, 17:00"
 }
