@@ -136,3 +136,17 @@ test "it's listed if two handovers of one shift and minute would change places" 
   expect listed(mine, file) + listed(file, mine)
     == ["Seoul's handover of Thu 14 Jan, 08:00 would count in place of another of the same steps."]
 }
+
+test "warnings about holds come in the order of the holds, whichever kind each is" {
+  var mine = fresh_launch(), chosen = fresh_launch().plan
+  for region in ["europe", "america", "brazil"] { mine.hold(region, "", utc(1), stamp: region) }
+  chosen.world_steps["trailer"].names = ["japan"]
+  var file = Launch(chosen.revised(:remove_region("america")))
+  for region in ["europe", "brazil"] { file.finish(:opening(region), utc(11), stamp: region) }
+  changes = between(mine, file, launch.merged(mine, file, file.plan), 0)
+  expect changes.filter(change => change.is_warning).map(change => change.text) == [
+    "Europe was opened in one copy while the other held it. It would be live, and not held.",
+    "The hold on North America would go from the launch with that region.",
+    "Brazil was opened in one copy while the other held it. It would be live, and not held.",
+  ]
+}

@@ -282,3 +282,19 @@ test "reasons go by when each was first given, whichever hold counts and whoever
 
   expect all.holds_on("brazil").size == 4 and all.hold_reasons("brazil") == ["a", "b", "c"]
 }
+
+test "holds of one minute are given, saved and logged with the one that counts last" {
+  var run = fresh_launch()
+  for name in ["a", "b", "c"] {
+    var other = fresh_launch()
+    other.hold("brazil", name, utc(7), stamp: name)
+    run = swapped(run, other)
+  }
+
+  expect run.holds["brazil"].reason == "a" and run.hold_reasons("brazil") == ["b", "c", "a"]
+  expect journal.entries(run).reversed().map(entry => entry.details[0]) == ["b", "c", "a"]
+  for (ended, lift) in [(lifted(run, utc(8)), utc(8)), (held(run, utc(8), "d"), 0)] {
+    expect ended.past_holds.map(past => past.hold.reason) == ["b", "c", "a"]
+    expect ended.past_holds.map(past => past.lifted_at else 0) == [0, 0, lift]
+  }
+}

@@ -50,6 +50,16 @@ test "launch day can't be moved so as to take a step off the calendar, finished 
   expect a.texts(css(".entry[aria-label='Edit {step}'] small")) == [listed] and has_backup(a)
 }
 
+test "such a launch day is refused for its step, even if another tab has changed the day meanwhile" {
+  set_time_limit(120s)
+  (tab, other) = (open_tab("/"), open_tab("/"))
+  press(tab, ["Plan", "Edit {game}"])
+  expect set_date(other, game, "2072-03-04") is none
+  expect set_date(other, festival, "2027-03-04") is none
+  tab.click("Save")
+  expect tab.texts(css("form .alert")) == [refusal_over(festival)]
+}
+
 // The example as an older version could save it, with some steps in 1982.
 fn stranded(steps: [Str]) -> Session {
   var saved = example.rehearsal(today)
