@@ -2,7 +2,7 @@
 import router
 import widgets/dialog
 import ./rules/clock { Instant }
-import ./rules/launch { Completion }
+import ./rules/launch { Tick }
 import ./rules/plan { JobId, RegionId, StepId }
 import ./rules/session { Session }
 import ./rules/studio { StudioId }
@@ -12,7 +12,7 @@ pub type Overlay =
   | hold(RegionId)
   | handover(from: StudioId, shift_start: Instant)
   | job(JobId)
-  | time(JobId, seen: Completion)
+  | time(JobId, seen: Tick)
   | studio(StudioId)
   | region(RegionId)
   | local_step(StepId)

@@ -7,7 +7,7 @@ import widgets/toasts
 import ./rules/clock { Instant, SavedInstant }
 import ./rules/example
 import ./rules/handover { Handover }
-import ./rules/launch { Completion, Refusal }
+import ./rules/launch { Refusal, Tick }
 import ./rules/plan { JobId, Revision }
 import ./rules/schedule
 import ./rules/session { Session }
@@ -129,8 +129,8 @@ pub fn hold(region: Str, reason: Str) -> Bool {
 
 pub fn lift_hold(region: Str) { change(saved => saved.current().lift_hold(region, @now)) }
 
-pub fn postpone(step: Str) {
-  change(saved => saved.current().postpone(step, @now, stamp: page.uuid()))
+pub fn move(step: Str) {
+  change(saved => saved.current().move(step, @now, stamp: page.uuid()))
 }
 
 pub fn put_back(step: Str) { change(saved => saved.current().put_back(step)) }
@@ -141,12 +141,12 @@ pub fn mark_read(position: Int, reader: StudioId) {
   change(saved => saved.current().mark_read(position, reader))
 }
 
-pub fn reopen(job: JobId) {
-  change(saved => saved.current().reopen(job, stamp: page.uuid()))
+pub fn untick(job: JobId) {
+  change(saved => saved.current().untick(job, stamp: page.uuid()))
 }
 
 // This fails if the time is refused, so that the form can say why.
-pub fn correct(job: JobId, seen: Completion, at: SavedInstant) {
+pub fn correct(job: JobId, seen: Tick, at: SavedInstant) {
   try_change(saved => saved.current().correct(job, seen, at, @now, page.uuid()))
 }
 

@@ -1,7 +1,7 @@
 // What a merge would change in one launch, in words.
 import ./clock { Instant, Offset }
 import ./journal
-import ./launch { Completion, Hold, Launch }
+import ./launch { Hold, Launch, Tick }
 import ./merge
 import ./plan { JobId }
 import ./words
@@ -98,7 +98,7 @@ fn ticks(before: Launch, after: Launch, zone: Offset) -> List<Text> {
     line = "{journal.headline(after.plan, job)} on {words.moment(tick.at, zone)}"
     if not before.plan.has_job(job) or not before.done.has(job) {
       lines.push("{line}.")
-    } else if before.done[job] != Completion { ..tick, stamp: before.done[job].stamp } {
+    } else if before.done[job] != Tick { ..tick, stamp: before.done[job].stamp } {
       lines.push(
         "{line}, in place of this copy's tick of {words.moment(before.done[job].at, zone)}."
       )

@@ -14,7 +14,7 @@ test "a tick is listed if it's new, takes the place of mine, or was taken back" 
   expect listed(late, early) == ["{line}, in place of this copy's tick of Thu 14 Jan, 03:00."]
 
   var taken_back = copy early
-  taken_back.reopen(:world("scale"), stamp: "c")
+  taken_back.untick(:world("scale"), stamp: "c")
   expect listed(early, taken_back) == ["Marked “Scale up the servers” as not done."]
 }
 
@@ -35,7 +35,7 @@ test "a correction is listed, or warned of if a release needs the opening's earl
   expect listed(released, changed) == [reason] and listed(changed, released)[0] == reason
 
   var redone = copy changed
-  redone.reopen(india, stamp: "e")
+  redone.untick(india, stamp: "e")
   redone.finish(india, utc(5), stamp: "f")
   expect listed(released, redone) == ["{warning} marked as not done."]
 }
@@ -43,7 +43,7 @@ test "a correction is listed, or warned of if a release needs the opening's earl
 test "holds, lifts and moves are listed with what comes of them, and what becomes untrue" {
   var held = fresh_launch()
   held.hold("brazil", "Payments", utc(1), stamp: "a")
-  held.postpone("trailer", utc(1), stamp: "b")
+  held.move("trailer", utc(1), stamp: "b")
   expect listed(fresh_launch(), held) == [
     "“Europe and Brazil, come and play” would become untrue of Brazil.",
     "Held Brazil until Fri 15 Jan: Payments",
@@ -64,7 +64,7 @@ test "holds, lifts and moves are listed with what comes of them, and what become
 test "a move or a hold that would go with the chosen plan is pointed out" {
   var mine = fresh_launch(), chosen = fresh_launch().plan
   mine.hold("america", "", utc(1), stamp: "a")
-  mine.postpone("trailer", utc(1), stamp: "b")
+  mine.move("trailer", utc(1), stamp: "b")
   chosen.world_steps["trailer"].at = utc(16)
   chosen.world_steps["trailer"].names = ["japan"]
   chosen = chosen.revised(:remove_region("america"))

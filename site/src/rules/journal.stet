@@ -12,9 +12,9 @@ pub data Entry { at: Instant, by: StudioId?, headline: Text, details: List<Text>
 // The newest comes first. Within a minute, holds count as the oldest and handovers as the newest.
 pub fn entries(run: Launch) -> List<Entry> {
   var all = hold_entries(run)
-  for job, completion in run.done {
+  for job, tick in run.done {
     if not run.plan.has_job(job) { continue }
-    all.push(Entry { at: completion.at, by: completion.by, headline: headline(run.plan, job) })
+    all.push(Entry { at: tick.at, by: tick.by, headline: headline(run.plan, job) })
   }
 
   for record in run.handovers { all.push(handover_entry(run, record)) }

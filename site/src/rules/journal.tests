@@ -6,7 +6,7 @@ test "an untick doesn't put a release before an opening of the same minute" {
   run.finish(:opening("japan"), utc(-1))
   run.finish(:opening("india"), utc(3))
   run.finish(:world("asia"), utc(3))
-  run.reopen(:world("scale"))
+  run.untick(:world("scale"))
   expect entries(run).map(entry => entry.headline)
     == ["Released “Now live in Japan and India”", "India went live", "Japan went live"]
 }
@@ -25,7 +25,7 @@ test "the log has every hold that was made, with its time and reason, whatever c
         :hold(place) => run.hold(place.name, "Reason {n}", now)
         :lift(place) => run.lift_hold(place.name, now)
         :open(place) => run.finish(:opening(place.name), now)
-        :untick(place) => run.reopen(:opening(place.name))
+        :untick(place) => run.untick(:opening(place.name))
         :move_launch(days) => run.revise(run.plan.revised(:set_game("Game", thursday + Int(days))))
       }
     } catch _ {

@@ -17,6 +17,12 @@ part launch/edits, launch/merging
 // draws one at random each time. It's empty in the example, and in an older save.
 pub type Stamp = Text
 
+// These two were first saved as Completion and Postponement, and saved names and fields have to
+// stay. So only the saved types below use those names, and the fields `done` and `postponed` hold
+// ticks and moves.
+pub type Tick = Completion
+pub type Move = Postponement
+
 // A finished job keeps the moment that it was due, so that later changes don't rewrite the past.
 // An opening also keeps its day on the region's calendar, though one from an older save has none.
 pub data Completion {
@@ -76,14 +82,13 @@ pub type Launch {
   claim not @plan.names_a_missing_region()
   // Finished work stays on record, until somebody marks it as not done.
   claim every method { keeps_finished_work(old self, @plan) }
-  claim every method except [reopen, correct] {
-    every job, completion in old @done { @done.get(job) == completion }
+  claim every method except [untick, correct] {
+    every job, tick in old @done { @done.get(job) == tick }
   }
   // A correction changes only a tick's time and stamp.
-  claim every method except [reopen] {
-    every job, completion in old @done {
-      @done.get(job) is some(kept)
-        and kept == Completion { ..completion, at: kept.at, stamp: kept.stamp }
+  claim every method except [untick] {
+    every job, tick in old @done {
+      @done.get(job) is some(kept) and kept == Tick { ..tick, at: kept.at, stamp: kept.stamp }
     }
   }
   // Nothing ends a hold whose reason wasn't being given.

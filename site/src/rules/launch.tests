@@ -30,7 +30,7 @@ test "an announcement waits for the last of its regions, however late that is" {
   expect run.finish(:world("asia"), utc(9)) fails Refusal.not_live
   run.finish(:opening("india"), utc(9))
   run.finish(:world("asia"), utc(9))
-  expect run.done[:world("asia")] == Completion { at: utc(9), due: utc(3), by: 1 }
+  expect run.done[:world("asia")] == Tick { at: utc(9), due: utc(3), by: 1 }
   expect run.finish(:world("asia"), utc(10)) fails Refusal.already_done
 }
 
@@ -53,9 +53,9 @@ test "an ordinary step can be done early, but not an opening or an announcement"
 
 test "a region can't be closed again while a released announcement names it" {
   var run = announced_in_asia()
-  expect run.reopen(:opening("india")) fails Refusal.already_announced
-  run.reopen(:world("asia"))
-  run.reopen(:opening("india"))
+  expect run.untick(:opening("india")) fails Refusal.already_announced
+  run.untick(:world("asia"))
+  run.untick(:opening("india"))
   expect not run.is_live("india")
 }
 
@@ -143,7 +143,7 @@ test "a hold flags just the announcements that name the region and come before i
 fn delayed_in_the_west() -> Launch {
   var run = fresh_launch()
   for region in ["brazil", "america"] { run.hold(region, "", utc(0)) }
-  for step in ["atlantic", "trailer"] { run.postpone(step, utc(0)) }
+  for step in ["atlantic", "trailer"] { run.move(step, utc(0)) }
   run
 }
 
@@ -221,9 +221,9 @@ test "a launch remembers each tick and move that was taken back, and each hold t
   job = JobId.world("scale")
   for stamp in ["first", "second"] {
     run.finish(job, utc(0), stamp: stamp)
-    run.reopen(job, stamp: "not {stamp}")
+    run.untick(job, stamp: "not {stamp}")
     run.hold("brazil", "", utc(0), stamp: stamp)
-    run.postpone("trailer", utc(0), stamp: stamp)
+    run.move("trailer", utc(0), stamp: stamp)
   }
 
   expect run.ticks_of(job).is_empty()
@@ -293,7 +293,7 @@ test "a tick can't be corrected once it's taken back, even if it's made again in
   job = JobId.world("scale")
   run.finish(job, utc(8), stamp: "first")
   seen = copy run.done[job]
-  run.reopen(job)
+  run.untick(job)
   if each(true, false) { run.finish(job, utc(8), stamp: "second") }
   expect run.correct(job, seen, each(utc(7), utc(8)), utc(9), "late") fails Refusal.tick_changed
 }

@@ -3,7 +3,7 @@
 import ./both
 import ./clock { SavedInstant }
 import ./handover { Handover }
-import ./launch { Completion, Hold, Launch, PastHold, Postponement, Untick }
+import ./launch { Hold, Launch, Move, PastHold, Tick, Untick }
 import ./plan { JobId, Plan, RegionId, StepId }
 import ./promises
 import ./studio
@@ -31,8 +31,8 @@ fn unticks_of(mine: Launch, theirs: Launch, job: JobId) -> List<Untick> {
 }
 
 // One copy's ticks for a job, apart from those that somebody took back.
-pub fn surviving_ticks(run: Launch, other: Launch, job: JobId) -> List<Completion> {
-  claim every tick: Completion {
+pub fn surviving_ticks(run: Launch, other: Launch, job: JobId) -> List<Tick> {
+  claim every tick: Tick {
     result.has(tick)
       == (promises.has_tick(run, job, tick) and not promises.is_taken_back(run, other, job, tick))
   }
@@ -43,13 +43,13 @@ pub fn surviving_ticks(run: Launch, other: Launch, job: JobId) -> List<Completio
 
 // An older save may have a tick for a step that it has removed. That can't release an announcement
 // that the other copy brings back, since nothing says which regions it named.
-fn ticks_from(run: Launch, other: Launch, chosen: Plan, job: JobId) -> List<Completion> {
+fn ticks_from(run: Launch, other: Launch, chosen: Plan, job: JobId) -> List<Tick> {
   if not run.plan.has_job(job) and not chosen.named_by(job).is_empty() { return [] }
   surviving_ticks(run, other, job)
 }
 
-fn standing_ticks(mine: Launch, theirs: Launch, chosen: Plan, job: JobId) -> List<Completion> {
-  claim every tick: Completion {
+fn standing_ticks(mine: Launch, theirs: Launch, chosen: Plan, job: JobId) -> List<Tick> {
+  claim every tick: Tick {
     result.has(tick) == promises.is_ticked(chosen, mine, theirs, job, tick)
   }
 
@@ -57,8 +57,8 @@ fn standing_ticks(mine: Launch, theirs: Launch, chosen: Plan, job: JobId) -> Lis
 }
 
 // Within a minute the order is arbitrary, but it's the same on both devices.
-fn earliest_first(found: List<Completion>) -> List<Completion> {
-  claim every tick: Completion { result.has(tick) == found.has(tick) }
+fn earliest_first(found: List<Tick>) -> List<Tick> {
+  claim every tick: Tick { result.has(tick) == found.has(tick) }
   claim every tick in result { result[0].at <= tick.at }
 
   Set.of(found)
@@ -67,20 +67,20 @@ fn earliest_first(found: List<Completion>) -> List<Completion> {
 }
 
 // The opening that has to stay though it was taken back, as a release would be untrue without it.
-fn needed_opening(mine: Launch, theirs: Launch, chosen: Plan, job: JobId) -> Completion? {
+fn needed_opening(mine: Launch, theirs: Launch, chosen: Plan, job: JobId) -> Tick? {
   claim if result is some(kept) {
     promises.is_announced_opening(chosen, mine, theirs, job, kept)
   }
 
   // No release is left without an opening of its region that's as early.
   claim every id, step in chosen.world_steps {
-    every release: Completion {
+    every release: Tick {
       if job is :opening(region)
           and step.names.has(region)
           and promises.is_ticked(chosen, mine, theirs, :world(id), release)
           and promises.has_work_of(chosen, mine, theirs)
           and promises.has_work_of(chosen, theirs, mine) {
-        (result is some(kept) and kept.at <= release.at) or any opening: Completion {
+        (result is some(kept) and kept.at <= release.at) or any opening: Tick {
           promises.is_ticked(chosen, mine, theirs, job, opening) and opening.at <= release.at
         }
       }
@@ -108,7 +108,7 @@ fn needed_opening(mine: Launch, theirs: Launch, chosen: Plan, job: JobId) -> Com
 // regions.
 proof fn a_release_had_its_opening(chosen: Plan, run: Launch, other: Launch, region: RegionId) {
   claim every id, step in chosen.world_steps {
-    every release: Completion {
+    every release: Tick {
       if step.names.has(region)
           and promises.brings_tick(chosen, run, other, :world(id), release)
           and promises.has_work_of(chosen, run, other) {
@@ -119,8 +119,8 @@ proof fn a_release_had_its_opening(chosen: Plan, run: Launch, other: Launch, reg
 }
 
 // Every tick that stands for a job after the merge, with the one that counts first.
-fn ticks(mine: Launch, theirs: Launch, chosen: Plan, job: JobId) -> List<Completion> {
-  claim every tick: Completion {
+fn ticks(mine: Launch, theirs: Launch, chosen: Plan, job: JobId) -> List<Tick> {
+  claim every tick: Tick {
     if promises.is_ticked(chosen, mine, theirs, job, tick) { result.has(tick) }
   }
 
@@ -131,7 +131,7 @@ fn ticks(mine: Launch, theirs: Launch, chosen: Plan, job: JobId) -> List<Complet
 
   claim every tick in result { result[0].at <= tick.at }
   claim every id, step in chosen.world_steps {
-    every release: Completion {
+    every release: Tick {
       if job is :opening(region)
           and step.names.has(region)
           and promises.is_ticked(chosen, mine, theirs, :world(id), release)
@@ -152,7 +152,7 @@ pub fn all_ticks(
   mine: Launch,
   theirs: Launch,
   chosen: Plan,
-) -> (Map<JobId, Completion>, Map<JobId, List<Completion>>) {
+) -> (Map<JobId, Tick>, Map<JobId, List<Tick>>) {
   proved require promises.has_work_of(chosen, mine, theirs)
     and promises.has_work_of(chosen, theirs, mine)
   claim promises.has_right_ticks(result.0, mine, theirs, chosen)
@@ -170,7 +170,7 @@ pub fn all_ticks(
 
   (here, there) = (mine.done.keys(), theirs.done.keys())
   prove every job: JobId {
-    every tick: Completion {
+    every tick: Tick {
       if promises.is_ticked(chosen, mine, theirs, job, tick) { here.has(job) or there.has(job) }
     }
   }
@@ -179,7 +179,7 @@ pub fn all_ticks(
   prove every job: JobId { found.has(job) == (here.has(job) or there.has(job)) }
   prove every job, standing in found {
     every id, step in chosen.world_steps {
-      every release: Completion {
+      every release: Tick {
         if job is :opening(region)
             and step.names.has(region)
             and promises.is_ticked(chosen, mine, theirs, :world(id), release) {
@@ -195,7 +195,7 @@ pub fn all_ticks(
   }
 
   prove every job, standing in found {
-    every tick: Completion {
+    every tick: Tick {
       if promises.is_ticked(chosen, mine, theirs, job, tick) { standing.has(tick) }
     }
   }
@@ -330,15 +330,15 @@ fn adds_to(lifts: [PastHold], past: PastHold) -> Bool {
 }
 
 // One copy's moves of an announcement, unless they were put back or its entered time is to change.
-fn surviving_moves(run: Launch, other: Launch, chosen: Plan, step: Str) -> List<Postponement> {
+fn surviving_moves(run: Launch, other: Launch, chosen: Plan, step: Str) -> List<Move> {
   if chosen.world_steps.get(step)?.at != run.plan.world_steps.get(step)?.at { return [] }
   put_back = (run.moves_put_back.get(step) else []) + (other.moves_put_back.get(step) else [])
   run.moves_of(step).filter(move => not put_back.has(move))
 }
 
 // Every move that stands for an announcement after the merge, with the one that counts first.
-fn moves(mine: Launch, theirs: Launch, chosen: Plan, step: Str) -> List<Postponement> {
-  claim every move: Postponement {
+fn moves(mine: Launch, theirs: Launch, chosen: Plan, step: Str) -> List<Move> {
+  claim every move: Move {
     result.has(move) == promises.is_moved(chosen, mine, theirs, step, move)
   }
 
@@ -354,13 +354,13 @@ pub fn all_moves(
   mine: Launch,
   theirs: Launch,
   chosen: Plan,
-) -> (Map<StepId, SavedInstant>, Map<StepId, List<Postponement>>) {
+) -> (Map<StepId, SavedInstant>, Map<StepId, List<Move>>) {
   claim promises.has_right_moves(result.0, mine, theirs, chosen)
 
   (here, there) = (mine.postponed.keys(), theirs.postponed.keys())
   found = Map.of(both.union(here, there), step => (step, moves(mine, theirs, chosen, step)))
   prove every step, standing in found {
-    every move: Postponement {
+    every move: Move {
       if promises.is_moved(chosen, mine, theirs, step, move) { standing.has(move) }
     }
   }

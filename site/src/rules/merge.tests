@@ -25,7 +25,7 @@ fn ticked(job: JobId, at: Int, stamp: Str) -> Launch {
 }
 
 fn unticked(take run: Launch, job: JobId, stamp: Str) -> Launch {
-  run.reopen(job, stamp: stamp)
+  run.untick(job, stamp: stamp)
   run
 }
 
@@ -205,7 +205,7 @@ test "a region that one copy opened while the other held it is live, on the day 
 const trailer = JobId.world("trailer")
 
 fn moved(take run: Launch, stamp: Str) -> Launch {
-  run.postpone("trailer", utc(9), stamp: stamp)
+  run.move("trailer", utc(9), stamp: stamp)
   run
 }
 

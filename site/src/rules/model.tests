@@ -120,7 +120,7 @@ pub fn Model.finish(edit self, job: JobId, in_handover_of: StudioId? = none) -> 
   true
 }
 
-pub fn Model.reopen(edit self, job: JobId) -> Bool {
+pub fn Model.untick(edit self, job: JobId) -> Bool {
   if job is :opening(region) and @ticks.any((other, _) => @names(other).has(region)) {
     return false
   }
@@ -163,7 +163,7 @@ pub fn Model.lift_hold(edit self, region: Str) -> Bool {
   true
 }
 
-pub fn Model.postpone(edit self, step: Str) {
+pub fn Model.move(edit self, step: Str) {
   while @untrue_of(:world(step)).first() is some(region) {
     @moved_to[step] = max(@due(:opening(region)), @now)
   }

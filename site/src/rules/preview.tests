@@ -15,7 +15,7 @@ fn refusal(shown: Preview) -> Text {
 // Japan and India are live, and their announcement has another title.
 fn retitled(title: Str) -> Launch {
   var run = announced_in_asia()
-  run.reopen(:world("asia"), stamp: title)
+  run.untick(:world("asia"), stamp: title)
   run.revise(run.plan.revised(:set_world_step("asia", WorldStep {
     ..run.plan.world_steps["asia"],
     title,

@@ -2,11 +2,11 @@
 // these, and no code does.
 import ./clock { SavedInstant }
 import ./handover { Handover }
-import ./launch { Completion, Hold, Launch, PastHold, Postponement, Untick }
+import ./launch { Hold, Launch, Move, PastHold, Tick, Untick }
 import ./merge
 import ./plan { JobId, Plan, RegionId, StepId }
 
-pub spec fn has_tick(run: Launch, job: JobId, tick: Completion) -> Bool {
+pub spec fn has_tick(run: Launch, job: JobId, tick: Tick) -> Bool {
   run.done.get(job) == tick or (run.spare_ticks.get(job) is some(spares) and spares.has(tick))
 }
 
@@ -34,18 +34,12 @@ pub spec fn is_in_force(one: Launch, other: Launch, job: JobId, untick: Untick) 
 }
 
 // Somebody marked this very tick as not done.
-pub spec fn is_taken_back(one: Launch, other: Launch, job: JobId, tick: Completion) -> Bool {
+pub spec fn is_taken_back(one: Launch, other: Launch, job: JobId, tick: Tick) -> Bool {
   any untick: Untick { untick.tick == tick and is_in_force(one, other, job, untick) }
 }
 
 // One copy has a tick that nobody took back. If its step was removed, it can't become a release.
-pub spec fn brings_tick(
-  chosen: Plan,
-  run: Launch,
-  other: Launch,
-  job: JobId,
-  tick: Completion,
-) -> Bool {
+pub spec fn brings_tick(chosen: Plan, run: Launch, other: Launch, job: JobId, tick: Tick) -> Bool {
   has_tick(run, job, tick)
     and not is_taken_back(run, other, job, tick)
     and (run.plan.has_job(job) or chosen.named_by(job).is_empty())
@@ -65,7 +59,7 @@ pub spec fn has_as_finished(chosen: Plan, entered: Plan, job: JobId) -> Bool {
 // A plan has all of one copy's finished work that nobody took back.
 pub spec fn has_work_of(chosen: Plan, run: Launch, other: Launch) -> Bool {
   every job, _ in run.done {
-    every tick: Completion {
+    every tick: Tick {
       if has_tick(run, job, tick)
           and run.plan.has_job(job)
           and not is_taken_back(run, other, job, tick) {
@@ -75,13 +69,7 @@ pub spec fn has_work_of(chosen: Plan, run: Launch, other: Launch) -> Bool {
   }
 }
 
-pub spec fn is_ticked(
-  chosen: Plan,
-  one: Launch,
-  other: Launch,
-  job: JobId,
-  tick: Completion,
-) -> Bool {
+pub spec fn is_ticked(chosen: Plan, one: Launch, other: Launch, job: JobId, tick: Tick) -> Bool {
   brings_tick(chosen, one, other, job, tick) or brings_tick(chosen, other, one, job, tick)
 }
 
@@ -91,26 +79,26 @@ pub spec fn is_announced_opening(
   one: Launch,
   other: Launch,
   job: JobId,
-  tick: Completion,
+  tick: Tick,
 ) -> Bool {
   (has_tick(one, job, tick) or has_tick(other, job, tick))
     and job is :opening(region)
     and any id, step in chosen.world_steps {
       step.names.has(region)
-        and any release: Completion { is_ticked(chosen, one, other, :world(id), release) }
+        and any release: Tick { is_ticked(chosen, one, other, :world(id), release) }
     }
 }
 
 // Each job that either copy finished is finished then or earlier, unless that tick was taken back.
 // No tick is made up, and none that was taken back returns, but for an announced opening.
 pub spec fn has_right_ticks(
-  done: Map<JobId, Completion>,
+  done: Map<JobId, Tick>,
   one: Launch,
   other: Launch,
   chosen: Plan,
 ) -> Bool {
   (every job: JobId {
-    every tick: Completion {
+    every tick: Tick {
       if is_ticked(chosen, one, other, job, tick) {
         done.get(job) is some(first) and first.at <= tick.at
       }
@@ -173,7 +161,7 @@ pub spec fn keeps_past_holds(record: [PastHold], run: Launch) -> Bool {
 }
 
 // An older save has only the time of its last move.
-pub spec fn has_move(run: Launch, step: Str, move: Postponement) -> Bool {
+pub spec fn has_move(run: Launch, step: Str, move: Move) -> Bool {
   run.postponed.get(step) is some(to)
     and if run.moves.get(step) is some(moves) {
       moves.has(move)
@@ -183,26 +171,14 @@ pub spec fn has_move(run: Launch, step: Str, move: Postponement) -> Bool {
 }
 
 // One copy's move stands unless it was put back, or the plan changes the time that it had entered.
-spec fn keeps_move(
-  chosen: Plan,
-  run: Launch,
-  other: Launch,
-  step: Str,
-  move: Postponement,
-) -> Bool {
+spec fn keeps_move(chosen: Plan, run: Launch, other: Launch, step: Str, move: Move) -> Bool {
   has_move(run, step, move)
     and chosen.world_steps.get(step)?.at == run.plan.world_steps.get(step)?.at
     and not lists(run.moves_put_back, step, move)
     and not lists(other.moves_put_back, step, move)
 }
 
-pub spec fn is_moved(
-  chosen: Plan,
-  one: Launch,
-  other: Launch,
-  step: Str,
-  move: Postponement,
-) -> Bool {
+pub spec fn is_moved(chosen: Plan, one: Launch, other: Launch, step: Str, move: Move) -> Bool {
   keeps_move(chosen, one, other, step, move) or keeps_move(chosen, other, one, step, move)
 }
 
@@ -214,10 +190,10 @@ pub spec fn has_right_moves(
   chosen: Plan,
 ) -> Bool {
   (every step, to in postponed {
-    any move: Postponement { move.to == to and is_moved(chosen, one, other, step, move) }
+    any move: Move { move.to == to and is_moved(chosen, one, other, step, move) }
   })
     and every step: StepId {
-      every move: Postponement {
+      every move: Move {
         if is_moved(chosen, one, other, step, move) {
           postponed.get(step) is some(to) and to >= move.to
         }

@@ -114,11 +114,11 @@ type Move =
   | wait_for(AnyJob, is_a_minute_short: Bool)
   | finish(AnyJob, in_handover_of: StudioId?)
   | finish_what_is_due
-  | reopen(AnyJob)
+  | untick(AnyJob)
   | correct_all(Landmark, Nudge)
   | hold(Key)
   | lift(Key)
-  | postpone(Key)
+  | move(Key)
   | put_back(Key)
   | hand_over(from: StudioId, to: StudioId)
   | revise(AnyEdit)
@@ -142,7 +142,7 @@ fn play(edit run: Launch, edit plain: Model, move: Move) {
     :finish_what_is_due => for job in plain.jobs().filter(job => plain.due(job) <= now + 1) {
       expect is_allowed(() => run.finish(job, now)) == plain.finish(job)
     }
-    :reopen(job) => expect is_allowed(() => run.reopen(job.id())) == plain.reopen(job.id())
+    :untick(job) => expect is_allowed(() => run.untick(job.id())) == plain.untick(job.id())
     :correct_all(landmark, nudge) => for job in plain.ticks.keys() {
       at = nudge + match landmark {
         :clock => now
@@ -156,9 +156,9 @@ fn play(edit run: Launch, edit plain: Model, move: Move) {
     }
     :hold(key) => expect is_allowed(() => run.hold(key.name, "", now)) == plain.hold(key.name)
     :lift(key) => expect is_allowed(() => run.lift_hold(key.name, now)) == plain.lift_hold(key.name)
-    :postpone(key) => {
-      run.postpone(key.name, now)
-      plain.postpone(key.name)
+    :move(key) => {
+      run.move(key.name, now)
+      plain.move(key.name)
     }
     :put_back(key) => {
       run.put_back(key.name)
@@ -210,8 +210,7 @@ fn expect_agreement(run: Launch, plain: Model) {
     match job.standing {
       :owned(id) => expect owner == id
       :uncovered => expect owner is none
-      :done(completion) =>
-        expect (plain.ticks[job.id].at, plain.ticks[job.id].by) == (completion.at, completion.by)
+      :done(tick) => expect (plain.ticks[job.id].at, plain.ticks[job.id].by) == (tick.at, tick.by)
     }
   }
 }

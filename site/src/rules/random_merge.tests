@@ -48,7 +48,7 @@ type Deed =
   | withdraw
   | hold(Place)
   | lift(Place)
-  | postpone
+  | move
   | put_back
   | hand_over(StudioId)
   | read(StudioId)
@@ -94,7 +94,7 @@ fn Replica.tick(edit self, job: JobId, now: Int, number: Int) {
 }
 
 fn Replica.untick(edit self, job: JobId, number: Int) {
-  @run.reopen(job, stamp: stamp_of(number)) catch _ { return }
+  @run.untick(job, stamp: stamp_of(number)) catch _ { return }
   @heard.untick(job, number)
 }
 
@@ -132,8 +132,8 @@ fn Replica.play(edit self, deed: Deed, edit now: Int, number: Int) fails Refusal
       @run.lift_hold(place.name, now)
       @heard.lift(place.name, now)
     }
-    :postpone => if @run.true_from(:world("atlantic"), now) is some(to) {
-      @run.postpone("atlantic", now, stamp: stamp_of(number))
+    :move => if @run.true_from(:world("atlantic"), now) is some(to) {
+      @run.move("atlantic", now, stamp: stamp_of(number))
       @heard.moves[number] = Delay { of: "atlantic", to }
     }
     :put_back => {

@@ -2,12 +2,12 @@
 // can't move a job or change the order.
 import ./clock { Instant, day_length }
 import ./handover
-import ./launch { Completion, Launch }
+import ./launch { Launch, Tick }
 import ./plan { JobId, is_fit }
 import ./studio { StudioId }
 
 // A job has just one of these, so it can't have two owners.
-pub type Standing = owned(StudioId) | uncovered | done(Completion)
+pub type Standing = owned(StudioId) | uncovered | done(Tick)
 
 pub data Job { key id: JobId, due: Instant, standing: Standing }
 
@@ -18,7 +18,7 @@ pub fn Job.is_open(self) -> Bool { @standing is not :done(_) }
 spec fn stands_rightly(run: Launch, job: Job, now: Instant) -> Bool {
   moment = max(job.due, now)
   match job.standing {
-    :done(completion) => run.done.get(job.id) == completion
+    :done(tick) => run.done.get(job.id) == tick
     :owned(id) => not run.done.has(job.id) and is_fit(run.plan, id, job.id, moment)
     :uncovered => not run.done.has(job.id)
       and every id: StudioId { not is_fit(run.plan, id, job.id, moment) }
@@ -30,7 +30,7 @@ pub fn job_at(run: Launch, id: JobId, now: Instant) -> Job {
   claim if result.standing is :owned(owner) { run.owner_at(id, max(result.due, now)) == owner }
 
   due = run.due(id)
-  if run.done.get(id) is some(completion) { return Job { id, due, standing: :done(completion) } }
+  if run.done.get(id) is some(tick) { return Job { id, due, standing: :done(tick) } }
   owner = run.owner_at(id, max(due, now)) else return Job { id, due, standing: :uncovered }
   Job { id, due, standing: :owned(owner) }
 }

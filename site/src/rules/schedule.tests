@@ -56,7 +56,7 @@ type Move =
   | wait(Pause)
   | finish(u8)
   | finish_all
-  | reopen(u8)
+  | untick(u8)
   | hold(u8)
   | lift(u8)
   | pass(u8, StudioId, StudioId)
@@ -70,7 +70,7 @@ fn play(edit run: Launch, edit now: Instant, move: Move) {
     :finish_all => for id in ids {
       if run.obstacle(id, now) is none { run.finish(id, now) }
     }
-    :reopen(n) => run.reopen(ids[Int(n) % ids.size])
+    :untick(n) => run.untick(ids[Int(n) % ids.size])
     :hold(n) => run.hold(regions[Int(n) % regions.size], "", now)
     :lift(n) => run.lift_hold(regions[Int(n) % regions.size], now)
     :pass(n, from, to) => {

@@ -66,7 +66,7 @@ fn dates_in_reserve(run: Launch) -> List<Instant> {
 }
 
 fn event_times(run: Launch) -> List<Instant> {
-  run.done.map((_, completion) => completion.at)
+  run.done.map((_, tick) => tick.at)
     + run.holds.map((_, hold) => hold.at)
     + run.past_holds.map(past => past.lifted_at else past.hold.at)
     + run.handovers.map(record => record.at)
@@ -93,7 +93,7 @@ pub fn Session.current(self) -> edit Launch {
 }
 
 spec fn has_no_event_after(run: Launch, moment: Instant) -> Bool {
-  (every _, completion in run.done { completion.at <= moment })
+  (every _, tick in run.done { tick.at <= moment })
     and (every _, spares in run.spare_ticks {
       every tick in spares { tick.at <= moment }
     })

@@ -17,7 +17,7 @@ test "a rehearsal carries on from what has really happened, and can't edit that 
   var session = Session { real: announced_in_asia() }
   session.rehearse(0)
   expect session.rehearsal?.now == utc(3)
-  session.current().reopen(:world("asia"))
+  session.current().untick(:world("asia"))
   var wider = copy session.real.plan
   wider.world_steps["asia"].names.push("europe")
   expect session.revise(wider) fails launch.Refusal.rewrites_release
@@ -61,7 +61,7 @@ test "a file opens if the forms allow its dates, and any that opens can be worke
 
   run.finish(:local("smoke", "japan"), now)
   run.hold("brazil", "", now + hour)
-  run.postpone("trailer", now)
+  run.move("trailer", now)
   expect run.due(:world("trailer")) > now
 }
 

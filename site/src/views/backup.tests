@@ -107,7 +107,7 @@ fn stranded_but_finished() -> Session {
   saved
 }
 
-test "a finished step whose entered time is off the calendar needs a new one to be reopened" {
+test "a finished step whose entered time is off the calendar needs a new one to be unticked" {
   set_time_limit(120s)
   pin = "{scale} · Wed 3 Mar, 22:00"
   tab = opened_on(stranded_but_finished())
@@ -118,10 +118,10 @@ test "a finished step whose entered time is off the calendar needs a new one to 
   expect tab.is_visible("Done: {scale}") and has_backup(tab)
 }
 
-test "nor can a merge reopen such a step, and keep that time" {
+test "nor can a merge untick such a step, and keep that time" {
   set_time_limit(120s)
   var other = example.rehearsal(today)
-  other.current().reopen(:world("scale"))
+  other.current().untick(:world("scale"))
   tab = opened_on(stranded_but_finished())
   choose_file(tab, json.encode(other))
   press(tab, ["All from here", "Merge"])

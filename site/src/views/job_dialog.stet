@@ -1,7 +1,7 @@
 // One job in full, with its moment on every studio's clock.
 import widgets/dialog
 import ../overlay
-import ../rules/launch { Completion }
+import ../rules/launch { Tick }
 import ../rules/plan { JobId }
 import ../rules/schedule
 import ../rules/words
@@ -28,17 +28,15 @@ pub view JobDialog(id: JobId) {
           match job.standing {
             :owned(owner) => "{plan.studios[owner].name} owns this. It needs {plan.skill_for(id)}."
             :uncovered => "Uncovered. {words.why_uncovered(state.run, id, state.now, zone.offset)}"
-            :done(completion) => "{credit(completion)}"
+            :done(tick) => "{credit(tick)}"
           }
         </p>
         <Trail job={job}/>
       </div>
       <footer>
-        if job.standing is :done(completion) {
-          <button type="button" on.click={overlay.open(:time(id, completion))}>
-            "Change time"
-          </button>
-          <button type="button" on.click={state.reopen(id)}>"Mark as not done"</button>
+        if job.standing is :done(tick) {
+          <button type="button" on.click={overlay.open(:time(id, tick))}>"Change time"</button>
+          <button type="button" on.click={state.untick(id)}>"Mark as not done"</button>
         } else {
           <FinishButton id={id}/>
         }
@@ -48,7 +46,7 @@ pub view JobDialog(id: JobId) {
   </dialog.Dialog>
 }
 
-fn credit(completion: Completion) -> Text {
-  who = if completion.by is some(id) { " by {state.run.plan.studios[id].name}" } else { "" }
-  "Done{who} on {words.moment(completion.at, zone.offset)} ({words.offset(zone.offset)})."
+fn credit(tick: Tick) -> Text {
+  who = if tick.by is some(id) { " by {state.run.plan.studios[id].name}" } else { "" }
+  "Done{who} on {words.moment(tick.at, zone.offset)} ({words.offset(zone.offset)})."
 }

@@ -306,7 +306,7 @@ fn finished_out_of_turn() -> Session {
   edit run = saved.current()
   for job in [JobId.world("festival"), :opening("europe")] { run.finish(job, thursday) }
   run.hold("brazil", "", thursday)
-  run.postpone("atlantic", thursday)
+  run.move("atlantic", thursday)
   for job in [JobId.opening("brazil"), :world("atlantic")] { run.finish(job, friday) }
   saved
 }

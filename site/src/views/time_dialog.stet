@@ -4,13 +4,13 @@ import widgets/dialog
 import ../editors/form { Problem, SideBySide }
 import ../overlay
 import ../rules/clock
-import ../rules/launch { Completion }
+import ../rules/launch { Tick }
 import ../rules/plan { JobId }
 import ../rules/words
 import ../state
 import ../zone
 
-pub view TimeDialog(id: JobId, seen: Completion) {
+pub view TimeDialog(id: JobId, seen: Tick) {
   // The form keeps the zone that it opened with. If it followed another tab's choice of zone, the
   // same date and time would come to mean a different moment.
   var offset = zone.offset

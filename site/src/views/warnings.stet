@@ -24,7 +24,7 @@ pub view Warnings() {
       if state.run.true_from(:world(id), state.now) is some(moment) {
         <Untrue id={id} true_from={moment}/>
       } else if state.run.can_put_back(id) {
-        <Postponed id={id}/>
+        <Moved id={id}/>
       }
     }
     for job in schedule.listed_under(state.jobs, :uncovered, state.now) { <Uncovered job={job}/> }
@@ -64,11 +64,11 @@ view Untrue(id: Text, true_from: Int) {
     <button class="small" aria-label="Reword: {title}" on.click={overlay.open(:world_step(id))}>
       "Reword"
     </button>
-    <button class="small" aria-label="{fix}: {title}" on.click={state.postpone(id)}>{fix}</button>
+    <button class="small" aria-label="{fix}: {title}" on.click={state.move(id)}>{fix}</button>
   </li>
 }
 
-view Postponed(id: Text) {
+view Moved(id: Text) {
   step = state.run.plan.world_steps[id]
 
   <li class="postponed">

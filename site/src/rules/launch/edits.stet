@@ -47,7 +47,7 @@ pub fn Launch.revise(edit self, take revised: Plan) {
     fail Refusal.rewrites_release
   }
 
-  // A time that the producer has just entered overrides an earlier postponement.
+  // A time that the producer has just entered overrides an earlier move.
   @postponed.retain((id, _) => revised.world_steps.get(id)?.at == @plan.world_steps.get(id)?.at)
   @moves.retain((id, _) => @postponed.has(id))
   @plan = revised

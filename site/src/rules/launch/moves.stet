@@ -2,11 +2,11 @@
 part of launch
 
 // The moves that stand for an announcement. An older save has only the time of its last.
-pub fn Launch.moves_of(self, step: Str) -> List<Postponement> {
-  claim every move: Postponement { result.has(move) == promises.has_move(self, step, move) }
+pub fn Launch.moves_of(self, step: Str) -> List<Move> {
+  claim every move: Move { result.has(move) == promises.has_move(self, step, move) }
 
   to = @postponed.get(step) else return []
-  @moves.get(step) else [Postponement { to, stamp: "" }]
+  @moves.get(step) else [Move { to, stamp: "" }]
 }
 
 // The regions that make a waiting announcement untrue, since they're to open after it's due.
@@ -51,7 +51,7 @@ spec fn differs_only_in_move(run: Launch, earlier: Launch, step: Str) -> Bool {
 }
 
 // The plan keeps the announcement's first time, so a rehearsed hold leaves no mark on it.
-pub fn Launch.postpone(edit self, step: Str, now: Instant, stamp: Str = "") {
+pub fn Launch.move(edit self, step: Str, now: Instant, stamp: Str = "") {
   claim if (old self).true_from(:world(step), now) is some(moment) {
     @postponed.get(step) == moment
   } else {
@@ -66,7 +66,7 @@ pub fn Launch.postpone(edit self, step: Str, now: Instant, stamp: Str = "") {
   }
 
   if @true_from(:world(step), now) is some(moment) {
-    @moves[step] = @moves_of(step) + [Postponement { to: moment, stamp }]
+    @moves[step] = @moves_of(step) + [Move { to: moment, stamp }]
     @postponed[step] = moment
   }
 }
@@ -82,7 +82,7 @@ pub fn Launch.put_back(edit self, step: Str) {
   claim not @postponed.has(step) and differs_only_in_move(self, old self, step)
 
   // It cancels each move that this device knows of, and no other.
-  claim every move: Postponement {
+  claim every move: Move {
     promises.lists(@moves_put_back, step, move)
       == (promises.lists(old @moves_put_back, step, move)
         or promises.has_move(old self, step, move))

@@ -8,8 +8,8 @@ pub fn Launch.is_live(self, region: Str) -> Bool {
 }
 
 // The ticks that stand for a job, with the one that counts first.
-pub fn Launch.ticks_of(self, job: JobId) -> List<Completion> {
-  claim every tick: Completion { result.has(tick) == promises.has_tick(self, job, tick) }
+pub fn Launch.ticks_of(self, job: JobId) -> List<Tick> {
+  claim every tick: Tick { result.has(tick) == promises.has_tick(self, job, tick) }
 
   first = @done.get(job) else return []
   [first] + (@spare_ticks.get(job) else [])
@@ -112,9 +112,9 @@ pub fn Launch.finish(
 
   if @obstacle(job, now) is some(refusal) { fail refusal }
   by = in_handover_of else @worker(job, now)
-  var completion = Completion { at: now, due: @due(job), by, stamp }
-  if job is :opening(region) { completion.day = @opening_day(region) }
-  @done[job] = completion
+  var tick = Tick { at: now, due: @due(job), by, stamp }
+  if job is :opening(region) { tick.day = @opening_day(region) }
+  @done[job] = tick
 }
 
 // Outside its handover, a studio gets no credit for what's done while it's off shift.
@@ -124,7 +124,7 @@ fn Launch.worker(self, job: JobId, now: Instant) -> StudioId? {
 }
 
 // Takes back a job that was ticked off by mistake.
-pub fn Launch.reopen(edit self, job: JobId, stamp: Str = "") {
+pub fn Launch.untick(edit self, job: JobId, stamp: Str = "") {
   claim fails
     == (job is :opening(region) and any id, step in @plan.world_steps {
       step.names.has(region) and (old @done).has(:world(id))
@@ -172,7 +172,7 @@ spec fn may_be_dated(run: Launch, job: JobId, at: Instant, now: Instant) -> Bool
 pub fn Launch.correct(
   edit self,
   job: JobId,
-  seen: Completion,
+  seen: Tick,
   at: SavedInstant,
   now: Instant,
   stamp: Str,
@@ -186,12 +186,12 @@ pub fn Launch.correct(
   claim if fails or at == seen.at {
     identical(self, earlier)
   } else {
-    @done.get(job) == Completion { ..seen, at, stamp }
+    @done.get(job) == Tick { ..seen, at, stamp }
   }
 
   claim differs_only_in_tick(self, earlier, job)
 
-  // No job is finished or reopened by it, none falls due at another time, and none changes hands.
+  // No job is ticked or unticked by it, none falls due at another time, and none changes hands.
   claim @done.keys() == earlier.done.keys()
   claim every other: JobId {
     if @plan.has_job(other) {
@@ -217,7 +217,7 @@ pub fn Launch.correct(
   made = @ticks_of(job).map(tick => Untick { tick, stamp })
   @unticks.get_or_insert(job, []).append(made)
   _ = @spare_ticks.swap_remove(job)
-  @done[job] = Completion { ..seen, at, stamp }
+  @done[job] = Tick { ..seen, at, stamp }
 }
 
 // Why a finished job can't have been done at a moment.

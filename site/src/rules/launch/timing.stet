@@ -57,13 +57,13 @@ spec fn is_set_for(run: Launch, job: JobId, moment: Instant) -> Bool {
 }
 
 pub fn Launch.due(self, job: JobId) -> Instant {
-  claim if @done.get(job) is some(completion) {
-    result == completion.due
+  claim if @done.get(job) is some(tick) {
+    result == tick.due
   } else {
     is_set_for(self, job, result)
   }
 
-  if @done.get(job) is some(completion) { return completion.due }
+  if @done.get(job) is some(tick) { return tick.due }
   match job {
     :opening(region) => @plan.regions[region].breakfast_on(@opening_day(region))
     :local(id, region) => {
