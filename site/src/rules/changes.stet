@@ -136,7 +136,7 @@ fn holds(before: Launch, after: Launch, zone: Offset) -> List<Text> {
     // The file may have the same lift as this copy, but have known of more holds when it was made.
     if news.is_empty()
         and before.is_held(id)
-        and merge.standing_in(before, id).last() != after.holds.get(id) {
+        and merge.standing_in(before, id).first() != after.holds.get(id) {
       news.push("Lifted the hold on {region.name} until {words.date(before.holds[id].until)}.")
     }
 

@@ -1,5 +1,19 @@
 // A plan and what has happened to it so far. Only this module, with its parts in launch/, can
 // change either, so the claims on Launch hold whatever the page does.
+//
+// Ticks, holds and moves all work one way. Each *stands* until somebody takes it back, and a merge
+// can leave several standing on one job, region or announcement. One of those *counts*. The others
+// are *spares*, and one of them comes to count if a device that never knew of it takes back the
+// winner. What's taken back is remembered, so that no file brings it back.
+//
+//          made by   taken back by     which counts      saved in    spares in     once taken back
+//   Tick   finish    untick, correct   the earliest      done        spare_ticks   unticks
+//   Hold   hold      lift_hold, hold   to the last day   holds       spare_holds   past_holds
+//   Move   move      put_back          to the last time  postponed   moves         moves_put_back
+//
+// Here and in merge.stet, a list of standing ticks or holds has the one that counts first. Moves
+// are saved in another shape, which has to stay: `postponed` has just the time that counts, and
+// `moves` has every move that stands, including that one.
 import json { Json }
 import ./both
 import ./clock { Day, Instant, SavedDay, SavedInstant, day_length }
@@ -17,9 +31,8 @@ part launch/edits, launch/merging
 // draws one at random each time. It's empty in the example, and in an older save.
 pub type Stamp = Text
 
-// These two were first saved as Completion and Postponement, and saved names and fields have to
-// stay. So only the saved types below use those names, and the fields `done` and `postponed` hold
-// ticks and moves.
+// Saved names and fields have to stay, so the saved types below still call a tick a Completion, and
+// a move a Postponement. All other code uses these names.
 pub type Tick = Completion
 pub type Move = Postponement
 
@@ -55,11 +68,9 @@ pub type Launch {
   pub readonly past_holds: List<PastHold> = [],
   pub readonly postponed: Map<StepId, SavedInstant> = Map(),
   pub readonly handovers: List<Handover> = [],
-  // The rest is for merging. A spare still stands, but lost to the one in `done` or `holds`. It may
-  // come to count, if a device that never knew of it takes back the winner.
+  // The rest is for merging.
   pub readonly spare_ticks: Map<JobId, List<Completion>> = Map(),
   pub readonly spare_holds: Map<RegionId, List<Hold>> = Map(),
-  // Every move that stands. `postponed` has the latest of their times.
   pub readonly moves: Map<StepId, List<Postponement>> = Map(),
   pub readonly moves_put_back: Map<StepId, List<Postponement>> = Map(),
   pub readonly unticks: Map<JobId, List<Untick>> = Map(),

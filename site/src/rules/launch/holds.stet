@@ -1,10 +1,27 @@
 // Holding a region until a later morning, and lifting that hold.
 part of launch
 
-// The holds that stand on a region, with the one that counts last.
+// The holds that stand on a region, with the one that counts first.
 pub fn Launch.holds_on(self, region: Str) -> List<Hold> {
-  last = @holds.get(region) else return []
-  (@spare_holds.get(region) else []) + [last]
+  first = @holds.get(region) else return []
+  [first] + (@spare_holds.get(region) else [])
+}
+
+// The same holds as entries for `past_holds`, which runs from old to new. The one that counts goes
+// in as the newest, and a lift is recorded on it alone, so that the Log has the lift once.
+fn Launch.as_past_holds(self, region: Str, lifted_at: SavedInstant? = none) -> List<PastHold> {
+  claim every past in result { past.region == region and @holds_on(region).has(past.hold) }
+  claim every hold in @holds_on(region) { result.any(past => past.hold == hold) }
+
+  first = @holds.get(region) else return []
+  (@spare_holds.get(region) else []).map(hold => PastHold { region, hold, lifted_at: none })
+    + [PastHold { region, hold: first, lifted_at }]
+}
+
+// Ends every hold that stands on a region. The caller then replaces or removes the one in `holds`.
+fn Launch.end_holds(edit self, region: Str, lifted_at: SavedInstant? = none) {
+  @past_holds += @as_past_holds(region, lifted_at: lifted_at)
+  _ = @spare_holds.swap_remove(region)
 }
 
 // Why a region is held, oldest first, as Needs attention and the Hold form give it.
@@ -16,15 +33,13 @@ pub fn Launch.hold_reasons(self, region: Str) -> List<Text> {
 
   claim result.all_distinct(reason => reason)
 
-  given = @holds_on(region).sorted_by(hold => hold.at).map(hold => hold.reason)
+  given = @as_past_holds(region).sorted_by(past => past.hold.at).map(past => past.hold.reason)
   Set.of(given.filter(reason => not reason.is_empty())).keys()
 }
 
 // Every hold on record, with those that still stand last.
 pub fn Launch.every_hold(self) -> List<PastHold> {
-  @past_holds + @holds.keys().flat_map(region => {
-    @holds_on(region).map(hold => PastHold { region, hold, lifted_at: none })
-  })
+  @past_holds + @holds.keys().flat_map(region => @as_past_holds(region))
 }
 
 pub fn Launch.is_held(self, region: Str) -> Bool { @holds.has(region) and not @is_live(region) }
@@ -127,8 +142,7 @@ pub fn Launch.hold(edit self, region: Str, reason: Str, now: SavedInstant, stamp
   if not @plan.regions.has(region) { fail Refusal.gone }
   if @is_live(region) { fail Refusal.already_live }
   until = @next_morning(region, now)
-  @past_holds += @holds_on(region).map(hold => PastHold { region, hold, lifted_at: none })
-  _ = @spare_holds.swap_remove(region)
+  @end_holds(region)
   @holds[region] = Hold {
     until,
     reason,
@@ -173,9 +187,7 @@ pub fn Launch.lift_hold(edit self, region: Str, now: SavedInstant) {
   }
 
   if @is_live(region) { fail Refusal.already_live }
-  if @holds.swap_remove(region) is some(hold) {
-    spares = @spare_holds.swap_remove(region) else []
-    @past_holds += spares.map(spare => PastHold { region, hold: spare, lifted_at: none })
-    @past_holds.push(PastHold { region, hold, lifted_at: now })
-  }
+  if not @holds.has(region) { return }
+  @end_holds(region, lifted_at: now)
+  _ = @holds.swap_remove(region)
 }

@@ -15,6 +15,13 @@ pub fn Launch.ticks_of(self, job: JobId) -> List<Tick> {
   [first] + (@spare_ticks.get(job) else [])
 }
 
+// Cancels every tick that stands for a job. The caller then replaces or removes the one in `done`.
+fn Launch.cancel_ticks(edit self, job: JobId, stamp: Str) {
+  made = @ticks_of(job).map(tick => Untick { tick, stamp })
+  if not made.is_empty() { @unticks.get_or_insert(job, []).append(made) }
+  _ = @spare_ticks.swap_remove(job)
+}
+
 // The regions that an announcement names, and that aren't live yet.
 pub fn Launch.awaited_by(self, job: JobId, now: Instant) -> List<RegionId> {
   @plan.named_by(job).filter(region => not @was_live_at(region, now))
@@ -147,9 +154,7 @@ pub fn Launch.untick(edit self, job: JobId, stamp: Str = "") {
   }
 
   if job is :opening(region) and @is_announced(region) { fail Refusal.already_announced }
-  made = @ticks_of(job).map(tick => Untick { tick, stamp })
-  if not made.is_empty() { @unticks.get_or_insert(job, []).append(made) }
-  _ = @spare_ticks.swap_remove(job)
+  @cancel_ticks(job, stamp)
   @done.retain((other, _) => other != job)
 }
 
@@ -214,9 +219,7 @@ pub fn Launch.correct(
   if @done.get(job) != seen { fail Refusal.tick_changed }
   if at == seen.at { return }
   if @objection_to(job, at, now) is some(refusal) { fail refusal }
-  made = @ticks_of(job).map(tick => Untick { tick, stamp })
-  @unticks.get_or_insert(job, []).append(made)
-  _ = @spare_ticks.swap_remove(job)
+  @cancel_ticks(job, stamp)
   @done[job] = Tick { ..seen, at, stamp }
 }
 
