@@ -3,6 +3,7 @@ import ./briefing
 import ./clock { Instant }
 import ./handover { Handover }
 import ./launch { Hold, Launch }
+import ./older_saves
 import ./plan { JobId, Plan, RegionId }
 import ./studio { StudioId }
 import ./words
@@ -27,10 +28,8 @@ fn hold_entries(run: Launch) -> List<Entry> {
   for past in run.every_hold() {
     region = run.plan.regions.get(past.region) else continue
     alike = Hold { ..past.hold, stamp: "" }
-
-    // An older save has no repeats until it's merged, and its holds have no turns to go by.
-    is_older = past.hold.stamp.is_empty()
-    if is_older or told.add((past.region, alike)) {
+    has_no_repeats = older_saves.is_unstamped(past.hold)
+    if has_no_repeats or told.add((past.region, alike)) {
       all.push(Entry {
         at: alike.at,
         by: none,
@@ -39,7 +38,7 @@ fn hold_entries(run: Launch) -> List<Entry> {
       })
     }
 
-    if past.lifted_at is some(at) and (is_older or lifts.add((past.region, alike, at))) {
+    if past.lifted_at is some(at) and (has_no_repeats or lifts.add((past.region, alike, at))) {
       all.push(Entry { at, by: none, headline: "Lifted the hold on {region.name}" })
     }
   }

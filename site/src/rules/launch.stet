@@ -19,6 +19,7 @@ import ./both
 import ./clock { Day, Instant, SavedDay, SavedInstant, day_length }
 import ./handover { Handover }
 import ./merge
+import ./older_saves
 import ./plan { JobId, Plan, RegionId, StepId, is_fit }
 import ./promises
 import ./region { morning_length }
@@ -28,7 +29,7 @@ part launch/timing, launch/owners, launch/ticks, launch/holds, launch/moves
 part launch/edits, launch/merging
 
 // Tells apart two things that were done alike, even in the same minute or on two devices. The page
-// draws one at random each time. It's empty in the example, and in an older save.
+// draws one at random each time. It's empty in the example, and in older saves (older_saves.stet).
 pub type Stamp = Text
 
 // Saved names and fields have to stay, so the saved types below still call a tick a Completion, and
@@ -37,7 +38,7 @@ pub type Tick = Completion
 pub type Move = Postponement
 
 // A finished job keeps the moment that it was due, so that later changes don't rewrite the past.
-// An opening also keeps its day on the region's calendar, though one from an older save has none.
+// An opening also keeps its day on the region's calendar.
 pub data Completion {
   at: SavedInstant,
   due: SavedInstant,

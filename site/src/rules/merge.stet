@@ -4,6 +4,7 @@ import ./both
 import ./clock { SavedInstant }
 import ./handover { Handover }
 import ./launch { Hold, Launch, Move, PastHold, Tick, Untick }
+import ./older_saves
 import ./plan { JobId, Plan, RegionId, StepId }
 import ./promises
 import ./studio
@@ -41,10 +42,9 @@ pub fn surviving_ticks(run: Launch, other: Launch, job: JobId) -> List<Tick> {
   run.ticks_of(job).filter(tick => not unticks.any(untick => untick.tick == tick))
 }
 
-// An older save may have a tick for a step that it has removed. That can't release an announcement
-// that the other copy brings back, since nothing says which regions it named.
+// The ticks that one copy brings to the merge.
 fn ticks_from(run: Launch, other: Launch, chosen: Plan, job: JobId) -> List<Tick> {
-  if not run.plan.has_job(job) and not chosen.named_by(job).is_empty() { return [] }
+  if older_saves.would_become_release(job, run.plan, chosen) { return [] }
   surviving_ticks(run, other, job)
 }
 
@@ -243,30 +243,25 @@ pub fn overruled(mine: Launch, theirs: Launch, chosen: Plan) -> Map<JobId, List<
   all
 }
 
-// An older save's hold has no stamp. It gets one that every copy of it will get too.
-pub fn stamped(hold: Hold, region: Str, earlier: [PastHold]) -> Hold {
-  claim result.until == hold.until and result.reason == hold.reason and result.at == hold.at
-  claim hold.stamp.is_empty() or result == hold
-
-  if not hold.stamp.is_empty() { return hold }
-  Hold { ..hold, stamp: "older", turn: launch.turn_after(earlier, region, hold.at) }
-}
-
-// The holds that were lifted or replaced in one copy.
+// The holds that were lifted or replaced in one copy, each with a stamp.
 pub fn ended_in(run: Launch) -> List<PastHold> {
   claim result.size == run.past_holds.size
   claim every position, past in result { past == promises.past_hold(run, position) }
 
   List.filled_by(run.past_holds.size, position => {
     past = run.past_holds[position]
-    PastHold { ..past, hold: stamped(past.hold, past.region, run.past_holds[..position]) }
+    PastHold {
+      ..past,
+      hold: older_saves.stamped(past.hold, past.region, run.past_holds[..position]),
+    }
   })
 }
 
+// The holds that stand on a region in one copy, each with a stamp.
 pub fn standing_in(run: Launch, region: Str) -> List<Hold> {
   claim every hold: Hold { result.has(hold) == promises.has_hold(run, region, hold) }
 
-  run.holds_on(region).map(hold => stamped(hold, region, run.past_holds))
+  run.holds_on(region).map(hold => older_saves.stamped(hold, region, run.past_holds))
 }
 
 // Every hold that stands on a region after the merge, with the one that counts first. A hold that

@@ -3,7 +3,7 @@
 import ./clock { SavedInstant }
 import ./handover { Handover }
 import ./launch { Hold, Launch, Move, PastHold, Tick, Untick }
-import ./merge
+import ./older_saves
 import ./plan { JobId, Plan, RegionId, StepId }
 
 pub spec fn has_tick(run: Launch, job: JobId, tick: Tick) -> Bool {
@@ -113,14 +113,14 @@ pub spec fn has_right_ticks(
 // A hold stands in this copy. An older save's goes by the stamp that a merge gives it.
 pub spec fn has_hold(run: Launch, region: Str, hold: Hold) -> Bool {
   run.holds.get(region) is some(longest)
-    and (merge.stamped(longest, region, run.past_holds) == hold
+    and (older_saves.stamped(longest, region, run.past_holds) == hold
       or (run.spare_holds.get(region) is some(spares)
-        and any spare in spares { merge.stamped(spare, region, run.past_holds) == hold }))
+        and any spare in spares { older_saves.stamped(spare, region, run.past_holds) == hold }))
 }
 
 pub spec fn past_hold(run: Launch, position: Int) -> PastHold {
   past = run.past_holds[position]
-  PastHold { ..past, hold: merge.stamped(past.hold, past.region, run.past_holds[..position]) }
+  PastHold { ..past, hold: older_saves.stamped(past.hold, past.region, run.past_holds[..position]) }
 }
 
 // A hold was lifted in this copy, or replaced by a later one.

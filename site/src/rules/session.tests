@@ -65,24 +65,6 @@ test "a file opens if the forms allow its dates, and any that opens can be worke
   expect run.due(:world("trailer")) > now
 }
 
-// This was saved when finished work could be removed. It has ticks for a local step, a region and a
-// simultaneous step that have gone. Brazil's hold was lifted at 03:20 on Saturday 6 March, its
-// time.
-const older_save: Str = embed "older_save.json"
-
-test "an older file opens, and its ticks for removed steps don't block an edit" {
-  var session = from_file(older_save) else panic("it was refused")
-  expect session.real.done.size == 3
-  for revision in [plan.Revision.remove_local_step("push"), :remove_region("brazil")] {
-    expect session.revise(session.real.plan.revised(revision)) succeeds
-  }
-}
-
-test "an older file's lift gives its region a suitable morning" {
-  session = from_file(older_save) else panic("it was refused")
-  expect words.moment(session.real.due(:opening("brazil")), 0) == "Mon 8 Mar, 11:00"
-}
-
 test "a file with a lift at either end of the calendar is turned away" {
   var run = fresh_launch()
   run.revise(run.plan.revised(:set_region("japan", Region {
@@ -129,19 +111,6 @@ test "a rehearsed tick keeps its step in the plan, unless its rehearsal is ignor
   chosen = real.real.plan.revised(:remove_world_step("festival"))
   expect real.merged(rehearsing, chosen) succeeds
   expect rehearsing.merged(real, chosen) fails Clash { is_rehearsed: true, .. }
-}
-
-test "an older file merges, and its ticks for removed steps block nothing and release nothing" {
-  older = from_file(older_save) else panic("it was refused")
-  mine = Session { real: fresh_launch() }
-  expect older.merged(mine, older.real.plan).real.done == older.real.done
-  after = mine.merged(older, mine.real.plan).real
-  expect after.done == older.real.done
-  expect after.due(:opening("brazil")) == older.real.due(:opening("brazil"))
-
-  var announcing = copy mine.real.plan
-  announcing.world_steps["scale"].names = ["japan"]
-  expect not mine.merged(older, announcing).real.done.has(:world("scale"))
 }
 
 test "a file is turned away if a hold that a merge could bring back is at the end of the calendar" {

@@ -1,12 +1,12 @@
 // Announcements that would be untrue, and moving them to a time when they are true.
 part of launch
 
-// The moves that stand for an announcement. An older save has only the time of its last.
+// The moves that stand for an announcement.
 pub fn Launch.moves_of(self, step: Str) -> List<Move> {
   claim every move: Move { result.has(move) == promises.has_move(self, step, move) }
 
   to = @postponed.get(step) else return []
-  @moves.get(step) else [Move { to, stamp: "" }]
+  @moves.get(step) else [older_saves.only_move(to)]
 }
 
 // The regions that make a waiting announcement untrue, since they're to open after it's due.

@@ -32,7 +32,7 @@ pub fn Launch.opening_day(self, id: Str) -> Day {
 
   region = @plan.regions[id]
   if @done.get(:opening(id)) is some(opening) {
-    return opening.day else clock.wall_time(opening.due, region.offset).day
+    return opening.day else older_saves.day_of_opening(opening, region.offset)
   }
 
   var earliest: Day = @holds.get(id)?.until else @plan.launch_day
