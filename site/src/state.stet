@@ -8,7 +8,8 @@ import ./rules/clock { Instant, SavedInstant }
 import ./rules/example
 import ./rules/handover { Handover }
 import ./rules/launch { Refusal, Tick }
-import ./rules/plan { JobId, Revision }
+import ./rules/launch_file
+import ./rules/plan { JobId, Plan, Revision }
 import ./rules/schedule
 import ./rules/session { Session }
 import ./rules/studio { StudioId }
@@ -43,14 +44,10 @@ task keep_time {
   }
 }
 
-// Every save comes through here. A launch whose file already won't open can be changed, so that it
-// can be mended a step at a time.
+// Every save comes through here.
 fn save(changed: Session) {
   shown = copy @store.value
-  if not changed.can_open() and shown.can_open() {
-    fail Refusal.off_calendar(changed.stranded_step())
-  }
-
+  launch_file.check_save(shown, changed)
   overwrite(shown, changed)
 }
 
@@ -58,7 +55,7 @@ fn save(changed: Session) {
 // that has gone, perhaps a rehearsal, so it only catches up.
 fn overwrite(shown: Session, changed: Session) {
   // A file is the only backup, so a launch whose file opens never becomes one whose file doesn't.
-  proved require changed.can_open() or not shown.can_open()
+  proved require launch_file.can_open(changed) or not launch_file.can_open(shown)
 
   @store.change(saved => {
     if saved != shown { fail Refusal.out_of_date }
@@ -150,8 +147,13 @@ pub fn correct(job: JobId, seen: Tick, at: SavedInstant) {
   try_change(saved => saved.current().correct(job, seen, at, @now, page.uuid()))
 }
 
-// This fails if the edit is refused, so that a form can say why.
-pub fn revise(revision: Revision) {
+// This fails if the edit is refused, so that a form can say why. `seen` is the plan that the form
+// opened with.
+pub fn revise(revision: Revision, seen: Plan) {
+  launch_file.check_edit(@run.plan, revision)
+
+  // A form saves all of its fields, so it would put back whatever has been changed since it opened.
+  if not @run.plan.has_same_entry(seen, revision) { fail Refusal.entry_changed }
   try_change(saved => saved.revise(saved.real.plan.revised(revision)))
 }
 

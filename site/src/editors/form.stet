@@ -46,14 +46,10 @@ pub fn time_of_day(minutes: ClockTime) -> TimeOfDay? {
 
 // Changes the plan and closes the form.
 pub fn commit(revision: Revision) {
-  // A form saves all of its fields, so it would put back whatever has been changed since it opened.
-  if not state.run.plan.has_same_entry(overlay.plan_when_opened, revision) {
-    fail Problem {
-      message: "Another tab has changed this since you opened it. Cancel, and see how it stands now.",
-    }
+  state.revise(revision, overlay.plan_when_opened) catch refusal {
+    fail Problem { message: words.refusal(refusal) }
   }
 
-  state.revise(revision) catch refusal { fail Problem { message: words.refusal(refusal) } }
   overlay.close()
 }
 

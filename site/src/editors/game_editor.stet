@@ -1,7 +1,6 @@
 import time
 import ../rules/plan { Plan }
-import ../rules/words
-import ./form { Frame, Problem }
+import ./form { Frame }
 
 pub view GameEditor(saved: Plan) {
   var game = saved.game
@@ -10,10 +9,6 @@ pub view GameEditor(saved: Plan) {
 
   fn save() {
     (name, day) = (form.required(@game, "the game's name"), form.required_day(@date))
-    if saved.stranded_by(day) is some(step) {
-      fail Problem { message: words.refusal(:off_calendar(step.title)) }
-    }
-
     form.commit(:set_game(name, day))
   }
 

@@ -18,10 +18,6 @@ pub type SavedInstant = Int where 0 <= it <= 2_500_000 * day_length
 // A day that's worked out from a saved moment may be a little later than any saved day.
 pub type DerivedDay = Int where 0 <= it <= 2_600_000
 
-// A file opens only if its dates are in the years 1997 to 3065. Those have every date that a form
-// takes, and leave room to move steps about.
-pub fn is_workable_date(moment: Instant) -> Bool { 10_000 <= moment / day_length <= 400_000 }
-
 // Minutes ahead of UTC. The world's clocks run from UTC−12 to UTC+14.
 pub type Offset = Int where -12 * hour <= it <= 14 * hour
 

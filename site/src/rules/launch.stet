@@ -147,6 +147,7 @@ pub type Refusal =
   | erases_real(Erasure)
   | erases_rehearsed(Erasure)
   | out_of_date
+  | entry_changed
   // The launch's file wouldn't open. If it's not for a step's date, it's for a clock's or a hold's.
   | off_calendar(step: Text?)
   // These say why a finished job can't be given another time.

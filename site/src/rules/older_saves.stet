@@ -16,8 +16,8 @@
 // - They removed finished steps, and kept the ticks. Code that goes through `done` skips a job that
 //   the plan lacks, so such a tick isn't shown and blocks no edit. It counts again if a merge
 //   brings its step back, unless it `would_become_release`.
-// - They moved steps off the calendar. Such a launch still loads from the browser, where it can be
-//   mended, but its file doesn't open until then.
+// - They moved steps off the calendar (launch_file.stet). Such a launch still loads from the
+//   browser, where it can be mended, but its file doesn't open until then.
 import ./clock { Day, Offset, SavedInstant }
 import ./launch { Hold, Move, PastHold, Tick }
 import ./plan { JobId, Plan }

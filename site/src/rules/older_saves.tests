@@ -1,6 +1,7 @@
 import json
 import ./fixtures { fresh_launch, thursday, utc }
-import ./session { Session, from_file }
+import ./launch_file
+import ./session { Session }
 import ./words
 
 // This was saved when finished work could be removed. It has ticks for a local step, a region and a
@@ -9,7 +10,7 @@ import ./words
 const older_save: Str = embed "older_save.json"
 
 test "an older file opens, and its ticks for removed steps don't block an edit" {
-  var older = from_file(older_save) else panic("it was refused")
+  var older = launch_file.open(older_save) else panic("it was refused")
   expect older.real.done.size == 3
   for revision in [plan.Revision.remove_local_step("push"), :remove_region("brazil")] {
     expect older.revise(older.real.plan.revised(revision)) succeeds
@@ -17,12 +18,12 @@ test "an older file opens, and its ticks for removed steps don't block an edit" 
 }
 
 test "an older file's lift gives its region a suitable morning" {
-  older = from_file(older_save) else panic("it was refused")
+  older = launch_file.open(older_save) else panic("it was refused")
   expect words.moment(older.real.due(:opening("brazil")), 0) == "Mon 8 Mar, 11:00"
 }
 
 test "an older file merges, and its ticks for removed steps block nothing and release nothing" {
-  older = from_file(older_save) else panic("it was refused")
+  older = launch_file.open(older_save) else panic("it was refused")
   mine = Session { real: fresh_launch() }
   expect older.merged(mine, older.real.plan).real.done == older.real.done
   after = mine.merged(older, mine.real.plan).real
@@ -49,7 +50,7 @@ test "a file in the first layout opens and merges, with a live region on the day
       "handovers": []
     }}
     """
-  older = from_file(text) else panic("it was refused")
+  older = launch_file.open(text) else panic("it was refused")
   for read_in in [older, Session { real: fresh_launch() }.merged(older, run.plan)] {
     expect run.plan.job_ids().all(job => read_in.real.due(job) == run.due(job))
     expect read_in.real.hold_reasons("brazil") == ["Payments"]

@@ -69,19 +69,6 @@ pub fn Plan.has_same_entry(self, other: Plan, revision: Revision) -> Bool {
   }
 }
 
-// A step that a new launch day would move to a date that no file may have. It makes no difference
-// if the step is finished, since it gets that date once it's marked as not done.
-pub fn Plan.stranded_by(self, day: SavedDay) -> WorldStep? {
-  claim (result is none) == every _, step in @world_steps {
-    moved = step.at + (day - @launch_day) * 24 * 60
-    moved == step.at or 10_000 * 24 * 60 <= moved < 400_001 * 24 * 60
-  }
-
-  if day == @launch_day { return none }
-  minutes = (day - @launch_day) * clock.day_length
-  @world_steps.values().first_where(step => not clock.is_workable_date(step.at + minutes))
-}
-
 fn Plan.move_launch_to(edit self, day: SavedDay) {
   minutes = (day - @launch_day) * clock.day_length
   for id in @world_steps.keys() { @world_steps[id].at += minutes }

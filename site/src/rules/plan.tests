@@ -13,16 +13,6 @@ test "a skill is spelled as the plan already spells it" {
   expect plan.spell_skill(" Legal ") == "Legal"
 }
 
-test "launch day can't move so far that a step leaves the calendar" {
-  first = example.plan(20_000)
-  for day in [10_001, 400_000] { expect first.stranded_by(day) is none }
-  for day in [0, 10_000] {
-    expect first.stranded_by(day)?.title == "Scale up the servers"
-  }
-
-  expect first.stranded_by(400_001)?.title == "Lift the review embargo"
-}
-
 test "removing a region or a step removes that one alone" {
   plan = example.plan(7)
   trimmed = plan

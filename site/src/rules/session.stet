@@ -1,92 +1,17 @@
 // All that the browser saves: the real launch, and a rehearsal of it if one is under way.
 import json { Json }
-import ./clock { Instant, SavedInstant, day_length, hour, is_workable_date }
+import ./clock { Instant, SavedInstant, hour }
 import ./handover
 import ./launch { Launch, Refusal }
 import ./merge { Conflict }
 import ./plan { Plan }
 import ./schedule
-import ./words
 
 // A copy of the launch, with a clock that moves only when it's told to.
 pub data Rehearsal { run: Launch, now: SavedInstant }
 
 pub data Session { real: Launch, rehearsal: Rehearsal? = none }
 pub Session is Json
-
-// A file may have been edited by hand.
-pub fn from_file(text: Str) -> Session? {
-  claim if result is some(opened) and opened.rehearsal is some(practice) {
-    practice.run.plan == opened.real.plan
-  }
-
-  claim (result is not none)
-    == (json.try_decode<Session>(text) is some(read_in) and read_in.can_open())
-
-  opened = try json.try_decode<Session>(text)
-  if opened.can_open() { opened } else { none }
-}
-
-// Whether a file with this session in it would be accepted.
-pub fn Session.can_open(self) -> Bool {
-  var moments = dates_in(@real)
-  if @rehearsal is some(practice) {
-    if practice.run.plan != @real.plan { return false }
-    moments += dates_in(practice.run) + [practice.now]
-  }
-
-  moments.all(is_workable_date)
-}
-
-// The title of a step whose date would stop the file from opening.
-pub fn Session.stranded_step(self) -> Text? {
-  stranded_in(@real) else stranded_in(try @rehearsal?.run)
-}
-
-fn stranded_in(run: Launch) -> Text? {
-  job = try run.plan.job_ids().first_where(id => not is_workable_date(run.due(id)))
-  words.full_title(run.plan, job)
-}
-
-fn dates_in(run: Launch) -> List<Instant> {
-  [run.plan.launch_day * day_length]
-    + run.plan.job_ids().map(job => run.due(job))
-    + event_times(run)
-    + dates_in_reserve(run)
-}
-
-// These may have no say now, but a merge can make them count.
-fn dates_in_reserve(run: Launch) -> List<Instant> {
-  ticks = run.done.values() + run.spare_ticks.values().flatten()
-  holds = run.holds.values() + run.spare_holds.values().flatten()
-  ticks.map(tick => Instant(tick.due))
-    + ticks.filter_map(tick => tick.day).map(day => day * day_length)
-    + holds.map(hold => hold.until * day_length)
-    + run.moves.values().flatten().map(move => Instant(move.to))
-}
-
-fn event_times(run: Launch) -> List<Instant> {
-  run.done.map((_, tick) => tick.at)
-    + run.holds.map((_, hold) => hold.at)
-    + run.past_holds.map(past => past.lifted_at else past.hold.at)
-    + run.handovers.map(record => record.at)
-    + spare_times(run)
-}
-
-fn spare_times(run: Launch) -> List<Instant> {
-  claim every _, spares in run.spare_ticks {
-    every tick in spares { result.has(tick.at) }
-  }
-
-  claim every _, spares in run.spare_holds {
-    every hold in spares { result.has(hold.at) }
-  }
-
-  var times = List<Instant>()
-  for _, spares in run.spare_ticks { times += spares.map(tick => tick.at) }
-  for _, spares in run.spare_holds { times += spares.map(hold => hold.at) }
-  times
-}
 
 pub fn Session.current(self) -> edit Launch {
   if edit @rehearsal is some(rehearsal) { rehearsal.run } else { @real }
@@ -113,7 +38,7 @@ pub fn Session.rehearse(edit self, real_now: Instant) {
 
   first_open = schedule.checklist(@real, real_now).first_where(job => job.is_open())
   start = if first_open is some(job) { job.due - hour } else { real_now }
-  @rehearsal = Rehearsal { run: @real, now: max(start, event_times(@real).max() else 0) }
+  @rehearsal = Rehearsal { run: @real, now: max(start, @real.event_times().max() else 0) }
 }
 
 // There's one plan, so what a rehearsal teaches the producer to change is changed for real.

@@ -1,7 +1,5 @@
-import time
 import ./briefing
 import ./fixtures { announced_in_asia, fresh_launch, seoul, utc }
-import ./region { Region }
 
 test "a rehearsal changes the real launch's plan, and none of its progress" {
   var session = Session { real: fresh_launch() }
@@ -47,36 +45,6 @@ test "a rehearsal doesn't go back to before a real handover" {
   expect session.rehearsal?.now == utc(7, 30)
 }
 
-test "a file opens if the forms allow its dates, and any that opens can be worked on" (
-  launch_day: clock.SavedDay,
-  today: clock.SavedDay,
-) {
-  var run = Launch(Plan { ..fresh_launch().plan, launch_day })
-  now = today * clock.day_length
-  file = json.encode(Session { real: run, rehearsal: Rehearsal { run, now } })
-  if from_file(file) is none {
-    expect [launch_day, today].any(day => not (2000 <= time.Date.from_day_number(day).year <= 2999))
-    return
-  }
-
-  run.finish(:local("smoke", "japan"), now)
-  run.hold("brazil", "", now + hour)
-  run.move("trailer", now)
-  expect run.due(:world("trailer")) > now
-}
-
-test "a file with a lift at either end of the calendar is turned away" {
-  var run = fresh_launch()
-  run.revise(run.plan.revised(:set_region("japan", Region {
-    ..run.plan.regions["japan"],
-    breakfast: 0,
-  })))
-
-  run.hold("japan", "", utc(0))
-  run.lift_hold("japan", each(0, 2_500_000 * day_length))
-  expect from_file(json.encode(Session { real: run })) is none
-}
-
 // Each launch has one step of its own finished: the real one, and the rehearsal if there is one.
 fn with_ticks(real_step: Str, rehearsed_step: Str?, now: Instant) -> Session {
   var real = fresh_launch(), run = fresh_launch()
@@ -111,38 +79,4 @@ test "a rehearsed tick keeps its step in the plan, unless its rehearsal is ignor
   chosen = real.real.plan.revised(:remove_world_step("festival"))
   expect real.merged(rehearsing, chosen) succeeds
   expect rehearsing.merged(real, chosen) fails Clash { is_rehearsed: true, .. }
-}
-
-test "a file is turned away if a hold that a merge could bring back is at the end of the calendar" {
-  var first = fresh_launch(), second = fresh_launch()
-  first.hold("brazil", "", utc(0), stamp: "a")
-  second.hold("brazil", "", utc(0), stamp: "b")
-  text = json.encode(Session { real: launch.merged(first, second, first.plan) })
-  spare = `"spare_holds":{"brazil":[{"until":`
-  expect from_file(text) is not none
-  expect from_file(text.replace("{spare}20833", "{spare}2500000")) is none
-}
-
-// The dates that the forms take, which are in the years 2000 to 2999.
-type EnteredDay = Int where 10_957 <= it <= 376_199
-
-test "after any dates that Plan accepts, the file opens, whatever is then marked as not done" (
-  edits: [(EnteredDay, u8?); 6],
-) {
-  var session = Session { real: announced_in_asia() }
-  session.real.finish(:world("scale"), utc(3))
-  for (day, position) in edits {
-    var revised = copy session.real.plan
-    if position is some(n) {
-      ids = revised.world_steps.keys()
-      revised.world_steps[ids[Int(n) % ids.size]].at = day * day_length
-    } else if revised.stranded_by(day) is none {
-      revised = revised.revised(:set_game("Game", day))
-    }
-
-    session.revise(revised)
-    for saved in [session, Session { real: Launch(revised) }] {
-      expect from_file(json.encode(saved)) == saved
-    }
-  }
 }

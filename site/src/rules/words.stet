@@ -147,6 +147,7 @@ pub table refusal(reason: Refusal) -> Text {
   :erases_real(work)        => "{finished_work(work)} in the real launch. Mark it as not done first, in real time."
   :erases_rehearsed(work)   => "{finished_work(work)} only in this rehearsal. Mark it as not done first."
   :out_of_date              => "Another tab has just changed the launch. Check it, and try again."
+  :entry_changed            => "Another tab has changed this since you opened it. Cancel, and see how it stands now."
   :off_calendar(some(step)) => "That would put “{step}” off the calendar, and the launch's file wouldn't open. Check its date in Plan."
   :off_calendar(none)       => "That would put a date off the calendar, and the launch's file wouldn't open."
   :tick_changed             => "Another tab has changed this step since you opened it. Cancel, and see how it stands now."

@@ -5,6 +5,7 @@ import ../driving { choose_file, download, opened_on, press, stored, today, unti
 import ../rules/clock { day_length }
 import ../rules/example
 import ../rules/launch { Launch }
+import ../rules/launch_file
 import ../rules/plan { Plan }
 import ../rules/session { Rehearsal, Session }
 
@@ -29,7 +30,7 @@ fn set_date(tab: BrowserTab, entry: Str, date: Str) -> Text? {
   reason
 }
 
-fn has_backup(tab: BrowserTab) -> Bool { session.from_file(download(tab)) is not none }
+fn has_backup(tab: BrowserTab) -> Bool { launch_file.open(download(tab)) is not none }
 
 test "launch day can't be moved so as to take a step off the calendar, finished or not" {
   set_time_limit(120s)
@@ -61,7 +62,7 @@ test "such a launch day is refused for its step, even if another tab has changed
 }
 
 // The example as an older version could save it, with some steps in 1982.
-fn stranded(steps: [Str]) -> Session {
+fn off_calendar(steps: [Str]) -> Session {
   var saved = example.rehearsal(today)
   var moved = copy saved.real.plan
   for step in steps { moved.world_steps[step].at -= 16_437 * day_length }
@@ -71,7 +72,7 @@ fn stranded(steps: [Str]) -> Session {
 
 test "a launch that was saved with steps off the calendar can be mended a step at a time" {
   set_time_limit(120s)
-  tab = opened_on(stranded(["festival", "embargo"]))
+  tab = opened_on(off_calendar(["festival", "embargo"]))
   expect set_date(tab, game, "2027-03-04") is none
   expect set_date(tab, festival, "2027-03-04") is none and not has_backup(tab)
   if each(true, false) {
@@ -84,13 +85,13 @@ test "a launch that was saved with steps off the calendar can be mended a step a
 }
 
 test "launch day can be moved back to mend such a launch" {
-  tab = opened_on(stranded(["festival"]))
+  tab = opened_on(off_calendar(["festival"]))
   expect set_date(tab, game, "2072-03-04") is none and has_backup(tab)
 }
 
 test "Undo doesn't take a mended launch back to one whose file won't open" {
   set_time_limit(120s)
-  tab = opened_on(stranded(["festival"]))
+  tab = opened_on(off_calendar(["festival"]))
   expect set_date(tab, festival, "2027-03-04") is none
   mended = download(tab)
   press(tab, ["+15 min", "Undo", "Undo"])
@@ -100,17 +101,17 @@ test "Undo doesn't take a mended launch back to one whose file won't open" {
 }
 
 // Its file opens, since the step is finished in both launches, and so keeps the time that it had.
-fn stranded_but_finished() -> Session {
+fn off_calendar_but_finished() -> Session {
   var saved = example.rehearsal(today)
   saved.real.finish(:world("scale"), today * day_length)
-  saved.revise(stranded(["scale"]).real.plan)
+  saved.revise(off_calendar(["scale"]).real.plan)
   saved
 }
 
 test "a finished step whose entered time is off the calendar needs a new one to be unticked" {
   set_time_limit(120s)
   pin = "{scale} · Wed 3 Mar, 22:00"
-  tab = opened_on(stranded_but_finished())
+  tab = opened_on(off_calendar_but_finished())
   untick(tab, pin)
   expect has_backup(tab) and tab.has_text(css(".toast"), refusal_over(scale))
   expect set_date(tab, scale, "2027-03-03") is none
@@ -122,7 +123,7 @@ test "nor can a merge untick such a step, and keep that time" {
   set_time_limit(120s)
   var other = example.rehearsal(today)
   other.current().untick(:world("scale"))
-  tab = opened_on(stranded_but_finished())
+  tab = opened_on(off_calendar_but_finished())
   choose_file(tab, json.encode(other))
   press(tab, ["All from here", "Merge"])
   expect tab.has_text(css(".toast"), refusal_over(scale))

@@ -6,7 +6,7 @@ import widgets/dialog
 import widgets/menus
 import widgets/toasts
 import ../overlay
-import ../rules/session
+import ../rules/launch_file
 import ../state
 
 type Replacement = blank | example
@@ -36,7 +36,7 @@ pub view FileMenu(on.blank) {
     skip if running
 
     text = await Files.read_text(file) else ""
-    opened = session.from_file(text) else {
+    opened = launch_file.open(text) else {
       toasts.show("That isn't a launch file, or it breaks the launch's rules.", kind: :error)
       return
     }

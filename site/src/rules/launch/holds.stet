@@ -7,8 +7,20 @@ pub fn Launch.holds_on(self, region: Str) -> List<Hold> {
   [first] + (@spare_holds.get(region) else [])
 }
 
-// The same holds as entries for `past_holds`, which runs from old to new. The one that counts goes
-// in as the newest, and a lift is recorded on it alone, so that the Log has the lift once.
+// Every hold that stands, on any region, spares included.
+pub fn Launch.standing_holds(self) -> List<Hold> {
+  claim every _, hold in @holds { result.has(hold) }
+  claim every _, spares in @spare_holds {
+    every hold in spares { result.has(hold) }
+  }
+
+  var all = @holds.values()
+  for _, spares in @spare_holds { all += spares }
+  all
+}
+
+// A region's holds as entries for `past_holds`, which runs from old to new. The one that counts
+// goes in as the newest, and a lift is recorded on it alone, so that the Log has the lift once.
 fn Launch.as_past_holds(self, region: Str, lifted_at: SavedInstant? = none) -> List<PastHold> {
   claim every past in result { past.region == region and @holds_on(region).has(past.hold) }
   claim every hold in @holds_on(region) { result.any(past => past.hold == hold) }

@@ -15,6 +15,18 @@ pub fn Launch.ticks_of(self, job: JobId) -> List<Tick> {
   [first] + (@spare_ticks.get(job) else [])
 }
 
+// Every tick that stands, for any job, spares included.
+pub fn Launch.standing_ticks(self) -> List<Tick> {
+  claim every _, tick in @done { result.has(tick) }
+  claim every _, spares in @spare_ticks {
+    every tick in spares { result.has(tick) }
+  }
+
+  var all = @done.values()
+  for _, spares in @spare_ticks { all += spares }
+  all
+}
+
 // Cancels every tick that stands for a job. The caller then replaces or removes the one in `done`.
 fn Launch.cancel_ticks(edit self, job: JobId, stamp: Str) {
   made = @ticks_of(job).map(tick => Untick { tick, stamp })

@@ -1,4 +1,4 @@
-// When each job falls due.
+// When each job falls due, and when things were done.
 part of launch
 
 // A region can open on a suitable day, from launch day on, that it isn't held past. After a lift,
@@ -76,3 +76,12 @@ pub fn Launch.due(self, job: JobId) -> Instant {
 
 // The moment at which a job needs somebody: when it falls due, or now if it's already waiting.
 pub fn Launch.needed_at(self, job: JobId, now: Instant) -> Instant { max(@due(job), now) }
+
+// When each tick, hold, lift and handover on record was made. A hold that was lifted goes by its
+// lift.
+pub fn Launch.event_times(self) -> List<Instant> {
+  @standing_ticks().map(tick => Instant(tick.at))
+    + @standing_holds().map(hold => Instant(hold.at))
+    + @past_holds.map(past => Instant(past.lifted_at else past.hold.at))
+    + @handovers.map(record => Instant(record.at))
+}
