@@ -8,7 +8,7 @@ import ../overlay
 import ../rules/clock { ClockTime, Offset, SavedDay, hour }
 import ../rules/plan { Revision }
 import ../rules/words
-import ../state
+import ../state { Refused }
 
 // Something that the person has to put right before a form can be saved.
 pub data Problem { message: Text }
@@ -46,16 +46,19 @@ pub fn time_of_day(minutes: ClockTime) -> TimeOfDay? {
 
 // Changes the plan and closes the form.
 pub fn commit(revision: Revision) {
-  state.revise(revision, overlay.plan_when_opened) catch refusal {
-    fail Problem { message: words.refusal(refusal) }
-  }
-
+  state.revise(revision, overlay.plan_when_opened)
   overlay.close()
 }
 
 // Runs a form's work, and returns what to tell the person if it went wrong.
-pub fn attempt(work: fn() fails Problem) -> Text? {
-  work() catch problem { return problem.message }
+pub fn attempt(work: fn() fails Problem | Refused) -> Text? {
+  work() catch failure {
+    return match failure {
+      Problem(problem) => problem.message
+      Refused(refused) => refused.message
+    }
+  }
+
   none
 }
 

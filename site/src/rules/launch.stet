@@ -133,6 +133,7 @@ pub spec fn keeps_finished_work(run: Launch, later: Plan) -> Bool {
 // What an edit would take off the record: a finished step, its region or a release's title.
 pub type Erasure = step | region | title
 
+// Why a launch refuses a change.
 pub type Refusal =
   | gone
   | already_done
@@ -140,16 +141,10 @@ pub type Refusal =
   | not_live
   | already_live
   | already_announced
+  // These say why it can't take a new plan.
   | still_named
   | rewrites_release
   | erases(Erasure)
-  // During a rehearsal, these say whose ticks are in the way.
-  | erases_real(Erasure)
-  | erases_rehearsed(Erasure)
-  | out_of_date
-  | entry_changed
-  // The launch's file wouldn't open. If it's not for a step's date, it's for a clock's or a hold's.
-  | off_calendar(step: Text?)
   // These say why a finished job can't be given another time.
   | tick_changed
   | after_clock

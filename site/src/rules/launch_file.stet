@@ -2,7 +2,7 @@
 // are on the calendar. A file is the only backup, so changes are put to the same test.
 import json
 import ./clock { Instant, SavedDay, day_length }
-import ./launch { Launch, Refusal }
+import ./launch { Launch }
 import ./plan { Plan, Revision, WorldStep }
 import ./session { Session }
 import ./words
@@ -55,11 +55,14 @@ fn planned_times(run: Launch) -> List<Instant> {
   times
 }
 
+// Why a change is refused. If no step's date is to blame, a clock's or a hold's is.
+pub data OffCalendar { step: Text? }
+
 // Refuses a save that would stop the file from opening. A launch whose file already won't open can
 // be changed, so that it can be mended a step at a time.
 pub fn check_save(before: Session, after: Session) {
   if not can_open(after) and can_open(before) {
-    fail Refusal.off_calendar(step_off_calendar(after))
+    fail OffCalendar { step: step_off_calendar(after) }
   }
 }
 
@@ -78,7 +81,7 @@ fn due_off_calendar(run: Launch) -> Text? {
 // 1970 can't even be put in a plan.
 pub fn check_edit(of: Plan, revision: Revision) {
   if revision is :set_game(_, day) and moved_off_calendar(of, day) is some(step) {
-    fail Refusal.off_calendar(step.title)
+    fail OffCalendar { step: step.title }
   }
 }
 

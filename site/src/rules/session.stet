@@ -2,7 +2,7 @@
 import json { Json }
 import ./clock { Instant, SavedInstant, hour }
 import ./handover
-import ./launch { Launch, Refusal }
+import ./launch { Erasure, Launch }
 import ./merge { Conflict }
 import ./plan { Plan }
 import ./schedule
@@ -41,6 +41,10 @@ pub fn Session.rehearse(edit self, real_now: Instant) {
   @rehearsal = Rehearsal { run: @real, now: max(start, @real.event_times().max() else 0) }
 }
 
+// An edit to the plan would erase finished work during a rehearsal. A tick has to be taken back in
+// its own launch, so this says which that is.
+pub type WorkInTheWay = real(Erasure) | rehearsed(Erasure)
+
 // There's one plan, so what a rehearsal teaches the producer to change is changed for real.
 pub fn Session.revise(edit self, revised: Plan) {
   claim if fails { identical(self, old self) } else { @real.plan == revised }
@@ -56,10 +60,9 @@ pub fn Session.revise(edit self, revised: Plan) {
       and launch.keeps_finished_work(earlier.run, practice.run.plan)
   }
 
-  // A tick has to be taken back in its own launch, so the refusal says which that is.
   if @rehearsal is some(practice) {
-    if @real.erasure_by(revised) is some(work) { fail Refusal.erases_real(work) }
-    if practice.run.erasure_by(revised) is some(work) { fail Refusal.erases_rehearsed(work) }
+    if @real.erasure_by(revised) is some(work) { fail WorkInTheWay.real(work) }
+    if practice.run.erasure_by(revised) is some(work) { fail WorkInTheWay.rehearsed(work) }
   }
 
   var both = self

@@ -2,9 +2,11 @@
 import time
 import ./clock { ClockTime, Day, Instant, Offset, day_length, hour }
 import ./launch { Erasure, Launch, Refusal }
+import ./launch_file { OffCalendar }
 import ./plan { JobId, LocalStep, Plan, RegionId }
 import ./region { Region }
 import ./schedule { Job }
+import ./session { WorkInTheWay }
 import ./studio { Studio }
 
 pub const weekdays: List<Text> = ["Mon", "Tue", "Wed", "Thu", "Fri", "Sat", "Sun"]
@@ -135,24 +137,29 @@ table finished_work(work: Erasure) -> Str {
 }
 
 pub table refusal(reason: Refusal) -> Text {
-  :gone                     => "That's no longer in the plan."
-  :already_done             => "That has been done already."
-  :too_early                => "It's too early for that."
-  :not_live                 => "That announcement names a region that isn't live yet."
-  :already_live             => "That region is already live."
-  :already_announced        => "A released announcement says that this region is live."
-  :still_named              => "An announcement still names this region. Reword or remove it first."
-  :rewrites_release         => "This step is done, so the regions that it names can't change."
-  :erases(work)             => "{finished_work(work)}. Mark it as not done first."
-  :erases_real(work)        => "{finished_work(work)} in the real launch. Mark it as not done first, in real time."
-  :erases_rehearsed(work)   => "{finished_work(work)} only in this rehearsal. Mark it as not done first."
-  :out_of_date              => "Another tab has just changed the launch. Check it, and try again."
-  :entry_changed            => "Another tab has changed this since you opened it. Cancel, and see how it stands now."
-  :off_calendar(some(step)) => "That would put “{step}” off the calendar, and the launch's file wouldn't open. Check its date in Plan."
-  :off_calendar(none)       => "That would put a date off the calendar, and the launch's file wouldn't open."
-  :tick_changed             => "Another tab has changed this step since you opened it. Cancel, and see how it stands now."
-  :after_clock              => "That time is still to come."
-  :before_due               => "An opening or a release can't be set to before it was due."
-  :before_opening(region)   => "That's before {region} went live, and this announcement names it."
-  :after_release(title)     => "That's after the release of “{title}”, which names this region."
+  :gone                   => "That's no longer in the plan."
+  :already_done           => "That has been done already."
+  :too_early              => "It's too early for that."
+  :not_live               => "That announcement names a region that isn't live yet."
+  :already_live           => "That region is already live."
+  :already_announced      => "A released announcement says that this region is live."
+  :still_named            => "An announcement still names this region. Reword or remove it first."
+  :rewrites_release       => "This step is done, so the regions that it names can't change."
+  :erases(work)           => "{finished_work(work)}. Mark it as not done first."
+  :tick_changed           => "Another tab has changed this step since you opened it. Cancel, and see how it stands now."
+  :after_clock            => "That time is still to come."
+  :before_due             => "An opening or a release can't be set to before it was due."
+  :before_opening(region) => "That's before {region} went live, and this announcement names it."
+  :after_release(title)   => "That's after the release of “{title}”, which names this region."
+}
+
+pub table work_in_the_way(reason: WorkInTheWay) -> Text {
+  :real(work)      => "{finished_work(work)} in the real launch. Mark it as not done first, in real time."
+  :rehearsed(work) => "{finished_work(work)} only in this rehearsal. Mark it as not done first."
+}
+
+pub fn off_calendar(reason: OffCalendar) -> Text {
+  step = reason.step
+    else return "That would put a date off the calendar, and the launch's file wouldn't open."
+  "That would put “{step}” off the calendar, and the launch's file wouldn't open. Check its date in Plan."
 }

@@ -1,7 +1,7 @@
 // Asks when a finished job was really done. Save and Cancel both lead back to its details.
 import time
 import widgets/dialog
-import ../editors/form { Problem, SideBySide }
+import ../editors/form { SideBySide }
 import ../overlay
 import ../rules/clock
 import ../rules/launch { Tick }
@@ -30,7 +30,7 @@ pub view TimeDialog(id: JobId, seen: Tick) {
       form.required_time(@time_of_day, "a time"),
       @offset,
     )
-    state.correct(id, seen, at) catch refusal { fail Problem { message: words.refusal(refusal) } }
+    state.correct(id, seen, at)
     back_to_details()
   }
 
