@@ -1,8 +1,8 @@
 // What a merge would change in one launch, in words.
 import ./clock { Instant, Offset }
+import ./hold_changes
 import ./journal
-import ./launch { Hold, Launch, Tick }
-import ./merge
+import ./launch { Launch, Tick }
 import ./plan { JobId }
 import ./words
 
@@ -11,10 +11,10 @@ pub data Change { text: Text, is_warning: Bool = false }
 // The warnings come first.
 pub fn between(before: Launch, file: Launch, after: Launch, zone: Offset) -> List<Change> {
   warnings = kept_openings(before, after, zone)
-    + holds_overtaken(before, file, after)
+    + hold_changes.warnings(before, file, after)
     + untruths(before, after)
   others = ticks(before, after, zone)
-    + holds(before, after, zone)
+    + hold_changes.lines(before, after, zone)
     + moves(before, after, zone)
     + handovers(before, after, zone)
   warnings.map(text => Change { text, is_warning: true }) + others.map(text => Change { text })
@@ -40,47 +40,12 @@ fn kept_openings(before: Launch, after: Launch, zone: Offset) -> List<Text> {
   })
 }
 
-// The time of a correction that stands, but lost to an earlier tick.
+// The time of a correction that stands, but lost to an earlier tick. Each press of a button draws
+// a new stamp, and only `Launch.correct` puts one on both a tick and an untick. So a tick that
+// shares its stamp with an untick is a correction, and not a step that was unticked and done again.
 fn corrected_time(run: Launch, job: JobId) -> Instant? {
   (spares, unticks) = (try run.spare_ticks.get(job), try run.unticks.get(job))
   spares.first_where(tick => unticks.any(untick => untick.stamp == tick.stamp))?.at
-}
-
-fn knows(run: Launch, region: Str, hold: Hold) -> Bool {
-  merge.standing_in(run, region).has(hold)
-    or merge.ended_in(run).any(past => past.region == region and past.hold == hold)
-}
-
-// The holds that would stand for nothing, since their region is live or has left the plan.
-fn holds_overtaken(before: Launch, file: Launch, after: Launch) -> List<Text> {
-  var lines = List<Text>()
-  for id, longest in after.holds {
-    region = after.plan.regions.get(id) else {
-      if before.plan.regions.get(id) is some(gone) and before.is_held(id) {
-        lines.push("The hold on {gone.name} would go from the launch with that region.")
-      } else if file.plan.regions.get(id) is some(left_out)
-          and file.is_held(id)
-          and not knows(before, id, longest) {
-        lines.push("The file's hold on {left_out.name} would be left out with that region.")
-      }
-
-      continue
-    }
-
-    // It's no surprise if a region opened on the day of a hold that its opener knew of.
-    is_overtaken = after.is_live(id) and after.holds_on(id).any(hold => {
-      if before.is_live(id) { return not knows(before, id, hold) }
-      not knows(file, id, hold) or hold.until > after.opening_day(id)
-    })
-
-    if is_overtaken {
-      lines.push(
-        "{region.name} was opened in one copy while the other held it. It would be live, and not held."
-      )
-    }
-  }
-
-  lines
 }
 
 fn untruths(before: Launch, after: Launch) -> List<Text> {
@@ -109,44 +74,6 @@ fn ticks(before: Launch, after: Launch, zone: Offset) -> List<Text> {
     if before.plan.has_job(job) and not after.done.has(job) {
       lines.push("Marked “{words.full_title(before.plan, job)}” as not done.")
     }
-  }
-
-  lines
-}
-
-fn holds(before: Launch, after: Launch, zone: Offset) -> List<Text> {
-  ended = merge.ended_in(before)
-  var lines = List<Text>()
-  for id, region in after.plan.regions {
-    var known = Set.of(
-      merge.standing_in(before, id) + ended.filter(past => past.region == id).map(past => past.hold)
-    )
-    var news = List<Text>()
-    for past in after.every_hold().filter(past => past.region == id) {
-      if known.add(past.hold) {
-        reason = if past.hold.reason.is_empty() { "." } else { ": {past.hold.reason}" }
-        news.push("Held {region.name} until {words.date(past.hold.until)}{reason}")
-      }
-
-      if past.lifted_at is some(at) and not ended.has(past) {
-        news.push("Lifted the hold on {region.name} on {words.moment(at, zone)}.")
-      }
-    }
-
-    // The file may have the same lift as this copy, but have known of more holds when it was made.
-    if news.is_empty()
-        and before.is_held(id)
-        and merge.standing_in(before, id).first() != after.holds.get(id) {
-      news.push("Lifted the hold on {region.name} until {words.date(before.holds[id].until)}.")
-    }
-
-    // Of several holds and lifts, it may not be plain which counts.
-    if not news.is_empty() and not after.is_live(id) {
-      outcome = if after.is_held(id) { "be held to" } else { "open on" }
-      news.push("{region.name} would then {outcome} {words.moment(after.due(:opening(id)), zone)}.")
-    }
-
-    lines += news
   }
 
   lines

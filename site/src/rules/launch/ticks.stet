@@ -185,7 +185,8 @@ spec fn may_be_dated(run: Launch, job: JobId, at: Instant, now: Instant) -> Bool
 }
 
 // Gives a finished job the time at which it was really done. `seen` is the tick that the person
-// means to correct. To a merge, this is an untick and a new tick, which share a stamp.
+// means to correct. To a merge, this is an untick and a new tick, which share a stamp. The
+// preview tells a correction by that (changes.stet).
 pub fn Launch.correct(
   edit self,
   job: JobId,
