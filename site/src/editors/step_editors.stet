@@ -1,10 +1,10 @@
-import time
 import ../rules/clock
 import ../rules/plan { DaysFromOpening, LocalStep, Plan, WorldStep }
 import ../rules/words
 import ../state
 import ../zone
 import ./form { Frame, SideBySide, SkillField }
+import ./moment_fields { MomentFields, TypedMoment }
 
 pub const blank_local = LocalStep { title: "", skill: "", days: 0, time: 9 * clock.hour }
 
@@ -54,11 +54,7 @@ pub view LocalStepEditor(id: Text, saved: LocalStep) {
 }
 
 pub view WorldStepEditor(id: Text, saved: WorldStep) {
-  // The form keeps the zone that it opened with. If it followed another tab's choice of zone, the
-  // same date and time would come to mean a different moment.
-  var offset = zone.offset
-  var date: time.Date? = time.Date.from_day_number(clock.wall_time(saved.at, zone.offset).day)
-  var time_of_day = form.time_of_day(clock.wall_time(saved.at, zone.offset).time)
+  var moment = TypedMoment(saved.at, zone.offset)
   var title = saved.title
   var skill = saved.skill
   var names = saved.names
@@ -67,11 +63,7 @@ pub view WorldStepEditor(id: Text, saved: WorldStep) {
   fn save() {
     entered = WorldStep {
       title: form.required(@title, "what has to be done"),
-      at: clock.instant_at(
-        form.required_day(@date),
-        form.required_time(@time_of_day, "a time"),
-        @offset,
-      ),
+      at: @moment.required(),
       skill: form.required_skill(@skill),
       names: if @names.sorted() == saved.names.sorted() { saved.names } else { @names },
     }
@@ -88,10 +80,7 @@ pub view WorldStepEditor(id: Text, saved: WorldStep) {
   >
     <label>"What has to be done or announced" <input value={edit @title}/></label>
     <SideBySide>
-      <label>"Date" <input type="date" value={edit @date}/></label>
-      <label>
-        "Time in {words.offset(@offset)}" <input type="time" value={edit @time_of_day}/>
-      </label>
+      <MomentFields moment={edit @moment}/>
       <SkillField label="Skill" skill={edit @skill}/>
     </SideBySide>
     if not state.run.plan.regions.is_empty() { <NamedRegions names={edit @names}/> }
