@@ -48,7 +48,7 @@ fn ticks_from(run: Launch, other: Launch, chosen: Plan, job: JobId) -> List<Tick
   surviving_ticks(run, other, job)
 }
 
-fn standing_ticks(mine: Launch, theirs: Launch, chosen: Plan, job: JobId) -> List<Tick> {
+fn ticks_from_both(mine: Launch, theirs: Launch, chosen: Plan, job: JobId) -> List<Tick> {
   claim every tick: Tick {
     result.has(tick) == promises.is_ticked(chosen, mine, theirs, job, tick)
   }
@@ -88,10 +88,10 @@ fn needed_opening(mine: Launch, theirs: Launch, chosen: Plan, job: JobId) -> Tic
   }
 
   :opening(region) = job else return none
-  openings = standing_ticks(mine, theirs, chosen, job)
+  openings = ticks_from_both(mine, theirs, chosen, job)
   is_needed = chosen.world_steps.any((id, step) => {
     step.names.has(region)
-      and standing_ticks(mine, theirs, chosen, :world(id))
+      and ticks_from_both(mine, theirs, chosen, :world(id))
         .any(release => openings.all(opening => opening.at > release.at))
   })
 
@@ -142,7 +142,7 @@ fn ticks(mine: Launch, theirs: Launch, chosen: Plan, job: JobId) -> List<Tick> {
     }
   }
 
-  var found = standing_ticks(mine, theirs, chosen, job)
+  var found = ticks_from_both(mine, theirs, chosen, job)
   if needed_opening(mine, theirs, chosen, job) is some(opening) { found.push(opening) }
   earliest_first(found)
 }

@@ -36,7 +36,7 @@ pub fn stamped(hold: Hold, region: Str, earlier: [PastHold]) -> Hold {
   claim result.until == hold.until and result.reason == hold.reason and result.at == hold.at
   claim hold.stamp.is_empty() or result == hold
 
-  if not is_unstamped(hold) { return hold }
+  if not hold.stamp.is_empty() { return hold }
   Hold { ..hold, stamp: "older", turn: launch.turn_after(earlier, region, hold.at) }
 }
 
