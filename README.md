@@ -1,361 +1,278 @@
 # Launch Around the Clock
 
-A checklist for launching a game at breakfast time around the world, with three studios that pass
-the work from shift to shift. It runs in the browser, with no server. It's written in Stet, whose
-pages are experimental.
+This page is a checklist for launching a game at breakfast time around the world. A producer enters
+the regions, the steps, and the shifts and skills of three studios. The page shows each studio what
+is now and next in its own time, leads a handover as each shift ends, and warns when a region's
+delay would make an announcement untrue.
 
-    stet run --watch    # serves the page
-    stet test           # runs the tests
-    stet prove          # proves the claims
-    stet release        # writes the site to site/dist
+It runs in the browser with no server, so studios share their work by sending each other a file.
+It's written in Stet, whose pages are experimental.
 
-## Using it
+## Try it
 
-A first visit opens an example, stopped 40 minutes before Seoul goes home.
+Run `stet run --watch`, and open the address that it prints. A first visit opens an example for a
+coming Thursday. It's a rehearsal, with its clock stopped at 07:20 UTC, 40 minutes before Seoul goes
+home.
 
-- **Control room** shows each region under its own sky, what needs attention, and what each studio
-  has now and next in its own time. In the last hour of a shift it leads that studio through its
-  **handover**. **Hold** previews a region's new morning and the announcements that would become
-  untrue, which you can then move or reword.
-- **Checklist** has every step in order. **Plan** is where you enter the studios, regions and steps.
-  **Log** lists finished steps, handovers, holds and lifts.
-- A finished step's details offer **Change time**, for work that was ticked off at another time than
-  it was done.
-- A **rehearsal** is a copy of the launch with a clock that you move yourself. End it to work by the
-  real clock. Edits to the plan are kept, and all else that you rehearsed is forgotten.
-- The launch is saved in this browser, and shared by its tabs. To get it to another studio, download
-  it and send the file, or copy a handover for chat.
-- Opening a file shows a preview of what a **merge** would change here, with Merge, Replace and
-  Cancel. One Undo takes back a merge.
-- **Undo doesn't travel.** If a file has carried a tick, a corrected time, a hold, a move or a
-  handover to another studio, undoing it here leaves it there, and that studio's next file brings it
-  back. Use Mark as not done, Change time, Lift hold or Put back, which do travel. A handover can't
-  be taken back.
-- A tab that has missed another's change catches up, and asks you to try again. A form isn't saved
-  if another tab has changed the same entry since it opened.
-- Escape, a click outside and a reload ask before they discard what's typed in a dialog. Cancel
-  doesn't, and nor does a dialog that closes because another tab has ended its rehearsal.
+1. **Hand over Seoul's shift.** On Seoul's desk, press Start handover. Type a note on one of its
+   three unfinished steps, and press Continue and then Hand over. The steps move to Helsinki's desk,
+   with your note.
+2. **Hold Brazil.** Press Hold beside Brazil on the timeline, type a reason, and press Hold until
+   Friday's date. Brazil's steps move to Friday. Needs attention, which is the list under the
+   timeline, now flags two announcements as untrue.
+3. **Deal with the untrue announcements.** Beside "Out now worldwide", press the button that moves
+   it to Friday at 11:00. Beside "Europe and Brazil, come and play", press Reword, change the words
+   to "Europe, come and play", clear Brazil's checkbox, and press Save. Both flags go.
+4. **Merge another studio's file.** Open the page in a private window, which stands in for Helsinki.
+   There, press Done on "Lift the review embargo", and then the Download this launch icon. Back in
+   the first window, press the Open a launch file icon, and choose that file. The preview lists the
+   finished step, and shows both versions of the announcement that you reworded. Press All from
+   here, and then Merge. The Log now has both windows' work.
+
+All of that happens in the **Control room**. **Checklist** has every step in order, **Plan** is
+where you enter the studios, regions and steps, and **Log** lists finished steps, handovers, holds
+and lifts. For a launch of your own, choose New > Empty plan.
 
 ## The rules
 
-The rules are functions in site/src/rules, which has no vars or views. Below, a *tick* is the record
-of a finished step, an *untick* is Mark as not done, and a *correction* is Change time.
+A *local-time step* is done in every region by that region's clock, and a *simultaneous step*
+happens everywhere at once. An *announcement* is a simultaneous step that *names* regions, by the
+checkboxes in its form and not by its title. A *tick* is the record of a finished step, an *untick*
+is Mark as not done, and a *correction* is Change time. Both of those are in a finished step's
+details.
 
-Apart from one about saving, the proofs stop at those functions. They say nothing of a call that
-panics. For every rule, these are only tested:
-- What the page passes to the functions, and all that it draws, including the Log and its order.
-- Turning a form into a new plan, and the forms' own checks, such as for a name that's taken.
-- Saving, getting files in and out of the browser, and several tabs.
-- Undo, Redo, New, and saving what Replace takes. Each swaps the whole launch for another, so it can
-  drop finished work.
+### What must always hold
 
-**Every open step has exactly one owner on shift, or is shown as uncovered.**
-- Proved (schedule.stet, studio.stet, launch.stet): the checklist has every step of the plan, once.
-  An open step's owner has the skill that was entered for it, and is on shift by its own clock when
-  the step falls due, or now if it's already due. A step is uncovered only if no studio is both. One
-  that was never handed over is with the able studio that came in first.
-- Proved (schedule.stet): an open step is under its owner's Now if it's due, its owner's Next if it
-  isn't, or Uncovered if it has no owner, and in no other list.
-- Only tested: which of two studios that came in at the same minute gets a step.
+1. Every open step has exactly one owner on shift, or is shown as uncovered.
+2. An announcement is never released before all the regions that it names are live.
+3. Changing the displayed time zone never changes a step's moment or order, or a corrected time.
+4. No edit to the plan takes a finished step out of the Log, or changes a released announcement's
+   title or regions.
+5. A correction never changes which steps are finished, when any is due, or who owns an open one.
+6. Lifting a hold never leaves a region due on an unsuitable day, or already four hours or more
+   late.
+7. No lift ends a hold whose reason Needs attention wasn't showing.
+8. A handover passes on all of a shift's unfinished work. The one exception is that a late handover
+   never takes back a step that has since been handed over for the same shift or a later one.
+9. A merge never loses finished work, a hold or a handover from either copy, unless somebody took it
+   back.
+10. Two devices that swap files and choose the same plan end with the same real launch. Merging a
+    file again, with the same choices, changes nothing.
+11. Rehearsed work never reaches the real launch.
+12. No step in the timeline's span is hidden by another. Close steps keep their own pins, in rows.
+13. Nothing that's done on the page turns a launch whose file opens into one whose file doesn't.
 
-**An announcement is never released before all the regions that it names are live.**
-- Proved (launch.stet): each region that a released announcement names is recorded as live by the
-  minute of the release. No tick, untick, correction, hold, merge or edit to the plan can break that.
-  It says nothing of an announcement that has since been unticked.
-- Not proved: their order in the Log, if they share a minute. A merge can get it wrong (REVIEWS.md).
-- Proved (launch.stet): an announcement can be released once it's due and its regions are live, and
-  no sooner. A region can open once it's due, and no sooner. That's never before breakfast on launch
-  day, or on the day that it's held to. A tick or an untick changes no other tick, nor their order.
-- Proved (launch.stet): an untick is refused only for a region that a released announcement names.
-  A launch refuses a new plan only if it lacks a finished step or a named region, retitles a
-  released announcement, or changes the regions that a finished step names.
-- Checked each time that a saved launch or a file is read: one that breaks the rule is refused.
-- Only tested: which reason a refusal gives.
-- "Names" means the regions that are ticked in the announcement's form. Its title isn't read.
+### Owners and handovers
 
-**Finished work stays on record.**
-- Proved (launch.stet): no edit takes a finished step out of the plan, or changes a released
-  announcement's title or regions. Only an untick takes back a tick. Only a correction changes one,
-  and it keeps the studio and the due time. Merges have their own rule, below.
-- Proved (session.stet): an edit in a rehearsal keeps both real and rehearsed finished work.
-- Only tested: that the Log then shows the same finished work, and how Plan lists it.
-- An older save may have ticks for steps that were removed. They aren't shown, and block no edit.
+- A step's owner has its skill, and is on shift when it falls due, or now if it's already due. So a
+  future step may belong to a studio that's closed now. Where shifts overlap, the studio that came
+  in first keeps a step until it hands it over.
+- Shifts are the same on all seven days. Clock offsets are fixed, with no daylight saving, so enter
+  those of launch week.
+- In its last hour, a studio is called to hand over until each of its open steps that's due before
+  the shift ends is in a handover of that hour. A handover can also be made early, and can be copied
+  for chat.
+- Each step keeps its note, and goes to the chosen studio if that has the skill and is on shift as
+  the sender's ends. Otherwise it goes to another such studio, or to nobody. The sender keeps it, if
+  it's able to, until the receiver is in, and the receiver owns it for the rest of its shift.
+- A step that's left behind still goes to a studio that can do it, with a mark for the last studio
+  that left it. The mark is "Not in Seoul's handover" if Seoul made one for that shift, in its last
+  hour or later, and otherwise "Left by Seoul with no handover". While Seoul is off shift and a step
+  has either mark, its desk offers Hand over late, for the shift that ended last.
 
-**Correcting a time never changes which steps are finished, when any is due, or who owns one.**
-- Proved (launch.stet): a correction gives one tick the time that was asked for, and keeps its studio.
-  The same steps are finished, every step is due when it was, and each has the same owner at every
-  moment. A refused correction changes nothing, and nor does saving the recorded time.
-- Proved (launch.stet): a new time is refused exactly if the step has left the plan, its tick has
-  changed since the form opened, the time is after the clock's, an opening or a release would be
-  before it was due, or a release would be before the opening of a region that it names.
-- Proved (launch.stet): a correction cancels exactly the ticks of that step that its device has, and
-  leaves one new tick. So in a merge, an earlier tick that it never knew of still wins.
-- Only tested: that the form turns its date and time into the right moment in the displayed zone,
-  which reason a refusal gives, and that the details and "Live since" follow.
+### Finishing steps
 
-**Changing the displayed time zone never changes a step's moment or order.**
-- Proved (clock.stet, schedule.stet): a moment's day and time in any zone convert back to that same
-  moment, two moments read in their true order in every zone, and the checklist, which is worked out
-  with no zone, is in order of time.
-- Proved (launch.stet): an open local step falls due when its region's clock shows the day and time
-  that were entered, and a simultaneous one at the moment that was entered, or that it was moved to.
-  A finished step keeps the moment that it was due, and a region keeps the day that was recorded for
-  it as it went live.
-- Only tested: the order of steps at the same moment, putting days and times into words, and that
-  choosing a zone, or saving a form under another zone, leaves the launch as it was.
+- A region goes live, and an announcement goes out, only when somebody presses its button, and not
+  before it's due. Other steps can be ticked off early, or while they're uncovered.
+- A late region keeps its day. Go live asks first from four hours after its breakfast, giving the
+  day and time there, or if its preparation is unfinished. One question covers both, and is asked
+  again if the four hours run out while it's open.
+- Work that's finished inside a studio's handover is recorded as that studio's, even after its
+  shift. Any other is its owner's if that studio is on shift, and otherwise nobody's.
+- A finished step keeps the moment that it was due, and a live region keeps its day. Plan lists a
+  finished simultaneous step at that moment, though its form has the time that an untick would give
+  it.
+- A region's opening can't be unticked while a released announcement names it.
+- An edit is refused if it removes a finished step, a region with one, or a region that's named, or
+  if it retitles a release or changes the regions that a finished step names. Finished work has to
+  be unticked first. A rehearsal's ticks count too, and the refusal says if they're the only ones.
+  Any other step, and any region, can be renamed.
+- A correction starts from the recorded time, in the zone that was shown as it opened. The details,
+  the Log and "Live since" then go by the new time, with the same studio. Among the steps of one
+  minute, it goes by when it was first ticked. Saving the recorded time changes nothing.
+- A corrected time can't be after the clock's, or break rule 2, though the same minute will do. An
+  opening or a release can't be set to before it was due. A refusal says why, and changes nothing.
 
-**A hold moves a region's steps to its next suitable morning, and flags what becomes untrue.**
-- Proved (launch.stet): any region that isn't live can be held. It moves to the first later day that's
-  one of its suitable weekdays and leaves all its unfinished steps in the future. Those steps move
-  by that many whole days, and no other step moves.
-- Proved (launch.stet): an announcement counts as untrue exactly if it names a region that isn't live,
-  and is to open after the announcement is due.
-- Proved (launch.stet): lifting a hold moves that region alone, to its first suitable morning from
-  launch day on that's less than four hours late at the lift. Until it's held again or opens, the
-  same rule gives its day under any later plan. A merge can bring in another hold, even to a day
-  that has passed, and that hold then decides.
-- Proved (launch.stet): Move takes an untrue announcement to the first moment, from now on, at which
-  it would be true. Moving one, or putting it back, changes nothing else.
-- Proved (launch.stet): an edit to the plan keeps every tick, hold, lift and handover in the save. It
-  keeps a move too, unless it removes that announcement or changes its time.
-- Proved (launch.stet): a waiting opening counts as late exactly from four hours after it's due.
-- Proved (launch.stet): a region's list of reasons has each that was given for a hold that stands on
-  it, once, and no other. Neither a lift nor a new hold ends a hold whose reason is missing from that
-  list. That it's oldest first, and that Needs attention and the Hold form show it, is only tested.
-- Only tested: that Go live asks first if it's late, when Put back is offered, and that the Log has
-  every hold. It leaves out those of a region that has been removed.
+### Holds and moves
 
-**A handover passes on all of a shift's unfinished work.**
-- Proved (briefing.stet): a handover lists exactly the open steps that the studio owns and that fall
-  due before its shift ends. A late one leaves out any that have since been handed over for that
-  shift or a later one. In its last hour a studio is called until each of those steps is in a handover
-  of that hour, and one that has them all ends the call.
-- Proved (briefing.stet, launch.stet): each step keeps the note that was typed, and goes to the studio
-  that was chosen if that one has the skill and is on shift as the sender's ends. Otherwise it goes
-  to another such studio, or to nobody if there's none. No other step changes hands.
-- Proved (launch.stet): the sender keeps the step until the receiver is in, if it's able to, and the
-  receiver owns it for the rest of its shift. A later handover, hold, edit or merge can change that.
-- Proved (schedule.stet): an open step is marked as left behind exactly if it was due, and with some
-  studio, as that studio's last shift ended, and is no longer with it. There's no mark if its latest
-  handover was for that shift or a later one. Who had it is worked out from the launch as it is now.
-- Proved (schedule.stet): a studio counts as having handed over its last shift if it did so in that
-  shift's last hour or later, and never for an earlier handover, or another studio's or another day's.
-  That the mark's words follow from this is only tested, and so is a shift whose hours were edited.
-- Proved (schedule.stet): a step is said to be on its way to a studio only if it's due before the
-  sender's shift ends, and that studio will own it then.
-- Proved (launch.stet): a tick that's made for a studio's handover records that studio. Any other
-  records the step's owner if that's on shift, and otherwise nobody. That the handover's buttons, and
-  no others, make such a tick is only tested.
-- Only tested: who has a step that was passed to nobody, or once its receiver's shift is over, which
-  of several studios the mark names, that a studio with nothing to pass on is called, who is asked to
-  read a handover, its list of things to watch, and when a late one is offered.
+- Any region that isn't live can be held. Its unfinished steps move by whole days, to the first
+  later morning that suits it and leaves them all in the future.
+- An announcement is flagged as untrue if it names a region that isn't live, and is to open after
+  the announcement is due. Move takes it to the first moment, from now on, at which it would be
+  true. Put back returns it to its entered time, even if that has passed.
+- A lift gives a region its first suitable morning, from launch day on, whose breakfast is still
+  ahead at the lift, or less than four hours past. That may be later than the hold's own day. The
+  same rule gives its day if launch day or the region is edited afterwards, or the lift is in an
+  older save.
+- A new launch day moves the simultaneous steps by as many days. Any new time for an announcement
+  undoes its move. Holds keep their dates, and show until they're lifted or the region opens.
+- After a merge, a region may have several holds. Needs attention gives each different reason once,
+  oldest first. A lift ends them all. A new hold replaces them all, so its form starts from those
+  reasons, and gains any that another tab brings in.
 
-**A merge never loses finished work, a hold or a handover, unless somebody took it back.**
-- Proved (launch.stet, merge.stet, promises.stet): a step that either copy finished is finished at
-  that time or earlier, unless that very tick was unticked or corrected. No tick is made up. A
-  canceled tick returns only if it opens a region that a released announcement names, or if an
-  earlier merge kept it. So a kept opening can return even after its release is taken back.
-- Proved (the same): two launches fail to merge exactly if the chosen plan lacks a step that stays
-  finished, changes that step's regions or a release's title, or names a region that it lacks. The
-  page also refuses a plan that breaks the forms' rules, which is only tested.
-- Proved (the same): a region keeps a hold unless one of the copies lifted or replaced it, and the
-  hold to the latest day counts. An announcement keeps a move unless it was put back, or the chosen
-  plan changes the time that its copy had entered, and the move to the latest time counts.
-- Proved (the same): every hold that has ended, every lift and every handover stays in the save, and
-  a handover stays read by whoever had read it.
-- Proved (launch.stet): an untick or Put back cancels exactly the ticks or moves that its device has.
-  A lift ends each hold that its device has on that region. A merge keeps the record of all three.
-- Only tested: **that two devices end with the same launch, and that merging again changes nothing.**
-- Only tested: **that no older file brings back a canceled tick, apart from those openings.** The
-  proofs cover one merge, and not all that it leaves for the next. They don't say that it marks a
-  tick as kept only when a release needs it, or that it remembers a tick, hold or move that lost to
-  another.
-- Only tested: that work which is done again after being taken back stands, which of two lifts or
-  handovers counts, telling an older save's holds apart, and that the Log shows nothing twice.
-- Only tested: listing the plans' differences, building the chosen plan, and all that the preview says.
+### Merging
 
-**Rehearsed work never reaches the real launch.**
-- Proved (session.stet): starting a rehearsal, or editing the plan in one, leaves the real ticks, holds
-  and handovers alone. A rehearsal starts no earlier than any of them, and a file opens only if its
-  rehearsal has the real plan.
-- Proved (session.stet): a merge makes the real launch from the two real launches and the chosen plan
-  alone. There's a rehearsal afterwards exactly if this copy had one. If both had one, they're merged,
-  at the later clock.
-- Proved (session.stet): in real time, Replace takes the file's real launch and starts no rehearsal.
-  In a rehearsal it takes the whole file.
-- Only tested: **that ticks, holds and all else done in a rehearsal stay there,** and that a rehearsal
-  gets only the plan from a file that has no rehearsal.
+- Opening a file previews what a merge would change, and offers Merge, Replace and Cancel. Merge is
+  offered even if nothing would change, since the file may have ticks that a later untick should
+  cancel too.
+- Where the plans differ over the game, a studio, a region or a step, Merge waits until you choose a
+  version of each. A choice lapses if another tab edits that entry. Choosing the file's launch day
+  moves no simultaneous step, since each is chosen with its own time.
+- A merge is refused, with the reason, if the chosen plan would break rule 4 for work that stays
+  finished, or change the regions that such a step names. So if the copies released one announcement
+  under different titles or regions, one of them has to untick it first.
+- It's also refused if two studios or regions would share a name, something required would be blank,
+  an announcement would name a missing region, or two spellings of one skill would come together.
+- The earlier of two ticks counts, and so does the later of two lifts, and the hold or move to the
+  later time. A move goes if the chosen plan changes the time that its copy had entered.
+- Of two handovers of a step, the one for the later shift counts, by the chosen plan's hours, or
+  else the one made later. What a studio has read stays read. A tie between ticks or handovers is
+  settled arbitrarily, but alike on both devices.
+- An untick, a lift and Put back each cancel only what their device knew of, and no older file
+  brings that back. What's done again afterwards stands, even in the same minute. A correction
+  counts as an untick and a new tick, so it outlasts an untick that never knew of it.
+- An opening that a release needs stays, at its old time, even if the other copy unticked or
+  corrected it, and the preview says so. It then stays until it's unticked again, even if the
+  release is taken back.
+- A region that one copy opened while the other held it is live. The preview warns of that, unless
+  it opened on the day of a hold that its opener knew of.
+- The chosen plan may leave out a held region, with a warning. A removed region's holds leave the
+  Log, but stay in the save, and return if a merge brings the region back.
+- The Log shows nothing twice. A hold, a lift or a handover that two devices made alike, in the same
+  minute, is there once.
 
-**No step in the timeline's span is hidden by another.**
-- Proved (scale.stet): each step that a lane is given, and that's in the span, gets one pin. Two pins
-  in one row are at least 26 pixels apart, on a track of the width that the rows were worked out for.
-- Only tested: that each lane is given its steps, and that the page draws the rows for its width, with
-  no pin over another, in windows from 240 to 1920 pixels wide.
+### Rehearsals
 
-**Nothing turns a launch whose file opens into one whose file doesn't.**
-- Checked on every save, including Undo and Merge. It's proved (state.stet, session.stet) that the
-  function which writes the launch is never called against that check, and that a file which can be
-  read opens exactly if it passes the same check.
-- Proved (plan.stet): a new launch day fails its check exactly if moving the simultaneous steps by as
-  many days would give one of them, finished or not, a date that no file may have.
-- Only tested: that a launch's file reads back as that launch, that the form makes that check and then
-  moves the steps so, which step a refusal names, and mending an older save.
+- A rehearsal is a copy of the launch with a clock that you move yourself, and starts no earlier
+  than anything that has really happened. It shares the real plan, as each form warns. When it ends,
+  edits to the plan are kept and all else is forgotten.
+- The real launches always merge. If both copies are rehearsing, the rehearsals merge too, and take
+  the later clock. Otherwise the file's rehearsal is ignored, and this one gets only the chosen
+  plan.
+- In real time, Replace takes only the file's real launch. In a rehearsal it takes the whole file,
+  and the dialog says if that would end the rehearsal. New > Example launch starts a rehearsal even
+  from real time.
 
-The rules are also compared with a plain model (model.tests), on generated studios, regions, steps and
-edits, after each of 40 moves (random_launch.tests). Merges are compared with another
-(merge_model.tests), as three devices work and open each other's new and old files
+### Saving, tabs and Undo
+
+- The launch is saved in the browser, and shared by its tabs. A tab that has missed another's change
+  catches up, and asks you to try again. A form isn't saved if another tab has changed the same
+  entry or tick since it opened.
+- Escape, a click outside and a reload ask before they discard what's typed in a dialog. Cancel
+  doesn't, and nor does a dialog that closes because another tab has ended its rehearsal.
+- One Undo takes back one change, even a merge. Undo doesn't travel, so once a file has carried a
+  tick, a correction, a hold, a move or a handover to another studio, that studio's next file brings
+  it back. Use Mark as not done, Change time, Lift hold or Put back, which do travel. A handover
+  can't be taken back.
+- Forms take dates in the years 2000 to 2999. A file is turned away if it breaks rule 2, its
+  rehearsal has another plan, or a date in it is *off the calendar*, which runs from 1997 to 3065.
+- A change that would break rule 13 is refused, naming any step that's to blame. That includes an
+  Undo, and a launch day that would take even a finished step off the calendar.
+- A launch that's already off the calendar can be mended in Plan, by giving each such step a new
+  date or removing it. Untick a step first if it was finished with that date. Afterwards, restart or
+  end a rehearsal that was started in that year.
+- Older saves still open and merge. Their lifts travel, but what was unticked or put back before
+  merging existed doesn't. Their ticks for removed steps aren't shown and block no edit, but count
+  again if a merge brings the step back, unless it's an announcement.
+
+## Known limits
+
+- After a merge, the Log can list a release before its region's opening of the same minute.
+- A real handover's typed message is lost if another tab starts a rehearsal.
+- A form drops a change to a skill's capitals alone.
+- A rehearsed handover that's copied for chat doesn't say that it's rehearsed.
+- After a merge, an earlier handover's note on a step can be in the Log alone.
+- Undo doesn't recall a lift that a file has carried away.
+- A launch that was already saved with a step off the calendar downloads with no warning.
+
+## What's proved, and what's only tested
+
+The proofs are about the functions in site/src/rules, apart from one about saving. They say nothing
+of a call that panics. Nothing is proved unless it's listed below. For every rule, these are only
+tested: what the page passes to those functions, all that it draws or puts into words, the Log and
+its order, the forms, the browser's storage and files, and several tabs. So are Undo, Redo, New and
+saving what Replace takes, each of which swaps the whole launch and so can drop finished work.
+
+- **Owners.** Rule 1 is proved, with who can own a step and who keeps one that was never handed
+  over. So is that the checklist has each step once, and that an open one is under just its owner's
+  Now, its owner's Next or Uncovered. Which of two studios that came in together gets a step is only
+  tested.
+- **Handovers.** Rule 8 is proved, and so are the call, where each step and its note go, and who
+  then owns it, until a later handover, hold, edit or merge. So are when a step is marked as left
+  behind, judged by the launch as it is now, and that one which is said to be on its way will get
+  there. It's only tested that a studio with nothing to pass on is called, who has a step that was
+  passed to nobody or has outlasted its receiver's shift, a mark's studio and words, and when a late
+  handover is offered.
+- **Finishing steps.** Rule 2 is proved to the minute, for each release that hasn't been unticked,
+  and is checked whenever a save or a file is read. Rules 4 and 5 are proved of the saved ticks and
+  plan. So are when those functions refuse a tick, an untick, a correction or an edit, which studio
+  a tick records, and when an opening counts as late. Which reason a refusal gives is only tested.
+- **Time.** It's proved that each step falls due at the time that was entered for it, that the
+  checklist is in order of time, and that a moment converts to any zone and back, and keeps its
+  order. The rest of rule 3 is only tested, as is the order of steps at the same moment.
+- **Holds and moves.** Rule 6 is proved, with the day that a hold or a lift gives, and that neither
+  moves a step outside its region. A merge can still bring in a hold to a day that has passed. Which
+  announcements are untrue, where Move takes one, and which holds and moves an edit keeps are proved
+  too. Rule 7 is proved of a region's list of reasons. That list's order, that the page shows it,
+  and when Put back is offered are only tested.
+- **Merging.** For one merge, rule 9 is proved, with which tick, hold and move counts. No tick is
+  made up, and a canceled one returns only for a release, or because an earlier merge kept it. It's
+  also proved when a merge is refused for finished work or a missing region, that a handover stays
+  read, that an untick, a correction, a lift or Put back cancels all that its device knew of, and
+  that a merge keeps the record of that. **Rule 10 is only tested, and so is that no older file
+  brings back a canceled tick,** since the proofs don't cover all that one merge leaves for the
+  next. Also only tested are which lift or handover counts, that work done again stands, telling an
+  older save's holds apart, building the chosen plan, its other refusals, and the preview.
+- **Rehearsals.** It's proved that starting one, or editing the plan in one, leaves the real ticks,
+  holds and handovers alone, and that one starts no earlier than those. So are what Replace takes,
+  and that a merge makes the real launch from the two real launches and the chosen plan alone. **The
+  rest of rule 11, that what's done in a rehearsal stays there, is only tested.**
+- **The timeline.** It's proved that each step that a lane is given gets one pin if it's in the
+  span, and that pins in one row are at least 26 pixels apart at the width that the rows were worked
+  out for. That the page draws them so is only tested, in windows from 240 to 1920 pixels wide.
+- **Files.** Rule 13 is checked on every save. It's proved that the function which writes the launch
+  is never called against that check, that a file which can be read opens exactly if it passes the
+  same check, and exactly which launch days would take a step off the calendar. That a file reads
+  back as its launch is only tested, and so is mending one.
+
+The rules are also compared with a plain model on generated plans and work (random_launch.tests).
+Merges are compared with another, as three devices open each other's new and old files
 (random_merge.tests).
 
-## The owner's rules
+## The code
 
-These must always hold:
-- No edit to the plan takes a finished step out of the Log, or changes a released announcement's
-  title or regions.
-- A lift never leaves a region due on an unsuitable day, or already four hours or more late.
-- No lift ends a hold whose reason Needs attention wasn't showing.
-- A late handover never takes back a step that has since been handed over for the same shift or a
-  later one. It leaves out no other.
-- A merge never loses finished work, a hold or a handover from either copy, unless somebody took it
-  back.
-- Two devices that swap files and choose the same plan end with the same real launch. Merging a file
-  again, with the same choices, changes nothing.
-- Rehearsed work never reaches the real launch.
-- Correcting a time never changes which steps are finished, when any step is due, or who owns an
-  open one.
-- A corrected time is the same moment in every displayed time zone.
-- No step in the timeline's span is hidden by another.
-- Nothing that's done on the page turns a launch whose file opens into one whose file doesn't.
+    stet test       # runs the tests
+    stet prove      # proves the claims
+    stet release    # writes the site to site/dist
 
-Finished work:
-- A step that's finished anywhere can't be removed, nor can a region with a finished step, and a
-  released announcement can't be retitled. The refusal says to mark it as not done first. A
-  rehearsal's ticks count too, and the refusal says if they're the only ones. Other steps can be
-  retitled, and a region that a released announcement names can be renamed.
-- Plan lists a finished simultaneous step as finished, at the moment that Checklist gives. Its form
-  has the time that it would get if it were marked as not done.
-- A step that names no region is ordinary, and can be ticked off early.
+Everything is under site/src, with each file's tests beside it. The code calls a step in one place a
+*job*.
 
-Files:
-- An edit that could leave the launch's file unable to open is refused, naming the step, and changes
-  nothing. So launch day can't take a simultaneous step outside a file's years, even a finished one.
-- A launch that's already saved like that can be mended in Plan, by giving each such step a new date
-  or removing it. One that was ticked off while it had that date has to be marked as not done first,
-  and a rehearsal that was started in that year has to be restarted or ended afterwards.
-- Any other change is refused too if the file would stop opening. That includes Undo of a mend.
+- rules/ has the rules, with no vars or views. Start at launch.stet, which explains ticks, holds and
+  moves. launch_file.stet decides whether a file opens, and older_saves.stet says what each older
+  format lacks.
+- promises.stet, model.tests and merge_model.tests say the rules over again in order to check them,
+  so keep them apart from the code that they check.
+- state.stet makes and saves every change. views/ and editors/ draw the page, and driving.tests has
+  the helpers that the page's tests share.
 
-Correcting a time:
-- Change time asks when a step was really finished, in the displayed zone, starting from the recorded
-  time. The step's details, the Log and "Live since" then go by the new time, with the same studio.
-- The time can't be after the clock's, and an opening or a release can't be set to before it was due.
-- Since no announcement is released before its regions are live, a release can't be set to before one
-  of them opened, nor an opening to after a release that names it. The same minute will do.
-- A refusal gives the reason, and changes nothing. A correction is also refused if another tab has
-  changed that tick since the form opened. Saving the recorded time changes nothing.
-- One Undo takes a correction back. In a rehearsal it changes only the rehearsal.
-- In a merge it counts as marking the step as not done and ticking it off again at the new time. So no
-  older file brings the old time back, the earlier of two corrections counts, and a correction
-  outlasts an untick that never knew of it.
-- The exception is an opening that's changed to after a release that its device didn't know of. The
-  merge keeps the earlier opening for that release, and the preview says so.
+Of Stet's parts, the page uses the starter's look, data_table, undo, uploads, icons, dialog, toasts,
+tabs, menus, tooltips, and combobox with its MultiSelect. It leaves out these:
 
-Mornings:
-- A lift gives a region its first suitable morning, from launch day on, whose breakfast was still
-  ahead at the lift, or less than four hours past. That may be later than the hold's own day, and
-  the same rule applies if launch day or the region is edited afterwards, or the lift is in an older
-  save.
-- A region that's simply late keeps its day, and can still open. From four hours after its breakfast,
-  Go live asks first, giving the day and time there. One question covers unfinished preparation too.
-  If the four hours run out while a question about preparation is open, it's asked again.
-- A new launch day undoes moves. Holds keep their dates, and show until they're lifted or the region
-  opens.
-- After a merge, a region may have several holds. Needs attention gives all their reasons, oldest
-  first, and each different one once. Lift hold ends them all. A new hold replaces them all, so its
-  form starts from those reasons, and gains any that another tab brings in while it's open.
-- Put back may offer a time that has passed, so that the announcement can go out at once.
-
-Handovers:
-- A step that's left behind is marked "Not in Seoul's handover" if Seoul made a handover for that
-  shift, in its last hour or later. Otherwise it's marked "Left by Seoul with no handover".
-- While a studio is off shift and a step bears either mark with its name, its desk offers **Hand over
-  late**. That's a handover for the shift that ended last, like any that's finished after its shift.
-- A step that's ticked off, opened or released inside a studio's handover is recorded as that
-  studio's, even after its shift has ended. Anywhere else it's its owner's if that studio is on shift,
-  and otherwise nobody's.
-
-Merging progress:
-- A merge keeps both copies' ticks, holds, lifts, moves and handovers, and the Log shows nothing
-  twice. A step that's finished in both keeps the earlier tick.
-- Marking as not done, lifting and putting back each cancel only the ticks, holds or moves that their
-  device knew of, and no older file brings those back. One made afterwards stands, even in the same
-  minute.
-- An opening that a released announcement needs stays, even if the other copy took it back. A region
-  that one copy opened while the other held it is live. The preview points out both.
-- Of two standing holds or moves, the one to the later time counts. Of two lifts, the later counts.
-- Where each copy handed over a step, the handover for the later shift decides, or else the one made
-  later. What a studio has read in either copy stays read.
-
-Merging the plan:
-- The preview shows both versions of the game, a studio, a region or a step that differs, or that
-  only one copy has. Nothing is chosen for you, and Merge waits until each is.
-- It's refused, with the reason, if the chosen plan would drop a step that the merge leaves finished,
-  change a release's title or regions, or break a rule that the forms keep.
-- If the copies released one announcement under different titles or regions, the merge is refused
-  until one of them marks its release as not done.
-- The chosen plan may leave out a held region, and the preview warns of that. The hold leaves the
-  Log, but stays in the save, and returns if a later merge brings the region back.
-- A move goes if the chosen plan changes the time that its copy had entered.
-
-Rehearsals:
-- A rehearsal shares the real plan, as each form warns.
-- The real launches always merge. If both copies are rehearsing, the rehearsals merge too, and take
-  the later clock. Otherwise the file's rehearsal is ignored, and this one gets only the chosen plan.
-- In real time, Replace takes only the file's real launch, and stays in real time. In a rehearsal it
-  takes the whole file. If that has no rehearsal, Replace ends this one, as the dialog says.
-
-## Where the brief was silent
-
-- A future step belongs to the studio that will be on shift then, which may be closed now.
-- Where shifts overlap, the studio that came in first keeps a step until it hands it over. If it
-  makes no handover, the step still goes to a studio that can do it, and is marked as left behind by
-  the last studio that left it.
-- A region goes live, and an announcement goes out, only when someone presses its button, and not
-  before its time. Other steps can be ticked off early, or while they're uncovered.
-- Change time takes dates in the years 2000 to 2999, as the other forms do, and keeps the zone that it
-  opened with. Among steps finished in one minute, a corrected one goes by when it was first ticked.
-- Steps that lie close together on the timeline each keep their own pin. They go in rows, and the lane
-  grows to fit them.
-- A local-time step is done in every region. A hold leaves finished steps finished.
-- A file is turned away if its launch day, steps, holds or events fall outside the years 1997 to 3065.
-- An opening that a merge kept for a release stays until it's marked as not done again, even if the
-  release is taken back first.
-- The preview doesn't warn of a region that opened on the day of a hold that its opener knew of.
-- The Log has each lift of a hold, unless two were in the same minute. A hold or a handover that two
-  devices made alike, in the same minute, is there once.
-- Two handovers count as one shift's if they are by the chosen plan's hours. A tie in the same minute,
-  between ticks or handovers, is settled arbitrarily, but alike on both devices.
-- The forms' rules that a merge checks are that no two studios or regions share a name, that nothing
-  required is blank, that an announcement's regions are in the plan, and that it doesn't bring
-  together two spellings of one skill.
-- Choosing the file's launch day moves no simultaneous step, since each is chosen with its own time.
-  A choice lapses if another tab edits that entry.
-- Merge is offered even if nothing would change, since the file may tell of ticks that a later untick
-  here should cancel too.
-- What was marked as not done or put back before merging existed left no record, so it doesn't
-  travel. An older save's lifts do. Its tick for a removed step counts again if a merge brings the
-  step back, unless that's an announcement.
-- Clock offsets are fixed, with no daylight saving, so enter those of launch week. Shifts are the
-  same on all seven days.
-
-## Stet's parts
-
-The page uses the starter's look, data_table, undo, uploads, icons, dialog, toasts, tabs, menus,
-tooltips, and combobox with its MultiSelect. It leaves out:
-
-- diff_view, since it marks changed words in a document, and the preview offers a choice of two
-  entries.
-- sortable, since time decides the order of steps.
-- zoomable, since it scales a picture both ways with its labels, and the timeline fits itself to the
-  launch, up to a week at a time.
-- panes, since the three desks are equals, and stack on a phone.
-- shortcuts, since the page has no keys of its own.
-- relative_time, since it follows the real clock and not a rehearsal's.
+- diff_view marks changed words in a document, but the preview offers a choice of two entries.
+- sortable isn't needed, since time decides the order of steps.
+- zoomable scales a picture both ways with its labels, but the timeline fits itself to the launch,
+  up to a week at a time.
+- panes doesn't suit three desks that are equals, and that stack on a phone.
+- shortcuts isn't needed, since the page has no keys of its own.
+- relative_time follows the real clock, and not a rehearsal's.

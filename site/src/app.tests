@@ -1,5 +1,5 @@
-import test_tabs { BrowserTab, css, open_tab }
-import ./driving { press }
+import test_tabs { BrowserTab, css, open_tab, role }
+import ./driving { choose_file, download, press }
 
 with test_tabs
 
@@ -53,6 +53,41 @@ test "the example can be played to its end, with each studio called to hand over
   expect called.keys() == ["Seoul", "Helsinki", "Montréal"]
   expect tab.texts(css(".dial .count")) == ["5 of 5"] and tab.count(css(".launched")) == 1
   expect tab.count(css(".call")) == 0
+}
+
+test "the example in README.md runs as shown" {
+  set_time_limit(120s)
+  tab = open_tab("/")
+  tab.click("Start handover from Seoul")
+  tab.type("Note on Open the game in Europe", "Ready to go")
+  press(tab, ["Continue", "Hand over"])
+  expect tab.texts(css(".studio-1 .trail"))
+    == ["From Seoul", "From Seoul: Ready to go", "From Seoul"]
+
+  tab.click("Hold Brazil")
+  tab.type("Reason", "Payments")
+  tab.click("Hold until Fri 5 Mar")
+  expect tab.texts(css(".untrue strong"))
+    == ["Europe and Brazil, come and play", "Out now worldwide"]
+
+  press(tab, [
+    "Move to Fri 5 Mar, 11:00: Out now worldwide",
+    "Reword: Europe and Brazil, come and play",
+  ])
+  tab.type("What has to be done or announced", "Europe, come and play")
+  press(tab, [role(:checkbox, "Brazil"), "Save"])
+  expect tab.count(css(".untrue")) == 0
+
+  helsinki = open_tab("/", browser: "private")
+  helsinki.click(embargo)
+  choose_file(tab, download(helsinki))
+  expect tab.texts(css("dialog .rehearsed li"))
+    == ["Finished “Lift the review embargo” on Thu 4 Mar, 07:20."]
+  expect tab.texts(css(".version strong"))
+    == ["Europe, come and play", "Europe and Brazil, come and play"]
+  press(tab, ["All from here", "Merge", "Log"])
+  expect tab.texts(css(".log strong"))[..3]
+    == ["Handed over", "Finished “Lift the review embargo”", "Held Brazil"]
 }
 
 test "every screen fits a phone" {
